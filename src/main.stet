@@ -1,0 +1,43 @@
+// wall --listen HOST:PORT --people FILE [--data DIR]
+//
+// A chat relay that keeps those who know of a deal apart from those who trade its companies.
+// README.md lists the commands.
+import cli
+import net
+import system
+import tasks
+import server/listener
+import server/saved_state
+import ./directory { Directory }
+import ./state { database }
+import ./talk
+
+data Options is cli.Cli {
+  listen: net.Address,  // where clients connect
+  people: cli.File,  // a line for each user: a name, 0 for staff or 1 for a reviewer, and a token
+  data: cli.File?,  // the folder that holds the records and decisions (data by default)
+}
+
+fn run_listener(address: net.Address, people: Directory) {
+  has_listened = listener.serve(
+    address.host,
+    address.port,
+    talk.options,
+    port => Console.line("listening on {address.line_with_port(port)}"),
+    connection => talk.handle_connection(edit connection, people),
+    talk.send_goodbye,
+  )
+  if not has_listened { tasks.quit(1) }
+}
+
+// The exit code is 2 for a bad setting, 3 if the data is in use, 4 if it's damaged, and 1 for any
+// other failure.
+fn main() {
+  system.private_file_modes()  // so that this machine's other users can't read the deals
+  options = cli.read<Options>("wall")
+  people = directory.load(options.people.path())
+  data: Path = options.data?.path() else "data"
+  with saved_state.Store = database.open_in(data, saved_state.Options {}) {
+    database.upkeep().run(() => run_listener(options.listen, people))
+  }
+}

@@ -1,0 +1,99 @@
+// These tests run the real main on a simulated network, disk and clock.
+import server/scenarios { checkpoint, power_loss, run_command, start, write_bytes, write_file }
+
+with scenarios
+
+const staff = ["ann", "bob", "cat", "dan"]
+const reviewers = ["rita", "ron"]
+
+fn token(name: Str) -> Text { "{name}-0123456789abcdef" }
+
+fn with_server(scenario: fn()) {
+  var people = ""
+  for name in staff { people.add("{name} 0 {token(name)}\n") }
+  for name in reviewers { people.add("{name} 1 {token(name)}\n") }
+  scenarios.run(
+    main,
+    settings: ["--listen", "127.0.0.1:8090", "--people", "people"],
+    files: [("people", people)],
+    scenario,
+  )
+}
+
+// Sends a line on the named connection, which stays open, and returns what arrives.
+fn send(connection: Str, line: Str) -> Text {
+  write_bytes(connection, "{line}\n", 10s).bytes().utf8_lossy().trim_end()
+}
+
+// Each person gets a connection that's named after them.
+fn sign_in(names: [Str]) {
+  for name in names {
+    expect send(name, "LOGIN {token(name)}").starts_with("OK {name} ")
+  }
+}
+
+// Leaves the times out of a listing.
+fn untimed(listing: Str) -> Text {
+  lines =
+    listing.lines().map(line => line.words().filter(word => not word.ends_with("Z")).join(" "))
+  lines.join("\n")
+}
+
+test "a token says who is signing in, and in which role" {
+  with_server(() => {
+    expect send("a", "LOGIN {token("ann")}") == "OK ann staff"
+    expect send("b", "LOGIN {token("rita")}") == "OK rita reviewer"
+  })
+}
+
+test "a client that doesn't sign in is dropped, and its other lines aren't run" {
+  with_server(() => {
+    first = each("LOGIN wrong", "LOGIN ", "RECORDS", "")
+    reply = write_bytes("stranger", "{first}\nLOGIN {token("rita")}\n", 1s)
+    expect reply.bytes() == "ERR denied\n"
+    expect reply.is_closed()
+  })
+}
+
+test "the relay doesn't start with a bad name, an unknown role or two roles for one person" {
+  scenarios.run(main, autostart: false, () => {
+    line = each("Bob 0", "bob 2", "ann 1")
+    write_file("people", "ann 0 {token("a")}\n{line} {token("b")}\n")
+    expect run_command("--listen 127.0.0.1:8090 --people people").exit_code == 2
+  })
+}
+
+test "a bad line gets an error, and one that's too long ends the connection" {
+  with_server(() => {
+    sign_in(["rita"])
+    expect send("rita", "HELLO") == "ERR unknown"
+    expect send("rita", "COMPANY") == "ERR syntax"
+    expect send("rita", "COMPANY ACME") == "ERR syntax"
+    expect send("rita", "x".repeat(4_097)) == "* BYE too_long"
+  })
+}
+
+test "only reviewers can enter or read records" {
+  with_server(() => {
+    sign_in(["ann", "rita"])
+    expect send("rita", "COMPANY acme") == "OK 1"
+    for line in ["COMPANY acme", "COMPANY bolt", "RECORDS"] {
+      expect send("ann", line) == "ERR forbidden"
+    }
+  })
+}
+
+test "records survive a power failure, and are listed with who entered them" {
+  with_server(() => {
+    sign_in(["rita"])
+    expect send("rita", "COMPANY acme") == "OK 1"
+    power_loss()
+    start([])
+    sign_in(["ron"])
+    expect send("ron", "COMPANY acme") == "ERR exists"
+    expect send("ron", "COMPANY bolt") == "OK 2"
+    expect untimed(send("ron", "RECORDS"))
+      == "OK 2\nRECORD 1 rita COMPANY acme\nRECORD 2 ron COMPANY bolt"
+    expect untimed(send("ron", "RECORDS 1")) == "OK 1\nRECORD 2 ron COMPANY bolt"
+  })
+}
