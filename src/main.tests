@@ -97,3 +97,14 @@ test "records survive a power failure, and are listed with who entered them" {
     expect untimed(send("ron", "RECORDS 1")) == "OK 1\nRECORD 2 ron COMPANY bolt"
   })
 }
+
+test "a reviewer enters family trees, and a rejected record takes no number" {
+  with_server(() => {
+    sign_in(["rita"])
+    expect send("rita", "COMPANY acme\nCOMPANY labs\nOWNS acme labs") == "OK 1\nOK 2\nOK 3"
+    expect send("rita", "OWNS labs acme") == "ERR cycle"
+    expect send("rita", "DISOWNS acme labs\nOWNS labs acme") == "OK 4\nOK 5"
+    expect untimed(send("rita", "RECORDS 3"))
+      == "OK 2\nRECORD 4 rita DISOWNS acme labs\nRECORD 5 rita OWNS labs acme"
+  })
+}

@@ -13,6 +13,8 @@ pub fn parse(line: [u8]) -> Request {
   match text.words().list()[..] {
     ["PING"] => :ping
     ["COMPANY", name] => :enter(:company(company(name)))
+    ["OWNS", parent, subsidiary] => :enter(:owns(company(parent), company(subsidiary)))
+    ["DISOWNS", parent, subsidiary] => :enter(:disowns(company(parent), company(subsidiary)))
     ["RECORDS"] => :records(RecordId(0))
     ["RECORDS", after] => :records(RecordId(number(after)))
     [word, ..] if is_command(word) => fail Rejection.syntax
@@ -20,7 +22,7 @@ pub fn parse(line: [u8]) -> Request {
   }
 }
 
-fn is_command(word: Str) -> Bool { word is "PING" | "COMPANY" | "RECORDS" }
+fn is_command(word: Str) -> Bool { word is "PING" | "COMPANY" | "OWNS" | "DISOWNS" | "RECORDS" }
 
 fn number(word: Str) -> Int { word.parse_digits(10) else fail Rejection.syntax }
 fn parse_name(word: Str) -> Name { Name.of(word) else fail Rejection.syntax }

@@ -6,5 +6,10 @@ pub type Rejection =
   | syntax       // The command has the wrong arguments.
   | forbidden    // The command is for the other role.
   | exists       // That's on record already.
+  | missing      // There's no such record in force.
+  | no_company   // The company hasn't been added.
+  | owned        // The subsidiary has a parent already.
+  | cycle        // A company would own itself.
+  | limit        // It would go over one of the limits in README.md.
   | unavailable  // The store couldn't make the change, and nothing happened.
   | unconfirmed  // The disk failed, and the change may or may not have been saved.

@@ -19,5 +19,7 @@ fn record_line(id: RecordId, record: Record) -> Text {
 fn command_for(fact: Fact) -> Text {
   match fact {
     :company(company) => "COMPANY {company}"
+    :owns(parent, subsidiary) => "OWNS {parent} {subsidiary}"
+    :disowns(parent, subsidiary) => "DISOWNS {parent} {subsidiary}"
   }
 }
