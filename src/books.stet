@@ -2,18 +2,39 @@
 // for good. The other tables hold what's in force now, each row with the record that says so.
 import server/store
 import ./families { Families }
-import ./names { Company, Person, RecordId }
+import ./names { Company, Deal, Person, RecordId }
+import ./rejection { Rejection }
+
+const max_companies_per_deal = 20
+const max_deals_per_person = 100
+const max_coverage_per_person = 2_000
 
 pub type Fact =
   | company(Company)
   | owns(parent: Company, subsidiary: Company)
   | disowns(parent: Company, subsidiary: Company)
+  | deal(Deal, Company)    // The deal restricts this company. Its first such record opens it.
+  | advises(Person, Deal)  // A banker is on the deal's team.
+  | crossed(Person, Deal)  // A reviewer has brought someone in.
+  | closed(Deal)           // It has been announced or dropped, and restricts nobody any more.
+  | covers(Person, Company)
+  | uncovers(Person, Company)
 
 pub data Record { fact: Fact, by: Person, at: Moment }
+
+data DealFile { companies: Map<Company, RecordId> = Map(), is_closed: Bool = false }
+data InsiderIndexes { deal: store.Index<Deal> }
+
+InsiderIndexes is store.Indexes<(Person, Deal), RecordId> {
+  fn add_keys(edit self, key: (Person, Deal), _record: RecordId) { @deal.add(key.1) }
+}
 
 pub type Books {
   pub readonly records: store.Table<RecordId, Record> = store.Table(),
   pub readonly families: Families = Families.new(),
+  deals: store.Table<Deal, DealFile> = store.Table(),
+  insiders: store.Table<(Person, Deal), RecordId, store.InMemory, InsiderIndexes> = store.Table(),
+  coverage: store.Table<(Person, Company), RecordId> = store.Table(),
 }
 
 pub Books is store.Tables
@@ -27,8 +48,66 @@ pub fn Books.enter(edit self, take record: Record) -> RecordId {
     :company(company) => @families.add(company, id)
     :owns(parent, subsidiary) => @families.link(parent, subsidiary, id)
     :disowns(parent, subsidiary) => @families.unlink(parent, subsidiary)
+    :deal(deal, company) => @restrict(deal, company, id)
+    :advises(person, deal) | :crossed(person, deal) => @add_insider(person, deal, id)
+    :closed(deal) => @close(deal)
+    :covers(person, company) => @add_coverage(person, company, id)
+    :uncovers(person, company) => @remove_coverage(person, company)
   }
 
   @records.insert(id, record)
   id
+}
+
+// The records in force that say which deals someone knows of, and what they trade.
+pub fn Books.records_about(self, person: Person) -> List<RecordId> {
+  (@insiders.all().under(person).values() + @coverage.all().under(person).values()).sorted()
+}
+
+pub fn Books.record(self, id: RecordId) -> Record {
+  @records.get(id) else panic("a record is never removed")
+}
+
+// ## Deals
+
+fn Books.open_deal(self, deal: Deal) -> DealFile {
+  file = @deals.get(deal) else fail Rejection.no_deal
+  if file.is_closed { fail Rejection.closed }
+  file
+}
+
+fn Books.restrict(edit self, deal: Deal, company: Company, record: RecordId) {
+  @families.check_known(company)
+  var file = if @deals.has(deal) { @open_deal(deal) } else { DealFile {} }
+  if file.companies.has(company) { fail Rejection.exists }
+  if file.companies.size >= max_companies_per_deal { fail Rejection.limit }
+  file.companies[company] = record
+  @deals.put(deal, file)
+}
+
+fn Books.add_insider(edit self, person: Person, deal: Deal, record: RecordId) {
+  _ = @open_deal(deal)
+  if @insiders.has((person, deal)) { fail Rejection.exists }
+  if @insiders.count_under(person) >= max_deals_per_person { fail Rejection.limit }
+  @insiders.insert((person, deal), record)
+}
+
+// The deal's row stays, so that its name always means this deal.
+fn Books.close(edit self, deal: Deal) {
+  @deals.put(deal, DealFile { ..@open_deal(deal), is_closed: true })
+  for key in @insiders.all_with_key(it => it.deal, deal).keys() { @insiders.remove(key) }
+}
+
+// ## Coverage
+
+fn Books.add_coverage(edit self, person: Person, company: Company, record: RecordId) {
+  @families.check_known(company)
+  if @coverage.has((person, company)) { fail Rejection.exists }
+  if @coverage.count_under(person) >= max_coverage_per_person { fail Rejection.limit }
+  @coverage.insert((person, company), record)
+}
+
+fn Books.remove_coverage(edit self, person: Person, company: Company) {
+  if not @coverage.has((person, company)) { fail Rejection.missing }
+  @coverage.remove((person, company))
 }

@@ -50,3 +50,7 @@ pub fn Directory.authenticate(self, socket: net.Conn, token: Str) -> auth_thrott
     :try_later => :try_later
   }
 }
+
+pub fn Directory.check_is_staff(self, person: Person) {
+  if @roles.get(person) is not some(:staff) { fail Rejection.no_person }
+}

@@ -32,6 +32,13 @@ fn sign_in(names: [Str]) {
   }
 }
 
+// Has rita enter each of these records.
+fn enter(lines: [Str]) {
+  for line in lines {
+    expect send("rita", line).lines().last()?.starts_with("OK ") == true
+  }
+}
+
 // Leaves the times out of a listing.
 fn untimed(listing: Str) -> Text {
   lines =
@@ -77,7 +84,7 @@ test "only reviewers can enter or read records" {
   with_server(() => {
     sign_in(["ann", "rita"])
     expect send("rita", "COMPANY acme") == "OK 1"
-    for line in ["COMPANY acme", "COMPANY bolt", "RECORDS"] {
+    for line in ["COMPANY acme", "COMPANY bolt", "CROSS ann nothing", "RECORDS", "PERSON ann"] {
       expect send("ann", line) == "ERR forbidden"
     }
   })
@@ -106,5 +113,46 @@ test "a reviewer enters family trees, and a rejected record takes no number" {
     expect send("rita", "DISOWNS acme labs\nOWNS labs acme") == "OK 4\nOK 5"
     expect untimed(send("rita", "RECORDS 3"))
       == "OK 2\nRECORD 4 rita DISOWNS acme labs\nRECORD 5 rita OWNS labs acme"
+  })
+}
+
+test "a person's file has what they know and trade, until that ends" {
+  with_server(() => {
+    sign_in(["rita"])
+    enter(["COMPANY acme", "DEAL falcon acme", "DEAL owl acme"])
+    enter(["ADVISES ann owl", "COVERS ann acme", "CROSS ann falcon"])
+    expect untimed(send("rita", "PERSON ann")).lines() == [
+      "OK 3",
+      "RECORD 4 rita ADVISES ann owl",
+      "RECORD 5 rita COVERS ann acme",
+      "RECORD 6 rita CROSS ann falcon",
+    ]
+
+    enter(["CLOSE owl", "UNCOVERS ann acme"])
+    expect untimed(send("rita", "PERSON ann")) == "OK 1\nRECORD 6 rita CROSS ann falcon"
+  })
+}
+
+test "a record that is misspelled, repeated or about a closed deal is rejected" {
+  with_server(() => {
+    sign_in(["rita"])
+    enter(["COMPANY acme", "DEAL falcon acme", "ADVISES ann falcon", "COVERS bob acme"])
+    enter(["DEAL owl acme", "CLOSE owl"])
+    for (line, reason) in [
+      ("DEAL hawk acne", "no_company"),
+      ("COVERS bob acne", "no_company"),
+      ("COVERS bib acme", "no_person"),
+      ("CROSS ron falcon", "no_person"),
+      ("CROSS bob falkon", "no_deal"),
+      ("DEAL falcon acme", "exists"),
+      ("CROSS ann falcon", "exists"),
+      ("COVERS bob acme", "exists"),
+      ("UNCOVERS ann acme", "missing"),
+      ("DEAL owl acme", "closed"),
+      ("CROSS bob owl", "closed"),
+      ("CLOSE owl", "closed"),
+    ] {
+      expect send("rita", line) == "ERR {reason}"
+    }
   })
 }

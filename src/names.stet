@@ -6,6 +6,7 @@ pub type Name = Text where is_name(it)
 
 pub type Person = distinct Name
 pub type Company = distinct Name
+pub type Deal = distinct Name
 
 pub type RecordId = distinct Int  // These count from 1.
 

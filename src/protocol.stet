@@ -1,9 +1,9 @@
 // Parses a line into a request. README.md lists the commands.
 import ./books { Fact }
-import ./names { Company, Name, RecordId }
+import ./names { Company, Deal, Name, Person, RecordId }
 import ./rejection { Rejection }
 
-pub type Request = ping | enter(Fact) | records(after: RecordId)
+pub type Request = ping | enter(Fact) | records(after: RecordId) | person(Person)
 
 // Returns the token in a connection's first line.
 pub fn parse_login(line: [u8]) -> Text? { try (try line.utf8()).strip_prefix("LOGIN ") }
@@ -15,6 +15,13 @@ pub fn parse(line: [u8]) -> Request {
     ["COMPANY", name] => :enter(:company(company(name)))
     ["OWNS", parent, subsidiary] => :enter(:owns(company(parent), company(subsidiary)))
     ["DISOWNS", parent, subsidiary] => :enter(:disowns(company(parent), company(subsidiary)))
+    ["DEAL", name, target] => :enter(:deal(deal(name), company(target)))
+    ["ADVISES", who, name] => :enter(:advises(person(who), deal(name)))
+    ["CROSS", who, name] => :enter(:crossed(person(who), deal(name)))
+    ["CLOSE", name] => :enter(:closed(deal(name)))
+    ["COVERS", who, name] => :enter(:covers(person(who), company(name)))
+    ["UNCOVERS", who, name] => :enter(:uncovers(person(who), company(name)))
+    ["PERSON", who] => :person(person(who))
     ["RECORDS"] => :records(RecordId(0))
     ["RECORDS", after] => :records(RecordId(number(after)))
     [word, ..] if is_command(word) => fail Rejection.syntax
@@ -22,8 +29,13 @@ pub fn parse(line: [u8]) -> Request {
   }
 }
 
-fn is_command(word: Str) -> Bool { word is "PING" | "COMPANY" | "OWNS" | "DISOWNS" | "RECORDS" }
+fn is_command(word: Str) -> Bool {
+  word is "PING" | "COMPANY" | "OWNS" | "DISOWNS" | "DEAL" | "ADVISES" | "CROSS" | "CLOSE"
+    | "COVERS" | "UNCOVERS" | "PERSON" | "RECORDS"
+}
 
 fn number(word: Str) -> Int { word.parse_digits(10) else fail Rejection.syntax }
 fn parse_name(word: Str) -> Name { Name.of(word) else fail Rejection.syntax }
 fn company(word: Str) -> Company { Company(parse_name(word)) }
+fn deal(word: Str) -> Deal { Deal(parse_name(word)) }
+fn person(word: Str) -> Person { Person(parse_name(word)) }

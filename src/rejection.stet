@@ -8,6 +8,9 @@ pub type Rejection =
   | exists       // That's on record already.
   | missing      // There's no such record in force.
   | no_company   // The company hasn't been added.
+  | no_person    // Nobody on the staff has that name.
+  | no_deal      // There's no deal by that name.
+  | closed       // The deal has been closed.
   | owned        // The subsidiary has a parent already.
   | cycle        // A company would own itself.
   | limit        // It would go over one of the limits in README.md.

@@ -22,7 +22,7 @@ pub fn handle_connection(edit connection: listener.Connection, directory: Direct
   loop {
     connection.mark_idle()  // A shutdown doesn't wait for a connection that is between requests.
     line = connection.read_line(max_line_size)
-    reply = commands.run(user, protocol.parse(line)) catch reason { "ERR {reason.name}" }
+    reply = commands.run(directory, user, protocol.parse(line)) catch reason { "ERR {reason.name}" }
     connection.send("{reply}\n")
   }
 }
