@@ -4,6 +4,7 @@ import server/store
 import ./families { Families }
 import ./names { Company, Deal, Person, RecordId }
 import ./rejection { Rejection }
+import ./wall { Duty, Secret, Verdict }
 
 const max_companies_per_deal = 20
 const max_deals_per_person = 100
@@ -68,7 +69,74 @@ pub fn Books.record(self, id: RecordId) -> Record {
   @records.get(id) else panic("a record is never removed")
 }
 
+// ## Judging
+
+// `grounds` are the records that call for the verdict, in order. A free call needs none.
+pub data Judgment { verdict: Verdict, grounds: List<RecordId> }
+
+pub fn Books.judge(self, people: [Person]) -> Judgment {
+  secrets = @secrets_among(people)
+  if secrets.is_empty() { return Judgment { verdict: :free, grounds: [] } }
+  duties = @duties_among(people)
+  verdict = wall.judge(secrets, duties)
+  Judgment { verdict, grounds: @grounds_for(verdict, secrets, duties) }
+}
+
+fn Books.secrets_among(self, people: [Person]) -> List<Secret> {
+  var deals = Set<Deal>()
+  for person in people {
+    for (_, deal) in @insiders.all().under(person).keys() { deals.add(deal) }
+  }
+
+  var secrets = List<Secret>()
+  for deal in deals {
+    insiders = people.filter(person => @insiders.has((person, deal)))
+    for company, _ in @deal_file(deal).companies {
+      secrets.push(Secret { deal, lineage: @families.lineage(company), insiders })
+    }
+  }
+
+  secrets
+}
+
+fn Books.duties_among(self, people: [Person]) -> List<Duty> {
+  var duties = List<Duty>()
+  for trader in people {
+    for (_, company) in @coverage.all().under(trader).keys() {
+      duties.push(Duty { trader, lineage: @families.lineage(company) })
+    }
+  }
+
+  duties
+}
+
+fn Books.grounds_for(self, verdict: Verdict, secrets: [Secret], duties: [Duty]) -> List<RecordId> {
+  if verdict is :free { return [] }
+  var grounds = Set<RecordId>()
+  for secret in secrets {
+    clashes = duties.filter(duty => wall.weigh(secret, duty) == verdict)
+    if clashes.is_empty() { continue }
+
+    grounds.add(in_force(@deal_file(secret.deal).companies.get(secret.lineage[0])))
+    for insider in secret.insiders { grounds.add(in_force(@insiders.get((insider, secret.deal)))) }
+    for duty in clashes {
+      grounds.add(in_force(@coverage.get((duty.trader, duty.lineage[0]))))
+      grounds.extend(@families.links_between(secret.lineage, duty.lineage))
+    }
+  }
+
+  grounds.keys().sorted()
+}
+
+fn in_force(record: RecordId?) -> RecordId {
+  record else panic("secrets and duties come from records that are in force")
+}
+
 // ## Deals
+
+fn Books.deal_file(self, deal: Deal) -> DealFile {
+  @deals.get(deal) else panic("an insider's deal is on record")
+}
 
 fn Books.open_deal(self, deal: Deal) -> DealFile {
   file = @deals.get(deal) else fail Rejection.no_deal

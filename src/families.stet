@@ -39,6 +39,12 @@ pub fn Families.lineage(self, company: Company) -> Lineage {
   line
 }
 
+// The ownership records on the path between two companies of one family.
+pub fn Families.links_between(self, first: Lineage, second: Lineage) -> List<RecordId> {
+  below_fork = first.filter(it => not second.has(it)) + second.filter(it => not first.has(it))
+  below_fork.map(company => @owners.get(company)?.record else panic("they're in one family"))
+}
+
 // A misspelled company would match nothing, and so escape the wall. So each has to be added first.
 pub fn Families.check_known(self, company: Company) {
   if not @companies.has(company) { fail Rejection.no_company }
