@@ -1,11 +1,13 @@
 // Carries out a signed-in user's request, and words the reply.
-import ./books { Record }
-import ./directory { Directory, User }
+import ./attendance { Visit }
+import ./directory { Directory }
 import ./protocol { Request }
+import ./relay
 import ./reports
-import ./state { change, database }
+import ./state { database }
 
-pub fn run(directory: Directory, user: User, request: Request) -> Text {
+pub fn run(directory: Directory, visit: Visit, request: Request) -> Text {
+  user = visit.user
   match request {
     :ping => "OK"
     :enter(fact) => {
@@ -14,8 +16,7 @@ pub fn run(directory: Directory, user: User, request: Request) -> Text {
         directory.check_is_staff(person)
       }
 
-      id = change((state, now) => state.books.enter(Record { fact, by: reviewer.name, at: now }))
-      "OK {id}"
+      "OK {visit.act((state, now) => relay.enter(edit state, reviewer, fact, now))}"
     }
     :records(after) => listing(reports.records(database.state(), user.as_reviewer(), after))
     :person(person) => listing(reports.about(database.state(), user.as_reviewer(), person))

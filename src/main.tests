@@ -1,5 +1,7 @@
 // These tests run the real main on a simulated network, disk and clock.
-import server/scenarios { checkpoint, power_loss, run_command, start, write_bytes, write_file }
+import server/scenarios {
+  checkpoint, power_loss, run_command, send_sigterm, start, wait, write_bytes, write_file,
+}
 
 with scenarios
 
@@ -23,6 +25,10 @@ fn with_server(scenario: fn()) {
 // Sends a line on the named connection, which stays open, and returns what arrives.
 fn send(connection: Str, line: Str) -> Text {
   write_bytes(connection, "{line}\n", 10s).bytes().utf8_lossy().trim_end()
+}
+
+fn receive(connection: Str) -> Text {
+  write_bytes(connection, "", 1s).bytes().utf8_lossy().trim_end()
 }
 
 // Each person gets a connection that's named after them.
@@ -154,5 +160,36 @@ test "a record that is misspelled, repeated or about a closed deal is rejected" 
     ] {
       expect send("rita", line) == "ERR {reason}"
     }
+  })
+}
+
+test "signing in again ends the earlier session, and not the new one" {
+  with_server(() => {
+    sign_in(["rita"])
+    expect send("laptop", "LOGIN {token("rita")}") == "OK rita reviewer"
+    goodbye = write_bytes("rita", "", 1s)
+    expect goodbye.bytes() == "* BYE replaced\n" and goodbye.is_closed()
+    wait(10s)
+    expect send("laptop", "COMPANY acme") == "OK 1"
+  })
+}
+
+test "a client has 30 seconds to sign in, and may then stay silent" {
+  with_server(() => {
+    sign_in(["ann"])
+    expect receive("stranger") == ""
+    wait(5m)
+    expect receive("stranger") == "* BYE idle"
+    expect send("ann", "PING") == "OK"
+  })
+}
+
+test "a shutdown says goodbye, and doesn't wait for a silent client" {
+  with_server(() => {
+    sign_in(["ann"])
+    since = checkpoint()
+    send_sigterm()
+    expect since.exit_codes() == [0]
+    expect receive("ann") == "* BYE shutdown"
   })
 }

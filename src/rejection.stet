@@ -14,5 +14,6 @@ pub type Rejection =
   | owned        // The subsidiary has a parent already.
   | cycle        // A company would own itself.
   | limit        // It would go over one of the limits in README.md.
+  | replaced     // The user has signed in again somewhere else.
   | unavailable  // The store couldn't make the change, and nothing happened.
   | unconfirmed  // The disk failed, and the change may or may not have been saved.

@@ -5,8 +5,9 @@ import server/saved_state
 import server/store
 import ./books { Books }
 import ./rejection { Rejection }
+import ./sessions { Sessions }
 
-pub type State { pub books: Books = Books.new() }
+pub type State { pub books: Books = Books.new(), pub sessions: Sessions = Sessions.new() }
 
 pub State is store.Tables
 
@@ -21,14 +22,15 @@ pub State is saved_state.Stored {
 }
 
 // Runs `apply` on a draft of the State, and waits until its edits are on disk. If it fails, they're
-// discarded.
+// discarded. An urgent change may use the room that's held back when memory or the disk is full.
 pub fn change<T: Copy + Owned>(
   apply: pure fn(edit State, Moment) -> T fails Rejection uses nothing,
+  is_urgent: Bool = false,
 ) -> T fails Rejection {
-  database.change(
-    rules.no_caller(),
-    (state, tx) => apply(edit state, tx.now),
-  ) catch error.Error(e) {
+  database.change(rules.no_caller(), (state, tx) => {
+    if is_urgent { tx.allow_when_full() }
+    apply(edit state, tx.now)
+  }) catch error.Error(e) {
     fail if e.had_no_effect() { Rejection.unavailable } else { Rejection.unconfirmed }
   }
 }

@@ -1,9 +1,12 @@
 // Handles one connection: it signs the client in, and then answers each line.
 import net
 import server/listener
+import ./attendance
 import ./commands
 import ./directory { Directory, User }
 import ./protocol
+import ./sessions { Session }
+import ./state { database }
 
 const max_line_size = 4_096
 
@@ -17,14 +20,26 @@ pub const options: listener.Options = listener.Options {
 
 pub fn handle_connection(edit connection: listener.Connection, directory: Directory) {
   user = authenticate(edit connection, directory) else return
+  visit = attendance.arrive(user) catch _ { return connection.send("ERR unavailable\n") }
   connection.send("OK {user.name} {user.role.name}\n")
   connection.idle_timeout = forever  // A user may only listen. TCP keepalive drops a dead one.
-  loop {
-    connection.mark_idle()  // A shutdown doesn't wait for a connection that is between requests.
-    line = connection.read_line(max_line_size)
-    reply = commands.run(directory, user, protocol.parse(line)) catch reason { "ERR {reason.name}" }
+  while database.state().sessions.is_current(visit.session) {
+    line = read_line_or_news(edit connection, visit.session) else continue
+    reply = commands.run(directory, visit, protocol.parse(line)) catch e { "ERR {e.name}" }
     connection.send("{reply}\n")
   }
+
+  connection.send("* BYE replaced\n")
+}
+
+// Returns none if the session ends before a line arrives.
+fn read_line_or_news(edit connection: listener.Connection, session: Session) -> List<u8>? {
+  news = database.watch(state => not state.sessions.is_current(session)) catch _ {
+    fail listener.EndReason.aborted
+  }
+
+  connection.mark_idle()  // A shutdown doesn't wait for a connection that is between requests.
+  connection.read_line_or(max_line_size, news.key, () => news.is_due())
 }
 
 // A client has one try, since one that gets it wrong may be speaking another protocol.

@@ -1,0 +1,74 @@
+// Keeps the State's sessions in step with the connections that are really open.
+//
+// While the disk is failing, the store takes no change, and so can't be told that someone has gone.
+// Departures are therefore noted here first, and no command runs until the store has them all.
+// Otherwise a line could cross on the word of a chaperone who is no longer there.
+import tasks
+import ./directory { User }
+import ./rejection { Rejection }
+import ./relay
+import ./sessions { Session }
+import ./state { change, State }
+
+pub shared port Attendance = Register { new_session_number, note_departure, departures, forget }
+
+pub type Register { sessions_begun: Int = 0, unsettled: List<Session> = [] }
+
+pub fn Register.new() -> Register { Register {} }
+
+fn Register.new_session_number(edit self) -> Int {
+  @sessions_begun += 1
+  @sessions_begun
+}
+
+fn Register.note_departure(edit self, session: Session) { @unsettled.push(session) }
+fn Register.departures(self) -> List<Session> { @unsettled }
+fn Register.forget(edit self, settled: [Session]) { @unsettled.retain(it => not settled.has(it)) }
+
+// However a connection ends, even in a panic, its Visit is dropped, and that signs it out.
+pub unique type Visit { pub readonly user: User, pub readonly session: Session }
+  cleanup depart(session)
+
+pub fn arrive(user: User) -> Visit {
+  session = Session { person: user.name, number: Attendance.new_session_number() }
+  visit = Visit { user, session }
+  change(
+    is_urgent: user.role is :reviewer,
+    (state, _) => relay.sign_in(edit state, session, user.role),
+  )
+  visit
+}
+
+// Makes a change on behalf of this visit, if it's still signed in.
+pub fn Visit.act<T: Copy + Owned>(
+  self,
+  apply: pure fn(edit State, Moment) -> T fails Rejection uses nothing,
+) -> T fails Rejection {
+  settle_departures() catch _ { fail Rejection.unavailable }
+  session = @session
+  change(is_urgent: @user.role is :reviewer, (state, now) => {
+    if not state.sessions.is_current(session) { fail Rejection.replaced }
+    apply(edit state, now)
+  })
+}
+
+fn depart(session: Session) {
+  Attendance.note_departure(session)
+  loop {
+    settle_departures() catch _ {
+      if tasks.sleep(1s) is :woke { continue }
+    }
+
+    return
+  }
+}
+
+fn settle_departures() {
+  departed = Attendance.departures()
+  if departed.is_empty() { return }
+  change(is_urgent: true, (state, _) => {
+    for session in departed { relay.sign_out(edit state, session) }
+  })
+
+  Attendance.forget(departed)
+}
