@@ -4,6 +4,7 @@
 // Departures are therefore noted here first, and no command runs until the store has them all.
 // Otherwise a line could cross on the word of a chaperone who is no longer there.
 import tasks
+import server/marks
 import ./directory { User }
 import ./rejection { Rejection }
 import ./relay
@@ -42,7 +43,7 @@ pub fn arrive(user: User) -> Visit {
 // Makes a change on behalf of this visit, if it's still signed in.
 pub fn Visit.act<T: Copy + Owned>(
   self,
-  apply: pure fn(edit State, Moment) -> T fails Rejection uses nothing,
+  apply: pure fn(edit State, Moment) -> T fails Rejection allowing marks.Rows,
 ) -> T fails Rejection {
   settle_departures() catch _ { fail Rejection.unavailable }
   session = @session

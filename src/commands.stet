@@ -1,15 +1,26 @@
 // Carries out a signed-in user's request, and words the reply.
+import server/rate
 import ./attendance { Visit }
 import ./directory { Directory }
+import ./names { Person }
 import ./protocol { Request }
+import ./rejection { Rejection }
 import ./relay
 import ./reports
 import ./state { database }
+
+// Each call is saved for good, and calling around is how someone would fish for deals.
+const call_pace = rate.Rate { name: "calls", n: 60, per: 1m }
 
 pub fn run(directory: Directory, visit: Visit, request: Request) -> Text {
   user = visit.user
   match request {
     :ping => "OK"
+    :call(callees) => place_call(directory, visit, callees)
+    :leave(call) => {
+      visit.act((state, _) => relay.leave(edit state, user.name, call))
+      "OK"
+    }
     :enter(fact) => {
       reviewer = user.as_reviewer()
       if fact is :advises(person, _) | :crossed(person, _) | :covers(person, _) {
@@ -20,6 +31,17 @@ pub fn run(directory: Directory, visit: Visit, request: Request) -> Text {
     }
     :records(after) => listing(reports.records(database.state(), user.as_reviewer(), after))
     :person(person) => listing(reports.about(database.state(), user.as_reviewer(), person))
+  }
+}
+
+fn place_call(directory: Directory, visit: Visit, callees: [Person]) -> Text {
+  caller = visit.user.name
+  if visit.user.role is not :staff { fail Rejection.forbidden }
+  for callee in callees { directory.check_is_staff(callee) }
+  if not rate.spend(call_pace, "{caller}", 1) { fail Rejection.too_fast }
+  match visit.act((state, now) => relay.place_call(edit state, caller, callees, now)) {
+    :connected(call, status) => "OK {call} {status.name}"
+    :refused(call) => "ERR refused {call}"
   }
 }
 

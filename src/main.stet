@@ -8,6 +8,7 @@ import system
 import tasks
 import server/listener
 import server/saved_state
+import server/saved_state_disk
 import ./attendance { Attendance, Register }
 import ./directory { Directory }
 import ./state { database }
@@ -38,8 +39,7 @@ fn main() {
   options = cli.read<Options>("wall")
   people = directory.load(options.people.path())
   data: Path = options.data?.path() else "data"
-  with saved_state.Store = database.open_in(data, saved_state.Options {}),
-      Attendance = Register.new() {
+  with saved_state.Store = saved_state_disk.open_in(database, data), Attendance = Register.new() {
     database.upkeep().run(() => run_listener(options.listen, people))
   }
 }

@@ -1,6 +1,6 @@
 // These tests run the real main on a simulated network, disk and clock.
 import server/scenarios {
-  checkpoint, power_loss, run_command, send_sigterm, start, wait, write_bytes, write_file,
+  checkpoint, close, power_loss, run_command, send_sigterm, start, wait, write_bytes, write_file,
 }
 
 with scenarios
@@ -191,5 +191,69 @@ test "a shutdown says goodbye, and doesn't wait for a silent client" {
     send_sigterm()
     expect since.exit_codes() == [0]
     expect receive("ann") == "* BYE shutdown"
+  })
+}
+
+// ## Calls
+
+// Ann advises on a deal about labs. Bob trades its subsidiary, and cat its parent. Dan does
+// neither.
+fn with_bank(scenario: fn()) {
+  with_server(() => {
+    sign_in(["rita", "ann", "bob", "cat", "dan"])
+    enter(["COMPANY acme", "COMPANY labs", "COMPANY chips", "OWNS acme labs", "OWNS labs chips"])
+    enter(["DEAL falcon labs", "ADVISES ann falcon", "COVERS bob chips", "COVERS cat acme"])
+    scenario()
+  })
+}
+
+test "a call is connected, waits for a chaperone or is refused" {
+  with_bank(() => {
+    expect send("ann", "CALL dan") == "* ROOM 1 open ann dan\nOK 1 open"
+    expect receive("dan") == "* ROOM 1 open ann dan"
+    expect send("cat", "CALL ann") == "* ROOM 2 waiting cat ann\nOK 2 waiting"
+    expect receive("ann") == "* ROOM 2 waiting cat ann"
+
+    expect send("ann", "CALL bob") == "ERR refused 3"
+    expect send("bob", "CALL dan ann") == "ERR refused 4"
+    for name in ["ann", "bob", "dan"] { expect receive(name) == "" }
+  })
+}
+
+test "a call needs different people on the staff, who are signed in" {
+  with_bank(() => {
+    close("bob")
+    wait(1s)
+    expect send("ann", "CALL bob") == "ERR offline"
+    for line in ["CALL", "CALL ann", "CALL dan dan"] { expect send("ann", line) == "ERR syntax" }
+    for line in ["CALL zed", "CALL rita"] { expect send("ann", line) == "ERR no_person" }
+    expect send("rita", "CALL ann") == "ERR forbidden"
+  })
+}
+
+test "a room closes when one person is left, and a call's number is never used again" {
+  with_bank(() => {
+    expect send("bob", "CALL cat dan").ends_with("OK 1 open")
+    expect send("ann", "LEAVE 1") == "ERR missing"
+    expect send("bob", "LEAVE 1") == "OK"
+    close("cat")
+    wait(1s)
+    expect receive("dan") == "* ROOM 1 open bob cat dan\n* ROOM 1 open cat dan\n* CLOSED 1"
+    expect send("dan", "LEAVE 1") == "ERR missing"
+
+    power_loss()
+    start([])
+    for name in ["ann", "bob"] { close(name) }
+    sign_in(["ann", "bob"])
+    expect send("ann", "CALL bob") == "ERR refused 2"
+  })
+}
+
+test "calls are paced, and a caller has at most 100 rooms open" {
+  with_bank(() => {
+    expect send("bob", "CALL dan\n".repeat(60) + "CALL dan").ends_with("OK 60 open\nERR too_fast")
+    wait(2m)
+    expect send("bob", "CALL dan\n".repeat(40) + "CALL dan").ends_with("OK 100 open\nERR limit")
+    expect send("dan", "CALL bob").ends_with("OK 101 open")
   })
 }

@@ -8,7 +8,11 @@ pub type Person = distinct Name
 pub type Company = distinct Name
 pub type Deal = distinct Name
 
-pub type RecordId = distinct Int  // These count from 1.
+// Both kinds of number count from 1. A call's room has the call's number.
+pub type RecordId = distinct Int
+pub type CallId = distinct Int
+
+pub fn join(people: [Person]) -> Text { people.map(person => "{person}").join(" ") }
 
 fn is_name(text: Str) -> Bool {
   1 <= text.size <= 32 and text.bytes.all(c => c is 'a'..='z' | '0'..='9' | '-' | '.')

@@ -1,17 +1,26 @@
 // Parses a line into a request. README.md lists the commands.
 import ./books { Fact }
-import ./names { Company, Deal, Name, Person, RecordId }
+import ./names { CallId, Company, Deal, Name, Person, RecordId }
 import ./rejection { Rejection }
 
-pub type Request = ping | enter(Fact) | records(after: RecordId) | person(Person)
+pub type Request =
+  | ping
+  | call(List<Person>)
+  | leave(CallId)
+  | enter(Fact)
+  | records(after: RecordId)
+  | person(Person)
 
 // Returns the token in a connection's first line.
 pub fn parse_login(line: [u8]) -> Text? { try (try line.utf8()).strip_prefix("LOGIN ") }
 
 pub fn parse(line: [u8]) -> Request {
   text = line.utf8() else fail Rejection.syntax
-  match text.words().list()[..] {
+  words = text.words().list()
+  match words[..] {
     ["PING"] => :ping
+    ["CALL", _, ..] => :call(words[1..].map(who => person(who)))
+    ["LEAVE", room] => :leave(CallId(number(room)))
     ["COMPANY", name] => :enter(:company(company(name)))
     ["OWNS", parent, subsidiary] => :enter(:owns(company(parent), company(subsidiary)))
     ["DISOWNS", parent, subsidiary] => :enter(:disowns(company(parent), company(subsidiary)))
@@ -30,8 +39,8 @@ pub fn parse(line: [u8]) -> Request {
 }
 
 fn is_command(word: Str) -> Bool {
-  word is "PING" | "COMPANY" | "OWNS" | "DISOWNS" | "DEAL" | "ADVISES" | "CROSS" | "CLOSE"
-    | "COVERS" | "UNCOVERS" | "PERSON" | "RECORDS"
+  word is "PING" | "CALL" | "LEAVE" | "COMPANY" | "OWNS" | "DISOWNS" | "DEAL" | "ADVISES" | "CROSS"
+    | "CLOSE" | "COVERS" | "UNCOVERS" | "PERSON" | "RECORDS"
 }
 
 fn number(word: Str) -> Int { word.parse_digits(10) else fail Rejection.syntax }

@@ -6,7 +6,7 @@ pub type Rejection =
   | syntax       // The command has the wrong arguments.
   | forbidden    // The command is for the other role.
   | exists       // That's on record already.
-  | missing      // There's no such record in force.
+  | missing      // There's no such record in force, or no such room for this user.
   | no_company   // The company hasn't been added.
   | no_person    // Nobody on the staff has that name.
   | no_deal      // There's no deal by that name.
@@ -14,6 +14,9 @@ pub type Rejection =
   | owned        // The subsidiary has a parent already.
   | cycle        // A company would own itself.
   | limit        // It would go over one of the limits in README.md.
+  | offline      // Someone who was called isn't signed in.
+  | slow         // Someone is too far behind with what they've been sent.
+  | too_fast     // The user has made too many calls in the last minute.
   | replaced     // The user has signed in again somewhere else.
   | unavailable  // The store couldn't make the change, and nothing happened.
   | unconfirmed  // The disk failed, and the change may or may not have been saved.

@@ -1,10 +1,17 @@
 // What the relay does at each event. Every function edits a draft of the State, which is discarded
 // if it fails, so none has to undo its earlier edits.
 import ./books { Fact, Record }
+import ./decisions { Decision }
 import ./directory { Reviewer, Role }
-import ./names { Person, RecordId }
+import ./names { CallId, Person, RecordId }
+import ./notices { Status }
+import ./rejection { Rejection }
+import ./rooms { Room }
 import ./sessions { Session }
 import ./state { State }
+
+const max_room_size = 10
+const max_rooms_per_caller = 100
 
 // ## Sessions
 
@@ -18,10 +25,65 @@ pub fn sign_out(edit state: State, session: Session) {
   if state.sessions.is_current(session) { remove_person(edit state, session.person) }
 }
 
-fn remove_person(edit state: State, person: Person) { state.sessions.end(person) }
+fn remove_person(edit state: State, person: Person) {
+  for call in rooms_of(state, person) { leave(edit state, person, call) }
+  state.sessions.end(person)
+}
 
 // ## Records
 
 pub fn enter(edit state: State, reviewer: Reviewer, fact: Fact, now: Moment) -> RecordId {
   state.books.enter(Record { fact, by: reviewer.name, at: now })
+}
+
+// ## Rooms
+
+// All that a caller learns of the decision.
+pub type Answer = connected(CallId, Status) | refused(CallId)
+
+pub fn place_call(edit state: State, caller: Person, callees: [Person], now: Moment) -> Answer {
+  members = [caller] + callees
+  if members.size > max_room_size { fail Rejection.limit }
+  if Set.of(members).size < members.size { fail Rejection.syntax }
+  if state.rooms.count_by(it => it.caller, caller) >= max_rooms_per_caller { fail Rejection.limit }
+  for callee in callees { state.sessions.check_reachable(callee) }
+
+  judgment = state.books.judge(members)
+  call = state.decisions.add_call(Decision { at: now, cause: :call, people: members, judgment })
+  room = rooms.open(caller, members, judgment) else return :refused(call)
+  update_room(edit state, call, room)
+  :connected(call, room.status())
+}
+
+pub fn leave(edit state: State, person: Person, call: CallId) {
+  var room = room_with(state, person, call)
+  room.remove(person)
+  if room.members.size < 2 {
+    close_room(edit state, call, room)
+  } else {
+    update_room(edit state, call, room)
+  }
+}
+
+fn rooms_of(state: State, person: Person) -> List<CallId> {
+  state.rooms.all_with_key(it => it.occupant, person).keys()
+}
+
+// To an outsider, a room looks the same as one that doesn't exist.
+fn room_with(state: State, person: Person, call: CallId) -> Room {
+  room = state.rooms.get(call) else fail Rejection.missing
+  if not room.members.has(person) { fail Rejection.missing }
+  room
+}
+
+// Saves a room, and tells those in it if they'd see a difference.
+fn update_room(edit state: State, call: CallId, room: Room) {
+  notice = room.notice(call)
+  if state.rooms.get(call)?.notice(call) != notice { state.sessions.tell(room.members, notice) }
+  state.rooms.put(call, room)
+}
+
+fn close_room(edit state: State, call: CallId, room: Room) {
+  state.rooms.remove(call)
+  state.sessions.tell(room.members, :closed(call))
 }

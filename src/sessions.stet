@@ -1,14 +1,22 @@
-// Who is signed in. None of this is saved, since a restart ends every connection.
+// Who is signed in, and the notices that they have yet to be sent. None of this is saved, since a
+// restart ends every connection.
 import server/store
 import ./directory { Role }
 import ./names { Person }
+import ./notices { Notice }
+import ./rejection { Rejection }
+
+const max_backlog = 1_000
 
 // One sign-in. The number tells it from the same person's earlier and later ones.
 pub data Session { person: Person, number: Int }
 
-data Presence { number: Int, role: Role }
+data Presence { number: Int, role: Role, notices_posted: Int = 0 }
 
-pub type Sessions { present: store.Table<Person, Presence, store.Unsaved> = store.Table() }
+pub type Sessions {
+  present: store.Table<Person, Presence, store.Unsaved> = store.Table(),
+  outboxes: store.Table<(Person, Int), Notice, store.Unsaved> = store.Table(),
+}
 
 pub Sessions is store.Tables
 
@@ -22,4 +30,41 @@ pub fn Sessions.begin(edit self, session: Session, role: Role) {
   @present.insert(session.person, Presence { number: session.number, role })
 }
 
-pub fn Sessions.end(edit self, person: Person) { @present.remove(person) }
+pub fn Sessions.end(edit self, person: Person) {
+  @present.remove(person)
+  _ = @outboxes.remove_range(:under(person))
+}
+
+// No notice is ever dropped. Instead, staff can't add to the outbox of someone who is far behind.
+pub fn Sessions.check_reachable(self, person: Person) {
+  if not @present.has(person) { fail Rejection.offline }
+  if @outboxes.count_under(person) >= max_backlog { fail Rejection.slow }
+}
+
+// ## Outboxes
+
+pub fn Sessions.tell(edit self, people: [Person], notice: Notice) {
+  for person in people {
+    var presence = @present.get(person) else panic("only those who are signed in are told anything")
+    presence.notices_posted += 1
+    @outboxes.insert((person, presence.notices_posted), notice)
+    @present.put(person, presence)
+  }
+}
+
+// Whether the session has ended, or has been posted more than `sent` notices.
+pub fn Sessions.has_news(self, session: Session, sent: Int) -> Bool {
+  presence = @present.get(session.person) else return true
+  presence.number != session.number or presence.notices_posted > sent
+}
+
+// The notices that follow a session's first `sent`, or none if it has ended.
+pub fn Sessions.unsent(self, session: Session, sent: Int) -> List<Notice>? {
+  if not @is_current(session) { return none }
+  @outboxes.all().under(session.person).after((session.person, sent)).values()
+}
+
+pub fn Sessions.discard_sent(edit self, session: Session, sent: Int) {
+  if not @is_current(session) { return }
+  _ = @outboxes.remove_range(:between((session.person, 0), (session.person, sent + 1)))
+}

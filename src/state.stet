@@ -1,13 +1,33 @@
 // Everything that the connections share, and the rules that every change to it has to follow.
 import error
+import server/marks
 import server/rules
 import server/saved_state
 import server/store
 import ./books { Books }
+import ./decisions { Decisions }
+import ./names { CallId, Person }
 import ./rejection { Rejection }
+import ./rooms { Room }
 import ./sessions { Sessions }
 
-pub type State { pub books: Books = Books.new(), pub sessions: Sessions = Sessions.new() }
+pub data RoomIndexes { occupant: store.Index<Person>, caller: store.Index<Person> }
+
+pub RoomIndexes is store.Indexes<CallId, Room> {
+  fn add_keys(edit self, _call: CallId, room: Room) {
+    for person in room.members { @occupant.add(person) }
+    @caller.add(room.caller)
+  }
+}
+
+// The rooms aren't saved, but they're in the store so that one change covers both a new record and
+// all that follows from it. No line can slip in between the two.
+pub type State {
+  pub books: Books = Books.new(),
+  pub decisions: Decisions = Decisions.new(),
+  pub sessions: Sessions = Sessions.new(),
+  pub rooms: store.Table<CallId, Room, store.Unsaved, RoomIndexes> = store.Table(),
+}
 
 pub State is store.Tables
 
@@ -18,13 +38,16 @@ pub State is saved_state.Stored {
   fn rules(before: State, after: State, edit tx: saved_state.Tx) {
     records_are_fixed = after.books.records.all_old_rows(before.books.records, _ => false)
     tx.guard_rule("a record is never changed or removed", records_are_fixed)
+
+    decisions_are_fixed = after.decisions.log.all_old_rows(before.decisions.log, _ => false)
+    tx.guard_rule("a decision is never changed or removed", decisions_are_fixed)
   }
 }
 
 // Runs `apply` on a draft of the State, and waits until its edits are on disk. If it fails, they're
 // discarded. An urgent change may use the room that's held back when memory or the disk is full.
 pub fn change<T: Copy + Owned>(
-  apply: pure fn(edit State, Moment) -> T fails Rejection uses nothing,
+  apply: pure fn(edit State, Moment) -> T fails Rejection allowing marks.Rows,
   is_urgent: Bool = false,
 ) -> T fails Rejection {
   database.change(rules.no_caller(), (state, tx) => {

@@ -6,7 +6,7 @@ import ./commands
 import ./directory { Directory, User }
 import ./protocol
 import ./sessions { Session }
-import ./state { database }
+import ./state { change, database }
 
 const max_line_size = 4_096
 
@@ -14,6 +14,7 @@ pub const options: listener.Options = listener.Options {
   idle_timeout: 30s,  // This is the time to sign in.
   read_timeout: 30s,
   request_read_timeout: 30s,
+  write_timeout: 30s,
   shutdown_timeout: 4s,
   files_per_connection: 0,
 }
@@ -23,18 +24,39 @@ pub fn handle_connection(edit connection: listener.Connection, directory: Direct
   visit = attendance.arrive(user) catch _ { return connection.send("ERR unavailable\n") }
   connection.send("OK {user.name} {user.role.name}\n")
   connection.idle_timeout = forever  // A user may only listen. TCP keepalive drops a dead one.
-  while database.state().sessions.is_current(visit.session) {
-    line = read_line_or_news(edit connection, visit.session) else continue
+  var sent = 0
+  while send_notices(edit connection, visit.session, edit sent) {
+    line = read_line_or_news(edit connection, visit.session, sent) else continue
     reply = commands.run(directory, visit, protocol.parse(line)) catch e { "ERR {e.name}" }
+
+    // The notices go first, so that none from before a reply can seem to contradict it.
+    _ = send_notices(edit connection, visit.session, edit sent)
     connection.send("{reply}\n")
   }
 
   connection.send("* BYE replaced\n")
 }
 
-// Returns none if the session ends before a line arrives.
-fn read_line_or_news(edit connection: listener.Connection, session: Session) -> List<u8>? {
-  news = database.watch(state => not state.sessions.is_current(session)) catch _ {
+// `sent` counts the notices that this session has been sent. Returns false if it has ended.
+fn send_notices(edit connection: listener.Connection, session: Session, edit sent: Int) -> Bool {
+  notices = database.state().sessions.unsent(session, sent) else return false
+  if notices.is_empty() { return true }
+  for notice in notices { connection.send("* {notice.words()}\n") }
+  connection.flush()
+  sent += notices.size
+
+  // If the store is down, they're discarded along with the next ones.
+  change(is_urgent: true, (state, _) => state.sessions.discard_sent(session, sent)) catch _ {}
+  true
+}
+
+// Returns none if a notice comes, or the session ends, before a line arrives.
+fn read_line_or_news(
+  edit connection: listener.Connection,
+  session: Session,
+  sent: Int,
+) -> List<u8>? {
+  news = database.watch(state => state.sessions.has_news(session, sent)) catch _ {
     fail listener.EndReason.aborted
   }
 
