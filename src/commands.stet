@@ -17,6 +17,15 @@ pub fn run(directory: Directory, visit: Visit, request: Request) -> Text {
   match request {
     :ping => "OK"
     :call(callees) => place_call(directory, visit, callees)
+    :say(call, line) => {
+      visit.act((state, _) => relay.say(edit state, user.name, call, line))
+      "OK"
+    }
+    :join(call) => {
+      reviewer = user.as_reviewer()
+      visit.act((state, _) => relay.join(edit state, reviewer, call))
+      "OK"
+    }
     :leave(call) => {
       visit.act((state, _) => relay.leave(edit state, user.name, call))
       "OK"
@@ -40,7 +49,7 @@ fn place_call(directory: Directory, visit: Visit, callees: [Person]) -> Text {
   for callee in callees { directory.check_is_staff(callee) }
   if not rate.spend(call_pace, "{caller}", 1) { fail Rejection.too_fast }
   match visit.act((state, now) => relay.place_call(edit state, caller, callees, now)) {
-    :connected(call, status) => "OK {call} {status.name}"
+    :connected(call, status) => "OK {call} {status.words()}"
     :refused(call) => "ERR refused {call}"
   }
 }

@@ -1,6 +1,7 @@
 // These tests run the real main on a simulated network, disk and clock.
 import server/scenarios {
-  checkpoint, close, power_loss, run_command, send_sigterm, start, wait, write_bytes, write_file,
+  checkpoint, close, power_loss, run_command, send_sigterm, set_disk_fault, start, wait,
+  write_bytes, write_file,
 }
 
 with scenarios
@@ -217,6 +218,7 @@ test "a call is connected, waits for a chaperone or is refused" {
     expect send("ann", "CALL bob") == "ERR refused 3"
     expect send("bob", "CALL dan ann") == "ERR refused 4"
     for name in ["ann", "bob", "dan"] { expect receive(name) == "" }
+    expect receive("rita") == "* WAITING 2 cat ann\n* REFUSED 3 ann bob\n* REFUSED 4 bob dan ann"
   })
 }
 
@@ -255,5 +257,107 @@ test "calls are paced, and a caller has at most 100 rooms open" {
     wait(2m)
     expect send("bob", "CALL dan\n".repeat(40) + "CALL dan").ends_with("OK 100 open\nERR limit")
     expect send("dan", "CALL bob").ends_with("OK 101 open")
+  })
+}
+
+// ## Lines and chaperones
+
+fn skip_notices(names: [Str]) {
+  for name in names { _ = send(name, "PING") }
+}
+
+// Room 1 has ann and cat, and rita is their chaperone.
+fn with_chaperoned_room(scenario: fn()) {
+  with_bank(() => {
+    expect send("ann", "CALL cat").ends_with("OK 1 waiting")
+    expect send("rita", "JOIN 1") == "* WAITING 1 ann cat\n* ROOM 1 chaperoned rita ann cat\nOK"
+    skip_notices(["ann", "cat"])
+    scenario()
+  })
+}
+
+test "a line reaches the others in its room, and nobody else" {
+  with_bank(() => {
+    expect send("bob", "CALL cat dan").ends_with("OK 1 open")
+    skip_notices(["cat", "dan"])
+    expect send("bob", "SAY 1  café at  noon?") == "OK"
+    for name in ["cat", "dan"] { expect receive(name) == "* LINE 1 bob  café at  noon?" }
+    for name in ["ann", "rita"] { expect send(name, "SAY 1 hello") == "ERR missing" }
+    expect send("rita", "JOIN 1") == "ERR not_waiting"
+    for line in ["SAY 1", "SAY 1 ", "SAY x y", "SAY 1 a\r* CLOSED 1"] {
+      expect send("bob", line) == "ERR syntax"
+    }
+  })
+}
+
+test "a line that's said before the chaperone comes is never delivered" {
+  with_bank(() => {
+    expect send("ann", "CALL cat").ends_with("OK 1 waiting")
+    expect send("ann", "SAY 1 early") == "ERR waiting"
+    expect send("dan", "JOIN 1") == "ERR forbidden"
+    expect send("rita", "JOIN 1\nSAY 1 go ahead").ends_with("OK\nOK")
+    expect send("ann", "SAY 1 hello").ends_with("OK")
+    expect receive("rita") == "* LINE 1 ann hello"
+    expect receive("cat").lines() == [
+      "* ROOM 1 waiting ann cat",
+      "* ROOM 1 chaperoned rita ann cat",
+      "* LINE 1 rita go ahead",
+      "* LINE 1 ann hello",
+    ]
+  })
+}
+
+test "however the chaperone goes, the room waits again" {
+  with_chaperoned_room(() => {
+    sign_in(["ron"])
+    match each("leaves", "hangs up", "signs in elsewhere", "falls silent") {
+      "leaves" => { _ = send("rita", "LEAVE 1") }
+      "hangs up" => close("rita")
+      "signs in elsewhere" => { _ = send("laptop", "LOGIN {token("rita")}") }
+      else => wait(125s)
+    }
+
+    expect receive("ron") == "* WAITING 1 ann cat"
+    expect send("ann", "SAY 1 psst") == "* ROOM 1 waiting ann cat\nERR waiting"
+    expect receive("cat") == "* ROOM 1 waiting ann cat"
+  })
+}
+
+test "a chaperone who shows signs of life stays" {
+  with_chaperoned_room(() => {
+    for _ in 0..3 {
+      wait(100s)
+      expect send("rita", "PING") == "OK"
+    }
+
+    expect send("ann", "SAY 1 hello") == "OK"
+  })
+}
+
+test "a chaperone who goes while the disk is failing is gone once it works again" {
+  with_chaperoned_room(() => {
+    set_disk_fault(:error)
+    expect send("bob", "CALL dan") == "ERR unconfirmed"
+    close("rita")
+    expect send("ann", "SAY 1 psst") == "ERR unavailable"
+    set_disk_fault(:ok)
+    for _ in 0..30 { expect send("ann", "SAY 1 psst").lines().last() != "OK" }
+    expect receive("cat") == "* ROOM 1 waiting ann cat"
+  })
+}
+
+test "no line crosses while the chaperone is far behind, and none is lost" {
+  with_chaperoned_room(() => {
+    batch = "SAY 1 {"x".repeat(200)}\n".repeat(100) + "PING"
+    var accepted = 0, heard = 0
+    for _ in 0..20 {
+      accepted += send("ann", batch).count("OK") - 1
+      heard += send("cat", "PING").count("* LINE")
+    }
+
+    expect 1_000 <= accepted < 2_000 and heard == accepted
+    expect send("ann", "SAY 1 psst") == "ERR slow"
+    expect receive("rita").count("* LINE") == accepted
+    expect send("ann", "SAY 1 hello") == "OK"
   })
 }

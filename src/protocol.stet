@@ -1,11 +1,14 @@
 // Parses a line into a request. README.md lists the commands.
 import ./books { Fact }
 import ./names { CallId, Company, Deal, Name, Person, RecordId }
+import ./notices { Line }
 import ./rejection { Rejection }
 
 pub type Request =
   | ping
   | call(List<Person>)
+  | say(CallId, Line)
+  | join(CallId)
   | leave(CallId)
   | enter(Fact)
   | records(after: RecordId)
@@ -16,10 +19,12 @@ pub fn parse_login(line: [u8]) -> Text? { try (try line.utf8()).strip_prefix("LO
 
 pub fn parse(line: [u8]) -> Request {
   text = line.utf8() else fail Rejection.syntax
+  if text.strip_prefix("SAY ") is some(rest) { return parse_say(rest) }
   words = text.words().list()
   match words[..] {
     ["PING"] => :ping
     ["CALL", _, ..] => :call(words[1..].map(who => person(who)))
+    ["JOIN", room] => :join(CallId(number(room)))
     ["LEAVE", room] => :leave(CallId(number(room)))
     ["COMPANY", name] => :enter(:company(company(name)))
     ["OWNS", parent, subsidiary] => :enter(:owns(company(parent), company(subsidiary)))
@@ -38,9 +43,16 @@ pub fn parse(line: [u8]) -> Request {
   }
 }
 
+// The line keeps its spaces.
+fn parse_say(arguments: Str) -> Request {
+  (room, text) = arguments.cut(' ')
+  line = Line.of(text else fail Rejection.syntax) else fail Rejection.syntax
+  :say(CallId(number(room)), line)
+}
+
 fn is_command(word: Str) -> Bool {
-  word is "PING" | "CALL" | "LEAVE" | "COMPANY" | "OWNS" | "DISOWNS" | "DEAL" | "ADVISES" | "CROSS"
-    | "CLOSE" | "COVERS" | "UNCOVERS" | "PERSON" | "RECORDS"
+  word is "PING" | "CALL" | "SAY" | "JOIN" | "LEAVE" | "COMPANY" | "OWNS" | "DISOWNS" | "DEAL"
+    | "ADVISES" | "CROSS" | "CLOSE" | "COVERS" | "UNCOVERS" | "PERSON" | "RECORDS"
 }
 
 fn number(word: Str) -> Int { word.parse_digits(10) else fail Rejection.syntax }

@@ -16,6 +16,8 @@ pub type Rejection =
   | limit        // It would go over one of the limits in README.md.
   | offline      // Someone who was called isn't signed in.
   | slow         // Someone is too far behind with what they've been sent.
+  | waiting      // The room needs a chaperone, and has none.
+  | not_waiting  // The room needs no chaperone, or has one.
   | too_fast     // The user has made too many calls in the last minute.
   | replaced     // The user has signed in again somewhere else.
   | unavailable  // The store couldn't make the change, and nothing happened.

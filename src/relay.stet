@@ -4,7 +4,7 @@ import ./books { Fact, Record }
 import ./decisions { Decision }
 import ./directory { Reviewer, Role }
 import ./names { CallId, Person, RecordId }
-import ./notices { Status }
+import ./notices { Line, Status }
 import ./rejection { Rejection }
 import ./rooms { Room }
 import ./sessions { Session }
@@ -50,9 +50,25 @@ pub fn place_call(edit state: State, caller: Person, callees: [Person], now: Mom
 
   judgment = state.books.judge(members)
   call = state.decisions.add_call(Decision { at: now, cause: :call, people: members, judgment })
-  room = rooms.open(caller, members, judgment) else return :refused(call)
+  room = rooms.open(caller, members, judgment) else {
+    state.sessions.tell_reviewers(:refused(call, members))
+    return :refused(call)
+  }
+
   update_room(edit state, call, room)
   :connected(call, room.status())
+}
+
+pub fn say(edit state: State, speaker: Person, call: CallId, line: Line) {
+  audience = room_with(state, speaker, call).audience(speaker)
+  for listener in audience { state.sessions.check_reachable(listener) }
+  state.sessions.tell(audience, :line(call, speaker, line))
+}
+
+pub fn join(edit state: State, reviewer: Reviewer, call: CallId) {
+  var room = state.rooms.get(call) else fail Rejection.missing
+  room.admit(reviewer)
+  update_room(edit state, call, room)
 }
 
 pub fn leave(edit state: State, person: Person, call: CallId) {
@@ -65,25 +81,29 @@ pub fn leave(edit state: State, person: Person, call: CallId) {
   }
 }
 
-fn rooms_of(state: State, person: Person) -> List<CallId> {
+pub fn rooms_of(state: State, person: Person) -> List<CallId> {
   state.rooms.all_with_key(it => it.occupant, person).keys()
 }
 
 // To an outsider, a room looks the same as one that doesn't exist.
 fn room_with(state: State, person: Person, call: CallId) -> Room {
   room = state.rooms.get(call) else fail Rejection.missing
-  if not room.members.has(person) { fail Rejection.missing }
+  if not room.occupants().has(person) { fail Rejection.missing }
   room
 }
 
 // Saves a room, and tells those in it if they'd see a difference.
 fn update_room(edit state: State, call: CallId, room: Room) {
   notice = room.notice(call)
-  if state.rooms.get(call)?.notice(call) != notice { state.sessions.tell(room.members, notice) }
+  if state.rooms.get(call)?.notice(call) != notice {
+    state.sessions.tell(room.occupants(), notice)
+    if room.status() is :waiting { state.sessions.tell_reviewers(:waiting(call, room.members)) }
+  }
+
   state.rooms.put(call, room)
 }
 
 fn close_room(edit state: State, call: CallId, room: Room) {
   state.rooms.remove(call)
-  state.sessions.tell(room.members, :closed(call))
+  state.sessions.tell(room.occupants(), :closed(call))
 }

@@ -1,12 +1,15 @@
 // One open room. Other modules can't write its fields.
 import ./books { Judgment }
+import ./directory { Reviewer }
 import ./names { CallId, Person }
 import ./notices { Notice, Status }
+import ./rejection { Rejection }
 
 pub type Room {
   pub readonly caller: Person,
   pub readonly members: List<Person>,
   pub readonly judgment: Judgment,
+  pub readonly chaperone: Person? = none,
 }
   // **Refusals.** People who are refused never have a room.
   claim @judgment.verdict is not :refused
@@ -19,9 +22,43 @@ pub fn open(caller: Person, take members: List<Person>, take judgment: Judgment)
 }
 
 pub fn Room.status(self) -> Status {
+  if @chaperone is some(reviewer) { return :chaperoned(reviewer) }
   if @judgment.verdict is :free { :open } else { :waiting }
 }
 
 pub fn Room.notice(self, call: CallId) -> Notice { :room(call, @status(), @members) }
 
-pub fn Room.remove(edit self, person: Person) { @members.retain(member => member != person) }
+pub fn Room.occupants(self) -> List<Person> {
+  if @chaperone is some(reviewer) { @members + [reviewer] } else { @members }
+}
+
+spec fn Room.holds(self, person: Person) -> Bool { @members.has(person) or @chaperone == person }
+
+// Who is to get a line that `speaker` says.
+pub fn Room.audience(self, speaker: Person) -> List<Person> {
+  // **Chaperones.** Someone in a room can speak exactly when it's free or has its chaperone.
+  claim succeeds == (@holds(speaker) and (@judgment.verdict is :free or @chaperone is not none))
+
+  // **Privacy.** The line is for everyone else in the room, the chaperone too, and nobody outside.
+  claim if succeeds {
+    every person: Person { result.has(person) == (@holds(person) and person != speaker) }
+  }
+
+  occupants = @occupants()
+  if not occupants.has(speaker) { fail Rejection.missing }
+  if @status() is :waiting { fail Rejection.waiting }
+  occupants.filter(person => person != speaker)
+}
+
+// A reviewer can only come into a room that's waiting for one.
+pub fn Room.admit(edit self, reviewer: Reviewer) {
+  if @status() is not :waiting { fail Rejection.not_waiting }
+  @chaperone = reviewer.name
+}
+
+pub fn Room.remove(edit self, person: Person) {
+  claim not @holds(person)
+
+  @members.retain(member => member != person)
+  if @chaperone == person { @chaperone = none }
+}

@@ -12,10 +12,15 @@ const max_backlog = 1_000
 pub data Session { person: Person, number: Int }
 
 data Presence { number: Int, role: Role, notices_posted: Int = 0 }
+data PresenceIndexes { role: store.Index<Text> }
+
+PresenceIndexes is store.Indexes<Person, Presence> {
+  fn add_keys(edit self, _person: Person, presence: Presence) { @role.add(presence.role.name) }
+}
 
 pub type Sessions {
-  present: store.Table<Person, Presence, store.Unsaved> = store.Table(),
-  outboxes: store.Table<(Person, Int), Notice, store.Unsaved> = store.Table(),
+  present: store.Table<Person, Presence, store.Unsaved, PresenceIndexes> = store.Table(),
+  pub readonly outboxes: store.Table<(Person, Int), Notice, store.Unsaved> = store.Table(),
 }
 
 pub Sessions is store.Tables
@@ -24,6 +29,10 @@ pub fn Sessions.new() -> Sessions { Sessions {} }
 
 pub fn Sessions.is_current(self, session: Session) -> Bool {
   @present.get(session.person)?.number == session.number
+}
+
+pub fn Sessions.has_reviewer(self, person: Person) -> Bool {
+  @present.get(person)?.role is some(:reviewer)
 }
 
 pub fn Sessions.begin(edit self, session: Session, role: Role) {
@@ -50,6 +59,10 @@ pub fn Sessions.tell(edit self, people: [Person], notice: Notice) {
     @outboxes.insert((person, presence.notices_posted), notice)
     @present.put(person, presence)
   }
+}
+
+pub fn Sessions.tell_reviewers(edit self, notice: Notice) {
+  @tell(@present.all_with_key(it => it.role, Role.reviewer.name).keys(), notice)
 }
 
 // Whether the session has ended, or has been posted more than `sent` notices.

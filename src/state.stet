@@ -15,7 +15,7 @@ pub data RoomIndexes { occupant: store.Index<Person>, caller: store.Index<Person
 
 pub RoomIndexes is store.Indexes<CallId, Room> {
   fn add_keys(edit self, _call: CallId, room: Room) {
-    for person in room.members { @occupant.add(person) }
+    for person in room.occupants() { @occupant.add(person) }
     @caller.add(room.caller)
   }
 }
@@ -41,7 +41,21 @@ pub State is saved_state.Stored {
 
     decisions_are_fixed = after.decisions.log.all_old_rows(before.decisions.log, _ => false)
     tx.guard_rule("a decision is never changed or removed", decisions_are_fixed)
+
+    lines_may_cross = after.sessions.outboxes.all_changes(
+      before.sessions.outboxes,
+      (key, _, notice) => notice is not some(:line(call, _, _)) or after.may_carry(call, key.0),
+    )
+    tx.guard_rule("a line stays in its room, and has any chaperone that it needs", lines_may_cross)
   }
+}
+
+// This is written apart from `Room.audience`, so that one mistake can't be in both.
+fn State.may_carry(self, call: CallId, listener: Person) -> Bool {
+  room = @rooms.get(call) else return false
+  is_chaperoned = room.chaperone is some(reviewer) and @sessions.has_reviewer(reviewer)
+  (room.members.has(listener) or room.chaperone == listener)
+    and (room.judgment.verdict is :free or is_chaperoned)
 }
 
 // Runs `apply` on a draft of the State, and waits until its edits are on disk. If it fails, they're

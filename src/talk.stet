@@ -5,10 +5,12 @@ import ./attendance
 import ./commands
 import ./directory { Directory, User }
 import ./protocol
+import ./relay
 import ./sessions { Session }
 import ./state { change, database }
 
 const max_line_size = 4_096
+const max_chaperone_silence = 2m
 
 pub const options: listener.Options = listener.Options {
   idle_timeout: 30s,  // This is the time to sign in.
@@ -23,9 +25,9 @@ pub fn handle_connection(edit connection: listener.Connection, directory: Direct
   user = authenticate(edit connection, directory) else return
   visit = attendance.arrive(user) catch _ { return connection.send("ERR unavailable\n") }
   connection.send("OK {user.name} {user.role.name}\n")
-  connection.idle_timeout = forever  // A user may only listen. TCP keepalive drops a dead one.
   var sent = 0
   while send_notices(edit connection, visit.session, edit sent) {
+    connection.idle_timeout = allowed_silence(user)
     line = read_line_or_news(edit connection, visit.session, sent) else continue
     reply = commands.run(directory, visit, protocol.parse(line)) catch e { "ERR {e.name}" }
 
@@ -35,6 +37,14 @@ pub fn handle_connection(edit connection: listener.Connection, directory: Direct
   }
 
   connection.send("* BYE replaced\n")
+}
+
+// Most users may only listen, and TCP keepalive drops a dead one. But a chaperone who has walked
+// away or lost the network isn't present, and mustn't keep a room open for long.
+fn allowed_silence(user: User) -> Duration {
+  is_chaperone =
+    user.role is :reviewer and not relay.rooms_of(database.state(), user.name).is_empty()
+  if is_chaperone { max_chaperone_silence } else { forever }
 }
 
 // `sent` counts the notices that this session has been sent. Returns false if it has ended.
