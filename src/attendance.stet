@@ -6,6 +6,7 @@
 import tasks
 import server/marks
 import ./directory { User }
+import ./names { CallId, Person }
 import ./rejection { Rejection }
 import ./relay
 import ./sessions { Session }
@@ -33,10 +34,11 @@ pub unique type Visit { pub readonly user: User, pub readonly session: Session }
 pub fn arrive(user: User) -> Visit {
   session = Session { person: user.name, number: Attendance.new_session_number() }
   visit = Visit { user, session }
-  change(
+  left = change(
     is_urgent: user.role is :reviewer,
     (state, _) => relay.sign_in(edit state, session, user.role),
   )
+  judge_without(user.name, left)
   visit
 }
 
@@ -44,13 +46,27 @@ pub fn arrive(user: User) -> Visit {
 pub fn Visit.act<T: Copy + Owned>(
   self,
   apply: pure fn(edit State, Moment) -> T fails Rejection allowing marks.Rows,
+  is_urgent: Bool = false,
 ) -> T fails Rejection {
   settle_departures() catch _ { fail Rejection.unavailable }
   session = @session
-  change(is_urgent: @user.role is :reviewer, (state, now) => {
+  change(is_urgent: is_urgent or @user.role is :reviewer, (state, now) => {
     if not state.sessions.is_current(session) { fail Rejection.replaced }
     apply(edit state, now)
   })
+}
+
+pub fn Visit.leave(self, call: CallId) {
+  person = @user.name
+  @act(is_urgent: true, (state, _) => relay.leave(edit state, person, call))
+  judge_without(person, [call])
+}
+
+// A room is never judged more strictly for having fewer people. So if the decision can't be saved,
+// the room can safely keep the verdict that it has.
+fn judge_without(person: Person, calls: [CallId]) {
+  if calls.is_empty() { return }
+  change((state, now) => relay.judge_again(edit state, calls, :left(person), now)) catch _ {}
 }
 
 fn depart(session: Session) {
@@ -67,9 +83,11 @@ fn depart(session: Session) {
 fn settle_departures() {
   departed = Attendance.departures()
   if departed.is_empty() { return }
-  change(is_urgent: true, (state, _) => {
-    for session in departed { relay.sign_out(edit state, session) }
-  })
+  left = change(
+    is_urgent: true,
+    (state, _) => departed.map(session => (session.person, relay.sign_out(edit state, session))),
+  )
 
   Attendance.forget(departed)
+  for (person, calls) in left { judge_without(person, calls) }
 }

@@ -27,7 +27,7 @@ pub fn run(directory: Directory, visit: Visit, request: Request) -> Text {
       "OK"
     }
     :leave(call) => {
-      visit.act((state, _) => relay.leave(edit state, user.name, call))
+      visit.leave(call)
       "OK"
     }
     :enter(fact) => {

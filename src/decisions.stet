@@ -1,9 +1,10 @@
 // Every decision about a call, with the records behind it. They keep growing, so they're on disk.
 import server/store
 import ./books { Judgment }
-import ./names { CallId, Person }
+import ./names { CallId, Person, RecordId }
 
-pub type Cause = | call
+// What made the relay judge a call.
+pub type Cause = call | record(RecordId) | left(Person)
 
 pub data Decision { at: Moment, cause: Cause, people: List<Person>, judgment: Judgment }
 
@@ -22,4 +23,8 @@ pub fn Decisions.add_call(edit self, take decision: Decision) -> CallId {
   call = CallId(if latest is some((last, _)) { Int(last) + 1 } else { 1 })
   @log.insert((call, 1), decision)
   call
+}
+
+pub fn Decisions.add(edit self, call: CallId, take decision: Decision) {
+  @log.insert((call, @log.count_under(call) + 1), decision)
 }

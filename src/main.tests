@@ -1,4 +1,5 @@
 // These tests run the real main on a simulated network, disk and clock.
+import tasks
 import server/scenarios {
   checkpoint, close, power_loss, run_command, send_sigterm, set_disk_fault, start, wait,
   write_bytes, write_file,
@@ -240,7 +241,7 @@ test "a room closes when one person is left, and a call's number is never used a
     expect send("bob", "LEAVE 1") == "OK"
     close("cat")
     wait(1s)
-    expect receive("dan") == "* ROOM 1 open bob cat dan\n* ROOM 1 open cat dan\n* CLOSED 1"
+    expect receive("dan") == "* ROOM 1 open bob cat dan\n* ROOM 1 open cat dan\n* CLOSED 1 ended"
     expect send("dan", "LEAVE 1") == "ERR missing"
 
     power_loss()
@@ -359,5 +360,92 @@ test "no line crosses while the chaperone is far behind, and none is lost" {
     expect send("ann", "SAY 1 psst") == "ERR slow"
     expect receive("rita").count("* LINE") == accepted
     expect send("ann", "SAY 1 hello") == "OK"
+  })
+}
+
+// ## Judging again
+
+test "bringing someone in restricts them, and every open room is judged again" {
+  with_bank(() => {
+    for line in ["CALL bob", "CALL cat", "CALL ann"] { expect send("dan", line).ends_with("open") }
+    skip_notices(["ann", "bob", "cat"])
+    expect send("rita", "CROSS dan falcon") == "* REFUSED 1 dan bob\n* WAITING 2 dan cat\nOK 10"
+    expect receive("dan") == "* CLOSED 1 refused\n* ROOM 2 waiting dan cat"
+    expect receive("bob") == "* CLOSED 1 refused"
+    expect send("dan", "SAY 1 a\nSAY 2 b\nSAY 3 c") == "ERR missing\nERR waiting\nOK"
+    expect send("dan", "CALL bob") == "ERR refused 4"
+  })
+}
+
+test "every other record that can put up a wall closes the room too" {
+  with_bank(() => {
+    enter(["COMPANY bolt", "COVERS dan bolt", "DEAL owl bolt"])
+    expect send("ann", "CALL dan").ends_with("OK 1 open")
+    enter([each("COVERS dan chips", "OWNS chips bolt", "DEAL falcon bolt", "ADVISES ann owl")])
+    expect receive("ann") == "* CLOSED 1 refused"
+  })
+}
+
+test "a waiting room opens when its conflict ends" {
+  with_bank(() => {
+    expect send("ann", "CALL cat").ends_with("OK 1 waiting")
+    enter([each("CLOSE falcon", "UNCOVERS cat acme", "DISOWNS acme labs", "CROSS cat falcon")])
+    expect send("ann", "SAY 1 hello") == "* ROOM 1 open ann cat\nOK"
+  })
+}
+
+test "a waiting room opens when the trader goes" {
+  with_bank(() => {
+    expect send("ann", "CALL cat dan").ends_with("OK 1 waiting")
+    if each(true, false) { close("cat") } else { _ = send("cat", "LEAVE 1") }
+    wait(1s)
+    expect send("ann", "SAY 1 hello").ends_with("* ROOM 1 open ann dan\nOK")
+  })
+}
+
+test "a chaperone doesn't keep a refused room open" {
+  with_chaperoned_room(() => {
+    expect send("rita", "COVERS cat labs") == "* CLOSED 1 refused\n* REFUSED 1 ann cat\nOK 10"
+    expect send("ann", "SAY 1 psst") == "* CLOSED 1 refused\nERR missing"
+  })
+}
+
+// With `only: []` there are no faults, and just the order of the server's tasks changes.
+test "a call or a line that races a crossing comes wholly before it or after it" {
+  with_bank(() => {
+    expect send("dan", "CALL bob").ends_with("OK 1 open")
+    requests = [("rita", "CROSS dan falcon"), ("dan", "SAY 1 psst"), ("bob", "CALL dan")]
+    replies = simulate(only: [], () => tasks.map(requests, ((name, line)) => send(name, line)))
+
+    heard = (replies[2] + "\n" + receive("bob")).lines()
+    closed_at = heard.find("* CLOSED 1 refused") else panic("the room is still open")
+    expect not heard[closed_at..].has("* LINE 1 dan psst")
+    expect heard.has("* LINE 1 dan psst") == replies[1].lines().has("OK")
+    expect send("dan", "SAY 2 psst").ends_with("ERR missing")
+  })
+}
+
+test "of two reviewers who come at once, one becomes the chaperone" {
+  with_bank(() => {
+    sign_in(["ron"])
+    expect send("ann", "CALL cat").ends_with("OK 1 waiting")
+    replies = simulate(only: [], () => tasks.map(["rita", "ron"], name => send(name, "JOIN 1")))
+    expect replies.count(it => it.ends_with("\nOK")) == 1
+    expect replies.count(it => it.ends_with("ERR not_waiting")) == 1
+  })
+}
+
+// This runs many times, with a crash, a power loss, a full disk or a failed sync at each write.
+test "whatever fails, a confirmed crossing is kept, and no room outlives one that's on record" {
+  with_bank(() => {
+    expect send("dan", "CALL bob").ends_with("OK 1 open")
+    reply = simulate(() => send("rita", "CROSS dan falcon"))
+
+    wait(10s)
+    sign_in(["ron"])
+    is_on_record = send("ron", "PERSON dan").contains("CROSS dan falcon")
+    expect is_on_record or not reply.ends_with("OK 10")
+    _ = send("dan", "SAY 1 psst")
+    expect not (is_on_record and receive("bob").contains("psst"))
   })
 }

@@ -10,11 +10,12 @@ fn is_printable(text: Str) -> Bool {
 }
 
 pub type Status = open | waiting | chaperoned(by: Person)
+pub type Ending = ended | refused
 
 pub type Notice =
   | room(CallId, Status, members: List<Person>)
   | line(CallId, speaker: Person, Line)
-  | closed(CallId)
+  | closed(CallId, Ending)
   | waiting(CallId, members: List<Person>)  // This and the next are for reviewers.
   | refused(CallId, members: List<Person>)
 
@@ -30,7 +31,7 @@ pub fn Notice.words(self) -> Text {
   match self {
     :room(call, status, members) => "ROOM {call} {status.words()} {names.join(members)}"
     :line(call, speaker, line) => "LINE {call} {speaker} {line}"
-    :closed(call) => "CLOSED {call}"
+    :closed(call, ending) => "CLOSED {call} {ending.name}"
     :waiting(call, members) => "WAITING {call} {names.join(members)}"
     :refused(call, members) => "REFUSED {call} {names.join(members)}"
   }

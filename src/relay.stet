@@ -1,10 +1,10 @@
 // What the relay does at each event. Every function edits a draft of the State, which is discarded
 // if it fails, so none has to undo its earlier edits.
 import ./books { Fact, Record }
-import ./decisions { Decision }
+import ./decisions { Cause, Decision }
 import ./directory { Reviewer, Role }
 import ./names { CallId, Person, RecordId }
-import ./notices { Line, Status }
+import ./notices { Ending, Line, Status }
 import ./rejection { Rejection }
 import ./rooms { Room }
 import ./sessions { Session }
@@ -16,24 +16,39 @@ const max_rooms_per_caller = 100
 // ## Sessions
 
 // This ends the person's earlier session, so a connection that died unnoticed can't lock them out.
-pub fn sign_in(edit state: State, session: Session, role: Role) {
-  remove_person(edit state, session.person)
+// It returns the rooms that they've left.
+pub fn sign_in(edit state: State, session: Session, role: Role) -> List<CallId> {
+  calls = remove_person(edit state, session.person)
   state.sessions.begin(session, role)
+  calls
 }
 
-pub fn sign_out(edit state: State, session: Session) {
-  if state.sessions.is_current(session) { remove_person(edit state, session.person) }
+// Returns the rooms that they've left.
+pub fn sign_out(edit state: State, session: Session) -> List<CallId> {
+  if state.sessions.is_current(session) { remove_person(edit state, session.person) } else { [] }
 }
 
-fn remove_person(edit state: State, person: Person) {
-  for call in rooms_of(state, person) { leave(edit state, person, call) }
+fn remove_person(edit state: State, person: Person) -> List<CallId> {
+  calls = rooms_of(state, person)
+  for call in calls { leave(edit state, person, call) }
   state.sessions.end(person)
+  calls
 }
 
 // ## Records
 
 pub fn enter(edit state: State, reviewer: Reviewer, fact: Fact, now: Moment) -> RecordId {
-  state.books.enter(Record { fact, by: reviewer.name, at: now })
+  id = state.books.enter(Record { fact, by: reviewer.name, at: now })
+
+  // Companies and coverage come by the thousand, so those skip the rooms that they can't affect.
+  calls = match fact {
+    :company(_) => []
+    :covers(person, _) | :uncovers(person, _) => rooms_of(state, person)
+    else => state.rooms.all().keys()
+  }
+
+  judge_again(edit state, calls, :record(id), now)
+  id
 }
 
 // ## Rooms
@@ -71,13 +86,32 @@ pub fn join(edit state: State, reviewer: Reviewer, call: CallId) {
   update_room(edit state, call, room)
 }
 
+// This saves nothing, so that it works even if the disk is full. Judge the room again afterward.
 pub fn leave(edit state: State, person: Person, call: CallId) {
   var room = room_with(state, person, call)
   room.remove(person)
   if room.members.size < 2 {
-    close_room(edit state, call, room)
+    close_room(edit state, call, room, :ended)
   } else {
     update_room(edit state, call, room)
+  }
+}
+
+// Saves a decision for each of these rooms that's still open, if its verdict or grounds have
+// changed.
+pub fn judge_again(edit state: State, calls: [CallId], cause: Cause, now: Moment) {
+  for call in calls {
+    room = state.rooms.get(call) else continue
+    judgment = state.books.judge(room.members)
+    if judgment == room.judgment { continue }
+
+    state.decisions.add(call, Decision { at: now, cause, people: room.members, judgment })
+    if room.under(judgment) is some(judged) {
+      update_room(edit state, call, judged)
+    } else {
+      close_room(edit state, call, room, :refused)
+      state.sessions.tell_reviewers(:refused(call, room.members))
+    }
   }
 }
 
@@ -103,7 +137,7 @@ fn update_room(edit state: State, call: CallId, room: Room) {
   state.rooms.put(call, room)
 }
 
-fn close_room(edit state: State, call: CallId, room: Room) {
+fn close_room(edit state: State, call: CallId, room: Room, ending: Ending) {
   state.rooms.remove(call)
-  state.sessions.tell(room.occupants(), :closed(call))
+  state.sessions.tell(room.occupants(), :closed(call, ending))
 }

@@ -21,6 +21,14 @@ pub fn open(caller: Person, take members: List<Person>, take judgment: Judgment)
   Room { caller, members, judgment }
 }
 
+// The room under a new judgment, or none if it has to close.
+pub fn Room.under(self, take judgment: Judgment) -> Room? {
+  claim (result is none) == (judgment.verdict is :refused)
+
+  if judgment.verdict is :refused { return none }
+  Room { ..self, judgment }
+}
+
 pub fn Room.status(self) -> Status {
   if @chaperone is some(reviewer) { return :chaperoned(reviewer) }
   if @judgment.verdict is :free { :open } else { :waiting }
