@@ -1,12 +1,14 @@
 // Carries out a signed-in user's request, and words the reply.
+import error
 import server/rate
+import server/store
 import ./attendance { Visit }
-import ./directory { Directory }
+import ./directory { Directory, User }
 import ./names { Person }
 import ./protocol { Request }
 import ./rejection { Rejection }
 import ./relay
-import ./reports
+import ./reports { Query }
 import ./state { database }
 
 // Each call is saved for good, and calling around is how someone would fish for deals.
@@ -38,8 +40,7 @@ pub fn run(directory: Directory, visit: Visit, request: Request) -> Text {
 
       "OK {visit.act((state, now) => relay.enter(edit state, reviewer, fact, now))}"
     }
-    :records(after) => listing(reports.records(database.state(), user.as_reviewer(), after))
-    :person(person) => listing(reports.about(database.state(), user.as_reviewer(), person))
+    :query(query) => look_up(user, query)
   }
 }
 
@@ -54,7 +55,16 @@ fn place_call(directory: Directory, visit: Visit, callees: [Person]) -> Text {
   }
 }
 
-fn listing(lines: [Text]) -> Text {
+fn look_up(user: User, query: Query) -> Text {
+  reviewer = user.as_reviewer()
+  lines = store.read_state(
+    database.state(),
+    state => reports.answer(state, reviewer, query),
+  ) catch error.Error(e) {
+    Log.line("can't read the store: {e}")
+    fail Rejection.unavailable
+  }
+
   var reply = "OK {lines.size}"
   for line in lines { reply.add("\n{line}") }
   reply

@@ -17,14 +17,20 @@ pub Decisions is store.Tables
 
 pub fn Decisions.new() -> Decisions { Decisions {} }
 
+pub fn Decisions.call_count(self) -> Int {
+  if @log.all().reversed().limit(1).keys().first() is some((call, _)) { Int(call) } else { 0 }
+}
+
+// This is also the number of the call's latest decision.
+pub fn Decisions.count_for(self, call: CallId) -> Int { @log.count_under(call) }
+
 // Saves a call's first decision, and returns the call's number.
 pub fn Decisions.add_call(edit self, take decision: Decision) -> CallId {
-  latest = @log.all().reversed().limit(1).keys().first()
-  call = CallId(if latest is some((last, _)) { Int(last) + 1 } else { 1 })
-  @log.insert((call, 1), decision)
+  call = CallId(@call_count() + 1)
+  @add(call, decision)
   call
 }
 
 pub fn Decisions.add(edit self, call: CallId, take decision: Decision) {
-  @log.insert((call, @log.count_under(call) + 1), decision)
+  @log.insert((call, @count_for(call) + 1), decision)
 }

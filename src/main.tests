@@ -449,3 +449,82 @@ test "whatever fails, a confirmed crossing is kept, and no room outlives one tha
     expect not (is_on_record and receive("bob").contains("psst"))
   })
 }
+
+// ## What reviewers see, and staff don't
+
+test "a reviewer sees the records behind a refusal, even after they end and the power fails" {
+  with_bank(() => {
+    expect send("bob", "CALL ann") == "ERR refused 1"
+    enter(["CLOSE falcon", "UNCOVERS bob chips", "DISOWNS labs chips"])
+    power_loss()
+    start([])
+    sign_in(["ron"])
+    expect untimed(send("ron", "WHY 1")).lines() == [
+      "OK 5",
+      "DECISION 1 1 call refused bob ann",
+      "RECORD 5 rita OWNS labs chips",
+      "RECORD 6 rita DEAL falcon labs",
+      "RECORD 7 rita ADVISES ann falcon",
+      "RECORD 8 rita COVERS bob chips",
+    ]
+  })
+}
+
+test "each of a room's decisions is kept, with its cause" {
+  with_bank(() => {
+    expect send("dan", "CALL cat bob").ends_with("OK 1 open")
+    expect send("bob", "LEAVE 1").ends_with("OK")
+    enter(["CROSS dan falcon", "COMPANY bolt", "DEAL falcon bolt", "CLOSE falcon"])
+    expect untimed(send("rita", "WHY 1 1")) == "OK 1\nDECISION 1 1 call free dan cat bob"
+    expect untimed(send("rita", "WHY 1 2")).lines() == [
+      "OK 5",
+      "DECISION 1 2 record:10 chaperone dan cat",
+      "RECORD 4 rita OWNS acme labs",
+      "RECORD 6 rita DEAL falcon labs",
+      "RECORD 9 rita COVERS cat acme",
+      "RECORD 10 rita CROSS dan falcon",
+    ]
+    expect untimed(send("rita", "WHY 1")) == "OK 1\nDECISION 1 3 record:13 free dan cat"
+    for line in ["WHY 1 0", "WHY 1 4", "WHY 2"] { expect send("rita", line) == "ERR missing" }
+  })
+}
+
+test "reviewers can list the calls and the open rooms, a page at a time" {
+  with_bank(() => {
+    _ = send("ann", "CALL dan\nCALL bob\nCALL cat")
+    skip_notices(["rita"])
+    expect send("rita", "ROOMS") == "OK 2\nROOM 1 open ann dan\nROOM 3 waiting ann cat"
+    expect send("rita", "WAITING") == "OK 1\nROOM 3 waiting ann cat"
+    expect untimed(send("rita", "CALLS 1"))
+      == "OK 2\nDECISION 2 1 call refused ann bob\nDECISION 3 1 call chaperone ann cat"
+
+    for name in ["bob", "cat"] { _ = send(name, "CALL dan\n".repeat(55) + "PING") }
+    for listing in ["ROOMS", "CALLS"] {
+      expect send("rita", listing).starts_with("OK 100\n")
+      expect send("rita", "{listing} 100").starts_with("OK 13\n")
+      expect send("rita", "{listing} {Int.max_value()}") == "OK 0"
+    }
+  })
+}
+
+test "staff get the same answer whether or not the deal, the record or the decision exists" {
+  with_bank(() => {
+    expect send("bob", "CALL ann") == "ERR refused 1"
+    for line in ["WHY 1", "WHY 2", "CALLS", "ROOMS", "WAITING", "CLOSE falcon", "CLOSE owl"] {
+      expect send("bob", line) == "ERR forbidden"
+    }
+  })
+}
+
+test "the log names no deal and no company" {
+  with_server(() => {
+    since = checkpoint()
+    sign_in(["rita", "ann", "bob"])
+    enter(["COMPANY acme", "DEAL falcon acme", "ADVISES ann falcon", "COVERS bob acme"])
+    expect send("bob", "CALL ann") == "ERR refused 1"
+    set_disk_fault(:full)
+    expect send("rita", "CROSS bob falcon").ends_with("ERR unavailable")
+    set_disk_fault(:ok)
+    expect not since.was_logged("falcon") and not since.was_logged("acme")
+  })
+}

@@ -3,6 +3,7 @@ import ./books { Fact }
 import ./names { CallId, Company, Deal, Name, Person, RecordId }
 import ./notices { Line }
 import ./rejection { Rejection }
+import ./reports { Query }
 
 pub type Request =
   | ping
@@ -11,8 +12,7 @@ pub type Request =
   | join(CallId)
   | leave(CallId)
   | enter(Fact)
-  | records(after: RecordId)
-  | person(Person)
+  | query(Query)
 
 // Returns the token in a connection's first line.
 pub fn parse_login(line: [u8]) -> Text? { try (try line.utf8()).strip_prefix("LOGIN ") }
@@ -35,9 +35,13 @@ pub fn parse(line: [u8]) -> Request {
     ["CLOSE", name] => :enter(:closed(deal(name)))
     ["COVERS", who, name] => :enter(:covers(person(who), company(name)))
     ["UNCOVERS", who, name] => :enter(:uncovers(person(who), company(name)))
-    ["PERSON", who] => :person(person(who))
-    ["RECORDS"] => :records(RecordId(0))
-    ["RECORDS", after] => :records(RecordId(number(after)))
+    ["PERSON", who] => :query(:person(person(who)))
+    ["RECORDS", ..] => :query(:records(RecordId(page_start(words[1..]))))
+    ["CALLS", ..] => :query(:calls(CallId(page_start(words[1..]))))
+    ["ROOMS", ..] => :query(:rooms(CallId(page_start(words[1..]))))
+    ["WAITING", ..] => :query(:waiting(CallId(page_start(words[1..]))))
+    ["WHY", call] => :query(:why(CallId(number(call)), none))
+    ["WHY", call, decision] => :query(:why(CallId(number(call)), number(decision)))
     [word, ..] if is_command(word) => fail Rejection.syntax
     else => fail Rejection.unknown
   }
@@ -52,7 +56,15 @@ fn parse_say(arguments: Str) -> Request {
 
 fn is_command(word: Str) -> Bool {
   word is "PING" | "CALL" | "SAY" | "JOIN" | "LEAVE" | "COMPANY" | "OWNS" | "DISOWNS" | "DEAL"
-    | "ADVISES" | "CROSS" | "CLOSE" | "COVERS" | "UNCOVERS" | "PERSON" | "RECORDS"
+    | "ADVISES" | "CROSS" | "CLOSE" | "COVERS" | "UNCOVERS" | "PERSON" | "WHY"
+}
+
+fn page_start(arguments: [Str]) -> Int {
+  match arguments {
+    [] => 0
+    [after] => number(after)
+    else => fail Rejection.syntax
+  }
 }
 
 fn number(word: Str) -> Int { word.parse_digits(10) else fail Rejection.syntax }

@@ -1,18 +1,82 @@
-// What reviewers can look up. Only this module puts a record into words.
+// What reviewers can look up. Only this module puts a record or a decision into words.
 import ./books { Fact, Record }
+import ./decisions { Decision }
 import ./directory { Reviewer }
-import ./names { Person, RecordId }
+import ./names { CallId, Person, RecordId }
+import ./rejection { Rejection }
 import ./state { State }
 
 const page_size = 100
 
-pub fn records(state: State, _reviewer: Reviewer, after: RecordId) -> List<Text> {
-  page = state.books.records.all().after(after).limit(page_size)
-  page.map(row => record_line(row.key(), row.value()))
+pub type Query =
+  | records(after: RecordId)
+  | person(Person)
+  | calls(after: CallId)
+  | why(CallId, decision: Int?)
+  | rooms(after: CallId)
+  | waiting(after: CallId)
+
+pub fn answer(state: State, _reviewer: Reviewer, query: Query) -> List<Text> {
+  match query {
+    :records(after) =>
+      record_lines(state, state.books.records.all().after(after).limit(page_size).keys())
+    :person(person) => record_lines(state, state.books.records_about(person))
+    :calls(after) => latest_decisions(state, after)
+    :why(call, number) => explain(state, call, number else state.decisions.count_for(call))
+    :rooms(after) => open_rooms(state, after, only_waiting: false)
+    :waiting(after) => open_rooms(state, after, only_waiting: true)
+  }
 }
 
-pub fn about(state: State, _reviewer: Reviewer, person: Person) -> List<Text> {
-  state.books.records_about(person).map(id => record_line(id, state.books.record(id)))
+fn open_rooms(state: State, after: CallId, only_waiting: Bool) -> List<Text> {
+  var lines = List<Text>()
+  for row in state.rooms.all().after(after) {
+    room = row.value()
+    if room.status() is :waiting or not only_waiting { lines.push(room.notice(row.key()).words()) }
+    if lines.size == page_size { break }
+  }
+
+  lines
+}
+
+// ## Decisions
+
+fn latest_decisions(state: State, after: CallId) -> List<Text> {
+  var lines = List<Text>()
+  for earlier in Int(after)..state.decisions.call_count() {
+    call = CallId(earlier + 1)
+    number = state.decisions.count_for(call)
+    lines.push(decision_line(call, number, find_decision(state, call, number)))
+    if lines.size == page_size { break }
+  }
+
+  lines
+}
+
+fn explain(state: State, call: CallId, number: Int) -> List<Text> {
+  decision = find_decision(state, call, number)
+  [decision_line(call, number, decision)] + record_lines(state, decision.judgment.grounds)
+}
+
+fn find_decision(state: State, call: CallId, number: Int) -> Decision {
+  state.decisions.log.get((call, number)) else fail Rejection.missing
+}
+
+fn decision_line(call: CallId, number: Int, decision: Decision) -> Text {
+  cause = match decision.cause {
+    :call => "call"
+    :record(id) => "record:{id}"
+    :left(person) => "left:{person}"
+  }
+
+  verdict = decision.judgment.verdict.name
+  "DECISION {call} {number} {decision.at} {cause} {verdict} {names.join(decision.people)}"
+}
+
+// ## Records
+
+fn record_lines(state: State, ids: [RecordId]) -> List<Text> {
+  ids.map(id => record_line(id, state.books.record(id)))
 }
 
 fn record_line(id: RecordId, record: Record) -> Text {
