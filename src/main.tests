@@ -1,9 +1,11 @@
 // These tests run the real main on a simulated network, disk and clock.
+import random
 import tasks
 import server/scenarios {
   checkpoint, close, power_loss, run_command, send_sigterm, set_disk_fault, start, wait,
   write_bytes, write_file,
 }
+import ./model { Model }
 
 with scenarios
 
@@ -526,5 +528,102 @@ test "the log names no deal and no company" {
     expect send("rita", "CROSS bob falcon").ends_with("ERR unavailable")
     set_disk_fault(:ok)
     expect not since.was_logged("falcon") and not since.was_logged("acme")
+  })
+}
+
+// ## Against the model
+
+// With so few of each, random records often meet.
+const companies = ["acme", "bolt", "chips", "dynamo", "echo"]
+const deals = ["falcon", "owl", "hawk"]
+
+fn pick(edit rng: random.Rng, choices: [Str]) -> Text { "{choices[rng.below(choices.size)]}" }
+
+// Sends a line, and returns the reply without the notices.
+fn ask(name: Str, line: Str) -> List<Text> {
+  received = send(name, line)
+  if staff.has(name) {
+    expect not deals.any(it => received.contains(it))
+    expect not companies.any(it => received.contains(it))
+  }
+
+  received.lines().filter(it => not it.starts_with("* ")).map(it => "{it}")
+}
+
+fn enter_random_record(edit rng: random.Rng, edit model: Model) {
+  person = pick(edit rng, staff)
+  deal = pick(edit rng, deals)
+  company = pick(edit rng, companies)
+  (command, first, second) = match rng.below(24) {
+    0..=5 => ("OWNS", pick(edit rng, companies), company)
+    6..=7 => ("DISOWNS", pick(edit rng, companies), company)
+    8..=10 => ("DEAL", deal, company)
+    11..=15 => (if rng.below(2) == 0 { "ADVISES" } else { "CROSS" }, person, deal)
+    16..=19 => ("COVERS", person, company)
+    20..=22 => ("UNCOVERS", person, company)
+    else => ("CLOSE", deal, "")
+  }
+
+  is_accepted = ask("rita", "{command} {first} {second}")[0].starts_with("OK")
+  expect is_accepted == model.enter(command, first, second)
+}
+
+fn expect_grounds(model: Model, call: Int, people: [Text]) {
+  shown = ask("rita", "WHY {call}")[2..].map(line => line.words().get(1)?.to_int())
+  expect shown == model.grounds(people).map(id => some(id))
+}
+
+fn take_random_step(edit rng: random.Rng, edit model: Model) {
+  everyone = staff.map(it => it) + reviewers.map(it => it)
+  name = pick(edit rng, everyone)
+  rooms = model.open_rooms()
+  room = rng.choice(rooms)?.0 else 1
+  match rng.below(16) {
+    0..=5 => enter_random_record(edit rng, edit model)
+    6..=8 => {
+      var people: List<Text> = staff.map(it => "{it}")
+      rng.shuffle(edit people)
+      people.truncate(2 + rng.below(2))
+      expect ask(people[0], "CALL {people[1..].join(" ")}") == [model.call(people)]
+      expect_grounds(model, model.calls_made, people)
+    }
+    9..=10 => {
+      reviewer = pick(edit rng, reviewers)
+      _ = ask(reviewer, "JOIN {room}")
+      model.join(reviewer, room)
+    }
+    11 => {
+      _ = ask(name, "LEAVE {room}")
+      model.leave(name, room)
+    }
+    12 => {
+      close(name)
+      sign_in([name])
+      for (number, _) in rooms { model.leave(name, number) }
+    }
+    else => {
+      expect not send(name, "SAY {room} hello").contains("* LINE")
+      for other in everyone {
+        expect send(other, "PING").contains("* LINE") == model.hears(other, name, room)
+      }
+    }
+  }
+}
+
+test "the relay agrees with a plain model about verdicts, grounds, rooms and who hears what" {
+  set_time_limit(120s)
+  var rng = random.new(each(0..25))
+  with_server(() => {
+    sign_in(staff)
+    sign_in(reviewers)
+    for name in companies { enter(["COMPANY {name}"]) }
+    var model = Model.new(records_entered: companies.size)
+    for _ in 0..15 { enter_random_record(edit rng, edit model) }
+    for _ in 0..80 {
+      take_random_step(edit rng, edit model)
+      expect ask("rita", "ROOMS")[1..] == model.room_lines()
+    }
+
+    for (call, people) in model.open_rooms() { expect_grounds(model, call, people) }
   })
 }

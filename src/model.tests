@@ -1,0 +1,153 @@
+// A slow, plain relay for main.tests to compare the real one with. It's written from SPEC.md and
+// NOTES.md, and calls none of the real code. It keeps no verdicts, but works each out when asked.
+
+// A record in force, as the words of its command. A crossing is kept as ADVISES.
+data Entry { id: Int, kind: Text, first: Text, second: Text }
+data Room { number: Int, members: List<Text>, chaperone: Text? = none }
+data Conflict { is_breach: Bool, records: List<Int> }
+
+pub type Model {
+  entries: List<Entry> = [],
+  closed_deals: List<Text> = [],
+  rooms: List<Room> = [],
+  records_entered: Int,
+  pub readonly calls_made: Int = 0,
+}
+
+pub fn Model.new(records_entered: Int) -> Model { Model { records_entered } }
+
+fn Model.all(self, kind: Str) -> List<Entry> { @entries.filter(entry => entry.kind == kind) }
+
+fn Model.has(self, kind: Str, first: Str, second: Str) -> Bool {
+  @all(kind).any(entry => entry.first == first and entry.second == second)
+}
+
+// The ownership records that lead from one company down to another, if any do.
+fn Model.path_down(self, top: Str, bottom: Str) -> List<Int>? {
+  if top == bottom { return List<Int>() }
+  for link in @all("OWNS") {
+    if link.first == top and @path_down(link.second, bottom) is some(rest) {
+      return [link.id] + rest
+    }
+  }
+
+  none
+}
+
+// The shortest path between two companies, by way of any company above both.
+fn Model.path_between(self, a: Str, b: Str) -> List<Int>? {
+  tops = @all("OWNS").map(link => link.first) + ["{a}"]
+  paths = tops.filter_map(top => (try @path_down(top, a)) + (try @path_down(top, b)))
+  paths.min_by(path => path.size)
+}
+
+fn Model.conflicts(self, people: [Text]) -> List<Conflict> {
+  var found = List<Conflict>()
+  for deal in @all("DEAL") {
+    insiders = @all("ADVISES").filter(it => it.second == deal.first and people.has(it.first))
+    for cover in @all("COVERS") {
+      if not people.has(cover.first) or not insiders.any(it => it.first != cover.first) { continue }
+      path = @path_between(deal.second, cover.second) else continue
+      is_restricted = @path_down(deal.second, cover.second) is not none
+      is_outsider = not @has("ADVISES", cover.first, deal.first)
+      if is_restricted or is_outsider {
+        records = path + [deal.id, cover.id] + insiders.map(it => it.id)
+        found.push(Conflict { is_breach: is_restricted and is_outsider, records })
+      }
+    }
+  }
+
+  found
+}
+
+fn Model.is_refused(self, people: [Text]) -> Bool { @conflicts(people).any(it => it.is_breach) }
+
+pub fn Model.grounds(self, people: [Text]) -> List<Int> {
+  deciding = @conflicts(people).filter(it => it.is_breach == @is_refused(people))
+  Set.of(deciding.flat_map(it => it.records)).keys().sorted()
+}
+
+fn Model.status(self, room: Room) -> Text {
+  if room.chaperone is some(name) { return "chaperoned {name}" }
+  if @conflicts(room.members).is_empty() { "open" } else { "waiting" }
+}
+
+pub fn Model.open_rooms(self) -> List<(Int, List<Text>)> {
+  @rooms.map(it => (it.number, it.members))
+}
+
+pub fn Model.room_lines(self) -> List<Text> {
+  @rooms.map(room => "ROOM {room.number} {@status(room)} {room.members.join(" ")}")
+}
+
+fn Model.close_rooms(edit self) {
+  @rooms = @rooms.filter(room => room.members.size >= 2 and not @is_refused(room.members))
+}
+
+// Returns whether the record is accepted.
+pub fn Model.enter(edit self, command: Str, first: Str, second: Str) -> Bool {
+  kind = match command {
+    "CROSS" => "ADVISES"
+    "DISOWNS" => "OWNS"
+    "UNCOVERS" => "COVERS"
+    else => command
+  }
+
+  is_open = @all("DEAL").any(it => it.first == if kind == "ADVISES" { second } else { first })
+  is_new = not @has(kind, first, second)
+  is_accepted = match command {
+    "OWNS" => @all(kind).all(it => it.second != second) and @path_down(second, first) is none
+    "DEAL" => is_new and not @closed_deals.has(first)
+    "ADVISES" | "CROSS" => is_new and is_open
+    "CLOSE" => is_open
+    "COVERS" => is_new
+    else => not is_new
+  }
+
+  if not is_accepted { return false }
+
+  @records_entered += 1
+  entry = Entry { id: @records_entered, kind, first, second }
+  match command {
+    "DISOWNS" | "UNCOVERS" => @entries.retain(it => Entry { ..it, id: entry.id } != entry)
+    "CLOSE" => {
+      @closed_deals.push(first)
+      @entries.retain(it => it.first != first and it.second != first)
+    }
+    else => @entries.push(entry)
+  }
+
+  @close_rooms()
+  true
+}
+
+// Returns the reply.
+pub fn Model.call(edit self, members: List<Text>) -> Text {
+  @calls_made += 1
+  if @is_refused(members) { return "ERR refused {@calls_made}" }
+  room = Room { number: @calls_made, members }
+  @rooms.push(room)
+  "OK {room.number} {@status(room)}"
+}
+
+pub fn Model.join(edit self, reviewer: Str, number: Int) {
+  at = @rooms.find_where(room => room.number == number) else return
+  if @status(@rooms[at]) == "waiting" { @rooms[at].chaperone = "{reviewer}" }
+}
+
+pub fn Model.leave(edit self, name: Str, number: Int) {
+  for edit room in @rooms {
+    if room.number != number { continue }
+    room.members.retain(member => member != name)
+    if room.chaperone == name { room.chaperone = none }
+  }
+
+  @close_rooms()
+}
+
+pub fn Model.hears(self, listener: Str, speaker: Str, number: Int) -> Bool {
+  room = @rooms.first_where(it => it.number == number) else return false
+  listener != speaker
+    and [listener, speaker].all(name => room.members.has(name) or room.chaperone == name)
+    and @status(room) != "waiting"
+}
