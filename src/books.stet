@@ -1,10 +1,10 @@
 // The records that reviewers enter. A record is never changed or removed, so a decision can cite it
 // for good. The other tables hold what's in force now, each row with the record that says so.
 import server/store
-import ./families { Families }
+import ./families { Families, Lineage }
 import ./names { Company, Deal, Person, RecordId }
 import ./rejection { Rejection }
-import ./wall { Duty, Secret, Verdict }
+import ./wall { Desk, Secret, Verdict }
 
 const max_companies_per_deal = 20
 const max_deals_per_person = 100
@@ -77,9 +77,9 @@ pub data Judgment { verdict: Verdict, grounds: List<RecordId> }
 pub fn Books.judge(self, people: [Person]) -> Judgment {
   secrets = @secrets_among(people)
   if secrets.is_empty() { return Judgment { verdict: :free, grounds: [] } }
-  duties = @duties_among(people)
-  verdict = wall.judge(secrets, duties)
-  Judgment { verdict, grounds: @grounds_for(verdict, secrets, duties) }
+  desks = people.map(person => @desk_of(person))
+  verdict = wall.judge(secrets, desks)
+  Judgment { verdict, grounds: @grounds_for(verdict, secrets, desks) }
 }
 
 fn Books.secrets_among(self, people: [Person]) -> List<Secret> {
@@ -99,37 +99,52 @@ fn Books.secrets_among(self, people: [Person]) -> List<Secret> {
   secrets
 }
 
-fn Books.duties_among(self, people: [Person]) -> List<Duty> {
-  var duties = List<Duty>()
-  for trader in people {
-    for (_, company) in @coverage.all().under(trader).keys() {
-      duties.push(Duty { trader, lineage: @families.lineage(company) })
-    }
+fn Books.desk_of(self, trader: Person) -> Desk {
+  var reach = Set<Company>()
+  for (_, company) in @coverage.all().under(trader).keys() {
+    reach.extend(@families.lineage(company))
   }
 
-  duties
+  Desk { trader, reach }
 }
 
-fn Books.grounds_for(self, verdict: Verdict, secrets: [Secret], duties: [Duty]) -> List<RecordId> {
+fn Books.grounds_for(self, verdict: Verdict, secrets: [Secret], desks: [Desk]) -> List<RecordId> {
   if verdict is :free { return [] }
   var grounds = Set<RecordId>()
-  for secret in secrets {
-    clashes = duties.filter(duty => wall.weigh(secret, duty) == verdict)
-    if clashes.is_empty() { continue }
-
-    grounds.add(in_force(@deal_file(secret.deal).companies.get(secret.lineage[0])))
-    for insider in secret.insiders { grounds.add(in_force(@insiders.get((insider, secret.deal)))) }
-    for duty in clashes {
-      grounds.add(in_force(@coverage.get((duty.trader, duty.lineage[0]))))
-      grounds.extend(@families.links_between(secret.lineage, duty.lineage))
-    }
+  for desk in desks {
+    clashes = secrets.filter(secret => wall.weigh(secret, desk) == verdict)
+    if not clashes.is_empty() { @cite(edit grounds, clashes, desk) }
   }
 
   grounds.keys().sorted()
 }
 
+// Adds the records that set these secrets against a desk. A secret clashes with all that the desk
+// trades under one company, its scope. Going by scope avoids pairing each secret with each trade.
+fn Books.cite(self, edit grounds: Set<RecordId>, secrets: [Secret], desk: Desk) {
+  var scopes = Map<Company, List<Lineage>>()
+  for secret in secrets {
+    grounds.add(in_force(@deal_file(secret.deal).companies.get(secret.company())))
+    for insider in secret.insiders { grounds.add(in_force(@insiders.get((insider, secret.deal)))) }
+    scope = if desk.reach.has(secret.company()) { secret.company() } else { secret.family_head() }
+    scopes.get_or_insert(scope, []).push(secret.lineage)
+  }
+
+  for row in @coverage.all().under(desk.trader) {
+    lineage = @families.lineage(row.key().1)
+    for owner in lineage {
+      if edit scopes.get(owner) is some(lineages) {
+        lineages.push(lineage)
+        grounds.add(row.value())
+      }
+    }
+  }
+
+  for _, lineages in scopes { grounds.extend(@families.links_joining(lineages)) }
+}
+
 fn in_force(record: RecordId?) -> RecordId {
-  record else panic("secrets and duties come from records that are in force")
+  record else panic("secrets come from records that are in force")
 }
 
 // ## Deals

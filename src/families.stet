@@ -39,10 +39,18 @@ pub fn Families.lineage(self, company: Company) -> Lineage {
   line
 }
 
-// The ownership records on the path between two companies of one family.
-pub fn Families.links_between(self, first: Lineage, second: Lineage) -> List<RecordId> {
-  below_fork = first.filter(it => not second.has(it)) + second.filter(it => not first.has(it))
-  below_fork.map(company => @owners.get(company)?.record else panic("they're in one family"))
+// The ownership records on the paths between some companies of one family. A company's link to its
+// parent is on such a path if some of them are under that company, and some aren't.
+pub fn Families.links_joining(self, lineages: [Lineage]) -> List<RecordId> {
+  var counts = Map<Company, Int>()
+  for lineage in lineages {
+    for company in lineage { counts.increment(company) }
+  }
+
+  counts.filter_map((company, count) => {
+    if count == lineages.size { return none }
+    @owners.get(company)?.record else panic("the head of the family is in every lineage")
+  })
 }
 
 // A misspelled company would match nothing, and so escape the wall. So each has to be added first.

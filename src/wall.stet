@@ -1,24 +1,27 @@
 // The rule that says whether some people may talk, given what they know and what they trade.
 import ./families { Lineage }
-import ./names { Deal, Person }
+import ./names { Company, Deal, Person }
 
 pub type Verdict = free | chaperone | refused
 
 // One company of one deal, and those in the room who know of that deal.
 pub data Secret { deal: Deal, lineage: Lineage, insiders: List<Person> }
 
-// One company that someone in the room trades.
-pub data Duty { trader: Person, lineage: Lineage }
+// One person's duties. `reach` has each company that they trade, and every owner above those.
+pub data Desk { trader: Person, reach: Set<Company> }
 
-// How a company that's traded stands to a deal's company.
+// The closest that a desk comes to a deal's company.
 type Tie =
-  | restricted   // It's that company, or a subsidiary at any remove.
-  | same_family  // It's a parent, a sister or a cousin.
+  | restricted   // It trades that company, or a subsidiary at any remove.
+  | same_family  // It trades a parent, a sister or a cousin.
   | unrelated
 
-fn tie_between(secret: Secret, duty: Duty) -> Tie {
-  if duty.lineage.has(secret.lineage[0]) { return :restricted }
-  if duty.lineage.last() == secret.lineage.last() { :same_family } else { :unrelated }
+pub fn Secret.company(self) -> Company { @lineage[0] }
+pub fn Secret.family_head(self) -> Company { @lineage[@lineage.size - 1] }
+
+fn tie_between(secret: Secret, desk: Desk) -> Tie {
+  if desk.reach.has(secret.company()) { return :restricted }
+  if desk.reach.has(secret.family_head()) { :same_family } else { :unrelated }
 }
 
 table verdict_for(tie: Tie, is_trader_in_on_deal: Bool) -> Verdict {
@@ -29,56 +32,54 @@ table verdict_for(tie: Tie, is_trader_in_on_deal: Bool) -> Verdict {
   :unrelated   | _     => :free
 }
 
-// The verdict that one secret and one duty call for.
-pub fn weigh(secret: Secret, duty: Duty) -> Verdict {
-  tie = tie_between(secret, duty)
+// The verdict that one secret and one desk call for.
+pub fn weigh(secret: Secret, desk: Desk) -> Verdict {
+  tie = tie_between(secret, desk)
 
   // A trader who is the only one to know has nobody to hear it from.
-  if secret.insiders.all(insider => insider == duty.trader) { return :free }
-  verdict_for(tie, secret.insiders.has(duty.trader))
+  if secret.insiders.all(insider => insider == desk.trader) { return :free }
+  verdict_for(tie, secret.insiders.has(desk.trader))
 }
 
-spec fn trades_restricted(secret: Secret, duty: Duty) -> Bool {
-  any owner in duty.lineage { owner == secret.lineage[0] }
+spec fn trades_restricted(secret: Secret, desk: Desk) -> Bool { desk.reach.has(secret.lineage[0]) }
+
+spec fn trades_in_family(secret: Secret, desk: Desk) -> Bool {
+  desk.reach.has(secret.lineage[secret.lineage.size - 1])
 }
 
-spec fn trades_in_family(secret: Secret, duty: Duty) -> Bool {
-  duty.lineage[duty.lineage.size - 1] == secret.lineage[secret.lineage.size - 1]
-}
-
-spec fn meets_insider(secret: Secret, duty: Duty) -> Bool {
-  any insider in secret.insiders { insider != duty.trader }
+spec fn meets_insider(secret: Secret, desk: Desk) -> Bool {
+  any insider in secret.insiders { insider != desk.trader }
 }
 
 // An insider could tip off someone who trades the shares.
-pub spec fn breaches(secret: Secret, duty: Duty) -> Bool {
-  meets_insider(secret, duty)
-    and trades_restricted(secret, duty)
-    and not secret.insiders.has(duty.trader)
+pub spec fn breaches(secret: Secret, desk: Desk) -> Bool {
+  meets_insider(secret, desk)
+    and trades_restricted(secret, desk)
+    and not secret.insiders.has(desk.trader)
 }
 
-pub spec fn conflicts(secret: Secret, duty: Duty) -> Bool {
-  meets_insider(secret, duty)
-    and (trades_restricted(secret, duty)
-      or (trades_in_family(secret, duty) and not secret.insiders.has(duty.trader)))
+pub spec fn conflicts(secret: Secret, desk: Desk) -> Bool {
+  meets_insider(secret, desk)
+    and (trades_restricted(secret, desk)
+      or (trades_in_family(secret, desk) and not secret.insiders.has(desk.trader)))
 }
 
 // The strictest verdict that any pair calls for.
-pub fn judge(secrets: [Secret], duties: [Duty]) -> Verdict {
+pub fn judge(secrets: [Secret], desks: [Desk]) -> Verdict {
   // **The wall.** A call is refused exactly when there's a breach, and is free exactly when there's
   // no conflict at all.
   claim (result is :refused) == any secret in secrets {
-    any duty in duties { breaches(secret, duty) }
+    any desk in desks { breaches(secret, desk) }
   }
 
   claim (result is :free) == every secret in secrets {
-    every duty in duties { not conflicts(secret, duty) }
+    every desk in desks { not conflicts(secret, desk) }
   }
 
-  if calls_for(:refused, secrets, duties) { return :refused }
-  if calls_for(:chaperone, secrets, duties) { :chaperone } else { :free }
+  if calls_for(:refused, secrets, desks) { return :refused }
+  if calls_for(:chaperone, secrets, desks) { :chaperone } else { :free }
 }
 
-fn calls_for(verdict: Verdict, secrets: [Secret], duties: [Duty]) -> Bool {
-  secrets.any(secret => duties.any(duty => weigh(secret, duty) == verdict))
+fn calls_for(verdict: Verdict, secrets: [Secret], desks: [Desk]) -> Bool {
+  secrets.any(secret => desks.any(desk => weigh(secret, desk) == verdict))
 }
