@@ -1,0 +1,120 @@
+#!/usr/bin/env python3
+"""Runs the built relay with the largest room that the limits allow, and then kills it.
+
+The test runner sets PROGRAM and PORT.
+"""
+import os
+import socket
+import subprocess
+import time
+
+PORT = int(os.environ["PORT"])
+STAFF = [f"p{i}" for i in range(11)]
+ROOM = STAFF[:10]
+
+
+def token(name):
+    return f"{name}-0123456789abcdef"
+
+
+def start():
+    command = [os.environ["PROGRAM"], "--listen", f"127.0.0.1:{PORT}", "--people", "people"]
+    server = subprocess.Popen(command, stdout=subprocess.PIPE)
+    assert server.stdout.readline().startswith(b"listening"), "the relay didn't start"
+    return server
+
+
+class Client:
+    def __init__(self, name):
+        self.socket = socket.create_connection(("127.0.0.1", PORT), timeout=60)
+        self.lines = self.socket.makefile(encoding="utf-8")
+        self.notices = []
+        self.expect(f"LOGIN {token(name)}", "OK")
+
+    def reply(self):
+        while (line := self.lines.readline().rstrip("\n")).startswith("* "):
+            self.notices.append(line)
+        return line
+
+    def expect(self, request, start):
+        self.socket.sendall(f"{request}\n".encode())
+        reply = self.reply()
+        assert reply.startswith(start), f"{request[:60]} gave {reply!r}"
+        return reply
+
+    def listing(self, request):
+        return [self.reply() for _ in range(int(self.expect(request, "OK").split()[1]))]
+
+
+def enter(reviewers, records):
+    """Spreads the records over the reviewers, so that they share the waits for the disk."""
+    for at in range(0, len(records), 1_000):
+        batch = records[at : at + 1_000]
+        shares = [(it, batch[i :: len(reviewers)]) for i, it in enumerate(reviewers)]
+        for reviewer, share in shares:
+            reviewer.socket.sendall("".join(f"{record}\n" for record in share).encode())
+        for reviewer, share in shares:
+            for record in share:
+                assert reviewer.reply().startswith("OK"), f"{record} was rejected"
+
+
+def timed(title, action):
+    began = time.monotonic()
+    result = action()
+    print(f"{title}: {time.monotonic() - began:.2f} s")
+    return result
+
+
+def fill_the_books(reviewers):
+    """One family of 32 generations. Everyone trades 2,000 of it, and is on 100 deals about 20."""
+    traded = [f"traded{i}" for i in range(2_000)]
+    targets = [f"target{i}" for i in range(2_000)]
+    enter(reviewers, [f"COMPANY {name}" for name in [f"g{i}" for i in range(31)] + traded + targets])
+    enter(reviewers, [f"OWNS g{i} g{i + 1}" for i in range(30)])
+    enter(reviewers, [f"OWNS g30 {name}" for name in traded + targets])
+    enter(reviewers, [f"COVERS {person} {name}" for person in ROOM for name in traded])
+    enter(reviewers, [f"DEAL d{i // 20} {targets[i % 2_000]}" for i in range(20_000)])
+    enter(reviewers, [f"ADVISES {ROOM[i // 100]} d{i}" for i in range(1_000)])
+
+
+def main():
+    reviewer_names = [f"r{i}" for i in range(50)]
+    with open("people", "w") as people:
+        people.writelines(f"{name} 0 {token(name)}\n" for name in STAFF)
+        people.writelines(f"{name} 1 {token(name)}\n" for name in reviewer_names)
+
+    server = start()
+    try:
+        reviewers = [Client(name) for name in reviewer_names]
+        timed("entering the records", lambda: fill_the_books(reviewers))
+        rita = reviewers[0]
+        caller, listener, *_others = [Client(name) for name in STAFF]
+
+        caller.expect(f"CALL {' '.join(STAFF[1:])}", "ERR limit")
+        timed("the call", lambda: caller.expect(f"CALL {' '.join(ROOM[1:])}", "OK 1 waiting"))
+        grounds = timed("its grounds", lambda: rita.listing("WHY 1"))[1:]
+        assert len(grounds) == 4_000 + 20_000 + 20_000 + 1_000
+        assert len(rita.listing("PERSON p0")) == 2_100
+
+        longest = "x" * (4_096 - len("SAY 1 "))
+        caller.expect(f"SAY 1 {longest}", "ERR waiting")
+        rita.expect("JOIN 1", "OK")
+        caller.expect(f"SAY 1 {longest}", "OK")
+        timed("judging it again", lambda: rita.expect("DISOWNS g30 traded0", "OK"))
+        rita.expect("OWNS target0 traded0", "ERR limit")
+        rita.expect("DISOWNS g30 target0", "OK")
+        rita.expect("OWNS target0 traded0", "OK")
+        listener.expect("PING", "OK")
+        assert listener.notices[2:] == [f"* LINE 1 p0 {longest}", "* CLOSED 1 refused"]
+
+        server.kill()
+        server.wait()
+        server = timed("restarting", start)
+        assert Client("r0").listing("WHY 1 1")[1:] == grounds
+        server.terminate()
+        assert server.wait(20) == 0, "the relay didn't stop cleanly"
+    finally:
+        server.kill()
+
+
+main()
