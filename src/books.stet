@@ -74,7 +74,50 @@ pub fn Books.record(self, id: RecordId) -> Record {
 // `grounds` are the records that call for the verdict, in order. A free call needs none.
 pub data Judgment { verdict: Verdict, grounds: List<RecordId> }
 
+spec fn Books.knows(self, person: Person, deal: Deal) -> Bool {
+  @insiders.row((person, deal)) is not none
+}
+
+spec fn Books.restricts(self, deal: Deal, company: Company) -> Bool {
+  @deals.row(deal) is some(file) and file.companies.has(company)
+}
+
+spec fn Books.trades(self, person: Person, company: Company) -> Bool {
+  @coverage.row((person, company)) is not none
+}
+
 pub fn Books.judge(self, people: [Person]) -> Judgment {
+  // **Tipping off.** Whatever else is on record, someone who knows of a deal never talks freely to
+  // a colleague who trades its company or a subsidiary, and is refused unless that colleague knows
+  // too.
+  claim every knower in people {
+    every trader in people {
+      every deal: Deal, company: Company, traded: Company {
+        if knower != trader
+            and @knows(knower, deal)
+            and @restricts(deal, company)
+            and @trades(trader, traded)
+            and @families.lineage(traded).has(company) {
+          result.verdict is :refused or (result.verdict is :chaperone and @knows(trader, deal))
+        }
+      }
+    }
+  }
+
+  // **No needless refusals.** A refusal always has such an insider, and such a trader who isn't
+  // one.
+  claim if result.verdict is :refused {
+    any deal: Deal, company: Company, trader: Person {
+      people.has(trader)
+        and not @knows(trader, deal)
+        and @restricts(deal, company)
+        and (any knower in people { @knows(knower, deal) })
+        and (any traded: Company {
+          @trades(trader, traded) and @families.lineage(traded).has(company)
+        })
+    }
+  }
+
   secrets = @secrets_among(people)
   if secrets.is_empty() { return Judgment { verdict: :free, grounds: [] } }
   desks = people.map(person => @desk_of(person))
@@ -83,23 +126,65 @@ pub fn Books.judge(self, people: [Person]) -> Judgment {
 }
 
 fn Books.secrets_among(self, people: [Person]) -> List<Secret> {
+  claim every secret in result { @restricts(secret.deal, secret.lineage[0]) }
+  claim every secret in result {
+    every person: Person {
+      secret.insiders.has(person) == (people.has(person) and @knows(person, secret.deal))
+    }
+  }
+
+  claim every knower in people {
+    every deal: Deal, company: Company {
+      if @knows(knower, deal) and @restricts(deal, company) {
+        any secret in result { secret.deal == deal and secret.lineage[0] == company }
+      }
+    }
+  }
+
+  @deals_known_to(people).flat_map(deal => @secrets_of(deal, people))
+}
+
+fn Books.deals_known_to(self, people: [Person]) -> List<Deal> {
+  claim every knower in people {
+    every deal: Deal {
+      if @knows(knower, deal) { result.has(deal) }
+    }
+  }
+
   var deals = Set<Deal>()
   for person in people {
     for (_, deal) in @insiders.all().under(person).keys() { deals.add(deal) }
   }
 
-  var secrets = List<Secret>()
-  for deal in deals {
-    insiders = people.filter(person => @insiders.has((person, deal)))
-    for company, _ in @deal_file(deal).companies {
-      secrets.push(Secret { deal, lineage: @families.lineage(company), insiders })
+  deals.keys()
+}
+
+fn Books.secrets_of(self, deal: Deal, people: [Person]) -> List<Secret> {
+  claim every company: Company {
+    if @restricts(deal, company) {
+      any secret in result { secret.deal == deal and secret.lineage[0] == company }
     }
   }
 
-  secrets
+  insiders = people.filter(person => @insiders.has((person, deal)))
+  companies = @deal_file(deal).companies.keys()
+  companies.map(company => Secret { deal, lineage: @families.lineage(company), insiders })
 }
 
 fn Books.desk_of(self, trader: Person) -> Desk {
+  claim result.trader == trader
+  claim every traded: Company, company: Company {
+    if @trades(trader, traded) and @families.lineage(traded).has(company) {
+      result.reach.has(company)
+    }
+  }
+
+  claim every company in result.reach {
+    any traded: Company {
+      @trades(trader, traded) and @families.lineage(traded).has(company)
+    }
+  }
+
   var reach = Set<Company>()
   for (_, company) in @coverage.all().under(trader).keys() {
     reach.extend(@families.lineage(company))

@@ -16,6 +16,7 @@ pub type Room {
 
 pub fn open(caller: Person, take members: List<Person>, take judgment: Judgment) -> Room? {
   claim (result is none) == (judgment.verdict is :refused)
+  claim if result is some(room) { room.judgment == judgment and room.chaperone is none }
 
   if judgment.verdict is :refused { return none }
   Room { caller, members, judgment }
@@ -24,6 +25,7 @@ pub fn open(caller: Person, take members: List<Person>, take judgment: Judgment)
 // The room under a new judgment, or none if it has to close.
 pub fn Room.under(self, take judgment: Judgment) -> Room? {
   claim (result is none) == (judgment.verdict is :refused)
+  claim if result is some(room) { room.judgment == judgment }
 
   if judgment.verdict is :refused { return none }
   Room { ..self, judgment }
