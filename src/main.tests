@@ -337,6 +337,29 @@ test "a chaperone who shows signs of life stays" {
   })
 }
 
+test "lines from the others don't keep a silent chaperone in the room" {
+  with_chaperoned_room(() => {
+    for _ in 0..5 {
+      expect send("ann", "SAY 1 hello") == "OK"
+      wait(25s)
+    }
+
+    expect send("ann", "SAY 1 psst") == "* ROOM 1 waiting ann cat\nERR waiting"
+  })
+}
+
+test "on a full disk, no call is placed unrecorded, but people can still talk and leave" {
+  with_chaperoned_room(() => {
+    set_disk_fault(:full)
+    expect send("bob", "CALL dan") == "ERR unavailable"
+    expect receive("dan") == ""
+    expect send("ann", "SAY 1 hello") == "OK"
+    expect send("rita", "LEAVE 1").ends_with("OK")
+    expect send("ann", "SAY 1 psst") == "* ROOM 1 waiting ann cat\nERR waiting"
+    set_disk_fault(:ok)
+  })
+}
+
 test "a chaperone who goes while the disk is failing is gone once it works again" {
   with_chaperoned_room(() => {
     set_disk_fault(:error)

@@ -1,0 +1,59 @@
+// These tests break each rule in `State.rules` on purpose, which the relay never does.
+import ./books { Judgment }
+import ./decisions { Decision }
+import ./rooms
+import ./sessions { Session }
+import ./wall { Verdict }
+
+// Ann and bob share room 1, which has no chaperone. Cat is signed in too.
+fn with_room(verdict: Verdict) -> State {
+  var state = State {}
+  for person in [Person("ann"), Person("bob"), Person("cat")] {
+    state.sessions.begin(Session { person, number: 1 }, :staff)
+  }
+
+  members: List<Person> = [Person("ann"), Person("bob")]
+  room = rooms.open(members[0], members, Judgment { verdict, grounds: [] }) else panic("refused")
+  state.rooms.put(CallId(1), room)
+  state
+}
+
+fn allows(before: State, after: State) -> Bool {
+  var tx = saved_state.fake_tx("", Moment.epoch())
+  saved_state.run_rules(before, after, edit tx)
+  tx.broken_rule is none
+}
+
+fn allows_line(before: State, call: Int, listener: Person) -> Bool {
+  var after = copy before
+  after.sessions.tell([listener], :line(CallId(call), Person("ann"), "psst"))
+  allows(before, after)
+}
+
+test "a line can't be posted without a chaperone that it needs, or outside its room" {
+  expect allows_line(with_room(:free), 1, Person("bob"))
+  expect not allows_line(with_room(:chaperone), 1, Person("bob"))
+  expect not allows_line(with_room(:free), 1, Person("cat"))
+  expect not allows_line(with_room(:free), 2, Person("bob"))
+}
+
+test "records and decisions can be added, and not taken away" {
+  empty = State {}
+  var recorded = State {}, decided = State {}
+  _ = recorded.books.enter(books.Record {
+    fact: :company(names.Company("acme")),
+    by: Person("rita"),
+    at: Moment.epoch(),
+  })
+
+  judgment = Judgment { verdict: :free, grounds: [] }
+  _ = decided.decisions.add_call(Decision {
+    at: Moment.epoch(),
+    cause: :call,
+    people: [],
+    judgment,
+  })
+
+  expect allows(empty, recorded) and not allows(recorded, empty)
+  expect allows(empty, decided) and not allows(decided, empty)
+}
