@@ -17,8 +17,8 @@ SPEC.md leaves these open. Each has the answer that the relay gives today.
 4. **Should conversations be kept?** They aren't. Only records and decisions are saved.
 
 ## Rules that must always hold
-1. Nobody who knows of a deal shares a room with a colleague who trades its company and hasn't been
-   brought in.
+1. Nobody on the staff who knows of a deal shares a room with a colleague who trades its company and
+   hasn't been brought in.
 2. No line crosses a room that needs a chaperone while none is present.
 3. A restriction on a company also covers its subsidiaries, however far down.
 4. Once a reviewer has been told that someone is brought in, or that any other record is entered,
@@ -26,3 +26,31 @@ SPEC.md leaves these open. Each has the answer that the relay gives today.
 5. The relay never tells staff which deal, company or record is behind a decision.
 6. Reviewers can see the exact records behind each decision, as they stood when it was made.
 7. A line reaches the others in its room, and nobody else.
+
+## Other rules that a user would notice
+- A call has no ringing: those who are called are in the room at once, and may leave it. A room
+  closes when fewer than two of its members are left.
+- A line that's said while a room waits is rejected, and not kept for later.
+- Reviewers can't call or be called, and can only join a room that's waiting, so a room has at most
+  one. A chaperone hears every line, may speak, and may stay if the room becomes free.
+- A room that's judged again and refused closes for all of its members, even if it has a chaperone.
+- A room is also judged again when a member leaves. If that can't be saved, the room keeps its old
+  verdict, which is never the laxer one, until it's next judged.
+- Judging a room again saves a decision only if the verdict or its grounds have changed.
+- A decision's grounds are the records of the conflicts that call for its verdict. So a refusal
+  leaves out those that would only need a chaperone, and a free call has none.
+- Advising and being brought in restrict a person in the same way, and differ only on the record.
+  The relay doesn't tell that person, so the reviewer has to.
+- Someone who knows of a deal and trades its company may still talk to people who do neither.
+- Trading a parent doesn't count as trading its subsidiaries.
+- A company has one parent. To move it, disown it first. A closed deal's name can't be used again.
+- A rejected request changes nothing, except that a refused call is saved as a decision.
+- A person has one session, and signing in again ends the earlier one. The end of a session takes
+  them out of their rooms. A restart ends all rooms, and saves no decision for that.
+- A client has 30 seconds and one try to sign in. One that reads nothing for 30 seconds while it's
+  being written to is disconnected.
+- Nobody's notices are dropped. While someone is 1,000 behind, a call or a line to them gets
+  `ERR slow`, and goes to nobody.
+- A line can't hold control characters, or marks that change the direction of text.
+- The list of people is read at startup. Nothing stops the operator from making a trader a reviewer,
+  or a reviewer a trader, though reviewers see every deal.
