@@ -1,5 +1,7 @@
 // The records that reviewers enter. A record is never changed or removed, so a decision can cite it
 // for good. The other tables hold what's in force now, each row with the record that says so.
+part meaning, proofs/books
+
 import server/store
 import ./families { Families, Lineage }
 import ./names { Company, Deal, Person, RecordId }
@@ -74,19 +76,10 @@ pub fn Books.record(self, id: RecordId) -> Record {
 // `grounds` are the records that call for the verdict, in order. A free call needs none.
 pub data Judgment { verdict: Verdict, grounds: List<RecordId> }
 
-spec fn Books.knows(self, person: Person, deal: Deal) -> Bool {
-  @insiders.row((person, deal)) is not none
-}
-
-spec fn Books.restricts(self, deal: Deal, company: Company) -> Bool {
-  @deals.row(deal) is some(file) and file.companies.has(company)
-}
-
-spec fn Books.trades(self, person: Person, company: Company) -> Bool {
-  @coverage.row((person, company)) is not none
-}
-
 pub fn Books.judge(self, people: [Person]) -> Judgment {
+  // **Verdicts.** The verdict is the one that the records in force call for.
+  claim result.verdict == @due_verdict(people)
+
   // **Tipping off.** Whatever else is on record, someone who knows of a deal never talks freely to
   // a colleague who trades its company or a subsidiary, and is refused unless that colleague knows
   // too.
@@ -97,10 +90,20 @@ pub fn Books.judge(self, people: [Person]) -> Judgment {
             and @knows(knower, deal)
             and @restricts(deal, company)
             and @trades(trader, traded)
-            and @families.lineage(traded).has(company) {
+            and @families.is_under(traded, company) {
           result.verdict is :refused or (result.verdict is :chaperone and @knows(trader, deal))
         }
       }
+    }
+  }
+
+  // **Parents and sisters.** Nor do they talk freely to an outsider who trades anywhere else in
+  // that company's family.
+  claim every pairing: Pairing {
+    if @brings_together(people, pairing)
+        and @families.are_related(pairing.company, pairing.traded)
+        and not @knows(pairing.trader, pairing.deal) {
+      result.verdict is not :free
     }
   }
 
@@ -113,8 +116,16 @@ pub fn Books.judge(self, people: [Person]) -> Judgment {
         and @restricts(deal, company)
         and (any knower in people { @knows(knower, deal) })
         and (any traded: Company {
-          @trades(trader, traded) and @families.lineage(traded).has(company)
+          @trades(trader, traded) and @families.is_under(traded, company)
         })
+    }
+  }
+
+  // **No needless chaperones.** People talk freely unless one of them knows of a deal, and another
+  // trades in the family of one of its companies.
+  claim if result.verdict is not :free {
+    any pairing: Pairing {
+      @brings_together(people, pairing) and @families.are_related(pairing.company, pairing.traded)
     }
   }
 
@@ -122,24 +133,12 @@ pub fn Books.judge(self, people: [Person]) -> Judgment {
   if secrets.is_empty() { return Judgment { verdict: :free, grounds: [] } }
   desks = people.map(person => @desk_of(person))
   verdict = wall.judge(secrets, desks)
+  proof @verdicts_agree(people, secrets, desks)
   Judgment { verdict, grounds: @grounds_for(verdict, secrets, desks) }
 }
 
 fn Books.secrets_among(self, people: [Person]) -> List<Secret> {
-  claim every secret in result { @restricts(secret.deal, secret.lineage[0]) }
-  claim every secret in result {
-    every person: Person {
-      secret.insiders.has(person) == (people.has(person) and @knows(person, secret.deal))
-    }
-  }
-
-  claim every knower in people {
-    every deal: Deal, company: Company {
-      if @knows(knower, deal) and @restricts(deal, company) {
-        any secret in result { secret.deal == deal and secret.lineage[0] == company }
-      }
-    }
-  }
+  claim @are_secrets_of(people, result)
 
   @deals_known_to(people).flat_map(deal => @secrets_of(deal, people))
 }
@@ -160,6 +159,7 @@ fn Books.deals_known_to(self, people: [Person]) -> List<Deal> {
 }
 
 fn Books.secrets_of(self, deal: Deal, people: [Person]) -> List<Secret> {
+  claim every secret in result { @is_secret_of(people, secret) }
   claim every company: Company {
     if @restricts(deal, company) {
       any secret in result { secret.deal == deal and secret.lineage[0] == company }
@@ -172,21 +172,17 @@ fn Books.secrets_of(self, deal: Deal, people: [Person]) -> List<Secret> {
 }
 
 fn Books.desk_of(self, trader: Person) -> Desk {
-  claim result.trader == trader
-  claim every traded: Company, company: Company {
-    if @trades(trader, traded) and @families.lineage(traded).has(company) {
-      result.reach.has(company)
-    }
-  }
-
-  claim every company in result.reach {
-    any traded: Company {
-      @trades(trader, traded) and @families.lineage(traded).has(company)
-    }
-  }
+  claim result.trader == trader and @is_desk(result)
 
   var reach = Set<Company>()
-  for (_, company) in @coverage.all().under(trader).keys() {
+  keys = @coverage.all().under(trader).keys()
+  prove every traded: Company { @trades(trader, traded) == keys.has((trader, traded)) }
+  prove every key in keys { key.0 == trader and @trades(trader, key.1) }
+  for done, (_, company) in keys {
+    invariant every owner: Company {
+      reach.has(owner) == any i in 0..done { @families.is_under(keys[i].1, owner) }
+    }
+
     reach.extend(@families.lineage(company))
   }
 

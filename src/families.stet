@@ -1,4 +1,6 @@
 // The companies, and which of them owns which. Each has at most one parent, so a family is a tree.
+part proofs/families
+
 import server/store
 import ./names { Company, RecordId }
 import ./rejection { Rejection }
@@ -28,14 +30,57 @@ pub type Lineage = List<Company> where it.size > 0
 
 pub spec fn Families.parent_of(self, company: Company) -> Company? { @owners.row(company)?.parent }
 
+// Whether a company is `owner` itself, or its subsidiary at any remove.
+pub spec fn Families.is_under(self, company: Company, owner: Company) -> Bool {
+  claim if company == owner { result } by {
+    is_above(@owners.contents(), company, Steps { count: 0 }, owner)
+  }
+
+  leads_to(@owners.contents(), company, owner)
+}
+
+pub spec fn Families.are_related(self, first: Company, second: Company) -> Bool {
+  any owner: Company { @is_under(first, owner) and @is_under(second, owner) }
+}
+
+type Owners = SpecMap<Company, Ownership>
+spec data Steps { count: Int }
+
+spec fn leads_to(owners: Owners, company: Company, owner: Company) -> Bool {
+  opaque
+  any steps: Steps {
+    steps.count >= 0 and owner_above(owners, company, steps.count) == owner
+  }
+}
+
+spec fn owner_above(owners: Owners, company: Company, steps: Int) -> Company? {
+  if steps <= 0 { return company }
+  owners.get(try owner_above(owners, company, steps - 1))?.parent
+}
+
 pub fn Families.lineage(self, company: Company) -> Lineage {
   // **Subsidiaries.** No owner is left out, however far up it is, and nobody else is listed.
   claim result[0] == company
   claim every i in 1..result.size { @parent_of(result[i - 1]) == result[i] }
   claim @parent_of(result[result.size - 1]) is none
+  claim every owner: Company { result.has(owner) == @is_under(company, owner) }
+
+  // Two companies are related exactly when they have the same head.
+  claim every other: Company {
+    @are_related(company, other) == @is_under(other, result[result.size - 1])
+  }
 
   var line: List<Company> = [company]
   while @owners.get(line[line.size - 1]) is some(ownership) { line.push(ownership.parent) }
+  proof lists_every_owner(@owners.contents(), line)
+  prove every other: Company, owner: Company {
+    if @is_under(company, owner) and @is_under(other, owner) {
+      @is_under(other, line[line.size - 1])
+    }
+  } by {
+    shares_head(@owners.contents(), line, other, owner)
+  }
+
   line
 }
 
