@@ -1,6 +1,6 @@
 // The records that reviewers enter. A record is never changed or removed, so a decision can cite it
 // for good. The other tables hold what's in force now, each row with the record that says so.
-part meaning, proofs/books
+part grounds, meaning, proofs/books
 
 import server/store
 import ./families { Families, Lineage }
@@ -80,6 +80,9 @@ pub fn Books.judge(self, people: [Person]) -> Judgment {
   // **Verdicts.** The verdict is the one that the records in force call for.
   claim result.verdict == @due_verdict(people)
 
+  // **Grounds.** They're exactly the records behind that verdict.
+  claim @calls_for(people, result)
+
   // **Tipping off.** Whatever else is on record, someone who knows of a deal never talks freely to
   // a colleague who trades its company or a subsidiary, and is refused unless that colleague knows
   // too.
@@ -95,6 +98,8 @@ pub fn Books.judge(self, people: [Person]) -> Judgment {
         }
       }
     }
+  } by {
+    @stops_tipping_off(people)
   }
 
   // **Parents and sisters.** Nor do they talk freely to an outsider who trades anywhere else in
@@ -134,6 +139,15 @@ pub fn Books.judge(self, people: [Person]) -> Judgment {
   desks = people.map(person => @desk_of(person))
   verdict = wall.judge(secrets, desks)
   proof @verdicts_agree(people, secrets, desks)
+  prove every id: RecordId {
+    if verdict is not :free {
+      @is_ground(people, verdict, id)
+        == any desk in desks { @clash_cites(verdict, secrets, desk, id) }
+    }
+  } by {
+    @grounds_agree(people, verdict, secrets, desks, id)
+  }
+
   Judgment { verdict, grounds: @grounds_for(verdict, secrets, desks) }
 }
 
@@ -187,45 +201,6 @@ fn Books.desk_of(self, trader: Person) -> Desk {
   }
 
   Desk { trader, reach }
-}
-
-fn Books.grounds_for(self, verdict: Verdict, secrets: [Secret], desks: [Desk]) -> List<RecordId> {
-  if verdict is :free { return [] }
-  var grounds = Set<RecordId>()
-  for desk in desks {
-    clashes = secrets.filter(secret => wall.weigh(secret, desk) == verdict)
-    if not clashes.is_empty() { @cite(edit grounds, clashes, desk) }
-  }
-
-  grounds.keys().sorted()
-}
-
-// Adds the records that set these secrets against a desk. A secret clashes with all that the desk
-// trades under one company, its scope. Going by scope avoids pairing each secret with each trade.
-fn Books.cite(self, edit grounds: Set<RecordId>, secrets: [Secret], desk: Desk) {
-  var scopes = Map<Company, List<Lineage>>()
-  for secret in secrets {
-    grounds.add(in_force(@deal_file(secret.deal).companies.get(secret.company())))
-    for insider in secret.insiders { grounds.add(in_force(@insiders.get((insider, secret.deal)))) }
-    scope = if desk.reach.has(secret.company()) { secret.company() } else { secret.family_head() }
-    scopes.get_or_insert(scope, []).push(secret.lineage)
-  }
-
-  for row in @coverage.all().under(desk.trader) {
-    lineage = @families.lineage(row.key().1)
-    for owner in lineage {
-      if edit scopes.get(owner) is some(lineages) {
-        lineages.push(lineage)
-        grounds.add(row.value())
-      }
-    }
-  }
-
-  for _, lineages in scopes { grounds.extend(@families.links_joining(lineages)) }
-}
-
-fn in_force(record: RecordId?) -> RecordId {
-  record else panic("secrets come from records that are in force")
 }
 
 // ## Deals

@@ -43,6 +43,21 @@ pub spec fn Families.are_related(self, first: Company, second: Company) -> Bool 
   any owner: Company { @is_under(first, owner) and @is_under(second, owner) }
 }
 
+// Whether a record is one of the links on the path between two companies. A company's link to its
+// parent is on that path if just one of the two is under that company.
+pub spec fn Families.is_link_between(self, first: Company, second: Company, id: RecordId) -> Bool {
+  any company: Company {
+    @owners.row(company)?.record == id and @is_under(first, company) != @is_under(second, company)
+  }
+}
+
+// Whether a list has its first company and each owner above it, once each, and nothing else.
+pub spec fn Families.is_lineage(self, line: Lineage) -> Bool {
+  every owner: Company {
+    line.count_of(owner) == if @is_under(line[0], owner) { 1 } else { 0 }
+  }
+}
+
 type Owners = SpecMap<Company, Ownership>
 spec data Steps { count: Int }
 
@@ -64,6 +79,7 @@ pub fn Families.lineage(self, company: Company) -> Lineage {
   claim every i in 1..result.size { @parent_of(result[i - 1]) == result[i] }
   claim @parent_of(result[result.size - 1]) is none
   claim every owner: Company { result.has(owner) == @is_under(company, owner) }
+  claim @is_lineage(result)
 
   // Two companies are related exactly when they have the same head.
   claim every other: Company {
@@ -73,6 +89,7 @@ pub fn Families.lineage(self, company: Company) -> Lineage {
   var line: List<Company> = [company]
   while @owners.get(line[line.size - 1]) is some(ownership) { line.push(ownership.parent) }
   proof lists_every_owner(@owners.contents(), line)
+  proof has_no_repeats(@owners.contents(), line)
   prove every other: Company, owner: Company {
     if @is_under(company, owner) and @is_under(other, owner) {
       @is_under(other, line[line.size - 1])
@@ -87,15 +104,61 @@ pub fn Families.lineage(self, company: Company) -> Lineage {
 // The ownership records on the paths between some companies of one family. A company's link to its
 // parent is on such a path if some of them are under that company, and some aren't.
 pub fn Families.links_joining(self, lineages: [Lineage]) -> List<RecordId> {
-  var counts = Map<Company, Int>()
-  for lineage in lineages {
-    for company in lineage { counts.increment(company) }
+  proved require every lineage in lineages { @is_lineage(lineage) }
+  claim every id: RecordId {
+    result.has(id) == any first in lineages {
+      any second in lineages { @is_link_between(first[0], second[0], id) }
+    }
   }
 
-  counts.filter_map((company, count) => {
-    if count == lineages.size { return none }
-    @owners.get(company)?.record else panic("the head of the family is in every lineage")
-  })
+  counts = count_companies(lineages)
+  var links = List<RecordId>()
+  for company, count in counts {
+    invariant every id: RecordId {
+      links.has(id) == any other: Company {
+        counts.has(other)
+          and not _rest.has(other)
+          and counts.get(other) != lineages.size
+          and @owners.row(other)?.record == id
+      }
+    }
+
+    if count == lineages.size { continue }
+    links.push(
+      @owners.get(company)?.record else panic("the head of the family is in every lineage")
+    )
+  }
+
+  prove every company: Company {
+    (counts.has(company) and counts.get(company) != lineages.size)
+      == ((any first in lineages { @is_under(first[0], company) })
+        and (any second in lineages { not @is_under(second[0], company) }))
+  } by {
+    @counts_those_under(lineages, company)
+  }
+
+  links
+}
+
+fn count_companies(lineages: [Lineage]) -> Map<Company, Int> {
+  claim every company: Company { has_count(result, company, times_in(lineages, company)) }
+
+  var counts = Map<Company, Int>()
+  for done, lineage in lineages {
+    invariant every company: Company {
+      has_count(counts, company, times_in(lineages[..done], company))
+    }
+
+    for at, company in lineage {
+      invariant every other: Company {
+        has_count(counts, other, times_in(lineages[..done], other) + lineage[..at].count_of(other))
+      }
+
+      counts.increment(company)
+    }
+  }
+
+  counts
 }
 
 // A misspelled company would match nothing, and so escape the wall. So each has to be added first.

@@ -6,8 +6,12 @@ spec fn Books.knows(self, person: Person, deal: Deal) -> Bool {
   @insiders.row((person, deal)) is not none
 }
 
+spec fn Books.restriction(self, deal: Deal, company: Company) -> RecordId? {
+  (try @deals.row(deal)).companies.get(company)
+}
+
 spec fn Books.restricts(self, deal: Deal, company: Company) -> Bool {
-  @deals.row(deal) is some(file) and file.companies.has(company)
+  @restriction(deal, company) is not none
 }
 
 spec fn Books.trades(self, person: Person, company: Company) -> Bool {
@@ -46,4 +50,30 @@ pub spec fn Books.due_verdict(self, people: [Person]) -> Verdict {
   if any pairing: Pairing { @verdict_for(people, pairing) is :refused } { return :refused }
   if any pairing: Pairing { @verdict_for(people, pairing) is :chaperone } { return :chaperone }
   :free
+}
+
+// ## Grounds
+
+// Whether a record gives the pairing's trade or its restriction, puts one of these people on its
+// deal, or is a link on the path between its two companies.
+spec fn Books.rests_on(self, people: [Person], pairing: Pairing, id: RecordId) -> Bool {
+  @coverage.row((pairing.trader, pairing.traded)) == id
+    or @restriction(pairing.deal, pairing.company) == id
+    or (any knower in people { @insiders.row((knower, pairing.deal)) == id })
+    or @families.is_link_between(pairing.company, pairing.traded, id)
+}
+
+// Whether a record is behind one of the pairings that call for this verdict.
+spec fn Books.is_ground(self, people: [Person], verdict: Verdict, id: RecordId) -> Bool {
+  verdict is not :free and any pairing: Pairing {
+    @verdict_for(people, pairing) == verdict and @rests_on(people, pairing, id)
+  }
+}
+
+// Whether a judgment has the due verdict, and exactly the records behind that.
+pub spec fn Books.calls_for(self, people: [Person], judgment: Judgment) -> Bool {
+  opaque
+  judgment.verdict == @due_verdict(people) and every id: RecordId {
+    judgment.grounds.has(id) == @is_ground(people, judgment.verdict, id)
+  }
 }

@@ -34,6 +34,8 @@ table verdict_for(tie: Tie, is_trader_in_on_deal: Bool) -> Verdict {
 
 // The verdict that one secret and one desk call for.
 pub fn weigh(secret: Secret, desk: Desk) -> Verdict {
+  claim result == weight_of(secret, desk)
+
   tie = tie_between(secret, desk)
 
   // A trader who is the only one to know has nobody to hear it from.
@@ -62,6 +64,16 @@ pub spec fn conflicts(secret: Secret, desk: Desk) -> Bool {
   meets_insider(secret, desk)
     and (trades_restricted(secret, desk)
       or (trades_in_family(secret, desk) and not secret.insiders.has(desk.trader)))
+}
+
+pub spec fn weight_of(secret: Secret, desk: Desk) -> Verdict {
+  if breaches(secret, desk) {
+    :refused
+  } else if conflicts(secret, desk) {
+    :chaperone
+  } else {
+    :free
+  }
 }
 
 // The strictest verdict that any pair calls for.

@@ -101,3 +101,211 @@ proof fn Books.verdicts_agree(self, people: [Person], secrets: [Secret], desks: 
     }
   }
 }
+
+proof fn Books.stops_tipping_off(self, people: [Person]) {
+  claim every knower in people {
+    every trader in people {
+      every deal: Deal, company: Company, traded: Company {
+        if knower != trader
+            and @knows(knower, deal)
+            and @restricts(deal, company)
+            and @trades(trader, traded)
+            and @families.is_under(traded, company) {
+          @due_verdict(people) is :refused
+            or (@due_verdict(people) is :chaperone and @knows(trader, deal))
+        }
+      }
+    }
+  } by {
+    prove @verdict_for(people, Pairing { trader, traded, deal, company }) is not :free
+  }
+}
+
+// ## Grounds
+
+spec fn scope_of(secret: Secret, desk: Desk) -> Company {
+  secret.lineage[if desk.reach.has(secret.lineage[0]) { 0 } else { secret.lineage.size - 1 }]
+}
+
+spec fn lists(scopes: Scopes, scope: Company, company: Company) -> Bool {
+  scopes.get(scope) is some(lineages) and any lineage in lineages { lineage[0] == company }
+}
+
+spec fn Books.has_lineages(self, scopes: Scopes) -> Bool {
+  every _, lineages in scopes {
+    every lineage in lineages { @families.is_lineage(lineage) }
+  }
+}
+
+spec fn Books.trades_under(self, trader: Person, traded: Company, scope: Company) -> Bool {
+  @trades(trader, traded) and @families.is_under(traded, scope)
+}
+
+spec fn Books.is_in_any(self, scopes: Scopes, company: Company) -> Bool {
+  any scope: Company { scopes.has(scope) and @families.is_under(company, scope) }
+}
+
+spec fn Books.is_behind(self, secret: Secret, id: RecordId) -> Bool {
+  @restriction(secret.deal, secret.lineage[0]) == id
+    or any insider in secret.insiders { @insiders.row((insider, secret.deal)) == id }
+}
+
+spec fn Books.is_trade_in(self, scopes: Scopes, trader: Person, id: RecordId) -> Bool {
+  any traded: Company {
+    @coverage.row((trader, traded)) == id and @is_in_any(scopes, traded)
+  }
+}
+
+spec fn Books.is_link_of(self, scopes: Scopes, scope: Company, id: RecordId) -> Bool {
+  scopes.get(scope) is some(lineages) and any first in lineages {
+    any second in lineages { @families.is_link_between(first[0], second[0], id) }
+  }
+}
+
+spec fn Books.is_link_in(self, scopes: Scopes, id: RecordId) -> Bool {
+  any scope: Company { @is_link_of(scopes, scope, id) }
+}
+
+// This is `rests_on`, for a secret and all that a desk trades in its scope.
+spec fn Books.cites(self, secret: Secret, desk: Desk, id: RecordId) -> Bool {
+  opaque
+  any traded: Company {
+    @trades_under(desk.trader, traded, scope_of(secret, desk))
+      and (@is_behind(secret, id)
+        or @coverage.row((desk.trader, traded)) == id
+        or @families.is_link_between(secret.lineage[0], traded, id))
+  }
+}
+
+spec fn Books.clash_cites(
+  self,
+  verdict: Verdict,
+  secrets: [Secret],
+  desk: Desk,
+  id: RecordId,
+) -> Bool {
+  any secret in secrets {
+    wall.weight_of(secret, desk) == verdict and @cites(secret, desk, id)
+  }
+}
+
+// A scope has at least one secret and one trade. So a link that parts any two of its companies
+// also parts a secret from a trade.
+proof fn Books.scopes_agree(self, secrets: [Secret], desk: Desk, scopes: Scopes, id: RecordId) {
+  require every secret in secrets {
+    any traded: Company { @trades_under(desk.trader, traded, scope_of(secret, desk)) }
+  }
+
+  require every scope: Company {
+    scopes.has(scope) == any secret in secrets { scope_of(secret, desk) == scope }
+  }
+
+  require every scope: Company, company: Company {
+    lists(scopes, scope, company)
+      == ((any secret in secrets {
+        scope_of(secret, desk) == scope and secret.lineage[0] == company
+      }) or (scopes.has(scope) and @trades_under(desk.trader, company, scope)))
+  }
+
+  claim (any secret in secrets { @cites(secret, desk, id) })
+    == ((any secret in secrets { @is_behind(secret, id) })
+      or @is_trade_in(scopes, desk.trader, id)
+      or @is_link_in(scopes, id))
+
+  prove every secret in secrets {
+    if @is_behind(secret, id) { @cites(secret, desk, id) }
+  }
+
+  prove if @is_trade_in(scopes, desk.trader, id) {
+    any secret in secrets { @cites(secret, desk, id) }
+  }
+
+  prove every scope: Company, first: Company, second: Company {
+    if lists(scopes, scope, first)
+        and lists(scopes, scope, second)
+        and @families.is_link_between(first, second, id) {
+      any secret in secrets { @cites(secret, desk, id) }
+    }
+  } by {
+    if secrets.first_where(it => scope_of(it, desk) == scope) is some(secret) {
+      prove every traded: Company {
+        if @trades_under(desk.trader, traded, scope) {
+          any other in secrets { @cites(other, desk, id) }
+        }
+      } by {
+        @families.detours(first, traded, secret.lineage[0], second, id)
+        @families.detours(first, secret.lineage[0], traded, second, id)
+        @families.detours(first, traded, traded, second, id)
+        @families.detours(first, secret.lineage[0], secret.lineage[0], second, id)
+      }
+    }
+  }
+
+  prove if @is_link_in(scopes, id) {
+    any secret in secrets { @cites(secret, desk, id) }
+  }
+
+  prove every secret in secrets {
+    if @cites(secret, desk, id) {
+      @is_behind(secret, id) or @is_trade_in(scopes, desk.trader, id) or @is_link_in(scopes, id)
+    }
+  }
+}
+
+proof fn Books.citations_agree(self, people: [Person], secret: Secret, desk: Desk, id: RecordId) {
+  require @is_secret_of(people, secret), @is_desk(desk), people.has(desk.trader)
+  require wall.weight_of(secret, desk) is not :free
+  claim @cites(secret, desk, id) == any traded: Company {
+    @verdict_for(people, pair(secret, desk, traded)) == wall.weight_of(secret, desk)
+      and @rests_on(people, pair(secret, desk, traded), id)
+  }
+
+  prove every traded: Company {
+    (@verdict_for(people, pair(secret, desk, traded)) == wall.weight_of(secret, desk))
+      == @trades_under(desk.trader, traded, scope_of(secret, desk))
+  }
+}
+
+proof fn Books.grounds_agree(
+  self,
+  people: [Person],
+  verdict: Verdict,
+  secrets: [Secret],
+  desks: [Desk],
+  id: RecordId,
+) {
+  require @are_secrets_of(people, secrets), @are_desks_of(people, desks)
+  require verdict is not :free
+  require verdict is :refused or every secret in secrets {
+    every desk in desks { not wall.breaches(secret, desk) }
+  }
+
+  claim @is_ground(people, verdict, id)
+    == any desk in desks { @clash_cites(verdict, secrets, desk, id) }
+
+  prove every secret in secrets {
+    every desk in desks {
+      if wall.weight_of(secret, desk) == verdict and @cites(secret, desk, id) {
+        @is_ground(people, verdict, id)
+      }
+    }
+  } by {
+    @citations_agree(people, secret, desk, id)
+  }
+
+  prove every pairing: Pairing {
+    if @verdict_for(people, pairing) == verdict and @rests_on(people, pairing, id) {
+      any desk in desks { @clash_cites(verdict, secrets, desk, id) }
+    }
+  } by {
+    if secrets.first_where(it => it.deal == pairing.deal and it.lineage[0] == pairing.company)
+          is some(secret)
+        and people.find(pairing.trader) is some(at) {
+      prove pair(secret, desks[at], pairing.traded) == pairing
+      @pairs_agree(people, secret, desks[at])
+      prove wall.weight_of(secret, desks[at]) == verdict
+      @citations_agree(people, secret, desks[at], id)
+      prove @clash_cites(verdict, secrets, desks[at], id)
+    }
+  }
+}
