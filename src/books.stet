@@ -46,6 +46,17 @@ pub fn Books.new() -> Books { Books {} }
 
 // If this fails, discard the books, since they may be half changed.
 pub fn Books.enter(edit self, take record: Record) -> RecordId {
+  // **Records.** A record puts what it says in force, ends what it says has ended, and leaves all
+  // else as it was.
+  claim if succeeds { @has_entered(old self, result, old record) }
+
+  // It's accepted exactly when it makes sense and is new, unless it's over a limit.
+  claim if (old self).admits((old record).fact) { succeeds or fails :limit } else { fails }
+
+  claim if succeeds and (old self).follows_records() { @follows_records() } by {
+    if succeeds and (old self).follows_records() { @still_follows(old self, result, old record) }
+  }
+
   id = RecordId(@records.size() + 1)
   match record.fact {
     :company(company) => @families.add(company, id)
@@ -233,8 +244,24 @@ fn Books.add_insider(edit self, person: Person, deal: Deal, record: RecordId) {
 
 // The deal's row stays, so that its name always means this deal.
 fn Books.close(edit self, deal: Deal) {
+  claim if succeeds {
+    every person: Person { not @knows(person, deal) }
+  }
+
   @deals.put(deal, DealFile { ..@open_deal(deal), is_closed: true })
-  for key in @insiders.all_with_key(it => it.deal, deal).keys() { @insiders.remove(key) }
+  keys = @insiders.all_with_key(it => it.deal, deal).keys()
+  prove every key: (Person, Deal) {
+    keys.has(key) == (key.1 == deal and @insiders.row(key) is not none)
+  }
+
+  for done, key in keys {
+    invariant every other: (Person, Deal) {
+      @insiders.row(other)
+        == if keys[..done].has(other) { none } else { (old @insiders).row(other) }
+    }
+
+    @insiders.remove(key)
+  }
 }
 
 // ## Coverage

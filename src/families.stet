@@ -30,6 +30,12 @@ pub type Lineage = List<Company> where it.size > 0
 
 pub spec fn Families.parent_of(self, company: Company) -> Company? { @owners.row(company)?.parent }
 
+pub spec fn Families.listing(self, company: Company) -> RecordId? { @companies.row(company) }
+
+pub spec fn Families.link_record(self, parent: Company, subsidiary: Company) -> RecordId? {
+  if @parent_of(subsidiary) == parent { @owners.row(subsidiary)?.record } else { none }
+}
+
 // Whether a company is `owner` itself, or its subsidiary at any remove.
 pub spec fn Families.is_under(self, company: Company, owner: Company) -> Bool {
   claim if company == owner { result } by {

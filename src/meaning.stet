@@ -18,6 +18,109 @@ spec fn Books.trades(self, person: Person, company: Company) -> Bool {
   @coverage.row((person, company)) is not none
 }
 
+// ## What's in force
+
+// Something that a record can make true.
+pub spec type Standing =
+  | listed(Company)
+  | owns(parent: Company, subsidiary: Company)
+  | restricts(Deal, Company)
+  | knows(Person, Deal)
+  | trades(Person, Company)
+
+// The record that puts it in force, or none if it isn't in force.
+pub spec fn Books.source_of(self, standing: Standing) -> RecordId? {
+  match standing {
+    :listed(company) => @families.listing(company)
+    :owns(parent, subsidiary) => @families.link_record(parent, subsidiary)
+    :restricts(deal, company) => @restriction(deal, company)
+    :knows(person, deal) => @insiders.row((person, deal))
+    :trades(person, company) => @coverage.row((person, company))
+  }
+}
+
+spec fn Fact.begins(self, standing: Standing) -> Bool {
+  match self {
+    :company(company) => standing == :listed(company)
+    :owns(parent, subsidiary) => standing == :owns(parent, subsidiary)
+    :deal(deal, company) => standing == :restricts(deal, company)
+    :advises(person, deal) | :crossed(person, deal) => standing == :knows(person, deal)
+    :covers(person, company) => standing == :trades(person, company)
+    :disowns(_, _) | :closed(_) | :uncovers(_, _) => false
+  }
+}
+
+// A closed deal keeps its companies. It restricts nobody because nobody is on it any more.
+spec fn Fact.ends(self, standing: Standing) -> Bool {
+  match self {
+    :disowns(parent, subsidiary) => standing == :owns(parent, subsidiary)
+    :closed(deal) => standing is :knows(_, known) and known == deal
+    :uncovers(person, company) => standing == :trades(person, company)
+    :company(_) | :owns(_, _) | :deal(_, _) | :advises(_, _) | :crossed(_, _) | :covers(_, _) =>
+      false
+  }
+}
+
+spec fn Books.is_listed(self, company: Company) -> Bool { @families.listing(company) is not none }
+spec fn Books.is_open(self, deal: Deal) -> Bool { @deals.row(deal)?.is_closed == false }
+spec fn Books.is_closed(self, deal: Deal) -> Bool { @deals.row(deal)?.is_closed == true }
+
+// Whether a fact makes sense, and says something new. It may still be over a limit.
+spec fn Books.admits(self, fact: Fact) -> Bool {
+  match fact {
+    :company(company) => not @is_listed(company)
+    :owns(parent, subsidiary) => @is_listed(parent)
+      and @is_listed(subsidiary)
+      and @families.parent_of(subsidiary) is none
+      and not @families.is_under(parent, subsidiary)
+    :disowns(parent, subsidiary) => @families.parent_of(subsidiary) == parent
+    :deal(deal, company) =>
+      @is_listed(company) and not @is_closed(deal) and not @restricts(deal, company)
+    :advises(person, deal) | :crossed(person, deal) => @is_open(deal) and not @knows(person, deal)
+    :closed(deal) => @is_open(deal)
+    :covers(person, company) => @is_listed(company) and not @trades(person, company)
+    :uncovers(person, company) => @trades(person, company)
+  }
+}
+
+// Whether these are the books `was`, with just one more record, under the next number.
+pub spec fn Books.has_entered(self, was: Books, id: RecordId, record: Record) -> Bool {
+  Int(id) == was.records.size() + 1
+    and @records.size() == Int(id)
+    and @records.row(id) == record
+    and @records.differs_only_at(was.records, id)
+    and (every deal: Deal {
+      @is_closed(deal) == (was.is_closed(deal) or record.fact == :closed(deal))
+    })
+    and every standing: Standing {
+      if record.fact.begins(standing) {
+        was.source_of(standing) is none and @source_of(standing) == id
+      } else if record.fact.ends(standing) {
+        @source_of(standing) is none
+      } else {
+        @source_of(standing) == was.source_of(standing)
+      }
+    }
+}
+
+// Whether a record begins something that no later record ends.
+spec fn Books.still_says(self, id: RecordId, standing: Standing) -> Bool {
+  @records.row(id) is some(record) and record.fact.begins(standing) and every later: RecordId {
+    if Int(later) > Int(id) and @records.row(later) is some(other) { not other.fact.ends(standing) }
+  }
+}
+
+// Whether what's in force is exactly what the records say, each thing with its own record.
+pub spec fn Books.follows_records(self) -> Bool {
+  opaque
+  (every id: RecordId {
+    if @records.row(id) is not none { Int(id) <= @records.size() }
+  })
+    and every standing: Standing, id: RecordId {
+      (@source_of(standing) == id) == @still_says(id, standing)
+    }
+}
+
 // ## Verdicts
 
 // A company that someone may trade, set against a company that a deal may restrict.

@@ -1,5 +1,32 @@
-// Lemmas that tie the secrets and desks which `judge` works on to the pairings in meaning.stet.
+// Lemmas that tie the code to the definitions in meaning.stet.
 part of books
+
+// ## What's in force
+
+proof fn Books.still_follows(self, was: Books, id: RecordId, record: Record) {
+  require was.follows_records(), @has_entered(was, id, record)
+  claim @follows_records()
+
+  prove was.records.row(id) is none
+  prove every other: RecordId {
+    if other != id { @records.row(other) == was.records.row(other) }
+  }
+
+  prove every standing: Standing { @still_says(id, standing) == record.fact.begins(standing) }
+  prove every standing: Standing, other: RecordId {
+    if other != id {
+      @still_says(other, standing)
+        == (was.still_says(other, standing) and not record.fact.ends(standing))
+    }
+  }
+
+  prove every standing: Standing { was.source_of(standing) != id }
+  prove every standing: Standing, other: RecordId {
+    (@source_of(standing) == other) == @still_says(other, standing)
+  }
+}
+
+// ## Verdicts
 
 spec fn Books.is_secret_of(self, people: [Person], secret: Secret) -> Bool {
   company = secret.lineage[0]
