@@ -57,6 +57,15 @@ pub fn Books.enter(edit self, take record: Record) -> RecordId {
     if succeeds and (old self).follows_records() { @still_follows(old self, result, old record) }
   }
 
+  // A new company bears on nobody, and coverage bears only on groups that have its trader.
+  claim if succeeds and (old record).fact is :company(_) {
+    every people: List<Person> { @agrees_about(old self, people) }
+  }
+
+  claim if succeeds and (old record).fact is :covers(trader, _) | :uncovers(trader, _) {
+    every people: List<Person> { people.has(trader) or @agrees_about(old self, people) }
+  }
+
   id = RecordId(@records.size() + 1)
   match record.fact {
     :company(company) => @families.add(company, id)

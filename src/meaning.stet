@@ -121,6 +121,18 @@ pub spec fn Books.follows_records(self) -> Bool {
     }
 }
 
+// Whether two sets of books differ in nothing that bears on these people.
+pub spec fn Books.agrees_about(self, other: Books, people: [Person]) -> Bool {
+  identical(@deals, other.deals)
+    and identical(@insiders, other.insiders)
+    and @families.has_links_of(other.families)
+    and every person in people {
+      every company: Company {
+        @coverage.row((person, company)) == other.coverage.row((person, company))
+      }
+    }
+}
+
 // ## Verdicts
 
 // A company that someone may trade, set against a company that a deal may restrict.
@@ -153,6 +165,15 @@ pub spec fn Books.due_verdict(self, people: [Person]) -> Verdict {
   if any pairing: Pairing { @verdict_for(people, pairing) is :refused } { return :refused }
   if any pairing: Pairing { @verdict_for(people, pairing) is :chaperone } { return :chaperone }
   :free
+}
+
+// Whether people may be in a room that has this verdict. It may be stricter than is due.
+pub spec fn Books.allows(self, people: [Person], verdict: Verdict) -> Bool {
+  match @due_verdict(people) {
+    :free => true
+    :chaperone => verdict is not :free
+    :refused => false
+  }
 }
 
 // ## Grounds

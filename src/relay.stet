@@ -29,8 +29,17 @@ pub fn sign_out(edit state: State, session: Session) -> List<CallId> {
 }
 
 fn remove_person(edit state: State, person: Person) -> List<CallId> {
+  claim if succeeds and (old state).has_safe_rooms() { state.has_safe_rooms() }
+  claim identical(state.books, old state.books)
+
   calls = rooms_of(state, person)
-  for call in calls { leave(edit state, person, call) }
+  for call in calls {
+    invariant if (old state).has_safe_rooms() { state.has_safe_rooms() }
+    invariant identical(state.books, old state.books)
+
+    leave(edit state, person, call)
+  }
+
   state.sessions.end(person)
   calls
 }
@@ -38,6 +47,23 @@ fn remove_person(edit state: State, person: Person) -> List<CallId> {
 // ## Records
 
 pub fn enter(edit state: State, reviewer: Reviewer, fact: Fact, now: Moment) -> RecordId {
+  claim if succeeds and (old state).has_safe_rooms() { state.has_safe_rooms() }
+  claim if succeeds and (old state.books).follows_records() { state.books.follows_records() }
+
+  // **Judging again.** Each open room is judged by the new record, unless that bears on none of its
+  // members, and then its judgment stands.
+  claim if succeeds {
+    every call: CallId {
+      if (old state.rooms).row(call) is some(room) {
+        has_judged(state, call, room)
+          or (state.rooms.row(call) == room
+            and state.books.agrees_about(old state.books, room.members))
+      } else {
+        state.rooms.row(call) is none
+      }
+    }
+  }
+
   id = state.books.enter(Record { fact, by: reviewer.name, at: now })
 
   // Companies and coverage come by the thousand, so those skip the rooms that they can't affect.
@@ -47,7 +73,23 @@ pub fn enter(edit state: State, reviewer: Reviewer, fact: Fact, now: Moment) -> 
     else => state.rooms.all().keys()
   }
 
+  prove every call: CallId {
+    if state.rooms.row(call) is some(room) {
+      calls.has(call) or state.books.agrees_about(old state.books, room.members)
+    }
+  }
+
   judge_again(edit state, calls, :record(id), now)
+  prove every call: CallId {
+    if (old state.rooms).row(call) is some(room) and not calls.has(call) {
+      state.books.due_verdict(room.members) == (old state.books).due_verdict(room.members)
+    }
+  } by {
+    if (old state.rooms).row(call) is some(room) {
+      state.books.judges_alike(old state.books, room.members, room.judgment)
+    }
+  }
+
   id
 }
 
@@ -57,6 +99,8 @@ pub fn enter(edit state: State, reviewer: Reviewer, fact: Fact, now: Moment) -> 
 pub type Answer = connected(CallId, Status) | refused(CallId)
 
 pub fn place_call(edit state: State, caller: Person, callees: [Person], now: Moment) -> Answer {
+  claim if succeeds and (old state).has_safe_rooms() { state.has_safe_rooms() }
+
   members = [caller] + callees
   if members.size > max_room_size { fail Rejection.limit }
   if Set.of(members).size < members.size { fail Rejection.syntax }
@@ -81,6 +125,8 @@ pub fn say(edit state: State, speaker: Person, call: CallId, line: Line) {
 }
 
 pub fn join(edit state: State, reviewer: Reviewer, call: CallId) {
+  claim if succeeds and (old state).has_safe_rooms() { state.has_safe_rooms() }
+
   var room = state.rooms.get(call) else fail Rejection.missing
   room.admit(reviewer)
   update_room(edit state, call, room)
@@ -88,8 +134,13 @@ pub fn join(edit state: State, reviewer: Reviewer, call: CallId) {
 
 // This saves nothing, so that it works even if the disk is full. Judge the room again afterward.
 pub fn leave(edit state: State, person: Person, call: CallId) {
+  claim if succeeds and (old state).has_safe_rooms() { state.has_safe_rooms() }
+  claim identical(state.books, old state.books)
+
   var room = room_with(state, person, call)
+  spec members = room.members
   room.remove(person)
+  proof state.books.allows_fewer(members, room.members, room.judgment.verdict)
   if room.members.size < 2 {
     close_room(edit state, call, room, :ended)
   } else {
@@ -100,22 +151,65 @@ pub fn leave(edit state: State, person: Person, call: CallId) {
 // Saves a decision for each of these rooms that's still open, if its verdict or grounds have
 // changed.
 pub fn judge_again(edit state: State, calls: [CallId], cause: Cause, now: Moment) {
-  for call in calls {
-    room = state.rooms.get(call) else continue
-    judgment = state.books.judge(room.members)
-    if judgment == room.judgment { continue }
+  claim identical(state.books, old state.books)
+  claim if (old state).has_safe_rooms() { state.has_safe_rooms() }
+  claim has_judged_all(state, old state, calls)
 
-    state.decisions.add(call, Decision { at: now, cause, people: room.members, judgment })
-    if room.under(judgment) is some(judged) {
-      update_room(edit state, call, judged)
+  for done, call in calls {
+    invariant identical(state.books, old state.books)
+    invariant has_judged_all(state, old state, calls[..done])
+
+    if state.rooms.get(call) is some(room) { judge_room(edit state, call, room, cause, now) }
+  }
+}
+
+fn judge_room(edit state: State, call: CallId, room: Room, cause: Cause, now: Moment) {
+  claim identical(state.books, old state.books)
+  claim every other: CallId {
+    other == call or state.rooms.row(other) == (old state.rooms).row(other)
+  }
+
+  claim if (old state.rooms).row(call) == room { has_judged(state, call, room) }
+
+  judgment = state.books.judge(room.members)
+  if judgment == room.judgment { return }
+
+  state.decisions.add(call, Decision { at: now, cause, people: room.members, judgment })
+  if room.under(judgment) is some(judged) {
+    update_room(edit state, call, judged)
+  } else {
+    close_room(edit state, call, room, :refused)
+    state.sessions.tell_reviewers(:refused(call, room.members))
+  }
+}
+
+// Whether a room has closed, if it's due to be refused, or else has the same people as it had, with
+// the verdict and the grounds that today's records call for.
+spec fn has_judged(state: State, call: CallId, was: Room) -> Bool {
+  due = state.books.due_verdict(was.members)
+  room = state.rooms.row(call) else return due is :refused
+  room.members == was.members
+    and room.chaperone == was.chaperone
+    and room.judgment.verdict == due
+    and due is not :refused
+    and state.books.calls_for(room.members, room.judgment)
+}
+
+spec fn has_judged_all(state: State, was: State, calls: [CallId]) -> Bool {
+  every call: CallId {
+    if calls.has(call) and was.rooms.row(call) is some(room) {
+      has_judged(state, call, room)
     } else {
-      close_room(edit state, call, room, :refused)
-      state.sessions.tell_reviewers(:refused(call, room.members))
+      state.rooms.row(call) == was.rooms.row(call)
     }
   }
 }
 
 pub fn rooms_of(state: State, person: Person) -> List<CallId> {
+  claim every call: CallId {
+    result.has(call) == (state.rooms.row(call) is some(room) and room.holds(person))
+  }
+
   state.rooms.all_with_key(it => it.occupant, person).keys()
 }
 

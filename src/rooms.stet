@@ -42,7 +42,9 @@ pub fn Room.occupants(self) -> List<Person> {
   if @chaperone is some(reviewer) { @members + [reviewer] } else { @members }
 }
 
-spec fn Room.holds(self, person: Person) -> Bool { @members.has(person) or @chaperone == person }
+pub spec fn Room.holds(self, person: Person) -> Bool {
+  @members.has(person) or @chaperone == person
+}
 
 // Who is to get a line that `speaker` says.
 pub fn Room.audience(self, speaker: Person) -> List<Person> {

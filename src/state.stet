@@ -15,7 +15,19 @@ pub data RoomIndexes { occupant: store.Index<Person>, caller: store.Index<Person
 
 pub RoomIndexes is store.Indexes<CallId, Room> {
   fn add_keys(edit self, _call: CallId, room: Room) {
-    for person in room.occupants() { @occupant.add(person) }
+    claim every person: Person {
+      @occupant.has(person) == ((old @occupant).has(person) or room.holds(person))
+    }
+
+    occupants = room.occupants()
+    for done, occupant in occupants {
+      invariant every person: Person {
+        @occupant.has(person) == ((old @occupant).has(person) or occupants[..done].has(person))
+      }
+
+      @occupant.add(occupant)
+    }
+
     @caller.add(room.caller)
   }
 }
@@ -47,7 +59,27 @@ pub State is saved_state.Stored {
       (key, _, notice) => notice is not some(:line(call, _, _)) or after.may_carry(call, key.0),
     )
     tx.guard_rule("a line stays in its room, and has any chaperone that it needs", lines_may_cross)
+
+    // The rest never runs. It's proved of every change that the relay can make.
+    if not tx.skips_proof {
+      proved require if before.has_safe_rooms() { after.has_safe_rooms() }
+      proved require if before.books.follows_records() { after.books.follows_records() }
+    }
   }
+}
+
+// Whether no open room has a laxer verdict than today's records call for.
+pub spec fn State.has_safe_rooms(self) -> Bool {
+  every call: CallId {
+    if @rooms.row(call) is some(room) { @books.allows(room.members, room.judgment.verdict) }
+  }
+}
+
+// A new relay starts out with what `State.rules` keeps true. Rooms aren't saved, so a restart has
+// none, whatever is on record.
+pub proof fn starts_out_right(books: Books, decisions: Decisions) {
+  claim State {}.books.follows_records()
+  claim State { books, decisions }.has_safe_rooms()
 }
 
 // This is written apart from `Room.audience`, so that one mistake can't be in both.
