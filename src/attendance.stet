@@ -83,11 +83,7 @@ fn depart(session: Session) {
 fn settle_departures() {
   departed = Attendance.departures()
   if departed.is_empty() { return }
-  left = change(
-    is_urgent: true,
-    (state, _) => departed.map(session => (session.person, relay.sign_out(edit state, session))),
-  )
-
+  left = change(is_urgent: true, (state, _) => relay.sign_out(edit state, departed))
   Attendance.forget(departed)
   for (person, calls) in left { judge_without(person, calls) }
 }

@@ -23,18 +23,30 @@ pub fn sign_in(edit state: State, session: Session, role: Role) -> List<CallId> 
   calls
 }
 
-// Returns the rooms that they've left.
-pub fn sign_out(edit state: State, session: Session) -> List<CallId> {
-  if state.sessions.is_current(session) { remove_person(edit state, session.person) } else { [] }
+// Returns each person whose session was still current, with the rooms that they've left.
+pub fn sign_out(edit state: State, departed: [Session]) -> List<(Person, List<CallId>)> {
+  claim if succeeds { state.keeps_wall(old state) }
+  claim identical(state.books, old state.books)
+
+  var left = List<(Person, List<CallId>)>()
+  for session in departed {
+    invariant state.keeps_wall(old state)
+    invariant identical(state.books, old state.books)
+
+    if not state.sessions.is_current(session) { continue }
+    left.push((session.person, remove_person(edit state, session.person)))
+  }
+
+  left
 }
 
 fn remove_person(edit state: State, person: Person) -> List<CallId> {
-  claim if succeeds and (old state).has_safe_rooms() { state.has_safe_rooms() }
+  claim if succeeds { state.keeps_wall(old state) }
   claim identical(state.books, old state.books)
 
   calls = rooms_of(state, person)
   for call in calls {
-    invariant if (old state).has_safe_rooms() { state.has_safe_rooms() }
+    invariant state.keeps_wall(old state)
     invariant identical(state.books, old state.books)
 
     leave(edit state, person, call)
@@ -47,7 +59,7 @@ fn remove_person(edit state: State, person: Person) -> List<CallId> {
 // ## Records
 
 pub fn enter(edit state: State, reviewer: Reviewer, fact: Fact, now: Moment) -> RecordId {
-  claim if succeeds and (old state).has_safe_rooms() { state.has_safe_rooms() }
+  claim if succeeds { state.keeps_wall(old state) }
   claim if succeeds and (old state.books).follows_records() { state.books.follows_records() }
 
   // **Judging again.** Each open room is judged by the new record, unless that bears on none of its
@@ -99,7 +111,7 @@ pub fn enter(edit state: State, reviewer: Reviewer, fact: Fact, now: Moment) -> 
 pub type Answer = connected(CallId, Status) | refused(CallId)
 
 pub fn place_call(edit state: State, caller: Person, callees: [Person], now: Moment) -> Answer {
-  claim if succeeds and (old state).has_safe_rooms() { state.has_safe_rooms() }
+  claim if succeeds { state.keeps_wall(old state) }
 
   members = [caller] + callees
   if members.size > max_room_size { fail Rejection.limit }
@@ -119,13 +131,27 @@ pub fn place_call(edit state: State, caller: Person, callees: [Person], now: Mom
 }
 
 pub fn say(edit state: State, speaker: Person, call: CallId, line: Line) {
+  claim if succeeds and (old state).has_safe_rooms() { state.has_only_due_lines(old state) }
+
+  // **Delivery.** A line that's accepted is posted to everyone else in the room.
+  claim if succeeds {
+    state.rooms.row(call) is some(room) and every listener: Person {
+      if room.holds(listener) and listener != speaker {
+        any number: Int {
+          state.sessions.outboxes.row((listener, number)) == :line(call, speaker, line)
+            and (old state.sessions).outboxes.row((listener, number)) is none
+        }
+      }
+    }
+  }
+
   audience = room_with(state, speaker, call).audience(speaker)
   for listener in audience { state.sessions.check_reachable(listener) }
   state.sessions.tell(audience, :line(call, speaker, line))
 }
 
 pub fn join(edit state: State, reviewer: Reviewer, call: CallId) {
-  claim if succeeds and (old state).has_safe_rooms() { state.has_safe_rooms() }
+  claim if succeeds { state.keeps_wall(old state) }
 
   var room = state.rooms.get(call) else fail Rejection.missing
   room.admit(reviewer)
@@ -134,7 +160,7 @@ pub fn join(edit state: State, reviewer: Reviewer, call: CallId) {
 
 // This saves nothing, so that it works even if the disk is full. Judge the room again afterward.
 pub fn leave(edit state: State, person: Person, call: CallId) {
-  claim if succeeds and (old state).has_safe_rooms() { state.has_safe_rooms() }
+  claim if succeeds { state.keeps_wall(old state) }
   claim identical(state.books, old state.books)
 
   var room = room_with(state, person, call)
@@ -152,12 +178,13 @@ pub fn leave(edit state: State, person: Person, call: CallId) {
 // changed.
 pub fn judge_again(edit state: State, calls: [CallId], cause: Cause, now: Moment) {
   claim identical(state.books, old state.books)
-  claim if (old state).has_safe_rooms() { state.has_safe_rooms() }
+  claim state.keeps_wall(old state)
   claim has_judged_all(state, old state, calls)
 
   for done, call in calls {
     invariant identical(state.books, old state.books)
     invariant has_judged_all(state, old state, calls[..done])
+    invariant state.keeps_wall(old state)
 
     if state.rooms.get(call) is some(room) { judge_room(edit state, call, room, cause, now) }
   }
@@ -165,6 +192,8 @@ pub fn judge_again(edit state: State, calls: [CallId], cause: Cause, now: Moment
 
 fn judge_room(edit state: State, call: CallId, room: Room, cause: Cause, now: Moment) {
   claim identical(state.books, old state.books)
+  claim state.sessions.has_no_new_line(old state.sessions)
+  claim state.has_only_due_decisions(old state)
   claim every other: CallId {
     other == call or state.rooms.row(other) == (old state.rooms).row(other)
   }
@@ -222,6 +251,8 @@ fn room_with(state: State, person: Person, call: CallId) -> Room {
 
 // Saves a room, and tells those in it if they'd see a difference.
 fn update_room(edit state: State, call: CallId, room: Room) {
+  claim state.sessions.has_no_new_line(old state.sessions)
+
   notice = room.notice(call)
   if state.rooms.get(call)?.notice(call) != notice {
     state.sessions.tell(room.occupants(), notice)
@@ -232,6 +263,8 @@ fn update_room(edit state: State, call: CallId, room: Room) {
 }
 
 fn close_room(edit state: State, call: CallId, room: Room, ending: Ending) {
+  claim state.sessions.has_no_new_line(old state.sessions)
+
   state.rooms.remove(call)
   state.sessions.tell(room.occupants(), :closed(call, ending))
 }

@@ -52,8 +52,43 @@ pub fn Sessions.check_reachable(self, person: Person) {
 
 // ## Outboxes
 
+// Whether every line that's in an outbox was there in `was`.
+pub spec fn Sessions.has_no_new_line(self, was: Sessions) -> Bool {
+  every key: (Person, Int) {
+    if @outboxes.row(key) is some(:line(_, _, _)) { was.outboxes.row(key) == @outboxes.row(key) }
+  }
+}
+
 pub fn Sessions.tell(edit self, people: [Person], notice: Notice) {
-  for person in people {
+  claim every key: (Person, Int) {
+    @outboxes.row(key) == (old @outboxes).row(key)
+      or (people.has(key.0) and @outboxes.row(key) == notice)
+  }
+
+  // Each of them is posted it.
+  claim every person in people {
+    any number: Int {
+      @outboxes.row((person, number)) == notice and (old @outboxes).row((person, number)) is none
+    }
+  }
+
+  for done, person in people {
+    invariant every key: (Person, Int) {
+      @outboxes.row(key) == (old @outboxes).row(key)
+        or (people.has(key.0) and @outboxes.row(key) == notice)
+    }
+
+    invariant every key: (Person, Int) {
+      if (old @outboxes).row(key) is not none { @outboxes.row(key) is not none }
+    }
+
+    invariant every i in 0..done {
+      any number: Int {
+        @outboxes.row((people[i], number)) == notice
+          and (old @outboxes).row((people[i], number)) is none
+      }
+    }
+
     var presence = @present.get(person) else panic("only those who are signed in are told anything")
     presence.notices_posted += 1
     @outboxes.insert((person, presence.notices_posted), notice)

@@ -63,6 +63,8 @@ pub State is saved_state.Stored {
     // The rest never runs. It's proved of every change that the relay can make.
     if not tx.skips_proof {
       proved require if before.has_safe_rooms() { after.has_safe_rooms() }
+      proved require if before.has_safe_rooms() { after.has_only_due_lines(before) }
+      proved require after.has_only_due_decisions(before)
       proved require if before.books.follows_records() { after.books.follows_records() }
     }
   }
@@ -73,6 +75,43 @@ pub spec fn State.has_safe_rooms(self) -> Bool {
   every call: CallId {
     if @rooms.row(call) is some(room) { @books.allows(room.members, room.judgment.verdict) }
   }
+}
+
+// Whether the records let a line go from one person to another in this call's room. This doesn't
+// look at the room's own verdict.
+pub spec fn State.lets_line_pass(self, call: CallId, speaker: Person, listener: Person) -> Bool {
+  room = @rooms.row(call) else return false
+  room.holds(speaker) and room.holds(listener) and match @books.due_verdict(room.members) {
+    :free => true
+    :chaperone => room.chaperone is not none
+    :refused => false
+  }
+}
+
+// Whether the records let pass each line that has been posted since `was`.
+pub spec fn State.has_only_due_lines(self, was: State) -> Bool {
+  every key: (Person, Int) {
+    if @sessions.outboxes.row(key) is some(:line(call, speaker, _)) {
+      was.sessions.outboxes.row(key) == @sessions.outboxes.row(key)
+        or @lets_line_pass(call, speaker, key.0)
+    }
+  }
+}
+
+// Whether each decision since `was` has the verdict and the grounds that the records call for.
+pub spec fn State.has_only_due_decisions(self, was: State) -> Bool {
+  every key: (CallId, Int) {
+    if @decisions.log.row(key) is some(decision) {
+      was.decisions.log.row(key) == decision or @books.calls_for(decision.people, decision.judgment)
+    }
+  }
+}
+
+// What each step but `relay.say` shows, so that `State.rules` can be proved of any series of them.
+pub spec fn State.keeps_wall(self, was: State) -> Bool {
+  (if was.has_safe_rooms() { @has_safe_rooms() })
+    and @sessions.has_no_new_line(was.sessions)
+    and @has_only_due_decisions(was)
 }
 
 // A new relay starts out with what `State.rules` keeps true. Rooms aren't saved, so a restart has
