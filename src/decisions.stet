@@ -24,6 +24,15 @@ pub fn Decisions.call_count(self) -> Int {
 // This is also the number of the call's latest decision.
 pub fn Decisions.count_for(self, call: CallId) -> Int { @log.count_under(call) }
 
+// Whether the call has a decision about these people that it didn't have in `was`.
+pub spec fn Decisions.has_added(self, was: Decisions, call: CallId, people: [Person]) -> Bool {
+  any number: Int {
+    was.log.row((call, number)) is none
+      and @log.row((call, number)) is some(decision)
+      and decision.people == people
+  }
+}
+
 // Saves a call's first decision, and returns the call's number.
 pub fn Decisions.add_call(edit self, take decision: Decision) -> CallId {
   call = CallId(@call_count() + 1)
@@ -32,5 +41,7 @@ pub fn Decisions.add_call(edit self, take decision: Decision) -> CallId {
 }
 
 pub fn Decisions.add(edit self, call: CallId, take decision: Decision) {
+  claim @has_added(old self, call, (old decision).people)
+
   @log.insert((call, @count_for(call) + 1), decision)
 }

@@ -5,9 +5,10 @@ import ./decisions { Cause, Decision }
 import ./directory { Reviewer, Role }
 import ./names { CallId, Person, RecordId }
 import ./notices { Ending, Line, Status }
+import ./privacy
 import ./rejection { Rejection }
 import ./rooms { Room }
-import ./sessions { Session }
+import ./sessions { Session, Sessions }
 import ./state { State }
 
 const max_room_size = 10
@@ -113,12 +114,41 @@ pub type Answer = connected(CallId, Status) | refused(CallId)
 pub fn place_call(edit state: State, caller: Person, callees: [Person], now: Moment) -> Answer {
   claim if succeeds { state.keeps_wall(old state) }
 
-  members = [caller] + callees
-  if members.size > max_room_size { fail Rejection.limit }
-  if Set.of(members).size < members.size { fail Rejection.syntax }
-  if state.rooms.count_by(it => it.caller, caller) >= max_rooms_per_caller { fail Rejection.limit }
-  for callee in callees { state.sessions.check_reachable(callee) }
+  // **Secrecy.** Only `check_call` turns a request away, and it isn't given the records. The answer
+  // and everyone's notices depend on them only through the verdict.
+  spec checked = check_call(
+    old state.sessions,
+    (old state.rooms).count_by(it => it.caller, caller),
+    caller,
+    callees,
+  )
+  spec due = (old state.books).due_verdict([caller] + callees)
+  claim if checked fails reason { fails reason } else { succeeds }
+  claim if succeeds {
+    match due {
+      :free => result is :connected(_, :open)
+      :chaperone => result is :connected(_, :waiting)
+      :refused => result is :refused(_)
+    }
+  }
 
+  claim if succeeds and result is :connected(call, _) | :refused(call) {
+    identical(state.sessions, privacy.after_call(old state.sessions, call, [caller] + callees, due))
+  }
+
+  // The decision is saved, and a room is opened for just these people unless they're refused.
+  claim if succeeds and result is :connected(call, _) | :refused(call) {
+    state.decisions.has_added(old state.decisions, call, [caller] + callees)
+  }
+
+  claim if succeeds and result is :connected(call, _) {
+    state.rooms.row(call) is some(room)
+      and room.members == [caller] + callees
+      and room.judgment.verdict == due
+  }
+
+  check_call(state.sessions, state.rooms.count_by(it => it.caller, caller), caller, callees)
+  members = [caller] + callees
   judgment = state.books.judge(members)
   call = state.decisions.add_call(Decision { at: now, cause: :call, people: members, judgment })
   room = rooms.open(caller, members, judgment) else {
@@ -126,8 +156,17 @@ pub fn place_call(edit state: State, caller: Person, callees: [Person], now: Mom
     return :refused(call)
   }
 
-  update_room(edit state, call, room)
+  state.rooms.insert(call, room)
+  announce(edit state.sessions, call, room)
   :connected(call, room.status())
+}
+
+fn check_call(sessions: Sessions, rooms_open: Int, caller: Person, callees: [Person]) {
+  members = [caller] + callees
+  if members.size > max_room_size { fail Rejection.limit }
+  if Set.of(members).size < members.size { fail Rejection.syntax }
+  if rooms_open >= max_rooms_per_caller { fail Rejection.limit }
+  sessions.check_reachable(callees)
 }
 
 pub fn say(edit state: State, speaker: Person, call: CallId, line: Line) {
@@ -146,7 +185,7 @@ pub fn say(edit state: State, speaker: Person, call: CallId, line: Line) {
   }
 
   audience = room_with(state, speaker, call).audience(speaker)
-  for listener in audience { state.sessions.check_reachable(listener) }
+  state.sessions.check_reachable(audience)
   state.sessions.tell(audience, :line(call, speaker, line))
 }
 
@@ -194,11 +233,29 @@ fn judge_room(edit state: State, call: CallId, room: Room, cause: Cause, now: Mo
   claim identical(state.books, old state.books)
   claim state.sessions.has_no_new_line(old state.sessions)
   claim state.has_only_due_decisions(old state)
-  claim every other: CallId {
-    other == call or state.rooms.row(other) == (old state.rooms).row(other)
+  claim state.rooms.differs_only_at(old state.rooms, call)
+  claim if (old state.rooms).row(call) == room { has_judged(state, call, room) }
+
+  // A decision is saved if the judgment changes.
+  claim if (old state.rooms).row(call) == room and state.rooms.row(call) != room {
+    state.decisions.has_added(old state.decisions, call, room.members)
   }
 
-  claim if (old state.rooms).row(call) == room { has_judged(state, call, room) }
+  // **Secrecy.** The notices depend only on the room's people and its verdicts, so a change of
+  // grounds goes unseen.
+  claim if (old state.rooms).row(call) == room {
+    identical(
+      state.sessions,
+      privacy.after_judging(
+        old state.sessions,
+        call,
+        room.members,
+        room.chaperone,
+        room.judgment.verdict,
+        state.books.due_verdict(room.members),
+      ),
+    )
+  }
 
   judgment = state.books.judge(room.members)
   if judgment == room.judgment { return }
@@ -252,18 +309,25 @@ fn room_with(state: State, person: Person, call: CallId) -> Room {
 // Saves a room, and tells those in it if they'd see a difference.
 fn update_room(edit state: State, call: CallId, room: Room) {
   claim state.sessions.has_no_new_line(old state.sessions)
+  claim state.rooms.row(call) == room and state.rooms.differs_only_at(old state.rooms, call)
 
-  notice = room.notice(call)
-  if state.rooms.get(call)?.notice(call) != notice {
-    state.sessions.tell(room.occupants(), notice)
-    if room.status() is :waiting { state.sessions.tell_reviewers(:waiting(call, room.members)) }
+  if state.rooms.get(call)?.notice(call) != room.notice(call) {
+    announce(edit state.sessions, call, room)
   }
 
   state.rooms.put(call, room)
 }
 
+fn announce(edit sessions: Sessions, call: CallId, room: Room) {
+  claim sessions.has_no_new_line(old sessions)
+
+  sessions.tell(room.occupants(), room.notice(call))
+  if room.status() is :waiting { sessions.tell_reviewers(:waiting(call, room.members)) }
+}
+
 fn close_room(edit state: State, call: CallId, room: Room, ending: Ending) {
   claim state.sessions.has_no_new_line(old state.sessions)
+  claim state.rooms.row(call) is none and state.rooms.differs_only_at(old state.rooms, call)
 
   state.rooms.remove(call)
   state.sessions.tell(room.occupants(), :closed(call, ending))

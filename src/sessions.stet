@@ -45,9 +45,11 @@ pub fn Sessions.end(edit self, person: Person) {
 }
 
 // No notice is ever dropped. Instead, staff can't add to the outbox of someone who is far behind.
-pub fn Sessions.check_reachable(self, person: Person) {
-  if not @present.has(person) { fail Rejection.offline }
-  if @outboxes.count_under(person) >= max_backlog { fail Rejection.slow }
+pub fn Sessions.check_reachable(self, people: [Person]) {
+  for person in people {
+    if not @present.has(person) { fail Rejection.offline }
+    if @outboxes.count_under(person) >= max_backlog { fail Rejection.slow }
+  }
 }
 
 // ## Outboxes
