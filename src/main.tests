@@ -14,13 +14,15 @@ const reviewers = ["rita", "ron"]
 
 fn token(name: Str) -> Text { "{name}-0123456789abcdef" }
 
-fn with_server(scenario: fn()) {
+fn with_server(scenario: fn()) { with_server_in("data", scenario) }
+
+fn with_server_in(folder: Str, scenario: fn()) {
   var people = ""
   for name in staff { people.add("{name} 0 {token(name)}\n") }
   for name in reviewers { people.add("{name} 1 {token(name)}\n") }
   scenarios.run(
     main,
-    settings: ["--listen", "127.0.0.1:8090", "--people", "people"],
+    settings: ["--listen", "127.0.0.1:8090", "--people", "people", "--data", folder],
     files: [("people", people)],
     scenario,
   )
@@ -573,11 +575,12 @@ fn ask(name: Str, line: Str) -> List<Text> {
   received.lines().filter(it => not it.starts_with("* ")).map(it => "{it}")
 }
 
-fn enter_random_record(edit rng: random.Rng, edit model: Model) {
+// Returns a command and its two arguments.
+fn random_record(edit rng: random.Rng) -> (Text, Text, Text) {
   person = pick(edit rng, staff)
   deal = pick(edit rng, deals)
   company = pick(edit rng, companies)
-  (command, first, second) = match rng.below(24) {
+  match rng.below(24) {
     0..=5 => ("OWNS", pick(edit rng, companies), company)
     6..=7 => ("DISOWNS", pick(edit rng, companies), company)
     8..=10 => ("DEAL", deal, company)
@@ -586,9 +589,19 @@ fn enter_random_record(edit rng: random.Rng, edit model: Model) {
     20..=22 => ("UNCOVERS", person, company)
     else => ("CLOSE", deal, "")
   }
+}
 
+fn enter_random_record(edit rng: random.Rng, edit model: Model) {
+  (command, first, second) = random_record(edit rng)
   is_accepted = ask("rita", "{command} {first} {second}")[0].starts_with("OK")
   expect is_accepted == model.enter(command, first, second)
+}
+
+fn random_group(edit rng: random.Rng) -> List<Text> {
+  var people: List<Text> = staff.map(it => "{it}")
+  rng.shuffle(edit people)
+  people.truncate(2 + rng.below(2))
+  people
 }
 
 fn expect_grounds(model: Model, call: Int, people: [Text]) {
@@ -604,9 +617,7 @@ fn take_random_step(edit rng: random.Rng, edit model: Model) {
   match rng.below(16) {
     0..=5 => enter_random_record(edit rng, edit model)
     6..=8 => {
-      var people: List<Text> = staff.map(it => "{it}")
-      rng.shuffle(edit people)
-      people.truncate(2 + rng.below(2))
+      people = random_group(edit rng)
       expect ask(people[0], "CALL {people[1..].join(" ")}") == [model.call(people)]
       expect_grounds(model, model.calls_made, people)
     }
@@ -649,4 +660,182 @@ test "the relay agrees with a plain model about verdicts, grounds, rooms and who
 
     for (call, people) in model.open_rooms() { expect_grounds(model, call, people) }
   })
+}
+
+// ## Two banks
+// Each test plays one day at two banks whose records differ and whose verdicts don't. The staff
+// have to get the same bytes from both.
+
+type Bank = first | second
+
+type Event =
+  | request(name: Text, line: Text)
+  | reconnect(name: Text)
+  | records(first: List<Text>, second: List<Text>)  // Each bank enters its own.
+
+// Returns each reply and notice that the staff get, in order, and after which event.
+fn sent_to_staff(bank: Bank, day: [Event]) -> List<Text> {
+  var sent = List<Text>()
+  with_server_in(bank.name, () => {
+    sign_in(staff)
+    sign_in(reviewers)
+    for name in companies { enter(["COMPANY {name}"]) }
+    for at, event in day {
+      for (name, received) in play(bank, event) + staff.map(name => (name, send(name, "PING"))) {
+        if staff.has(name) {
+          sent.extend(received.lines().map(line => "{at} {name}: {line}"))
+        }
+      }
+
+      skip_notices(reviewers)
+    }
+  })
+
+  sent
+}
+
+// Returns who made a request, if anyone did, and what they got.
+fn play(bank: Bank, event: Event) -> List<(Text, Text)> {
+  match event {
+    :request(name, line) => [(name, send(name, line))]
+    :reconnect(name) => {
+      close(name)
+      [(name, send(name, "LOGIN {token(name)}"))]
+    }
+    :records(first, second) => {
+      for line in if bank is :first { first } else { second } { enter([line]) }
+      []
+    }
+  }
+}
+
+// At both, ann is refused bob, and needs a chaperone with cat. The reasons are all different.
+const first_opening: List<Text> = [
+  "OWNS acme bolt", "DEAL falcon bolt", "ADVISES ann falcon", "COVERS bob bolt", "COVERS cat acme",
+]
+
+const second_opening: List<Text> = [
+  "DEAL owl chips", "ADVISES bob owl", "COVERS ann chips", "DEAL hawk echo", "CROSS ann hawk",
+  "CROSS cat hawk", "COVERS cat echo",
+]
+
+test "staff can't tell which deals are behind their verdicts, or when those change" {
+  day: List<Event> = [
+    :records(first_opening, second_opening),
+    :request("bob", "CALL ann"),
+    :request("ann", "CALL cat dan"),
+    :request("bob", "CALL dan"),
+    :request("cat", "SAY 2 early"),
+
+    // Only the grounds of room 2 change, and only at one bank, which saves a decision for that.
+    :records(["DEAL owl bolt", "CROSS ann owl"], []),
+    :request("rita", "JOIN 2"),
+    :request("cat", "SAY 2 hello"),
+    :request("rita", "LEAVE 2"),
+    :request("dan", "LEAVE 2"),
+
+    // Room 3 is refused, at one bank for a crossing and at the other for new coverage.
+    :records(["CROSS dan falcon"], ["COVERS dan chips"]),
+    :request("bob", "SAY 3 psst"),
+  ]
+
+  sent = sent_to_staff(:first, day)
+  expect sent == sent_to_staff(:second, day)
+  for line in [
+    "1 bob: ERR refused 1",
+    "4 cat: ERR waiting",
+    "7 ann: * LINE 2 cat hello",
+    "10 dan: * CLOSED 3 refused",
+  ] {
+    expect sent.has(line)
+  }
+}
+
+fn model_after(lines: [Text]) -> Model {
+  var model = Model.new(records_entered: companies.size)
+  for line in lines {
+    words = line.words().list()
+    expect model.enter(words[0], words[1], words[2])
+  }
+
+  model
+}
+
+// The strictest pair decides for a group, so banks that agree on these agree on every group.
+fn verdicts_on_pairs(model: Model) -> List<Text> {
+  staff.flat_map(first => staff
+    .filter(it => first < it)
+    .map(second => model.verdict([first, second])))
+}
+
+// Tries random records until one is accepted and leaves verdicts that suit, and enters that one.
+fn find_record(edit rng: random.Rng, edit model: Model, suit: fn(List<Text>) -> Bool) -> Text? {
+  for _ in 0..100 {
+    (command, first, second) = random_record(edit rng)
+    var tried = copy model
+    if tried.enter(command, first, second) and suit(verdicts_on_pairs(tried)) {
+      model = tried
+      return "{command} {first} {second}"
+    }
+  }
+
+  none
+}
+
+// Each bank gets a record of its own, and the two change the same verdicts. If no such pair turns
+// up, one bank gets a record that changes none.
+fn random_records(edit rng: random.Rng, edit banks: [Model; 2]) -> Event {
+  was = verdicts_on_pairs(banks[0])
+  var tried = copy banks
+  if find_record(edit rng, edit tried[0], it => it != was) is some(first) {
+    now = verdicts_on_pairs(tried[0])
+    if find_record(edit rng, edit tried[1], it => it == now) is some(second) {
+      banks = tried
+      return :records([first], [second])
+    }
+  }
+
+  at = rng.below(2)
+  line = find_record(edit rng, edit banks[at], it => it == was) else panic("most change nothing")
+  if at == 0 { :records([line], []) } else { :records([], [line]) }
+}
+
+fn random_event(edit rng: random.Rng, edit banks: [Model; 2]) -> Event {
+  name = pick(edit rng, staff)
+  room = max(banks[0].calls_made - rng.below(4), 1)
+  match rng.below(20) {
+    0..=5 => random_records(edit rng, edit banks)
+    6..=10 => {
+      people = random_group(edit rng)
+      _ = banks[0].call(people)
+      :request(people[0], "CALL {people[1..].join(" ")}")
+    }
+    11..=13 => :request(name, "SAY {room} hello")
+    14 => :request(name, "LEAVE {room}")
+    15 => :request(pick(edit rng, reviewers), "JOIN {room}")
+    16 => :reconnect(pick(edit rng, staff[..] + reviewers))
+    17 => :request(name, pick(edit rng, [
+      "WHY {room}",
+      "WHY {room} 2",
+      "PERSON {name}",
+      "RECORDS",
+      "CALLS",
+    ]))
+    else => {
+      (command, first, second) = random_record(edit rng)
+      :request(name, "{command} {first} {second}")
+    }
+  }
+}
+
+test "on a random day, staff get the same from two banks that agree only on verdicts" {
+  set_time_limit(120s)
+  var rng = random.new(each(0..12))
+  var banks = [model_after(first_opening), model_after(second_opening)]
+  var day: List<Event> = [:records(first_opening, second_opening)]
+  for _ in 0..80 { day.push(random_event(edit rng, edit banks)) }
+
+  sent = sent_to_staff(:first, day)
+  expect sent == sent_to_staff(:second, day)
+  expect sent.any(line => line.ends_with("refused") or line.contains("ERR refused"))
 }

@@ -62,6 +62,11 @@ fn Model.conflicts(self, people: [Text]) -> List<Conflict> {
 
 fn Model.is_refused(self, people: [Text]) -> Bool { @conflicts(people).any(it => it.is_breach) }
 
+pub fn Model.verdict(self, people: [Text]) -> Text {
+  if @is_refused(people) { return "refused" }
+  if @conflicts(people).is_empty() { "free" } else { "chaperone" }
+}
+
 pub fn Model.grounds(self, people: [Text]) -> List<Int> {
   deciding = @conflicts(people).filter(it => it.is_breach == @is_refused(people))
   Set.of(deciding.flat_map(it => it.records)).keys().sorted()
