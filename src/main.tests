@@ -154,6 +154,7 @@ test "a record that is misspelled, repeated or about a closed deal is rejected" 
       ("DEAL hawk acne", "no_company"),
       ("COVERS bob acne", "no_company"),
       ("COVERS bib acme", "no_person"),
+      ("ADVISES anne falcon", "no_person"),
       ("CROSS ron falcon", "no_person"),
       ("CROSS bob falkon", "no_deal"),
       ("DEAL falcon acme", "exists"),
@@ -289,9 +290,20 @@ test "a line reaches the others in its room, and nobody else" {
     for name in ["cat", "dan"] { expect receive(name) == "* LINE 1 bob  café at  noon?" }
     for name in ["ann", "rita"] { expect send(name, "SAY 1 hello") == "ERR missing" }
     expect send("rita", "JOIN 1") == "ERR not_waiting"
-    for line in ["SAY 1", "SAY 1 ", "SAY x y", "SAY 1 a\r* CLOSED 1"] {
+    for line in ["SAY 1", "SAY 1 ", "SAY x y", "SAY 1 a\r* CLOSED 1", "SAY 1 a\u{202e}b"] {
       expect send("bob", line) == "ERR syntax"
     }
+  })
+}
+
+test "each listener gets a line once, and so does the chaperone" {
+  with_bank(() => {
+    expect send("ann", "CALL cat dan").ends_with("OK 1 waiting")
+    expect send("rita", "JOIN 1").ends_with("OK")
+    skip_notices(["ann", "cat", "dan"])
+    expect send("ann", "SAY 1 hello") == "OK"
+    for name in ["cat", "dan", "rita"] { expect receive(name) == "* LINE 1 ann hello" }
+    expect receive("bob") == ""
   })
 }
 
@@ -325,6 +337,21 @@ test "however the chaperone goes, the room waits again" {
     expect receive("ron") == "* WAITING 1 ann cat"
     expect send("ann", "SAY 1 psst") == "* ROOM 1 waiting ann cat\nERR waiting"
     expect receive("cat") == "* ROOM 1 waiting ann cat"
+  })
+}
+
+// The slow disk holds up the new sign-in, so the old connection still reads the request.
+test "a session that is being replaced can't become a chaperone" {
+  with_bank(() => {
+    sign_in(["ron"])
+    expect send("ann", "CALL cat").ends_with("OK 1 waiting")
+    skip_notices(["rita"])
+    set_disk_fault(:slow(2s))
+    _ = write_bytes("ron", "COMPANY bolt\n", 100ms)
+    _ = write_bytes("laptop", "LOGIN {token("rita")}\n", 100ms)
+    expect send("rita", "JOIN 1") == "ERR replaced\n* BYE replaced"
+    set_disk_fault(:ok)
+    expect send("ann", "SAY 1 psst") == "ERR waiting"
   })
 }
 
@@ -424,9 +451,29 @@ test "a waiting room opens when its conflict ends" {
 test "a waiting room opens when the trader goes" {
   with_bank(() => {
     expect send("ann", "CALL cat dan").ends_with("OK 1 waiting")
-    if each(true, false) { close("cat") } else { _ = send("cat", "LEAVE 1") }
+    match each("leaves", "hangs up", "signs in elsewhere") {
+      "leaves" => { _ = send("cat", "LEAVE 1") }
+      "hangs up" => close("cat")
+      else => { _ = send("laptop", "LOGIN {token("cat")}") }
+    }
+
     wait(1s)
     expect send("ann", "SAY 1 hello").ends_with("* ROOM 1 open ann dan\nOK")
+    skip_notices(["rita"])
+    expect untimed(send("rita", "WHY 1")) == "OK 1\nDECISION 1 2 left:cat free ann dan"
+  })
+}
+
+test "a room that can't be judged when the trader goes keeps waiting, until it's next judged" {
+  with_bank(() => {
+    expect send("ann", "CALL cat dan").ends_with("OK 1 waiting")
+    set_disk_fault(:full)
+    expect send("cat", "LEAVE 1").ends_with("OK")
+    expect send("ann", "SAY 1 hello") == "* ROOM 1 waiting ann dan\nERR waiting"
+    set_disk_fault(:ok)
+    wait(1m)
+    enter(["DEAL owl acme"])
+    expect send("ann", "SAY 1 hello") == "* ROOM 1 open ann dan\nOK"
   })
 }
 

@@ -172,6 +172,14 @@ fn check_call(sessions: Sessions, rooms_open: Int, caller: Person, callees: [Per
 pub fn say(edit state: State, speaker: Person, call: CallId, line: Line) {
   claim if succeeds and (old state).has_safe_rooms() { state.has_only_due_lines(old state) }
 
+  // Someone in a room that's free or has its chaperone is only turned away for a listener who can't
+  // be reached.
+  claim if (old state.rooms).row(call) is some(room)
+      and room.holds(speaker)
+      and (room.judgment.verdict is :free or room.chaperone is not none) {
+    succeeds or fails :slow or fails :offline
+  }
+
   // **Delivery.** A line that's accepted is posted to everyone else in the room.
   claim if succeeds {
     state.rooms.row(call) is some(room) and every listener: Person {

@@ -1,6 +1,7 @@
 // These tests break each rule in `State.rules` on purpose, which the relay never does.
 import ./books { Judgment }
 import ./decisions { Decision }
+import ./directory
 import ./rooms
 import ./sessions { Session }
 import ./wall { Verdict }
@@ -35,6 +36,17 @@ test "a line can't be posted without a chaperone that it needs, or outside its r
   expect not allows_line(with_room(:chaperone), 1, Person("bob"))
   expect not allows_line(with_room(:free), 1, Person("cat"))
   expect not allows_line(with_room(:free), 2, Person("bob"))
+}
+
+test "a chaperone only counts while they're signed in as a reviewer" {
+  var state = with_room(:chaperone)
+  rita = Person("rita")
+  expect state.rooms.update(CallId(1), (edit room) => room.admit(directory.fake_reviewer(rita)))
+  expect not allows_line(state, 1, Person("bob"))
+
+  role = each(directory.Role.all)
+  state.sessions.begin(Session { person: rita, number: 1 }, role)
+  expect allows_line(state, 1, Person("bob")) == (role is :reviewer)
 }
 
 test "records and decisions can be added, and not taken away" {

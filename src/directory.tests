@@ -1,0 +1,2 @@
+// For tests that have no connection to sign in on.
+pub fn fake_reviewer(name: Person) -> Reviewer { Reviewer { name } }
