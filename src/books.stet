@@ -53,6 +53,7 @@ pub fn Books.enter(edit self, take record: Record) -> RecordId {
   // It's accepted exactly when it makes sense and is new, unless it's over a limit.
   claim if (old self).admits((old record).fact) { succeeds or fails :limit } else { fails }
 
+  // So what's in force is always what the records say.
   claim if succeeds and (old self).follows_records() { @follows_records() } by {
     if succeeds and (old self).follows_records() { @still_follows(old self, result, old record) }
   }

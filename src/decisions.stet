@@ -35,6 +35,11 @@ pub spec fn Decisions.has_added(self, was: Decisions, call: CallId, people: [Per
 
 // Saves a call's first decision, and returns the call's number.
 pub fn Decisions.add_call(edit self, take decision: Decision) -> CallId {
+  claim @has_added(old self, result, (old decision).people)
+  claim every key: (CallId, Int) {
+    @log.row(key) == (old @log).row(key) or @log.row(key) == old decision
+  }
+
   call = CallId(@call_count() + 1)
   @add(call, decision)
   call
@@ -42,6 +47,9 @@ pub fn Decisions.add_call(edit self, take decision: Decision) -> CallId {
 
 pub fn Decisions.add(edit self, call: CallId, take decision: Decision) {
   claim @has_added(old self, call, (old decision).people)
+  claim every key: (CallId, Int) {
+    @log.row(key) == (old @log).row(key) or @log.row(key) == old decision
+  }
 
   @log.insert((call, @count_for(call) + 1), decision)
 }

@@ -143,8 +143,6 @@ pub fn Families.links_joining(self, lineages: [Lineage]) -> List<RecordId> {
     (counts.has(company) and counts.get(company) != lineages.size)
       == ((any first in lineages { @is_under(first[0], company) })
         and (any second in lineages { not @is_under(second[0], company) }))
-  } by {
-    @counts_those_under(lineages, company)
   }
 
   links
@@ -155,10 +153,6 @@ fn count_companies(lineages: [Lineage]) -> Map<Company, Int> {
 
   var counts = Map<Company, Int>()
   for done, lineage in lineages {
-    invariant every company: Company {
-      has_count(counts, company, times_in(lineages[..done], company))
-    }
-
     for at, company in lineage {
       invariant every other: Company {
         has_count(counts, other, times_in(lineages[..done], other) + lineage[..at].count_of(other))

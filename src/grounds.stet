@@ -86,7 +86,6 @@ fn Books.scopes_of(self, secrets: [Secret], desk: Desk) -> Scopes {
 
   var scopes = Scopes()
   for done, secret in secrets {
-    invariant @has_lineages(scopes)
     invariant every scope: Company {
       scopes.has(scope) == any i in 0..done { scope_of(secrets[i], desk) == scope }
     }
@@ -143,7 +142,6 @@ fn Books.cite_trades(self, edit grounds: Set<RecordId>, edit scopes: Scopes, tra
   }
 
   for done, ((_, traded), record) in rows {
-    invariant @has_lineages(scopes)
     invariant every scope: Company { scopes.has(scope) == (old scopes).has(scope) }
     invariant every scope: Company, company: Company {
       lists(scopes, scope, company)
@@ -178,7 +176,6 @@ fn Books.add_trade(self, edit scopes: Scopes, traded: Company) -> Bool {
   lineage = @families.lineage(traded)
   var is_in_scope = false
   for done, owner in lineage {
-    invariant @has_lineages(scopes)
     invariant is_in_scope == any i in 0..done { (old scopes).has(lineage[i]) }
     invariant every scope: Company { scopes.has(scope) == (old scopes).has(scope) }
     invariant every scope: Company, company: Company {

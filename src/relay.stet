@@ -1,6 +1,6 @@
 // What the relay does at each event. Every function edits a draft of the State, which is discarded
 // if it fails, so none has to undo its earlier edits.
-import ./books { Fact, Record }
+import ./books { Fact, Judgment, Record }
 import ./decisions { Cause, Decision }
 import ./directory { Reviewer, Role }
 import ./names { CallId, Person, RecordId }
@@ -31,9 +31,6 @@ pub fn sign_out(edit state: State, departed: [Session]) -> List<(Person, List<Ca
 
   var left = List<(Person, List<CallId>)>()
   for session in departed {
-    invariant state.keeps_wall(old state)
-    invariant identical(state.books, old state.books)
-
     if not state.sessions.is_current(session) { continue }
     left.push((session.person, remove_person(edit state, session.person)))
   }
@@ -46,13 +43,7 @@ fn remove_person(edit state: State, person: Person) -> List<CallId> {
   claim identical(state.books, old state.books)
 
   calls = rooms_of(state, person)
-  for call in calls {
-    invariant state.keeps_wall(old state)
-    invariant identical(state.books, old state.books)
-
-    leave(edit state, person, call)
-  }
-
+  for call in calls { leave(edit state, person, call) }
   state.sessions.end(person)
   calls
 }
@@ -86,13 +77,9 @@ pub fn enter(edit state: State, reviewer: Reviewer, fact: Fact, now: Moment) -> 
     else => state.rooms.all().keys()
   }
 
-  prove every call: CallId {
-    if state.rooms.row(call) is some(room) {
-      calls.has(call) or state.books.agrees_about(old state.books, room.members)
-    }
-  }
-
   judge_again(edit state, calls, :record(id), now)
+
+  // The rooms that were skipped are due the verdicts that they were due before.
   prove every call: CallId {
     if (old state.rooms).row(call) is some(room) and not calls.has(call) {
       state.books.due_verdict(room.members) == (old state.books).due_verdict(room.members)
@@ -151,6 +138,7 @@ pub fn place_call(edit state: State, caller: Person, callees: [Person], now: Mom
   members = [caller] + callees
   judgment = state.books.judge(members)
   call = state.decisions.add_call(Decision { at: now, cause: :call, people: members, judgment })
+  prove state.has_only_due_decisions(old state)  // This keeps the proof short.
   room = rooms.open(caller, members, judgment) else {
     state.sessions.tell_reviewers(:refused(call, members))
     return :refused(call)
@@ -229,43 +217,50 @@ pub fn judge_again(edit state: State, calls: [CallId], cause: Cause, now: Moment
   claim has_judged_all(state, old state, calls)
 
   for done, call in calls {
-    invariant identical(state.books, old state.books)
     invariant has_judged_all(state, old state, calls[..done])
     invariant state.keeps_wall(old state)
 
-    if state.rooms.get(call) is some(room) { judge_room(edit state, call, room, cause, now) }
+    room = state.rooms.get(call) else continue
+    apply_judgment(edit state, call, room, state.books.judge(room.members), cause, now)
   }
 }
 
-fn judge_room(edit state: State, call: CallId, room: Room, cause: Cause, now: Moment) {
+fn apply_judgment(
+  edit state: State,
+  call: CallId,
+  room: Room,
+  judgment: Judgment,
+  cause: Cause,
+  now: Moment,
+) {
+  proved require state.rooms.row(call) == room
+  proved require judgment.verdict == state.books.due_verdict(room.members)
+  proved require state.books.calls_for(room.members, judgment)
   claim identical(state.books, old state.books)
   claim state.sessions.has_no_new_line(old state.sessions)
   claim state.has_only_due_decisions(old state)
   claim state.rooms.differs_only_at(old state.rooms, call)
-  claim if (old state.rooms).row(call) == room { has_judged(state, call, room) }
+  claim has_judged(state, call, room)
 
   // A decision is saved if the judgment changes.
-  claim if (old state.rooms).row(call) == room and state.rooms.row(call) != room {
+  claim if state.rooms.row(call) != room {
     state.decisions.has_added(old state.decisions, call, room.members)
   }
 
   // **Secrecy.** The notices depend only on the room's people and its verdicts, so a change of
   // grounds goes unseen.
-  claim if (old state.rooms).row(call) == room {
-    identical(
-      state.sessions,
-      privacy.after_judging(
-        old state.sessions,
-        call,
-        room.members,
-        room.chaperone,
-        room.judgment.verdict,
-        state.books.due_verdict(room.members),
-      ),
-    )
-  }
+  claim identical(
+    state.sessions,
+    privacy.after_judging(
+      old state.sessions,
+      call,
+      room.members,
+      room.chaperone,
+      room.judgment.verdict,
+      judgment.verdict,
+    ),
+  )
 
-  judgment = state.books.judge(room.members)
   if judgment == room.judgment { return }
 
   state.decisions.add(call, Decision { at: now, cause, people: room.members, judgment })
@@ -328,6 +323,9 @@ fn update_room(edit state: State, call: CallId, room: Room) {
 
 fn announce(edit sessions: Sessions, call: CallId, room: Room) {
   claim sessions.has_no_new_line(old sessions)
+  claim if room.chaperone is none {
+    identical(sessions, privacy.after_call(old sessions, call, room.members, room.judgment.verdict))
+  }
 
   sessions.tell(room.occupants(), room.notice(call))
   if room.status() is :waiting { sessions.tell_reviewers(:waiting(call, room.members)) }

@@ -3,6 +3,7 @@ part of books
 
 // ## What's in force
 
+// A new record speaks for what it begins, and the older ones for whatever it doesn't end.
 proof fn Books.still_follows(self, was: Books, id: RecordId, record: Record) {
   require was.follows_records(), @has_entered(was, id, record)
   claim @follows_records()
@@ -108,24 +109,6 @@ proof fn Books.verdicts_agree(self, people: [Person], secrets: [Secret], desks: 
     }
   } by {
     @pairs_agree(people, secret, desk)
-  }
-
-  prove every pairing: Pairing {
-    if @verdict_for(people, pairing) is not :free {
-      any secret in secrets {
-        any desk in desks {
-          wall.conflicts(secret, desk)
-            and (if @verdict_for(people, pairing) is :refused { wall.breaches(secret, desk) })
-        }
-      }
-    }
-  } by {
-    if secrets.first_where(it => it.deal == pairing.deal and it.lineage[0] == pairing.company)
-          is some(secret)
-        and people.find(pairing.trader) is some(at) {
-      @pairs_agree(people, secret, desks[at])
-      prove pair(secret, desks[at], pairing.traded) == pairing
-    }
   }
 }
 
@@ -239,10 +222,6 @@ proof fn Books.scopes_agree(self, secrets: [Secret], desk: Desk, scopes: Scopes,
       or @is_trade_in(scopes, desk.trader, id)
       or @is_link_in(scopes, id))
 
-  prove every secret in secrets {
-    if @is_behind(secret, id) { @cites(secret, desk, id) }
-  }
-
   prove if @is_trade_in(scopes, desk.trader, id) {
     any secret in secrets { @cites(secret, desk, id) }
   }
@@ -267,16 +246,6 @@ proof fn Books.scopes_agree(self, secrets: [Secret], desk: Desk, scopes: Scopes,
       }
     }
   }
-
-  prove if @is_link_in(scopes, id) {
-    any secret in secrets { @cites(secret, desk, id) }
-  }
-
-  prove every secret in secrets {
-    if @cites(secret, desk, id) {
-      @is_behind(secret, id) or @is_trade_in(scopes, desk.trader, id) or @is_link_in(scopes, id)
-    }
-  }
 }
 
 proof fn Books.citations_agree(self, people: [Person], secret: Secret, desk: Desk, id: RecordId) {
@@ -285,11 +254,6 @@ proof fn Books.citations_agree(self, people: [Person], secret: Secret, desk: Des
   claim @cites(secret, desk, id) == any traded: Company {
     @verdict_for(people, pair(secret, desk, traded)) == wall.weight_of(secret, desk)
       and @rests_on(people, pair(secret, desk, traded), id)
-  }
-
-  prove every traded: Company {
-    (@verdict_for(people, pair(secret, desk, traded)) == wall.weight_of(secret, desk))
-      == @trades_under(desk.trader, traded, scope_of(secret, desk))
   }
 }
 
@@ -330,9 +294,7 @@ proof fn Books.grounds_agree(
         and people.find(pairing.trader) is some(at) {
       prove pair(secret, desks[at], pairing.traded) == pairing
       @pairs_agree(people, secret, desks[at])
-      prove wall.weight_of(secret, desks[at]) == verdict
       @citations_agree(people, secret, desks[at], id)
-      prove @clash_cites(verdict, secrets, desks[at], id)
     }
   }
 }
@@ -344,17 +306,6 @@ pub proof fn Books.judges_alike(self, other: Books, people: [Person], judgment: 
   claim @due_verdict(people) == other.due_verdict(people)
   claim @calls_for(people, judgment) == other.calls_for(people, judgment)
 
-  prove every pairing: Pairing {
-    @verdict_for(people, pairing) == other.verdict_for(people, pairing)
-  }
-
-  prove @due_verdict(people) == other.due_verdict(people)
-  prove every pairing: Pairing, id: RecordId {
-    if people.has(pairing.trader) {
-      @rests_on(people, pairing, id) == other.rests_on(people, pairing, id)
-    }
-  }
-
   prove every id: RecordId {
     @is_ground(people, judgment.verdict, id) == other.is_ground(people, judgment.verdict, id)
   }
@@ -364,9 +315,4 @@ pub proof fn Books.judges_alike(self, other: Books, people: [Person], judgment: 
 pub proof fn Books.allows_fewer(self, people: [Person], fewer: [Person], verdict: Verdict) {
   require every person in fewer { people.has(person) }
   claim if @allows(people, verdict) { @allows(fewer, verdict) }
-
-  prove every pairing: Pairing {
-    @verdict_for(fewer, pairing) is :free
-      or @verdict_for(fewer, pairing) == @verdict_for(people, pairing)
-  }
 }

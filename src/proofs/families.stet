@@ -25,15 +25,6 @@ proof fn lists_every_owner(owners: Owners, line: [Company]) {
 
   prove every i in 0..line.size { leads_to(owners, line[0], line[i]) } by {
     follows_line(owners, line, 0, i)
-    is_above(owners, line[0], Steps { count: i }, line[i])
-  }
-
-  prove every steps: Steps {
-    if steps.count >= 0 {
-      owner_above(owners, line[0], steps.count) == line.get(steps.count)
-    }
-  } by {
-    follows_line(owners, line, 0, steps.count)
   }
 }
 
@@ -76,6 +67,7 @@ proof fn has_no_repeats(owners: Owners, line: [Company]) {
   prove every later in 0..line.size {
     every earlier in 0..later { line[earlier] != line[later] }
   } by {
+    // The same number of steps would lead past the head from one place, and not from the other.
     follows_line(owners, line, earlier, line.size - later)
     follows_line(owners, line, later, line.size - later)
   }
@@ -92,17 +84,6 @@ spec fn has_count(counts: Map<Company, Int>, company: Company, times: Int) -> Bo
 
 spec fn times_in(lineages: [Lineage], company: Company) -> Int {
   lineages.sum(lineage => lineage.count_of(company))
-}
-
-proof fn Families.counts_those_under(self, lineages: [Lineage], company: Company) {
-  require every lineage in lineages { @is_lineage(lineage) }
-  claim 0 <= times_in(lineages, company) <= lineages.size
-  claim (times_in(lineages, company) > 0)
-    == any lineage in lineages { @is_under(lineage[0], company) }
-  claim (times_in(lineages, company) < lineages.size)
-    == any lineage in lineages { not @is_under(lineage[0], company) }
-
-  if lineages.size > 0 { @counts_those_under(lineages[..lineages.size - 1], company) }
 }
 
 // A link on the path between two companies is also on any roundabout way between them.
