@@ -10,7 +10,8 @@ SPEC.md leaves these open. Each has the answer that the relay gives today.
 2. **A refusal is itself a hint.** It names no deal, company or person, but a trader who covers one
    company can guess why a banker is out of reach. No relay that refuses calls can hide that. To
    make fishing hard, only people who are signed in can be called, calls are paced, and reviewers
-   are told of each refusal.
+   are told of each refusal. Timing can hint too: a call with more records behind it takes longer to
+   judge, and `LEAVE` waits for the disk if it changes a room's grounds. The relay doesn't hide that.
 3. **How long is "afterward"?** Someone who's been brought in stays restricted until a reviewer
    closes the deal. There's no way to take one person off a deal, even after a mistake, since
    nobody can forget what they were told.
@@ -23,7 +24,8 @@ SPEC.md leaves these open. Each has the answer that the relay gives today.
 3. A restriction on a company also covers its subsidiaries, however far down.
 4. Once a reviewer has been told that someone is brought in, or that any other record is entered,
    every open room has been judged by it, and no crash makes the relay forget it.
-5. The relay never tells staff which deal, company or record is behind a decision.
+5. The relay never tells staff which deal, company or record is behind a decision. Two banks whose
+   verdicts are the same send their staff the same replies and notices, in the same order.
 6. Reviewers can see the exact records behind each decision, as they stood when it was made.
 7. A line reaches the others in its room, and nobody else.
 

@@ -84,21 +84,43 @@ Chat pauses while rooms are judged again. That took 0.9 s for 3,800 rooms that e
 a trader of 200 companies, and as long for a single room with every limit reached.
 
 ## What's proved, and what isn't
-**Proved,** for any records, and taking the store's tables to work as documented:
-- The verdict on a group is "refused" exactly when one of them knows of a deal, and another, who
-  doesn't, trades its company or a subsidiary at any remove. If both know, it's never "free".
-- No room has the verdict "refused". That a room's verdict is up to date is only tested.
-- A room gives a line an audience exactly when the speaker is in it, and it's free or has a
-  chaperone. That audience is everyone else in the room, and nobody outside.
+The proofs take the store's tables to work as documented, and cover calls that return. They stop at
+the shared state, so they don't cover reading a request, signing in, wording a reply or sending it.
+src/meaning.stet defines their terms, without calling the code.
 
-**Checked on every change,** which is undone if it fails: a line is posted only to someone in its
-room, and only if that room is free or its chaperone is signed in. No record or decision is changed
-or removed.
+**Proved of every change** that the relay can make (`State.rules` in src/state.stet):
+- No open room has a laxer verdict than today's records call for, so people who are due a refusal
+  never share one. A room can be stricter than is due, as it is just after someone leaves.
+- A line is posted only from and to people in its room, and only if today's records leave its
+  members free to talk, or call for a chaperone and the room has one.
+- Each decision that's saved has the verdict that the records then call for, and exactly the records
+  behind it: each deciding conflict's deal, coverage, insiders in the room and ownership links.
+- What's in force is what some record began and no later one ended. That's proved from an empty
+  store onward, and isn't checked of the data that's read at startup.
+
+**Proved of each step:**
+- The verdict on a group is the one in the table above, for any records and any depth of family.
+- Entering a record puts what it says in force, ends what it says has ended, and leaves all else
+  alone. It's accepted exactly when it makes sense and is new, unless it's over a limit.
+- Each open room is then judged by it, and closes only if it's due a refusal. A room is skipped only
+  if the record changes nothing that bears on its members.
+- A call that passes the checks on its size, its callees and the caller's rooms is answered with its
+  verdict. A decision is saved for it, and for each later change in its room's judgment.
+- A call's answer and its notices depend on the records only through its verdict. So do the notices
+  from judging one room again. That leaves out the call's number, and the order of the rooms.
+- A member's or a chaperone's line in a room that isn't waiting is posted to everyone else there,
+  unless one of them can't be reached.
+
+**Checked on every change,** which is undone if it fails: a chaperone on whom a line depends is
+signed in as a reviewer, and no record or decision is changed or removed.
 
 **Only tested,** with examples, a plain model of the relay, and simulated races, crashes and disk
 faults:
-- That each command updates the records as it should, and open rooms are judged again when it does.
-- The rest of the table above, and that `WHY` lists exactly the records behind a decision.
-- That a chaperone who has gone is noticed, and that confirmed records survive a crash.
-- That staff are never told of a deal. The types help here: an error or a notice has no place for a
-  deal, and a record can only be looked up with a reviewer's permission.
+- That over a whole day, staff get the same replies and notices, in the same order, from two banks
+  whose records differ and whose verdicts don't. Timing isn't compared (see NOTES.md).
+- That each command is read as the right record, that only reviewers can enter or look one up, and
+  that `WHY` prints the decision and the records that were saved.
+- The limits, and the checks on a call.
+- That a posted line is sent once, and to the right connection.
+- That a chaperone who has gone is noticed, and that a room is judged again when a member leaves.
+- That confirmed records survive a crash.
