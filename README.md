@@ -110,6 +110,7 @@ src/meaning.stet defines their terms, without calling the code.
   from judging one room again. That leaves out the call's number, and the order of the rooms.
 - A member's or a chaperone's line in a room that isn't waiting is posted to everyone else there,
   unless one of them can't be reached.
+- A reviewer can join exactly the rooms that are waiting. Whoever leaves a room is out of it.
 
 **Checked on every change,** which is undone if it fails: a chaperone on whom a line depends is
 signed in as a reviewer, and no record or decision is changed or removed.

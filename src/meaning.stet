@@ -66,7 +66,7 @@ spec fn Books.is_open(self, deal: Deal) -> Bool { @deals.row(deal)?.is_closed ==
 spec fn Books.is_closed(self, deal: Deal) -> Bool { @deals.row(deal)?.is_closed == true }
 
 // Whether a fact makes sense, and says something new. It may still be over a limit.
-spec fn Books.admits(self, fact: Fact) -> Bool {
+pub spec fn Books.admits(self, fact: Fact) -> Bool {
   match fact {
     :company(company) => not @is_listed(company)
     :owns(parent, subsidiary) => @is_listed(parent)

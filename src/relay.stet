@@ -42,8 +42,20 @@ fn remove_person(edit state: State, person: Person) -> List<CallId> {
   claim if succeeds { state.keeps_wall(old state) }
   claim identical(state.books, old state.books)
 
+  // **Gone.** They're in no room any more, as a member or as a chaperone.
+  claim if succeeds {
+    every call: CallId { not is_in_room(state, person, call) }
+  }
+
   calls = rooms_of(state, person)
-  for call in calls { leave(edit state, person, call) }
+  for done, call in calls {
+    invariant every other: CallId {
+      if is_in_room(state, person, other) { calls[done..].has(other) }
+    }
+
+    leave(edit state, person, call)
+  }
+
   state.sessions.end(person)
   calls
 }
@@ -53,6 +65,12 @@ fn remove_person(edit state: State, person: Person) -> List<CallId> {
 pub fn enter(edit state: State, reviewer: Reviewer, fact: Fact, now: Moment) -> RecordId {
   claim if succeeds { state.keeps_wall(old state) }
   claim if succeeds and (old state.books).follows_records() { state.books.follows_records() }
+
+  // The record is entered if the books will take it, whatever rooms are open.
+  claim if (old state.books).admits(fact) { succeeds or fails :limit } else { fails }
+  claim if succeeds {
+    state.books.has_entered(old state.books, result, Record { fact, by: reviewer.name, at: now })
+  }
 
   // **Judging again.** Each open room is judged by the new record, unless that bears on none of its
   // members, and then its judgment stands.
@@ -187,6 +205,8 @@ pub fn say(edit state: State, speaker: Person, call: CallId, line: Line) {
 
 pub fn join(edit state: State, reviewer: Reviewer, call: CallId) {
   claim if succeeds { state.keeps_wall(old state) }
+  claim succeeds == ((old state.rooms).row(call)?.status() is some(:waiting))
+  claim if succeeds { state.rooms.row(call)?.chaperone == reviewer.name }
 
   var room = state.rooms.get(call) else fail Rejection.missing
   room.admit(reviewer)
@@ -197,6 +217,11 @@ pub fn join(edit state: State, reviewer: Reviewer, call: CallId) {
 pub fn leave(edit state: State, person: Person, call: CallId) {
   claim if succeeds { state.keeps_wall(old state) }
   claim identical(state.books, old state.books)
+
+  // Anyone who is in a room can leave it, and no other room changes.
+  claim succeeds == is_in_room(old state, person, call)
+  claim not is_in_room(state, person, call)
+  claim state.rooms.differs_only_at(old state.rooms, call)
 
   var room = room_with(state, person, call)
   spec members = room.members
@@ -294,10 +319,12 @@ spec fn has_judged_all(state: State, was: State, calls: [CallId]) -> Bool {
   }
 }
 
+spec fn is_in_room(state: State, person: Person, call: CallId) -> Bool {
+  state.rooms.row(call) is some(room) and room.holds(person)
+}
+
 pub fn rooms_of(state: State, person: Person) -> List<CallId> {
-  claim every call: CallId {
-    result.has(call) == (state.rooms.row(call) is some(room) and room.holds(person))
-  }
+  claim every call: CallId { result.has(call) == is_in_room(state, person, call) }
 
   state.rooms.all_with_key(it => it.occupant, person).keys()
 }
