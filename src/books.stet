@@ -55,6 +55,7 @@ pub fn Books.enter(edit self, take record: Record) -> RecordId {
 
   // So what's in force is always what the records say.
   claim if succeeds and (old self).follows_records() { @follows_records() } by {
+    // The lemma shows why, and saves a long search.
     if succeeds and (old self).follows_records() { @still_follows(old self, result, old record) }
   }
 

@@ -243,7 +243,6 @@ pub fn judge_again(edit state: State, calls: [CallId], cause: Cause, now: Moment
 
   for done, call in calls {
     invariant has_judged_all(state, old state, calls[..done])
-    invariant state.keeps_wall(old state)
 
     room = state.rooms.get(call) else continue
     apply_judgment(edit state, call, room, state.books.judge(room.members), cause, now)

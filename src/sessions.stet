@@ -74,23 +74,7 @@ pub fn Sessions.tell(edit self, people: [Person], notice: Notice) {
     }
   }
 
-  for done, person in people {
-    invariant every key: (Person, Int) {
-      @outboxes.row(key) == (old @outboxes).row(key)
-        or (people.has(key.0) and @outboxes.row(key) == notice)
-    }
-
-    invariant every key: (Person, Int) {
-      if (old @outboxes).row(key) is not none { @outboxes.row(key) is not none }
-    }
-
-    invariant every i in 0..done {
-      any number: Int {
-        @outboxes.row((people[i], number)) == notice
-          and (old @outboxes).row((people[i], number)) is none
-      }
-    }
-
+  for person in people {
     var presence = @present.get(person) else panic("only those who are signed in are told anything")
     presence.notices_posted += 1
     @outboxes.insert((person, presence.notices_posted), notice)

@@ -242,7 +242,6 @@ proof fn Books.scopes_agree(self, secrets: [Secret], desk: Desk, scopes: Scopes,
         @families.detours(first, traded, secret.lineage[0], second, id)
         @families.detours(first, secret.lineage[0], traded, second, id)
         @families.detours(first, traded, traded, second, id)
-        @families.detours(first, secret.lineage[0], secret.lineage[0], second, id)
       }
     }
   }
