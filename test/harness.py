@@ -1,0 +1,68 @@
+"""What the scripts share, to start the built relay and talk to it.
+
+The test runner sets PROGRAM and PORT, and starts each script in an empty folder.
+"""
+import os
+import socket
+import subprocess
+import time
+
+PORT = int(os.environ["PORT"])
+
+
+def token(name):
+    return f"{name}-0123456789abcdef"
+
+
+def list_people(staff, reviewers):
+    with open("people", "w") as people:
+        people.writelines(f"{name} 0 {token(name)}\n" for name in staff)
+        people.writelines(f"{name} 1 {token(name)}\n" for name in reviewers)
+
+
+def start():
+    command = [os.environ["PROGRAM"], "--listen", f"127.0.0.1:{PORT}", "--people", "people"]
+    server = subprocess.Popen(command, stdout=subprocess.PIPE)
+    assert server.stdout.readline().startswith(b"listening"), "the relay didn't start"
+    return server
+
+
+class Client:
+    def __init__(self, name):
+        self.socket = socket.create_connection(("127.0.0.1", PORT), timeout=60)
+        self.lines = self.socket.makefile(encoding="utf-8")
+        self.notices = []
+        self.expect(f"LOGIN {token(name)}", "OK")
+
+    def reply(self):
+        while (line := self.lines.readline().rstrip("\n")).startswith("* "):
+            self.notices.append(line)
+        return line
+
+    def expect(self, request, start):
+        self.socket.sendall(f"{request}\n".encode())
+        reply = self.reply()
+        assert reply.startswith(start), f"{request[:60]} gave {reply!r}"
+        return reply
+
+    def listing(self, request):
+        return [self.reply() for _ in range(int(self.expect(request, "OK").split()[1]))]
+
+
+def enter(reviewers, records):
+    """Spreads the records over the reviewers, so that they share the waits for the disk."""
+    for at in range(0, len(records), 1_000):
+        batch = records[at : at + 1_000]
+        shares = [(it, batch[i :: len(reviewers)]) for i, it in enumerate(reviewers)]
+        for reviewer, share in shares:
+            reviewer.socket.sendall("".join(f"{record}\n" for record in share).encode())
+        for reviewer, share in shares:
+            for record in share:
+                assert reviewer.reply().startswith("OK"), f"{record} was rejected"
+
+
+def timed(title, action):
+    began = time.monotonic()
+    result = action()
+    print(f"{title}: {time.monotonic() - began:.2f} s")
+    return result
