@@ -377,6 +377,21 @@ test "lines from the others don't keep a silent chaperone in the room" {
   })
 }
 
+// Ann says this many long lines in room 1, and cat reads them. Returns whether any crossed.
+fn chatter(lines: Int) -> Bool {
+  _ = send("ann", "SAY 1 {"x".repeat(4_000)}\n".repeat(lines) + "PING")
+  send("cat", "PING").contains("* LINE")
+}
+
+test "a silent chaperone isn't kept in the room by lines that are still being written to her" {
+  with_chaperoned_room(() => {
+    wait(110s)
+    expect chatter(30)
+    wait(15s)
+    expect send("ann", "SAY 1 psst") == "* ROOM 1 waiting ann cat\nERR waiting"
+  })
+}
+
 test "on a full disk, no call is placed unrecorded, but people can still talk and leave" {
   with_chaperoned_room(() => {
     set_disk_fault(:full)

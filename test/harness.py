@@ -28,8 +28,12 @@ def start():
 
 
 class Client:
-    def __init__(self, name):
-        self.socket = socket.create_connection(("127.0.0.1", PORT), timeout=60)
+    def __init__(self, name, receive_buffer=None):
+        self.socket = socket.socket()
+        self.socket.settimeout(60)
+        if receive_buffer:
+            self.socket.setsockopt(socket.SOL_SOCKET, socket.SO_RCVBUF, receive_buffer)
+        self.socket.connect(("127.0.0.1", PORT))
         self.lines = self.socket.makefile(encoding="utf-8")
         self.notices = []
         self.expect(f"LOGIN {token(name)}", "OK")
