@@ -392,6 +392,32 @@ test "a silent chaperone isn't kept in the room by lines that are still being wr
   })
 }
 
+test "whatever the traffic, lines cross for just 2 minutes after a chaperone's last request" {
+  var rng = random.new(each(0..12))
+  with_chaperoned_room(() => {
+    _ = send("rita", "PING")
+    var last_request = Clock.monotonic()
+    loop {
+      _ = chatter(if rng.below(3) == 0 { 1 } else { 30 })
+      wait(Duration.from_seconds(5 + rng.below(20)))
+      silence = Clock.monotonic() - last_request
+      has_crossed = chatter(1)
+
+      // Each step of a scene takes 100 ms, so the last second is left open.
+      if silence < 119s { expect has_crossed }
+      if silence > 120s { expect not has_crossed }
+      if silence >= 119s { break }
+
+      if rng.below(8) == 0 {
+        _ = send("rita", pick(edit rng, ["PING", "ROOMS", "SAY 1 go on", "HELLO"]))
+        last_request = Clock.monotonic()
+      } else {
+        _ = receive("rita")
+      }
+    }
+  })
+}
+
 test "on a full disk, no call is placed unrecorded, but people can still talk and leave" {
   with_chaperoned_room(() => {
     set_disk_fault(:full)
