@@ -331,7 +331,10 @@ test "however the chaperone goes, the room waits again" {
       "leaves" => { _ = send("rita", "LEAVE 1") }
       "hangs up" => close("rita")
       "signs in elsewhere" => { _ = send("laptop", "LOGIN {token("rita")}") }
-      else => wait(125s)
+      else => {
+        wait(125s)
+        expect receive("rita") == "* BYE idle"
+      }
     }
 
     expect receive("ron") == "* WAITING 1 ann cat"

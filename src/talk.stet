@@ -1,5 +1,6 @@
 // Handles one connection: it signs the client in, and then answers each line.
 import net
+import tasks
 import server/listener
 import ./attendance
 import ./commands
@@ -25,26 +26,36 @@ pub fn handle_connection(edit connection: listener.Connection, directory: Direct
   user = authenticate(edit connection, directory) else return
   visit = attendance.arrive(user) catch _ { return connection.send("ERR unavailable\n") }
   connection.send("OK {user.name} {user.role.name}\n")
-  var sent = 0
-  while send_notices(edit connection, visit.session, edit sent) {
-    connection.idle_timeout = allowed_silence(user)
-    line = read_line_or_news(edit connection, visit.session, sent) else continue
+  connection.idle_timeout = forever  // Most users may only listen. TCP keepalive drops a dead one.
+  session = visit.session
+  var sent = 0, silence = Silence { user, since: Clock.monotonic() }
+  while silence.limit(() => send_notices(edit connection, session, edit sent)) {
+    line = silence.limit(() => read_line_or_news(edit connection, session, sent)) else continue
     reply = commands.run(directory, visit, protocol.parse(line)) catch e { "ERR {e.name}" }
+    silence.since = Clock.monotonic()
 
     // The notices go first, so that none from before a reply can seem to contradict it.
-    _ = send_notices(edit connection, visit.session, edit sent)
-    connection.send("{reply}\n")
+    _ = silence.limit(() => send_notices(edit connection, session, edit sent))
+    silence.limit(() => connection.send("{reply}\n"))
   }
 
   connection.send("* BYE replaced\n")
 }
 
-// Most users may only listen, and TCP keepalive drops a dead one. But a chaperone who has walked
-// away or lost the network isn't present, and mustn't keep a room open for long.
-fn allowed_silence(user: User) -> Duration {
+// The time since a user's last request.
+type Silence { user: User, since: MonotonicTime }
+
+// A chaperone who has walked away or lost the network isn't present, and mustn't keep a room open
+// for long. So each wait for a client goes through here. The listener's idle timeout wouldn't do,
+// since it doesn't run while a client is being written to.
+fn Silence.limit<T: Owned>(self, wait_for_client: fn() -> T fails listener.EndReason) -> T {
   is_chaperone =
-    user.role is :reviewer and not relay.rooms_of(database.state(), user.name).is_empty()
-  if is_chaperone { max_chaperone_silence } else { forever }
+    @user.role is :reviewer and not relay.rooms_of(database.state(), @user.name).is_empty()
+  if not is_chaperone { return wait_for_client() }
+
+  time_left = @since + max_chaperone_silence - Clock.monotonic()
+  if time_left <= 0s { fail listener.EndReason.idle }
+  tasks.limit_waits(time_left, wait_for_client)
 }
 
 // `sent` counts the notices that this session has been sent. Returns false if it has ended.
