@@ -607,6 +607,16 @@ test "each of a room's decisions is kept, with its cause" {
   })
 }
 
+test "a shutdown isn't saved as a trader's leaving the room" {
+  with_bank(() => {
+    expect send("cat", "CALL dan ann").ends_with("OK 1 waiting")
+    send_sigterm()
+    start([])
+    sign_in(["ron"])
+    expect untimed(send("ron", "CALLS")) == "OK 1\nDECISION 1 1 call chaperone cat dan ann"
+  })
+}
+
 test "reviewers can list the calls and the open rooms, a page at a time" {
   with_bank(() => {
     _ = send("ann", "CALL dan\nCALL bob\nCALL cat")
