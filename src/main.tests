@@ -763,6 +763,28 @@ test "the relay agrees with a plain model about verdicts, grounds, rooms and who
   })
 }
 
+test "however the relay is stopped, reviewers find the same records and decisions afterward" {
+  set_time_limit(120s)
+  var rng = random.new(each(0..8))
+  with_server(() => {
+    sign_in(staff)
+    sign_in(["rita"])
+    for name in companies { enter(["COMPANY {name}"]) }
+    var model = Model.new(records_entered: companies.size)
+    for _ in 0..20 { enter_random_record(edit rng, edit model) }
+    for _ in 0..10 {
+      people = random_group(edit rng)
+      _ = ask(people[0], "CALL {people[1..].join(" ")}")
+    }
+
+    on_file = ask("rita", "RECORDS") + ask("rita", "CALLS")
+    if each(true, false) { send_sigterm() } else { power_loss() }
+    start([])
+    sign_in(["ron"])
+    expect ask("ron", "RECORDS") + ask("ron", "CALLS") == on_file
+  })
+}
+
 // ## Two banks
 // Each test plays one day at two banks whose records differ and whose verdicts don't. The staff
 // have to get the same bytes from both.
