@@ -4,6 +4,7 @@
 // Departures are therefore noted here first, and no command runs until the store has them all.
 // Otherwise a line could cross on the word of a chaperone who is no longer there.
 import tasks
+import server/listener
 import server/marks
 import ./directory { User }
 import ./names { CallId, Person }
@@ -63,9 +64,10 @@ pub fn Visit.leave(self, call: CallId) {
 }
 
 // A room is never judged more strictly for having fewer people. So if the decision can't be saved,
-// the room can safely keep the verdict that it has.
+// the room can safely keep the verdict that it has. In a shutdown every room is ending, and the
+// order in which its connections close is no ground for a decision.
 fn judge_without(person: Person, calls: [CallId]) {
-  if calls.is_empty() { return }
+  if calls.is_empty() or listener.is_draining() { return }
   change((state, now) => relay.judge_again(edit state, calls, :left(person), now)) catch _ {}
 }
 
