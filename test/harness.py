@@ -52,6 +52,10 @@ class Client:
     def listing(self, request):
         return [self.reply() for _ in range(int(self.expect(request, "OK").split()[1]))]
 
+    def close(self):
+        self.lines.close()
+        self.socket.close()
+
 
 def enter(reviewers, records):
     """Spreads the records over the reviewers, so that they share the waits for the disk."""
