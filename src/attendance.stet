@@ -15,7 +15,7 @@ import ./state { change, State }
 
 pub shared port Attendance = Register { new_session_number, note_departure, departures, forget }
 
-pub type Register { sessions_begun: Int = 0, unsettled: List<Session> = [] }
+pub type Register { sessions_begun: Int = 0, unsettled: Set<Session> = Set() }
 
 pub fn Register.new() -> Register { Register {} }
 
@@ -24,9 +24,12 @@ fn Register.new_session_number(edit self) -> Int {
   @sessions_begun
 }
 
-fn Register.note_departure(edit self, session: Session) { @unsettled.push(session) }
-fn Register.departures(self) -> List<Session> { @unsettled }
-fn Register.forget(edit self, settled: [Session]) { @unsettled.retain(it => not settled.has(it)) }
+fn Register.note_departure(edit self, session: Session) { @unsettled.add(session) }
+fn Register.departures(self) -> List<Session> { @unsettled.keys() }
+
+fn Register.forget(edit self, settled: [Session]) {
+  for session in settled { @unsettled.swap_remove(session) }
+}
 
 // However a connection ends, even in a panic, its Visit is dropped, and that signs it out.
 pub unique type Visit { pub readonly user: User, pub readonly session: Session }
@@ -49,7 +52,7 @@ pub fn Visit.act<T: Copy + Owned>(
   apply: pure fn(edit State, Moment) -> T fails Rejection allowing marks.Rows,
   is_urgent: Bool = false,
 ) -> T fails Rejection {
-  settle_departures() catch _ { fail Rejection.unavailable }
+  settle(Attendance.departures()) catch _ { fail Rejection.unavailable }
   session = @session
   change(is_urgent: is_urgent or @user.role is :reviewer, (state, now) => {
     if not state.sessions.is_current(session) { fail Rejection.replaced }
@@ -71,10 +74,11 @@ fn judge_without(person: Person, calls: [CallId]) {
   change((state, now) => relay.judge_again(edit state, calls, :left(person), now)) catch _ {}
 }
 
+// Each connection settles just its own, since thousands may end together.
 fn depart(session: Session) {
   Attendance.note_departure(session)
   loop {
-    settle_departures() catch _ {
+    settle([session]) catch _ {
       if tasks.sleep(1s) is :woke { continue }
     }
 
@@ -82,8 +86,7 @@ fn depart(session: Session) {
   }
 }
 
-fn settle_departures() {
-  departed = Attendance.departures()
+fn settle(departed: [Session]) {
   if departed.is_empty() { return }
   left = change(is_urgent: true, (state, _) => relay.sign_out(edit state, departed))
   Attendance.forget(departed)
