@@ -1,0 +1,53 @@
+#!/usr/bin/env python3
+"""Chat pauses while rooms are judged again. That has to be brief, however many share a trader."""
+import time
+
+from harness import Client, enter, list_people, start
+
+TRADERS = [f"t{i}" for i in range(8)]
+CALLERS = [f"c{i}" for i in range(20)]
+REVIEWERS = [f"r{i}" for i in range(50)]
+LONGEST_PAUSE = 3  # In seconds. It's over ten times what one should take.
+
+
+def fill_the_books():
+    """Each trader covers 2,000 companies, and each of those has a parent."""
+    reviewers = [Client(name) for name in REVIEWERS]
+    enter(reviewers, [f"COMPANY {kind}{i}" for kind in ["traded", "parent"] for i in range(2_000)])
+    enter(reviewers, [f"OWNS parent{i} traded{i}" for i in range(2_000)])
+    enter(reviewers, [f"COVERS {name} traded{i}" for name in TRADERS for i in range(2_000)])
+    enter(reviewers[:1], ["COMPANY acme", "DEAL falcon acme"])
+    for reviewer in reviewers:
+        reviewer.close()
+
+
+def fill_the_rooms():
+    """Ann and all the traders are in each of 1,000 rooms."""
+    clients = {name: Client(name) for name in ["ann"] + TRADERS + CALLERS}
+    for name in CALLERS:
+        for _ in range(50):
+            clients[name].expect(f"CALL ann {' '.join(TRADERS)}", "OK")
+    return clients
+
+
+def expect_brief(title, action):
+    began = time.monotonic()
+    action()
+    pause = time.monotonic() - began
+    print(f"{title}: {pause:.2f} s")
+    assert pause < LONGEST_PAUSE, f"{title} paused every room for {pause:.1f} s"
+
+
+def main():
+    list_people(["ann"] + TRADERS + CALLERS, REVIEWERS)
+    server = start()
+    try:
+        fill_the_books()
+        clients = fill_the_rooms()
+        rita = Client(REVIEWERS[0])
+        expect_brief("CROSS ann falcon", lambda: rita.expect("CROSS ann falcon", "OK"))
+    finally:
+        server.kill()
+
+
+main()
