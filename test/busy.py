@@ -45,7 +45,24 @@ def main():
         fill_the_books()
         clients = fill_the_rooms()
         rita = Client(REVIEWERS[0])
-        expect_brief("CROSS ann falcon", lambda: rita.expect("CROSS ann falcon", "OK"))
+        for record, status in [
+            ("CROSS ann falcon", "open"),
+            ("OWNS parent0 acme", "waiting"),
+            ("DEAL owl acme", "waiting"),
+            ("ADVISES ann owl", "waiting"),
+            ("UNCOVERS t0 traded0", "waiting"),
+            ("COVERS t0 traded0", "waiting"),
+            ("CLOSE owl", "waiting"),
+            ("DISOWNS parent0 acme", "open"),
+        ]:
+            expect_brief(record, lambda: rita.expect(record, "OK"))
+            assert [line.split()[2] for line in rita.listing("ROOMS 900")] == [status] * 100
+            for client in clients.values():
+                client.expect("PING", "OK")
+
+        expect_brief("leaving every room", lambda: Client("t7"))
+        expect_brief("refusing every room", lambda: rita.expect("DEAL falcon traded1", "OK"))
+        assert rita.listing("ROOMS") == []
     finally:
         server.kill()
 
