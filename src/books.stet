@@ -6,7 +6,7 @@ import server/store
 import ./families { Families, Lineage }
 import ./names { Company, Deal, Person, RecordId }
 import ./rejection { Rejection }
-import ./wall { Desk, Secret, Verdict }
+import ./wall { Desk, Reach, Secret, Verdict }
 
 const max_companies_per_deal = 20
 const max_deals_per_person = 100
@@ -98,7 +98,14 @@ pub fn Books.record(self, id: RecordId) -> Record {
 // `grounds` are the records that call for the verdict, in order. A free call needs none.
 pub data Judgment { verdict: Verdict, grounds: List<RecordId> }
 
-pub fn Books.judge(self, people: [Person]) -> Judgment {
+// A desk is slow to make, and a trader may be in thousands of rooms. So while the books stay the
+// same, pass each judgment the same cache.
+pub type DeskCache = Map<Person, Desk>
+
+pub fn Books.judge(self, people: [Person], edit cache: DeskCache) -> Judgment {
+  proved require @matches(cache)
+  claim @matches(cache)
+
   // **Verdicts.** The verdict is the one that the records in force call for.
   claim result.verdict == @due_verdict(people)
 
@@ -158,7 +165,7 @@ pub fn Books.judge(self, people: [Person]) -> Judgment {
 
   secrets = @secrets_among(people)
   if secrets.is_empty() { return Judgment { verdict: :free, grounds: [] } }
-  desks = people.map(person => @desk_of(person))
+  desks = @desks_of(people, edit cache)
   verdict = wall.judge(secrets, desks)
   proof @verdicts_agree(people, secrets, desks)
   prove every id: RecordId {
@@ -207,10 +214,22 @@ fn Books.secrets_of(self, deal: Deal, people: [Person]) -> List<Secret> {
   companies.map(company => Secret { deal, lineage: @families.lineage(company), insiders })
 }
 
+fn Books.desks_of(self, people: [Person], edit cache: DeskCache) -> List<Desk> {
+  proved require @matches(cache)
+  claim @matches(cache) and @are_desks_of(people, result)
+
+  var desks = List<Desk>()
+  for person in people {
+    desks.push(cache.get_or_insert_by(person, () => @desk_of(person)))
+  }
+
+  desks
+}
+
 fn Books.desk_of(self, trader: Person) -> Desk {
   claim result.trader == trader and @is_desk(result)
 
-  var reach = Set<Company>()
+  var reach = Reach()
   keys = @coverage.all().under(trader).keys()
   prove every traded: Company { @trades(trader, traded) == keys.has((trader, traded)) }
   prove every key in keys { key.0 == trader and @trades(trader, key.1) }
@@ -219,10 +238,40 @@ fn Books.desk_of(self, trader: Person) -> Desk {
       reach.has(owner) == any i in 0..done { @families.is_under(keys[i].1, owner) }
     }
 
-    reach.extend(@families.lineage(company))
+    invariant every owner: Company, traded: Company {
+      reaches(reach, owner, traded)
+        == (@families.is_under(traded, owner) and any i in 0..done { keys[i].1 == traded })
+    }
+
+    add_to_reach(edit reach, @families.lineage(company))
   }
 
-  Desk { trader, reach }
+  Desk { trader, reach: Frozen.of(reach) }
+}
+
+fn add_to_reach(edit reach: Reach, lineage: Lineage) {
+  claim every owner: Company {
+    reach.has(owner) == ((old reach).has(owner) or lineage.has(owner))
+  }
+
+  claim every owner: Company, traded: Company {
+    reaches(reach, owner, traded)
+      == (reaches(old reach, owner, traded) or (traded == lineage[0] and lineage.has(owner)))
+  }
+
+  for done, owner in lineage {
+    invariant every other: Company {
+      reach.has(other) == ((old reach).has(other) or lineage[..done].has(other))
+    }
+
+    invariant every other: Company, traded: Company {
+      reaches(reach, other, traded)
+        == (reaches(old reach, other, traded)
+          or (traded == lineage[0] and lineage[..done].has(other)))
+    }
+
+    reach.get_or_insert(owner, []).push(lineage[0])
+  }
 }
 
 // ## Deals

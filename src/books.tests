@@ -26,7 +26,8 @@ fn sample() -> Books {
 }
 
 fn Books.verdict_on(self, names: Str) -> (Verdict, List<Int>) {
-  judgment = @judge(names.words().map(name => person(name)))
+  var desks = DeskCache()
+  judgment = @judge(names.words().map(name => person(name)), edit desks)
   (judgment.verdict, judgment.grounds.map(id => Int(id)))
 }
 

@@ -44,7 +44,7 @@ fn Books.cite(self, edit grounds: Set<RecordId>, secrets: [Secret], desk: Desk) 
 
   @cite_deals(edit grounds, secrets)
   var scopes = @scopes_of(secrets, desk)
-  @cite_trades(edit grounds, edit scopes, desk.trader)
+  @cite_trades(edit grounds, edit scopes, desk)
   @cite_links(edit grounds, scopes)
   prove every id: RecordId {
     (any secret in secrets { @cites(secret, desk, id) })
@@ -117,80 +117,83 @@ fn Books.add_to_scope(self, edit scopes: Scopes, scope: Company, lineage: Lineag
   scopes.get_or_insert(scope, []).push(lineage)
 }
 
-// Adds each trade to the scopes that it's under, and cites it if there are any.
-fn Books.cite_trades(self, edit grounds: Set<RecordId>, edit scopes: Scopes, trader: Person) {
-  proved require @has_lineages(scopes)
+// Cites each trade that's under a scope, and adds it to that scope.
+fn Books.cite_trades(self, edit grounds: Set<RecordId>, edit scopes: Scopes, desk: Desk) {
+  proved require @has_lineages(scopes), @is_desk(desk)
   claim @has_lineages(scopes)
   claim every scope: Company { scopes.has(scope) == (old scopes).has(scope) }
   claim every scope: Company, company: Company {
     lists(scopes, scope, company)
       == (lists(old scopes, scope, company)
-        or (scopes.has(scope) and @trades_under(trader, company, scope)))
+        or (scopes.has(scope) and @trades_under(desk.trader, company, scope)))
   }
 
   claim every id: RecordId {
-    grounds.has(id) == ((old grounds).has(id) or @is_trade_in(scopes, trader, id))
+    grounds.has(id) == ((old grounds).has(id) or @is_trade_in(scopes, desk.trader, id))
   }
 
-  rows = @coverage.all().under(trader).to_list()
+  keys = scopes.keys()
+  for done, scope in keys {
+    invariant @has_lineages(scopes)
+    invariant every other: Company { scopes.has(other) == (old scopes).has(other) }
+    invariant every other: Company, company: Company {
+      lists(scopes, other, company)
+        == (lists(old scopes, other, company)
+          or (keys[..done].has(other) and @trades_under(desk.trader, company, other)))
+    }
+
+    invariant every id: RecordId {
+      grounds.has(id)
+        == ((old grounds).has(id) or any i in 0..done { @is_trade_under(keys[i], desk.trader, id) })
+    }
+
+    @cite_scope(edit grounds, edit scopes, scope, desk)
+  }
+}
+
+fn Books.cite_scope(
+  self,
+  edit grounds: Set<RecordId>,
+  edit scopes: Scopes,
+  scope: Company,
+  desk: Desk,
+) {
+  proved require @has_lineages(scopes), @is_desk(desk), scopes.has(scope)
+  claim @has_lineages(scopes)
+  claim every other: Company { scopes.has(other) == (old scopes).has(other) }
+  claim every other: Company, company: Company {
+    lists(scopes, other, company)
+      == (lists(old scopes, other, company)
+        or (other == scope and @trades_under(desk.trader, company, scope)))
+  }
+
+  claim every id: RecordId {
+    grounds.has(id) == ((old grounds).has(id) or @is_trade_under(scope, desk.trader, id))
+  }
+
+  trades =
+    desk.reach.get(scope) else panic("a desk reaches the scope of each secret that it clashes with")
   prove every traded: Company {
-    if @coverage.row((trader, traded)) is some(id) { rows.has(((trader, traded), id)) }
+    trades.has(traded) == @trades_under(desk.trader, traded, scope)
   }
 
-  prove every row in rows {
-    row.0.0 == trader and @coverage.row((trader, row.0.1)) == row.1
-  }
-
-  for done, ((_, traded), record) in rows {
-    invariant every scope: Company { scopes.has(scope) == (old scopes).has(scope) }
-    invariant every scope: Company, company: Company {
-      lists(scopes, scope, company)
-        == (lists(old scopes, scope, company)
-          or ((old scopes).has(scope)
-            and @families.is_under(company, scope)
-            and any i in 0..done { rows[i].0.1 == company }))
+  for done, traded in trades {
+    invariant @has_lineages(scopes)
+    invariant every other: Company { scopes.has(other) == (old scopes).has(other) }
+    invariant every other: Company, company: Company {
+      lists(scopes, other, company)
+        == (lists(old scopes, other, company) or (other == scope and trades[..done].has(company)))
     }
 
     invariant every id: RecordId {
       grounds.has(id)
         == ((old grounds).has(id)
-          or any i in 0..done { rows[i].1 == id and @is_in_any(old scopes, rows[i].0.1) })
+          or any i in 0..done { @coverage.row((desk.trader, trades[i])) == id })
     }
 
-    if @add_trade(edit scopes, traded) { grounds.add(record) }
+    grounds.add(in_force(@coverage.get((desk.trader, traded))))
+    @add_to_scope(edit scopes, scope, @families.lineage(traded))
   }
-}
-
-// Returns whether it's under any scope.
-fn Books.add_trade(self, edit scopes: Scopes, traded: Company) -> Bool {
-  proved require @has_lineages(scopes)
-  claim @has_lineages(scopes)
-  claim result == @is_in_any(old scopes, traded)
-  claim every scope: Company { scopes.has(scope) == (old scopes).has(scope) }
-  claim every scope: Company, company: Company {
-    lists(scopes, scope, company)
-      == (lists(old scopes, scope, company)
-        or (company == traded and scopes.has(scope) and @families.is_under(traded, scope)))
-  }
-
-  lineage = @families.lineage(traded)
-  var is_in_scope = false
-  for done, owner in lineage {
-    invariant is_in_scope == any i in 0..done { (old scopes).has(lineage[i]) }
-    invariant every scope: Company { scopes.has(scope) == (old scopes).has(scope) }
-    invariant every scope: Company, company: Company {
-      lists(scopes, scope, company)
-        == (lists(old scopes, scope, company)
-          or (company == traded and scopes.has(scope) and lineage[..done].has(scope)))
-    }
-
-    if scopes.has(owner) {
-      @add_to_scope(edit scopes, owner, lineage)
-      is_in_scope = true
-    }
-  }
-
-  is_in_scope
 }
 
 fn Books.cite_links(self, edit grounds: Set<RecordId>, scopes: Scopes) {
@@ -211,5 +214,5 @@ fn Books.cite_links(self, edit grounds: Set<RecordId>, scopes: Scopes) {
 }
 
 fn in_force(record: RecordId?) -> RecordId {
-  record else panic("secrets come from records that are in force")
+  record else panic("secrets and desks come from records that are in force")
 }

@@ -1,6 +1,6 @@
 // What the relay does at each event. Every function edits a draft of the State, which is discarded
 // if it fails, so none has to undo its earlier edits.
-import ./books { Fact, Judgment, Record }
+import ./books { DeskCache, Fact, Judgment, Record }
 import ./decisions { Cause, Decision }
 import ./directory { Reviewer, Role }
 import ./names { CallId, Person, RecordId }
@@ -154,7 +154,8 @@ pub fn place_call(edit state: State, caller: Person, callees: [Person], now: Mom
 
   check_call(state.sessions, state.rooms.count_by(it => it.caller, caller), caller, callees)
   members = [caller] + callees
-  judgment = state.books.judge(members)
+  var desks = DeskCache()
+  judgment = state.books.judge(members, edit desks)
   call = state.decisions.add_call(Decision { at: now, cause: :call, people: members, judgment })
   prove state.has_only_due_decisions(old state)  // This keeps the proof short.
   room = rooms.open(caller, members, judgment) else {
@@ -241,11 +242,13 @@ pub fn judge_again(edit state: State, calls: [CallId], cause: Cause, now: Moment
   claim state.keeps_wall(old state)
   claim has_judged_all(state, old state, calls)
 
+  var desks = DeskCache()
   for done, call in calls {
     invariant has_judged_all(state, old state, calls[..done])
+    invariant state.books.matches(desks)
 
     room = state.rooms.get(call) else continue
-    apply_judgment(edit state, call, room, state.books.judge(room.members), cause, now)
+    apply_judgment(edit state, call, room, state.books.judge(room.members, edit desks), cause, now)
   }
 }
 

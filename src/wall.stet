@@ -7,8 +7,11 @@ pub type Verdict = free | chaperone | refused
 // One company of one deal, and those in the room who know of that deal.
 pub data Secret { deal: Deal, lineage: Lineage, insiders: List<Person> }
 
-// One person's duties. `reach` has each company that they trade, and every owner above those.
-pub data Desk { trader: Person, reach: Set<Company> }
+// Each company that someone trades and every owner above those, with what they trade under it.
+pub type Reach = Map<Company, List<Company>>
+
+// One person's duties. All the rooms that they're in share one `reach`.
+pub data Desk { trader: Person, reach: Frozen<Reach> }
 
 // The closest that a desk comes to a deal's company.
 type Tie =

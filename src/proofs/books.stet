@@ -60,11 +60,23 @@ spec fn Books.is_desk(self, desk: Desk) -> Bool {
       desk.reach.has(company)
     }
   })
-    and every company in desk.reach {
+    and every company, _ in desk.reach {
       any traded: Company {
         @trades(desk.trader, traded) and @families.is_under(traded, company)
       }
     }
+    and every owner: Company, traded: Company {
+      reaches(desk.reach.value, owner, traded) == @trades_under(desk.trader, traded, owner)
+    }
+}
+
+spec fn reaches(reach: Reach, owner: Company, traded: Company) -> Bool {
+  reach.get(owner) is some(trades) and trades.has(traded)
+}
+
+// Whether each desk in the cache is the one that these books would make.
+pub spec fn Books.matches(self, cache: DeskCache) -> Bool {
+  every trader, desk in cache { desk.trader == trader and @is_desk(desk) }
 }
 
 spec fn Books.are_desks_of(self, people: [Person], desks: [Desk]) -> Bool {
@@ -163,6 +175,12 @@ spec fn Books.is_behind(self, secret: Secret, id: RecordId) -> Bool {
 spec fn Books.is_trade_in(self, scopes: Scopes, trader: Person, id: RecordId) -> Bool {
   any traded: Company {
     @coverage.row((trader, traded)) == id and @is_in_any(scopes, traded)
+  }
+}
+
+spec fn Books.is_trade_under(self, scope: Company, trader: Person, id: RecordId) -> Bool {
+  any traded: Company {
+    @coverage.row((trader, traded)) == id and @families.is_under(traded, scope)
   }
 }
 
