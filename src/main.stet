@@ -20,6 +20,10 @@ data Options is cli.Cli {
   data: cli.File?,  // the folder that holds the records and decisions (data by default)
 }
 
+// A record and every decision that follows from it are one change. With a limit on its size, enough
+// open rooms could keep a reviewer from putting up a wall.
+const store_options = saved_state.Options { max_change_bytes: system.no_limit }
+
 fn run_listener(address: net.Address, people: Directory) {
   has_listened = listener.serve(
     address.host,
@@ -39,7 +43,8 @@ fn main() {
   options = cli.read<Options>("wall")
   people = directory.load(options.people.path())
   data: Path = options.data?.path() else "data"
-  with saved_state.Store = saved_state_disk.open_in(database, data), Attendance = Register.new() {
+  with saved_state.Store = saved_state_disk.open_in(database, data, store_options),
+      Attendance = Register.new() {
     database.upkeep().run(() => run_listener(options.listen, people))
   }
 }
