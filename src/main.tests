@@ -76,7 +76,7 @@ test "a client that doesn't sign in is dropped, and its other lines aren't run" 
 
 test "the relay doesn't start with a bad name, an unknown role or two roles for one person" {
   scenarios.run(main, autostart: false, () => {
-    line = each("Bob 0", "bob 2", "ann 1")
+    line = each("Bob 0", "bob 2", "ann 1", "ann 2")
     write_file("people", "ann 0 {token("a")}\n{line} {token("b")}\n")
     expect run_command("--listen 127.0.0.1:8090 --people people").exit_code == 2
   })
