@@ -82,6 +82,28 @@ test "the relay doesn't start with a bad name, an unknown role or two roles for 
   })
 }
 
+test "a token signs in with the role on its own line, or else the relay doesn't start" {
+  scenarios.run(
+    main,
+    autostart: false,
+    settings: ["--listen", "127.0.0.1:8090", "--people", "people"],
+    () => {
+      (name, role, other_role) = (each("ann", "bob"), each(0..4), each(0..4))
+      write_file(
+        "people",
+        "# a comment\nann {other_role} {token("a")}\n\n{name}\t{role} {token("b")}\n",
+      )
+      if max(role, other_role) > 1 or (name == "ann" and role != other_role) {
+        expect run_command("--listen 127.0.0.1:8090 --people people").exit_code == 2
+      } else {
+        start([])
+        expect send("b", "LOGIN {token("b")}")
+          == "OK {name} {if role == 0 { "staff" } else { "reviewer" }}"
+      }
+    },
+  )
+}
+
 test "a bad line gets an error, and one that's too long ends the connection" {
   with_server(() => {
     sign_in(["rita"])
