@@ -1,4 +1,5 @@
 // Who may sign in, and whether as staff or as a reviewer. The operator lists them in a file.
+import io
 import net
 import server/auth_throttle
 import server/config
@@ -36,8 +37,20 @@ pub fn load(file: Path) -> Directory {
     }
   }
 
-  if tokens.names().size != roles.size { fail config.exit_error(2, "a role has to be 0 or 1") }
+  if tokens.names().size != roles.size or lists_other_role(file) {
+    fail config.exit_error(2, "a role has to be 0 or 1")
+  }
+
   Directory { tokens, roles }
+}
+
+// `config.Tokens` hides an unknown role if its name has another token, so this reads the lines
+// again. A pipe can't be read twice.
+fn lists_other_role(file: Path) -> Bool {
+  if io.stat(file)?.kind is not some(:file) { return false }
+  io.read_text(file).trim_prefix("\u{feff}").lines().any(line => {
+    not line.trim().starts_with("#") and line.words().get(1)?.to_int() is some(role) and role > 1
+  })
 }
 
 pub fn Directory.authenticate(self, socket: net.Conn, token: Str) -> auth_throttle.Outcome<User> {

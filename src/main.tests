@@ -91,7 +91,7 @@ test "a token signs in with the role on its own line, or else the relay doesn't 
       (name, role, other_role) = (each("ann", "bob"), each(0..4), each(0..4))
       write_file(
         "people",
-        "# a comment\nann {other_role} {token("a")}\n\n{name}\t{role} {token("b")}\n",
+        "\u{feff}# 2 people\nann {other_role} {token("a")}\n\n{name}\t{role} {token("b")}\n",
       )
       if max(role, other_role) > 1 or (name == "ann" and role != other_role) {
         expect run_command("--listen 127.0.0.1:8090 --people people").exit_code == 2
