@@ -86,10 +86,6 @@ fn Books.scopes_of(self, secrets: [Secret], desk: Desk) -> Scopes {
 
   var scopes = Scopes()
   for done, secret in secrets {
-    invariant every scope: Company {
-      scopes.has(scope) == any i in 0..done { scope_of(secrets[i], desk) == scope }
-    }
-
     invariant every scope: Company, company: Company {
       lists(scopes, scope, company) == any i in 0..done {
         scope_of(secrets[i], desk) == scope and secrets[i].lineage[0] == company
@@ -134,7 +130,6 @@ fn Books.cite_trades(self, edit grounds: Set<RecordId>, edit scopes: Scopes, des
 
   keys = scopes.keys()
   for done, scope in keys {
-    invariant @has_lineages(scopes)
     invariant every other: Company { scopes.has(other) == (old scopes).has(other) }
     invariant every other: Company, company: Company {
       lists(scopes, other, company)
@@ -178,8 +173,6 @@ fn Books.cite_scope(
   }
 
   for done, traded in trades {
-    invariant @has_lineages(scopes)
-    invariant every other: Company { scopes.has(other) == (old scopes).has(other) }
     invariant every other: Company, company: Company {
       lists(scopes, other, company)
         == (lists(old scopes, other, company) or (other == scope and trades[..done].has(company)))

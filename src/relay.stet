@@ -245,7 +245,7 @@ pub fn judge_again(edit state: State, calls: [CallId], cause: Cause, now: Moment
   var desks = DeskCache()
   for done, call in calls {
     invariant has_judged_all(state, old state, calls[..done])
-    invariant state.books.matches(desks)
+    invariant state.books.matches(desks)  // Judging a room leaves the books alone.
 
     room = state.rooms.get(call) else continue
     apply_judgment(edit state, call, room, state.books.judge(room.members, edit desks), cause, now)

@@ -8,6 +8,7 @@ proof fn Books.still_follows(self, was: Books, id: RecordId, record: Record) {
   require was.follows_records(), @has_entered(was, id, record)
   claim @follows_records()
 
+  // The steps take the new record and the older ones in turn.
   prove was.records.row(id) is none
   prove every other: RecordId {
     if other != id { @records.row(other) == was.records.row(other) }
