@@ -11,15 +11,31 @@ SPEC.md leaves these open. Each has the answer that the relay gives today.
    company can guess why a banker is out of reach. No relay that refuses calls can hide that. To
    make fishing hard, only people who are signed in can be called, calls are paced, and reviewers
    are told of each refusal. Timing can hint too: a call with more records behind it takes longer to
-   judge, and `LEAVE` waits for the disk if it changes a room's grounds. The relay doesn't hide that.
+   judge, and `LEAVE` waits for the disk if it changes a room's grounds. The relay doesn't hide that. For a
+   trader of 2,000 companies, a free call takes about 2 ms if the other person is on any deal and
+   1 ms if not, and no reviewer is told of such a call.
 3. **How long is "afterward"?** Someone who's been brought in stays restricted until a reviewer
    closes the deal. There's no way to take one person off a deal, even after a mistake, since
    nobody can forget what they were told.
-4. **Should conversations be kept?** They aren't. Only records and decisions are saved.
+4. **Should conversations be kept?** They aren't. Only records and decisions are saved, so nor is
+   who chaperoned a room.
+5. **Should the list of people be checked against the records?** It isn't. Someone who is renamed
+   loses their deals and coverage without warning, and can call anyone. A trader who is made a
+   reviewer keeps their coverage, sees every deal, and can chaperone a room about a company that
+   they trade. A reviewer who is made a trader counts as knowing no deal. The relay could refuse to
+   start in the first two cases, but then nobody could leave the list while on an open deal.
+6. **Is a chaperone present for 2 minutes after their last request?** Yes, so lines can cross for
+   that long after one has walked away or lost the network.
+7. **Can a company have two parents?** No, so a joint venture is restricted through only one. To
+   move a company, disown it first, and until the new `OWNS` neither parent's deals cover it.
+8. **Should rooms that a caller has left count toward their 100?** They do, until the others leave,
+   so that nobody can flood colleagues with rooms. Someone who sets up calls for others can run out.
+9. **Are the limits too generous?** At their edge, one record pauses all chat for many seconds
+   (README.md has the times). Lower limits, or one on the rooms that a person is in, would cap that.
 
 ## Rules that must always hold
-1. Nobody on the staff who knows of a deal shares a room with a colleague who trades its company and
-   hasn't been brought in.
+1. Nobody on the staff who knows of a deal shares a room with a member of staff who trades its
+   company and hasn't been brought in.
 2. No line crosses a room that needs a chaperone while none is present.
 3. A restriction on a company also covers its subsidiaries, however far down.
 4. Once a reviewer has been told that someone is brought in, or that any other record is entered,
@@ -45,14 +61,16 @@ SPEC.md leaves these open. Each has the answer that the relay gives today.
   The relay doesn't tell that person, so the reviewer has to.
 - Someone who knows of a deal and trades its company may still talk to people who do neither.
 - Trading a parent doesn't count as trading its subsidiaries.
-- A company has one parent. To move it, disown it first. A closed deal's name can't be used again.
-- A rejected request changes nothing, except that a refused call is saved as a decision.
+- A closed deal's name can't be used again.
+- A rejected request changes nothing, except that a refused call is saved as a decision. A call to
+  someone who is offline or slow, or over a limit, still counts toward the 60 a minute.
 - A person has one session, and signing in again ends the earlier one. The end of a session takes
   them out of their rooms. A restart ends all rooms, and saves no decision for that.
 - A client has 30 seconds and one try to sign in. One that reads nothing for 30 seconds while it's
-  being written to is disconnected.
+  being written to is disconnected. So is a chaperone whose client is still taking in what it was
+  sent 2 minutes after their last request.
 - Nobody's notices are dropped. While someone is 1,000 behind, a call or a line to them gets
   `ERR slow`, and goes to nobody.
 - A line can't hold control characters, or marks that change the direction of text.
-- The list of people is read at startup. Nothing stops the operator from making a trader a reviewer,
-  or a reviewer a trader, though reviewers see every deal.
+- The list of people is read at startup. A person may have several tokens, all with the same role.
+  If the list comes through a pipe, a token with an unknown role takes the role of its name's others.

@@ -24,7 +24,8 @@ The strictest pair decides for the whole room. This table is one of NOTES.md's o
 
 Each line of `people` has a name, 1 for a reviewer or 0 for staff, and a token. Outside a demo, use
 `openssl rand -hex 16` for each token, and list it as `sha256:` and its hash. The relay speaks plain
-TCP, so put a TLS proxy in front of it if clients are on other machines.
+TCP, so put a TLS proxy in front of it if clients are on other machines. After the first start, set
+`DATA_THERE=1`, or a mistyped `--data` starts a relay with no records, which connects everyone.
 
 Connect once for each person, as with `nc 127.0.0.1 7000`. Notices are left out here:
 
@@ -59,7 +60,7 @@ has 1 to 32 lower-case letters, digits, dashes and dots.
 |-|-|-|
 | staff | `CALL person…` | Replies `OK call open`, `OK call waiting` or `ERR refused call`. The room has the call's number |
 | anyone | `SAY call text`, `LEAVE call`, `PING` | |
-| reviewers | `JOIN call` | Chaperones a waiting room. Send something, such as `PING`, at least every 2 minutes |
+| reviewers | `JOIN call` | Chaperones a waiting room. Send a request, such as `PING`, at least every 2 minutes |
 | | `COMPANY company` | Adds a company, which other records can then name |
 | | `OWNS parent subsidiary`, `DISOWNS parent subsidiary` | Edits a family tree |
 | | `DEAL deal company`, `CLOSE deal` | Opens a deal or adds a company to it, and ends it |
@@ -80,16 +81,23 @@ A line that starts with `*` is a notice, which may come at any time between repl
 companies. A person can be on 100 open deals, cover 2,000 companies, make 60 calls a minute and have
 100 of the rooms that they called open.
 
-Chat pauses while rooms are judged again. That took 0.9 s for 3,800 rooms that each had a banker and
-a trader of 200 companies, and as long for a single room with every limit reached.
+Chat pauses while rooms are judged again. With traders of 2,000 companies each, that took:
+
+| Open rooms | Pause |
+|-|-|
+| 4,000 that share nine traders | 0.1 s |
+| 300, each with its own trader | 0.9 s, and 1 MB for each trader |
+| one with every limit reached | 1.4 s |
+| 2,000, each refused on the grounds of 18,000 records | 28 s |
 
 ## What's proved, and what isn't
 The proofs take the store's tables to work as documented, and cover calls that return. They stop at
 the shared state, so they don't cover reading a request, signing in, wording a reply or sending it.
-src/meaning.stet defines their terms, without calling the code.
+src/meaning.stet defines their terms, without calling the code. A verdict is about a room's members,
+and never its chaperone. The proofs don't say when `ERR limit`, `slow` or `offline` is due.
 
 **Proved of every change** that the relay can make (`State.rules` in src/state.stet):
-- No open room has a laxer verdict than today's records call for, so people who are due a refusal
+- No open room has a laxer verdict than today's records call for, so staff who are due a refusal
   never share one. A room can be stricter than is due, as it is just after someone leaves.
 - A line is posted only from and to people in its room, and only if today's records leave its
   members free to talk, or call for a chaperone and the room has one.
@@ -101,7 +109,7 @@ src/meaning.stet defines their terms, without calling the code.
 **Proved of each step:**
 - The verdict on a group is the one in the table above, for any records and any depth of family.
 - Entering a record puts what it says in force, ends what it says has ended, and leaves all else
-  alone. It's accepted exactly when it makes sense and is new, unless it's over a limit.
+  alone. It's accepted exactly when it makes sense and is new, unless it gets `ERR limit`.
 - Each open room is then judged by it, and closes only if it's due a refusal. A room is skipped only
   if the record changes nothing that bears on its members.
 - A call that passes the checks on its size, its callees and the caller's rooms is answered with its
@@ -109,7 +117,7 @@ src/meaning.stet defines their terms, without calling the code.
 - A call's answer and its notices depend on the records only through its verdict. So do the notices
   from judging one room again. That leaves out the call's number, and the order of the rooms.
 - A member's or a chaperone's line in a room that isn't waiting is posted to everyone else there,
-  unless one of them can't be reached.
+  unless it gets `ERR slow` or `ERR offline`.
 - A reviewer can join exactly the rooms that are waiting. Whoever leaves a room is out of it.
 
 **Checked on every change,** which is undone if it fails: a chaperone on whom a line depends is
@@ -121,7 +129,11 @@ faults:
   whose records differ and whose verdicts don't. Timing isn't compared (see NOTES.md).
 - That each command is read as the right record, that only reviewers can enter or look one up, and
   that `WHY` prints the decision and the records that were saved.
-- The limits, and the checks on a call.
+- The limits, the checks on a call, and who counts as slow or offline.
 - That a posted line is sent once, and to the right connection.
-- That a chaperone who has gone is noticed, and that a room is judged again when a member leaves.
-- That confirmed records survive a crash.
+- That a chaperone who has gone or fallen silent is noticed, and that a room is judged again when a
+  member leaves.
+- That confirmed records survive a crash, and that stopping the relay adds no decision.
+
+The scripts in test/ and slow/ try large sizes on the built relay. Those in slow/ take a minute or
+two, so run each by hand in an empty folder, with the relay's path in `PROGRAM` and a free `PORT`.
