@@ -984,3 +984,117 @@ test "on a random day, staff get the same from two banks that agree only on verd
   expect sent == sent_to_staff(:second, day)
   expect sent.any(line => line.ends_with("refused") or line.contains("ERR refused"))
 }
+
+// ## Changing the list of people
+
+// Who is on the list, and whom `--left` names.
+data Roster {
+  staff: List<Text> = ["ann", "bob", "cat"],
+  reviewers: List<Text> = ["rita", "sam"],
+  left: List<Text> = [],
+}
+
+// Writes the people file, and returns the arguments to start with.
+fn Roster.install(self) -> List<Text> {
+  var people = "# name role token\n"
+  for name in @staff { people.add("{name} 0 {token(name)}\n") }
+  for name in @reviewers { people.add("{name} 1 {token(name)}\n") }
+  write_file("people", people)
+
+  arguments: List<Text> = ["--listen", "127.0.0.1:8090", "--people", "people"]
+  if @left.is_empty() { arguments } else { arguments + ["--left", @left.join(",")] }
+}
+
+// Starts the relay, signs employees in, plays the scenario and stops the relay.
+fn Roster.run(self, scenario: fn()) {
+  start(@install())
+  for name in @staff {
+    expect send(name, "LOGIN {token(name)}") == "OK {name} staff"
+  }
+
+  for name in @reviewers {
+    expect send(name, "LOGIN {token(name)}") == "OK {name} reviewer"
+  }
+
+  scenario()
+  send_sigterm()
+  for name in @staff + @reviewers { close(name) }
+}
+
+// Expects the relay not to start, and returns its standard error.
+fn Roster.refusal(self) -> Text {
+  relay = scenarios.start_command(@install().join(" "))
+  expect relay.wait_for_exit(10s) == 2
+  expect relay.stdout() == ""
+  expect not deals.any(it => relay.stderr().contains(it))
+  expect not companies.any(it => relay.stderr().contains(it))
+  relay.stderr()
+}
+
+const employees: List<Text> = ["ann", "bob", "cat", "dan", "rita", "sam"]
+
+// Expects the relay not to start, and returns the people whom it names.
+fn Roster.refused_for(self) -> List<Text> {
+  said = @refusal()
+  employees.filter(name => said.contains(name))
+}
+
+// The relay is stopped. Rita has entered a deal that ann advises on. Bob trades a subsidiary of its
+// company, and cat trades the company and has been brought in.
+fn with_falcon(scenario: fn()) {
+  scenarios.run(main, autostart: false, () => {
+    Roster {}.run(() => {
+      enter(["COMPANY acme", "COMPANY acme-labs", "OWNS acme acme-labs", "DEAL falcon acme"])
+      enter(["ADVISES ann falcon", "COVERS bob acme-labs", "COVERS cat acme", "CROSS cat falcon"])
+    })
+
+    scenario()
+  })
+}
+
+test "a banker who is renamed has to be named as having left, at every start" {
+  with_falcon(() => {
+    renamed = Roster { staff: ["ann.lee", "bob", "cat"] }
+    expect renamed.refused_for() == ["ann"]
+    Roster { ..renamed, left: ["ann"] }.run(() => {
+      expect untimed(send("rita", "PERSON ann")) == "OK 1\nRECORD 5 rita ADVISES ann falcon"
+      expect send("rita", "ADVISES ann.lee falcon") == "OK 9"
+      expect send("ann.lee", "CALL bob") == "ERR refused 1"
+    })
+
+    expect renamed.refused_for() == ["ann"]
+  })
+}
+
+test "a banker can drop off the list once the deal is closed, and a trader can't" {
+  with_falcon(() => {
+    Roster {}.run(() => enter(["CLOSE falcon"]))
+    Roster { staff: ["bob", "cat"] }.run(() => {})
+    expect Roster { staff: ["ann", "bob"] }.refused_for() == ["cat"]
+  })
+}
+
+test "people who have left are restricted as before if they come back" {
+  with_falcon(() => {
+    expect Roster { staff: ["cat"], left: ["ann"] }.refused_for() == ["bob"]
+    Roster { staff: ["cat"], left: ["ann", "bob", "zed"] }.run(() => {})
+    Roster {}.run(() => { expect send("ann", "CALL bob") == "ERR refused 1" })
+  })
+}
+
+test "a reviewer can end the coverage of a trader who has left" {
+  with_falcon(() => {
+    without_bob = Roster { staff: ["ann", "cat"] }
+    Roster { ..without_bob, left: ["bob"] }.run(() => enter(["UNCOVERS bob acme-labs"]))
+    without_bob.run(() => {})
+  })
+}
+
+test "a name in --left has to be valid, and off the list" {
+  with_falcon(() => {
+    for name in ["bob", "sam"] { expect Roster { left: [name] }.refused_for() == [name] }
+    for name in ["Bob", "zed,Bob", "zed,", "''", "z".repeat(33)] {
+      expect Roster { left: [name] }.refusal().contains("isn't a valid name")
+    }
+  })
+}
