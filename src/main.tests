@@ -699,8 +699,8 @@ fn ask(name: Str, line: Str) -> List<Text> {
 }
 
 // Returns a command and its two arguments.
-fn random_record(edit rng: random.Rng) -> (Text, Text, Text) {
-  person = pick(edit rng, staff)
+fn random_record(edit rng: random.Rng, people: [Str] = staff) -> (Text, Text, Text) {
+  person = pick(edit rng, people)
   deal = pick(edit rng, deals)
   company = pick(edit rng, companies)
   match rng.below(24) {
@@ -1031,12 +1031,12 @@ fn Roster.refusal(self) -> Text {
   relay.stderr()
 }
 
-const employees: List<Text> = ["ann", "bob", "cat", "dan", "rita", "sam"]
+const employees = ["ann", "bob", "cat", "dan", "rita", "sam"]
 
 // Expects the relay not to start, and returns the people whom it names.
 fn Roster.refused_for(self) -> List<Text> {
   said = @refusal()
-  employees.filter(name => said.contains(name))
+  employees.filter(name => said.contains(name)).map(name => "{name}")
 }
 
 // The relay is stopped. Rita has entered a deal that ann advises on. Bob trades a subsidiary of its
@@ -1095,6 +1095,76 @@ test "a name in --left has to be valid, and off the list" {
     for name in ["bob", "sam"] { expect Roster { left: [name] }.refused_for() == [name] }
     for name in ["Bob", "zed,Bob", "zed,", "''", "z".repeat(33)] {
       expect Roster { left: [name] }.refusal().contains("isn't a valid name")
+    }
+  })
+}
+
+fn Roster.role_of(self, name: Str) -> Text {
+  if @staff.has(name) { "staff" } else if @reviewers.has(name) { "reviewer" } else { "unlisted" }
+}
+
+// Lists someone, takes them off, or changes whether `--left` names them.
+fn Roster.change_one(edit self, edit rng: random.Rng) {
+  name = pick(edit rng, employees)
+  @staff.retain(it => it != name)
+  @reviewers.retain(it => it != name)
+  @left.retain(it => it != name)
+
+  is_listed = rng.below(3) > 0
+  if rng.below(if is_listed { 20 } else { 2 }) == 0 { @left.push(name) }
+  if not is_listed { return }
+  if name is "rita" | "sam" { @reviewers.push(name) } else { @staff.push(name) }
+}
+
+// Reviewers enter records about anyone, listed or not, and then the staff all call each other.
+fn Roster.work_a_day(self, edit rng: random.Rng, edit model: Model) {
+  for reviewer in @reviewers {
+    for _ in 0..6 {
+      (command, first, second) = random_record(edit rng, employees)
+      reply = ask(reviewer, "{command} {first} {second}")
+      if command is "ADVISES" | "CROSS" | "COVERS" and not @staff.has(first) {
+        expect reply == ["ERR no_person"]
+      } else {
+        expect reply[0].starts_with("OK") == model.enter(command, first, second)
+      }
+    }
+  }
+
+  for at, caller in @staff {
+    for callee in @staff[..at] {
+      expect ask(caller, "CALL {callee}") == [model.call([caller, callee])]
+    }
+  }
+
+  model.stop()
+}
+
+test "however the list changes, the relay starts with it just when it fits the records" {
+  set_time_limit(120s)
+  var rng = random.new(each(0..12))
+  scenarios.run(main, autostart: false, () => {
+    var roster = Roster {}, model = Model.new(records_entered: companies.size)
+    roster.run(() => {
+      for name in companies { enter(["COMPANY {name}"]) }
+    })
+
+    for _ in 0..12 {
+      roster.run(() => roster.work_a_day(edit rng, edit model))
+      roster.run(() => {})  // Whatever was entered, the same list and settings still start it.
+
+      for _ in 0..3 {
+        var changed = copy roster
+        for _ in 0..=rng.below(3) { changed.change_one(edit rng) }
+        due = employees.filter(
+          it => model.objects_to(it, changed.role_of(it), changed.left.has(it))
+        )
+        if due.is_empty() {
+          roster = changed
+          break
+        }
+
+        expect changed.refused_for() == due.map(it => "{it}")
+      }
     }
   })
 }

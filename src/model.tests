@@ -156,3 +156,15 @@ pub fn Model.hears(self, listener: Str, speaker: Str, number: Int) -> Bool {
     and [listener, speaker].all(name => room.members.has(name) or room.chaperone == name)
     and @status(room) != "waiting"
 }
+
+// ## Starting
+
+pub fn Model.stop(edit self) { @rooms.clear() }
+
+// Whether the relay has to refuse to start on account of this person, who is "staff", a "reviewer"
+// or "unlisted".
+pub fn Model.objects_to(self, name: Str, role: Str, has_left: Bool) -> Bool {
+  if has_left { return role != "unlisted" }
+  trades = @all("COVERS").any(it => it.first == name)
+  role == "unlisted" and (trades or @all("ADVISES").any(it => it.first == name))
+}
