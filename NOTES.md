@@ -44,6 +44,10 @@ SPEC.md leaves these open. Each has the answer that the relay gives today.
    verdicts are the same send their staff the same replies and notices, in the same order.
 6. Reviewers can see the exact records behind each decision, as they stood when it was made.
 7. A line reaches the others in its room, and nobody else.
+8. Nobody with coverage or an open deal drops off the list, unless the operator names them as having
+   left.
+9. A relay that has started with a list and settings starts again with the same ones, whatever was
+   entered meanwhile.
 
 ## Other rules that a user would notice
 - A call has no ringing: those who are called are in the room at once, and may leave it. A room

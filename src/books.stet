@@ -93,6 +93,21 @@ pub fn Books.record(self, id: RecordId) -> Record {
   @records.get(id) else panic("a record is never removed")
 }
 
+// ## People
+
+pub fn Books.all_traders(self) -> Set<Person> {
+  var people = Set<Person>()
+  for row in @coverage.all() { people.add(row.key().0) }
+  people
+}
+
+// Everyone who is on an open deal.
+pub fn Books.all_insiders(self) -> Set<Person> {
+  var people = Set<Person>()
+  for row in @insiders.all() { people.add(row.key().0) }
+  people
+}
+
 // ## Judging
 
 // `grounds` are the records that call for the verdict, in order. A free call needs none.

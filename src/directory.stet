@@ -28,7 +28,7 @@ pub fn load(file: Path) -> Directory {
   var roles = Map<Person, Role>()
   for (number, role) in [(0, Role.staff), (1, Role.reviewer)] {
     for text in tokens.names_with(number) {
-      name = Person(Name.of(text) else fail config.exit_error(2, "{text} isn't a valid name"))
+      name = parse_person(text)
       if roles.get(name) is some(other) and other != role {
         fail config.exit_error(2, "{text} can't be both staff and a reviewer")
       }
@@ -42,6 +42,11 @@ pub fn load(file: Path) -> Directory {
   }
 
   Directory { tokens, roles }
+}
+
+// Reads a name that the operator has given.
+pub fn parse_person(text: Str) -> Person {
+  Person(Name.of(text) else fail config.exit_error(2, "{text} isn't a valid name"))
 }
 
 // `config.Tokens` hides an unknown role if its name has another token, so this reads the lines
@@ -63,6 +68,8 @@ pub fn Directory.authenticate(self, socket: net.Conn, token: Str) -> auth_thrott
     :try_later => :try_later
   }
 }
+
+pub fn Directory.role_of(self, person: Person) -> Role? { @roles.get(person) }
 
 pub fn Directory.check_is_staff(self, person: Person) {
   if @roles.get(person) is not some(:staff) { fail Rejection.no_person }

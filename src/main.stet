@@ -1,4 +1,4 @@
-// wall --listen HOST:PORT --people FILE [--data DIR]
+// wall --listen HOST:PORT --people FILE [--data DIR] [--left NAME,NAME]
 //
 // A chat relay that keeps those who know of a deal apart from those who trade its companies.
 // README.md lists the commands.
@@ -13,11 +13,13 @@ import ./attendance { Attendance, Register }
 import ./directory { Directory }
 import ./state { database }
 import ./talk
+import ./vetting
 
 data Options is cli.Cli {
   listen: net.Address,  // where clients connect
   people: cli.File,  // a line for each user: a name, 0 for staff or 1 for a reviewer, and a token
   data: cli.File?,  // the folder that holds the records and decisions (data by default)
+  left: List<cli.AnyText>,  // those who were taken off the list on purpose, separated by commas
 }
 
 // A record and every decision that follows from it are one change. With a limit on its size, enough
@@ -36,15 +38,17 @@ fn run_listener(address: net.Address, people: Directory) {
   if not has_listened { tasks.quit(1) }
 }
 
-// The exit code is 2 for a bad setting, 3 if the data is in use, 4 if it's damaged, and 1 for any
-// other failure.
+// The exit code is 2 for a bad setting or list of people, 3 if the data is in use, 4 if it's
+// damaged, and 1 for any other failure.
 fn main() {
   system.private_file_modes()  // so that this machine's other users can't read the deals
   options = cli.read<Options>("wall")
   people = directory.load(options.people.path())
+  left = Set.of(options.left.flat_map(it => it.text().split(',').map(directory.parse_person)))
   data: Path = options.data?.path() else "data"
   with saved_state.Store = saved_state_disk.open_in(database, data, store_options),
       Attendance = Register.new() {
+    vetting.check_list(database.state().books, people, left)
     database.upkeep().run(() => run_listener(options.listen, people))
   }
 }

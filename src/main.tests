@@ -1099,6 +1099,13 @@ test "a name in --left has to be valid, and off the list" {
   })
 }
 
+test "--left can be repeated, and a name in it can start with a dash" {
+  with_falcon(() => {
+    start(Roster { staff: ["cat"], left: ["-zed", "ann"] }.install() + ["--left", "bob"])
+    sign_in(["cat"])
+  })
+}
+
 fn Roster.role_of(self, name: Str) -> Text {
   if @staff.has(name) { "staff" } else if @reviewers.has(name) { "reviewer" } else { "unlisted" }
 }
