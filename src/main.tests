@@ -1106,6 +1106,19 @@ test "--left can be repeated, and a name in it can start with a dash" {
   })
 }
 
+test "a trader can't be made a reviewer until their coverage has ended" {
+  with_falcon(() => {
+    promoted = Roster { staff: ["ann", "cat"], reviewers: ["rita", "sam", "bob"] }
+    expect promoted.refused_for() == ["bob"]
+    Roster {}.run(() => {
+      expect send("rita", "RECORDS").starts_with("OK 8\n")
+      expect send("rita", "UNCOVERS bob acme-labs") == "OK 9"
+    })
+
+    promoted.run(() => { expect send("bob", "RECORDS").starts_with("OK 9\n") })
+  })
+}
+
 fn Roster.role_of(self, name: Str) -> Text {
   if @staff.has(name) { "staff" } else if @reviewers.has(name) { "reviewer" } else { "unlisted" }
 }
