@@ -37,7 +37,7 @@ pub type Books {
   pub readonly families: Families = Families.new(),
   deals: store.Table<Deal, DealFile> = store.Table(),
   insiders: store.Table<(Person, Deal), RecordId, store.InMemory, InsiderIndexes> = store.Table(),
-  coverage: store.Table<(Person, Company), RecordId> = store.Table(),
+  pub readonly coverage: store.Table<(Person, Company), RecordId> = store.Table(),
 }
 
 pub Books is store.Tables
@@ -94,6 +94,8 @@ pub fn Books.record(self, id: RecordId) -> Record {
 }
 
 // ## People
+
+pub fn Books.is_trader(self, person: Person) -> Bool { @coverage.count_under(person) > 0 }
 
 pub fn Books.all_traders(self) -> Set<Person> {
   var people = Set<Person>()

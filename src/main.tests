@@ -1123,7 +1123,7 @@ fn Roster.role_of(self, name: Str) -> Text {
   if @staff.has(name) { "staff" } else if @reviewers.has(name) { "reviewer" } else { "unlisted" }
 }
 
-// Lists someone, takes them off, or changes whether `--left` names them.
+// Gives someone a role, takes them off the list, or changes whether `--left` names them.
 fn Roster.change_one(edit self, edit rng: random.Rng) {
   name = pick(edit rng, employees)
   @staff.retain(it => it != name)
@@ -1133,10 +1133,27 @@ fn Roster.change_one(edit self, edit rng: random.Rng) {
   is_listed = rng.below(3) > 0
   if rng.below(if is_listed { 20 } else { 2 }) == 0 { @left.push(name) }
   if not is_listed { return }
-  if name is "rita" | "sam" { @reviewers.push(name) } else { @staff.push(name) }
+  if name is "rita" | "sam" or rng.below(3) == 0 {
+    @reviewers.push(name)
+  } else {
+    @staff.push(name)
+  }
 }
 
-// Reviewers enter records about anyone, listed or not, and then the staff all call each other.
+// This is NOTES.md's first rule, for everyone whom the relay says is in a room.
+fn expect_no_tipping_off(model: Model, reviewer: Str) {
+  for line in ask(reviewer, "ROOMS")[1..] {
+    words = line.words().list()
+    occupants = words[3..]
+    members = if words[2] == "chaperoned" { occupants[1..] } else { occupants }
+    for member in members {
+      for occupant in occupants { expect not model.could_tip_off(member, occupant) }
+    }
+  }
+}
+
+// Reviewers enter records about anyone, listed or not. Then the staff all call each other, and each
+// reviewer tries to chaperone.
 fn Roster.work_a_day(self, edit rng: random.Rng, edit model: Model) {
   for reviewer in @reviewers {
     for _ in 0..6 {
@@ -1153,6 +1170,14 @@ fn Roster.work_a_day(self, edit rng: random.Rng, edit model: Model) {
   for at, caller in @staff {
     for callee in @staff[..at] {
       expect ask(caller, "CALL {callee}") == [model.call([caller, callee])]
+    }
+  }
+
+  for reviewer in @reviewers {
+    for (call, _) in model.open_rooms() {
+      if ask(reviewer, "JOIN {call}") != ["OK"] { continue }
+      expect_no_tipping_off(model, reviewer)
+      expect ask(reviewer, "LEAVE {call}") == ["OK"]
     }
   }
 

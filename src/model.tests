@@ -62,6 +62,16 @@ fn Model.conflicts(self, people: [Text]) -> List<Conflict> {
 
 fn Model.is_refused(self, people: [Text]) -> Bool { @conflicts(people).any(it => it.is_breach) }
 
+// Whether one person knows of a deal whose company the other trades, without being in on it.
+pub fn Model.could_tip_off(self, knower: Str, colleague: Str) -> Bool {
+  @all("DEAL").any(
+    deal => @has("ADVISES", knower, deal.first)
+      and not @has("ADVISES", colleague, deal.first)
+      and @all("COVERS")
+        .any(it => it.first == colleague and @path_down(deal.second, it.second) is not none)
+  )
+}
+
 pub fn Model.verdict(self, people: [Text]) -> Text {
   if @is_refused(people) { return "refused" }
   if @conflicts(people).is_empty() { "free" } else { "chaperone" }
@@ -166,5 +176,9 @@ pub fn Model.stop(edit self) { @rooms.clear() }
 pub fn Model.objects_to(self, name: Str, role: Str, has_left: Bool) -> Bool {
   if has_left { return role != "unlisted" }
   trades = @all("COVERS").any(it => it.first == name)
-  role == "unlisted" and (trades or @all("ADVISES").any(it => it.first == name))
+  match role {
+    "staff" => false
+    "reviewer" => trades
+    else => trades or @all("ADVISES").any(it => it.first == name)
+  }
 }

@@ -35,6 +35,13 @@ pub fn Sessions.has_reviewer(self, person: Person) -> Bool {
   @present.get(person)?.role is some(:reviewer)
 }
 
+// Whether `rule` holds of each reviewer who has signed in since `was`.
+pub fn Sessions.all_new_reviewers(self, was: Sessions, rule: fn(Person) -> Bool) -> Bool {
+  @present.all_changes(was.present, (person, earlier, presence) => {
+    presence?.role is not some(:reviewer) or earlier?.role is some(:reviewer) or rule(person)
+  })
+}
+
 pub fn Sessions.begin(edit self, session: Session, role: Role) {
   @present.insert(session.person, Presence { number: session.number, role })
 }

@@ -60,6 +60,17 @@ pub State is saved_state.Stored {
     )
     tx.guard_rule("a line stays in its room, and has any chaperone that it needs", lines_may_cross)
 
+    // A verdict is only about a room's members, so this is what keeps the wall up for a chaperone.
+    reviewers_trade_nothing = after.sessions.all_new_reviewers(
+      before.sessions,
+      person => not after.books.is_trader(person),
+    )
+      and after.books.coverage.all_changes(
+        before.books.coverage,
+        (key, _, record) => record is none or not after.sessions.has_reviewer(key.0),
+      )
+    tx.guard_rule("no trader is signed in as a reviewer", reviewers_trade_nothing)
+
     // The rest never runs. It's proved of every change that the relay can make.
     if not tx.skips_proof {
       proved require if before.has_safe_rooms() { after.has_safe_rooms() }

@@ -49,6 +49,25 @@ test "a chaperone only counts while they're signed in as a reviewer" {
   expect allows_line(state, 1, Person("bob")) == (role is :reviewer)
 }
 
+fn enter(edit state: State, fact: books.Fact) {
+  _ = state.books.enter(books.Record { fact, by: Person("rita"), at: Moment.epoch() })
+}
+
+test "a trader can't sign in as a reviewer, and a reviewer can't be given coverage" {
+  (bob, acme, role) = (Person("bob"), names.Company("acme"), each(directory.Role.all))
+  var trading = State {}, signed_in = State {}
+  enter(edit trading, :company(acme))
+  enter(edit trading, :covers(bob, acme))
+  enter(edit signed_in, :company(acme))
+  signed_in.sessions.begin(Session { person: bob, number: 1 }, role)
+
+  var then_signed_in = copy trading, then_trading = copy signed_in
+  then_signed_in.sessions.begin(Session { person: bob, number: 1 }, role)
+  enter(edit then_trading, :covers(bob, acme))
+  expect allows(trading, then_signed_in) == (role is :staff)
+  expect allows(signed_in, then_trading) == (role is :staff)
+}
+
 test "records and decisions can be added, and not taken away" {
   empty = State {}
   var recorded = State {}, decided = State {}
