@@ -34,8 +34,8 @@ SPEC.md leaves these open. Each has the answer that the relay gives today.
    (README.md has the times). Lower limits, or one on the rooms that a person is in, would cap that.
 
 ## Rules that must always hold
-1. Nobody on the staff who knows of a deal shares a room with a member of staff who trades its
-   company and hasn't been brought in.
+1. Nobody on the staff who knows of a deal shares a room with a colleague who trades its company and
+   hasn't been brought in. That colleague can't be in the room as its chaperone either.
 2. No line crosses a room that needs a chaperone while none is present.
 3. A restriction on a company also covers its subsidiaries, however far down.
 4. Once a reviewer has been told that someone is brought in, or that any other record is entered,
@@ -44,10 +44,12 @@ SPEC.md leaves these open. Each has the answer that the relay gives today.
    verdicts are the same send their staff the same replies and notices, in the same order.
 6. Reviewers can see the exact records behind each decision, as they stood when it was made.
 7. A line reaches the others in its room, and nobody else.
-8. Nobody with coverage or an open deal drops off the list, unless the operator names them as having
+8. Nobody who has coverage in force can sign in as a reviewer, so no trader ever chaperones a room
+   or reads a deal.
+9. Nobody with coverage or an open deal drops off the list, unless the operator names them as having
    left.
-9. A relay that has started with a list and settings starts again with the same ones, whatever was
-   entered meanwhile.
+10. A relay that has started with a list and settings starts again with the same ones, whatever was
+    entered meanwhile.
 
 ## Other rules that a user would notice
 - A call has no ringing: those who are called are in the room at once, and may leave it. A room

@@ -6,7 +6,7 @@ import ./directory { Directory }
 import ./names { Person }
 
 // Why the relay can't start with the place that the list gives someone.
-type Objection = listed_and_left | missing
+type Objection = listed_and_left | missing | trading_reviewer
 
 // `left` has those who were taken off the list on purpose.
 pub fn check_list(books: Books, people: Directory, left: Set<Person>) {
@@ -23,8 +23,13 @@ fn objections(books: Books, people: Directory, left: Set<Person>) -> List<(Perso
     if people.role_of(person) is not none { found.push((person, :listed_and_left)) }
   }
 
-  for person in books.all_traders().union(books.all_insiders()) {
+  traders = books.all_traders()
+  for person in traders.union(books.all_insiders()) {
     if people.role_of(person) is none and not left.has(person) { found.push((person, :missing)) }
+  }
+
+  for person in traders {
+    if people.role_of(person) is some(:reviewer) { found.push((person, :trading_reviewer)) }
   }
 
   found
@@ -36,5 +41,6 @@ fn explain(person: Person, objection: Objection) -> LogLine {
     :listed_and_left =>
       "error: {person} is on the list, and is named by --left. Take them out of one or the other."
     :missing => "error: {person} isn't listed, but has coverage in force or is on an open deal. List them again, or name them in --left if they were taken off on purpose."
+    :trading_reviewer => "error: {person} is listed as a reviewer, but has coverage in force. List them as staff, or take them off and name them in --left, until a reviewer has ended it with UNCOVERS."
   }
 }
