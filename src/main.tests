@@ -1119,6 +1119,51 @@ test "a trader can't be made a reviewer until their coverage has ended" {
   })
 }
 
+test "a reviewer can't join the staff while a deal that they could have seen is open" {
+  with_falcon(() => {
+    rita_moved = Roster { staff: ["ann", "bob", "cat", "rita"], reviewers: ["sam"] }
+    sam_moved = Roster { staff: ["ann", "bob", "cat", "sam"], reviewers: ["rita"] }
+    expect rita_moved.refused_for() == ["rita"]
+    sam_moved.run(() => {})
+
+    Roster {}.run(() => {
+      expect send("sam", "CLOSE falcon\nDEAL heron acme") == "OK 9\nOK 10"
+    })
+
+    rita_moved.run(() => {})
+    expect sam_moved.refused_for() == ["sam"]
+  })
+}
+
+test "any record since an open deal's first one counts, whatever it's about" {
+  with_falcon(() => {
+    Roster {}.run(() => {
+      expect send("sam", "COMPANY bolt") == "OK 9"
+      enter(["DEAL falcon bolt", "DEAL owl bolt"])
+    })
+
+    expect Roster { staff: ["ann", "bob", "cat", "sam"], reviewers: ["rita"] }.refused_for()
+      == ["sam"]
+  })
+}
+
+test "one refusal names everyone at fault, each with the reason and what to do" {
+  with_falcon(() => {
+    muddled = Roster { staff: ["cat", "rita"], reviewers: ["bob", "sam"] }
+    expect muddled.refused_for() == ["ann", "bob", "rita"]
+    lines = muddled.refusal().lines().map(it => "{it}")
+    for (reason, remedy) in [
+      ("ann isn't listed, but has coverage in force or is on an open deal", "--left"),
+      ("bob is listed as a reviewer, but has coverage in force", "UNCOVERS"),
+      ("rita is listed as staff, but could have seen a deal that's still open", "--left"),
+    ] {
+      expect lines.any(line => line.contains(reason) and line.contains(remedy))
+    }
+
+    Roster { staff: ["cat"], reviewers: ["sam"], left: ["ann", "bob", "rita"] }.run(() => {})
+  })
+}
+
 fn Roster.role_of(self, name: Str) -> Text {
   if @staff.has(name) { "staff" } else if @reviewers.has(name) { "reviewer" } else { "unlisted" }
 }
