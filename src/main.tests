@@ -1178,11 +1178,7 @@ fn Roster.change_one(edit self, edit rng: random.Rng) {
   is_listed = rng.below(3) > 0
   if rng.below(if is_listed { 20 } else { 2 }) == 0 { @left.push(name) }
   if not is_listed { return }
-  if name is "rita" | "sam" or rng.below(3) == 0 {
-    @reviewers.push(name)
-  } else {
-    @staff.push(name)
-  }
+  if rng.below(3) == 0 { @reviewers.push(name) } else { @staff.push(name) }
 }
 
 // This is NOTES.md's first rule, for everyone whom the relay says is in a room.
@@ -1207,7 +1203,7 @@ fn Roster.work_a_day(self, edit rng: random.Rng, edit model: Model) {
       if command is "ADVISES" | "CROSS" | "COVERS" and not @staff.has(first) {
         expect reply == ["ERR no_person"]
       } else {
-        expect reply[0].starts_with("OK") == model.enter(command, first, second)
+        expect reply[0].starts_with("OK") == model.enter(command, first, second, by: reviewer)
       }
     }
   }

@@ -4,11 +4,13 @@
 // A record in force, as the words of its command. A crossing is kept as ADVISES.
 data Entry { id: Int, kind: Text, first: Text, second: Text }
 data Room { number: Int, members: List<Text>, chaperone: Text? = none }
+data Sighting { reviewer: Text, deal: Text }  // They entered a record while this deal was open.
 data Conflict { is_breach: Bool, records: List<Int> }
 
 pub type Model {
   entries: List<Entry> = [],
   closed_deals: List<Text> = [],
+  sightings: List<Sighting> = [],
   rooms: List<Room> = [],
   records_entered: Int,
   pub readonly calls_made: Int = 0,
@@ -100,7 +102,7 @@ fn Model.close_rooms(edit self) {
 }
 
 // Returns whether the record is accepted.
-pub fn Model.enter(edit self, command: Str, first: Str, second: Str) -> Bool {
+pub fn Model.enter(edit self, command: Str, first: Str, second: Str, by: Str = "rita") -> Bool {
   kind = match command {
     "CROSS" => "ADVISES"
     "DISOWNS" => "OWNS"
@@ -132,6 +134,7 @@ pub fn Model.enter(edit self, command: Str, first: Str, second: Str) -> Bool {
     else => @entries.push(entry)
   }
 
+  for deal in @all("DEAL") { @sightings.push(Sighting { reviewer: by, deal: deal.first }) }
   @close_rooms()
   true
 }
@@ -177,7 +180,7 @@ pub fn Model.objects_to(self, name: Str, role: Str, has_left: Bool) -> Bool {
   if has_left { return role != "unlisted" }
   trades = @all("COVERS").any(it => it.first == name)
   match role {
-    "staff" => false
+    "staff" => @sightings.any(it => it.reviewer == name and not @closed_deals.has(it.deal))
     "reviewer" => trades
     else => trades or @all("ADVISES").any(it => it.first == name)
   }
