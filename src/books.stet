@@ -110,6 +110,20 @@ pub fn Books.all_insiders(self) -> Set<Person> {
   people
 }
 
+// Everyone who has entered a record since an open deal began, and so could have seen that deal.
+pub fn Books.all_witnesses(self) -> Set<Person> {
+  var people = Set<Person>()
+  first = @first_open_record() else return people
+  for row in @records.all().from(first) { people.add(row.value().by) }
+  people
+}
+
+// The record that began the oldest open deal.
+fn Books.first_open_record(self) -> RecordId? {
+  open_deals = @deals.all().values().filter(file => not file.is_closed)
+  open_deals.flat_map(file => file.companies.values()).min_by(id => Int(id))
+}
+
 // ## Judging
 
 // `grounds` are the records that call for the verdict, in order. A free call needs none.

@@ -6,7 +6,7 @@ import ./directory { Directory }
 import ./names { Person }
 
 // Why the relay can't start with the place that the list gives someone.
-type Objection = listed_and_left | missing | trading_reviewer
+type Objection = listed_and_left | missing | trading_reviewer | informed_staff
 
 // `left` has those who were taken off the list on purpose.
 pub fn check_list(books: Books, people: Directory, left: Set<Person>) {
@@ -32,6 +32,10 @@ fn objections(books: Books, people: Directory, left: Set<Person>) -> List<(Perso
     if people.role_of(person) is some(:reviewer) { found.push((person, :trading_reviewer)) }
   }
 
+  for person in books.all_witnesses() {
+    if people.role_of(person) is some(:staff) { found.push((person, :informed_staff)) }
+  }
+
   found
 }
 
@@ -42,5 +46,6 @@ fn explain(person: Person, objection: Objection) -> LogLine {
       "error: {person} is on the list, and is named by --left. Take them out of one or the other."
     :missing => "error: {person} isn't listed, but has coverage in force or is on an open deal. List them again, or name them in --left if they were taken off on purpose."
     :trading_reviewer => "error: {person} is listed as a reviewer, but has coverage in force. List them as staff, or take them off and name them in --left, until a reviewer has ended it with UNCOVERS."
+    :informed_staff => "error: {person} is listed as staff, but could have seen a deal that's still open, having entered a record since it began. List them as a reviewer, or take them off and name them in --left, until every such deal is closed."
   }
 }
