@@ -79,4 +79,3 @@ SPEC.md leaves these open. Each has the answer that the relay gives today.
   `ERR slow`, and goes to nobody.
 - A line can't hold control characters, or marks that change the direction of text.
 - The list of people is read at startup. A person may have several tokens, all with the same role.
-  If the list comes through a pipe, a token with an unknown role takes the role of its name's others.

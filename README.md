@@ -22,7 +22,8 @@ The strictest pair decides for the whole room. This table is one of NOTES.md's o
     END
     tmp/main --listen 127.0.0.1:7000 --people people --data data
 
-Each line of `people` has a name, 1 for a reviewer or 0 for staff, and a token. Outside a demo, use
+Each line of `people` has a name, 1 for a reviewer or 0 for staff, and a token. It has to be an
+ordinary file, so a list that comes through a pipe is refused, with exit code 2. Outside a demo, use
 `openssl rand -hex 16` for each token, and list it as `sha256:` and its hash. The relay speaks plain
 TCP, so put a TLS proxy in front of it if clients are on other machines. After the first start, set
 `DATA_THERE=1`, or a mistyped `--data` starts a relay with no records, which connects everyone.

@@ -25,6 +25,10 @@ pub type Directory { tokens: config.Tokens, roles: Map<Person, Role> }
 
 pub fn load(file: Path) -> Directory {
   tokens = config.tokens_from_file(file)
+  if io.stat(file)?.kind is not some(:file) {
+    fail config.exit_error(2, "the list of people has to be an ordinary file, and not a pipe")
+  }
+
   var roles = Map<Person, Role>()
   for (number, role) in [(0, Role.staff), (1, Role.reviewer)] {
     for text in tokens.names_with(number) {
@@ -50,9 +54,8 @@ pub fn parse_person(text: Str) -> Person {
 }
 
 // `config.Tokens` hides an unknown role if its name has another token, so this reads the lines
-// again. A pipe can't be read twice.
+// again. That's why the list can't come through a pipe.
 fn lists_other_role(file: Path) -> Bool {
-  if io.stat(file)?.kind is not some(:file) { return false }
   io.read_text(file).trim_prefix("\u{feff}").lines().any(line => {
     not line.trim().starts_with("#") and line.words().get(1)?.to_int() is some(role) and role > 1
   })
