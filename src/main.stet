@@ -10,10 +10,10 @@ import server/listener
 import server/saved_state
 import server/saved_state_disk
 import ./attendance { Attendance, Register }
-import ./directory { Directory }
+import ./directory
 import ./state { database }
 import ./talk
-import ./vetting
+import ./vetting { Vetted }
 
 data Options is cli.Cli {
   listen: net.Address,  // where clients connect
@@ -26,13 +26,13 @@ data Options is cli.Cli {
 // open rooms could keep a reviewer from putting up a wall.
 const store_options = saved_state.Options { max_change_bytes: system.no_limit }
 
-fn run_listener(address: net.Address, people: Directory) {
+fn run_listener(address: net.Address, vetted: Vetted) {
   has_listened = listener.serve(
     address.host,
     address.port,
     talk.options,
     port => Console.line("listening on {address.line_with_port(port)}"),
-    connection => talk.handle_connection(edit connection, people),
+    connection => talk.handle_connection(edit connection, vetted.people),
     talk.send_goodbye,
   )
   if not has_listened { tasks.quit(1) }
@@ -48,7 +48,7 @@ fn main() {
   data: Path = options.data?.path() else "data"
   with saved_state.Store = saved_state_disk.open_in(database, data, store_options),
       Attendance = Register.new() {
-    vetting.check_list(database.state().books, people, left)
-    database.upkeep().run(() => run_listener(options.listen, people))
+    vetted = vetting.check_list(database.state().books, people, left)
+    database.upkeep().run(() => run_listener(options.listen, vetted))
   }
 }

@@ -133,6 +133,28 @@ pub spec fn Books.agrees_about(self, other: Books, people: [Person]) -> Bool {
     }
 }
 
+// ## People
+
+pub spec fn Books.has_coverage(self, person: Person) -> Bool {
+  any company: Company { @trades(person, company) }
+}
+
+pub spec fn Books.is_on_a_deal(self, person: Person) -> Bool {
+  any deal: Deal { @knows(person, deal) }
+}
+
+// Whether a record names one of an open deal's companies.
+spec fn Books.is_open_record(self, id: RecordId) -> Bool {
+  any deal: Deal, company: Company { @is_open(deal) and @restriction(deal, company) == id }
+}
+
+// Whether someone has entered a record at or after the first record of a deal that's still open.
+pub spec fn Books.could_have_seen_a_deal(self, person: Person) -> Bool {
+  any entered: RecordId, begun: RecordId {
+    @records.row(entered)?.by == person and @is_open_record(begun) and Int(begun) <= Int(entered)
+  }
+}
+
 // ## Verdicts
 
 // A company that someone may trade, set against a company that a deal may restrict.

@@ -1,42 +1,64 @@
 // Compares the list of people with the records, before anyone can sign in. Records name people, so
 // an edit to the list could otherwise get round them.
 import server/config
-import ./books { Books }
-import ./directory { Directory }
-import ./names { Person }
+import ./books { Books, Record }
+import ./directory { Directory, Role }
+import ./names { Person, RecordId }
 
 // Why the relay can't start with the place that the list gives someone.
 type Objection = listed_and_left | missing | trading_reviewer | informed_staff
 
+// The listener asks for one of these, so that it can't start with a list that hasn't been checked.
+pub check Vetted { pub people: read Directory }
+
 // `left` has those who were taken off the list on purpose.
-pub fn check_list(books: Books, people: Directory, left: Set<Person>) {
+pub fn check_list(books: Books, people: Directory, left: Set<Person>) -> Vetted {
+  // **Starting.** The relay starts exactly when the list fits the records.
+  claim succeeds == fits(books, people, left)
+
+  // **Traders.** Each one is on the staff, or else has left on purpose and isn't listed at all.
+  claim if succeeds {
+    every person: Person {
+      if books.has_coverage(person) {
+        people.role_of(person) == if left.has(person) { none } else { some(Role.staff) }
+      }
+    }
+  }
+
   found = objections(books, people, left)
   for (person, objection) in found { Log.line(explain(person, objection)) }
   if not found.is_empty() {
     fail config.exit_error(2, "the list of people doesn't fit the records")
   }
+
+  Vetted { people }
 }
 
 fn objections(books: Books, people: Directory, left: Set<Person>) -> List<(Person, Objection)> {
-  var found = List<(Person, Objection)>()
-  for person in left {
-    if people.role_of(person) is not none { found.push((person, :listed_and_left)) }
+  // It finds every person and every reason, and not just the first.
+  claim every person: Person, objection: Objection {
+    result.has((person, objection))
+      == is_due(objection, books, person, people.role_of(person), left.has(person))
   }
 
   traders = books.all_traders()
-  for person in traders.union(books.all_insiders()) {
-    if people.role_of(person) is none and not left.has(person) { found.push((person, :missing)) }
+  restricted = traders.union(books.all_insiders())
+  against(left, :listed_and_left, it => people.role_of(it) is not none)
+    + against(restricted, :missing, it => people.role_of(it) is none and not left.has(it))
+    + against(traders, :trading_reviewer, it => people.role_of(it) is some(:reviewer))
+    + against(books.all_witnesses(), :informed_staff, it => people.role_of(it) is some(:staff))
+}
+
+fn against(
+  people: Set<Person>,
+  objection: Objection,
+  applies: pure fn(Person) -> Bool,
+) -> List<(Person, Objection)> {
+  claim every person: Person, other: Objection {
+    result.has((person, other)) == (other == objection and people.has(person) and applies(person))
   }
 
-  for person in traders {
-    if people.role_of(person) is some(:reviewer) { found.push((person, :trading_reviewer)) }
-  }
-
-  for person in books.all_witnesses() {
-    if people.role_of(person) is some(:staff) { found.push((person, :informed_staff)) }
-  }
-
-  found
+  people.keys().filter(applies).map(person => (person, objection))
 }
 
 // The operator isn't a reviewer, so this is given no deal or company to name.
@@ -48,4 +70,48 @@ fn explain(person: Person, objection: Objection) -> LogLine {
     :trading_reviewer => "error: {person} is listed as a reviewer, but has coverage in force. List them as staff, or take them off and name them in --left, until a reviewer has ended it with UNCOVERS."
     :informed_staff => "error: {person} is listed as staff, but could have seen a deal that's still open, having entered a record since it began. List them as a reviewer, or take them off and name them in --left, until every such deal is closed."
   }
+}
+
+// ## What's proved
+
+spec fn is_due(
+  objection: Objection,
+  books: Books,
+  person: Person,
+  role: Role?,
+  has_left: Bool,
+) -> Bool {
+  match objection {
+    :listed_and_left => role is not none and has_left
+    :missing =>
+      role is none and not has_left and (books.has_coverage(person) or books.is_on_a_deal(person))
+    :trading_reviewer => role is some(:reviewer) and books.has_coverage(person)
+    :informed_staff => role is some(:staff) and books.could_have_seen_a_deal(person)
+  }
+}
+
+spec fn fits(books: Books, people: Directory, left: Set<Person>) -> Bool {
+  every person: Person, objection: Objection {
+    not is_due(objection, books, person, people.role_of(person), left.has(person))
+  }
+}
+
+// **Starting again.** A list that fits still does after any record that `commands.run` lets in.
+pub proof fn still_fits(
+  was: Books,
+  books: Books,
+  id: RecordId,
+  record: Record,
+  people: Directory,
+  left: Set<Person>,
+) {
+  require was.follows_records(), books.has_entered(was, id, record), fits(was, people, left)
+  require people.role_of(record.by) is some(:reviewer)
+  require if record.fact is :advises(person, _) | :crossed(person, _) | :covers(person, _) {
+    people.role_of(person) is some(:staff)
+  }
+
+  claim fits(books, people, left)
+
+  books.ties_only_through(was, id, record)
 }

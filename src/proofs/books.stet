@@ -334,3 +334,50 @@ pub proof fn Books.allows_fewer(self, people: [Person], fewer: [Person], verdict
   require every person in fewer { people.has(person) }
   claim if @allows(people, verdict) { @allows(fewer, verdict) }
 }
+
+// ## People
+
+// A record can only give coverage or a deal to the person whom it's about, and can only make a
+// witness of the one who enters it.
+pub proof fn Books.ties_only_through(self, was: Books, id: RecordId, record: Record) {
+  require was.follows_records(), @has_entered(was, id, record)
+  claim every person: Person {
+    if @has_coverage(person) and not was.has_coverage(person) {
+      record.fact is :covers(trader, _) and trader == person
+    }
+  } by {
+    prove every company: Company {
+      @trades(person, company) == (@source_of(:trades(person, company)) is not none)
+    }
+  }
+
+  claim every person: Person {
+    if @is_on_a_deal(person) and not was.is_on_a_deal(person) {
+      record.fact is :advises(insider, _) | :crossed(insider, _) and insider == person
+    }
+  } by {
+    prove every deal: Deal {
+      @knows(person, deal) == (@source_of(:knows(person, deal)) is not none)
+    }
+  }
+
+  claim every person: Person {
+    if @could_have_seen_a_deal(person) and not was.could_have_seen_a_deal(person) {
+      record.by == person
+    }
+  } by {
+    prove every deal: Deal, company: Company {
+      @restriction(deal, company) == @source_of(:restricts(deal, company))
+    }
+
+    prove every begun: RecordId {
+      if @is_open_record(begun) { begun == id or was.is_open_record(begun) }
+    }
+
+    prove every other: RecordId {
+      if other != id and @records.row(other) is not none {
+        @records.row(other) == was.records.row(other) and Int(other) < Int(id)
+      }
+    }
+  }
+}
