@@ -8,6 +8,7 @@ import subprocess
 import time
 
 PORT = int(os.environ["PORT"])
+COMMAND = [os.environ["PROGRAM"], "--listen", f"127.0.0.1:{PORT}", "--people", "people"]
 
 
 def token(name):
@@ -20,9 +21,8 @@ def list_people(staff, reviewers):
         people.writelines(f"{name} 1 {token(name)}\n" for name in reviewers)
 
 
-def start():
-    command = [os.environ["PROGRAM"], "--listen", f"127.0.0.1:{PORT}", "--people", "people"]
-    server = subprocess.Popen(command, stdout=subprocess.PIPE)
+def start(*options):
+    server = subprocess.Popen([*COMMAND, *options], stdout=subprocess.PIPE)
     assert server.stdout.readline().startswith(b"listening"), "the relay didn't start"
     return server
 
