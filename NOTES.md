@@ -1,37 +1,9 @@
 # Notes
 
-## Open questions
-SPEC.md leaves these open. Each has the answer that the relay gives today.
-
-1. **Which conflicts are refused, and which need a chaperone?** Someone who knows of a deal is
-   refused a colleague who trades a company that the deal restricts. A chaperone is enough if that
-   colleague has been brought in on the deal. A chaperone is also needed for a colleague who isn't
-   in on it, and trades another company of the same family, such as the parent or a sister.
-2. **A refusal is itself a hint.** It names no deal, company or person, but a trader who covers one
-   company can guess why a banker is out of reach. No relay that refuses calls can hide that. To
-   make fishing hard, only people who are signed in can be called, calls are paced, and reviewers
-   are told of each refusal. Timing can hint too: a call with more records behind it takes longer to
-   judge, and `LEAVE` waits for the disk if it changes a room's grounds. The relay doesn't hide that. For a
-   trader of 2,000 companies, a free call takes about 2 ms if the other person is on any deal and
-   1 ms if not, and no reviewer is told of such a call.
-3. **How long is "afterward"?** Someone who's been brought in stays restricted until a reviewer
-   closes the deal. There's no way to take one person off a deal, even after a mistake, since
-   nobody can forget what they were told.
-4. **Should conversations be kept?** They aren't. Only records and decisions are saved, so nor is
-   who chaperoned a room.
-5. **Should the list of people be checked against the records?** It isn't. Someone who is renamed
-   loses their deals and coverage without warning, and can call anyone. A trader who is made a
-   reviewer keeps their coverage, sees every deal, and can chaperone a room about a company that
-   they trade. A reviewer who is made a trader counts as knowing no deal. The relay could refuse to
-   start in the first two cases, but then nobody could leave the list while on an open deal.
-6. **Is a chaperone present for 2 minutes after their last request?** Yes, so lines can cross for
-   that long after one has walked away or lost the network.
-7. **Can a company have two parents?** No, so a joint venture is restricted through only one. To
-   move a company, disown it first, and until the new `OWNS` neither parent's deals cover it.
-8. **Should rooms that a caller has left count toward their 100?** They do, until the others leave,
-   so that nobody can flood colleagues with rooms. Someone who sets up calls for others can run out.
-9. **Are the limits too generous?** At their edge, one record pauses all chat for many seconds
-   (README.md has the times). Lower limits, or one on the rooms that a person is in, would cap that.
+## Open question
+**May a banker who is still on an open deal be made a reviewer?** Today they may, if they have no
+coverage. They can then chaperone a trader of that deal's company, as can any reviewer, since they
+all see every deal. To forbid it, the relay could refuse such a list until the deal is closed.
 
 ## Rules that must always hold
 1. Nobody on the staff who knows of a deal shares a room with a colleague who trades its company and
@@ -77,5 +49,15 @@ SPEC.md leaves these open. Each has the answer that the relay gives today.
   sent 2 minutes after their last request.
 - Nobody's notices are dropped. While someone is 1,000 behind, a call or a line to them gets
   `ERR slow`, and goes to nobody.
+- A chaperone is present for 2 minutes after their last request, so lines can cross for that long
+  after one has walked away or lost the network.
+- Someone who's been brought in stays restricted until a reviewer closes the deal. There's no way to
+  take one person off a deal, even after a mistake, since nobody can forget what they were told.
+- Conversations aren't kept, and nor is who chaperoned a room. Only records and decisions are saved.
+- A company has one parent, so a joint venture is restricted through only one. To move a company,
+  disown it first, and until the new `OWNS` neither parent's deals cover it.
+- Rooms that a caller has left count toward their 100 until the others leave, so that nobody can
+  flood colleagues with rooms. Someone who sets up calls for others can run out.
 - A line can't hold control characters, or marks that change the direction of text.
 - The list of people is read at startup. A person may have several tokens, all with the same role.
+- `--left ''` and `--left ann,` exit with 2, since an empty name isn't valid.

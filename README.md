@@ -11,7 +11,7 @@ When one person in a call knows of a deal:
 | another company of that family, such as its parent | **chaperone** | free |
 | nothing in that family | free | free |
 
-The strictest pair decides for the whole room. This table is one of NOTES.md's open questions.
+The strictest pair decides for the whole room.
 
 ## Running it
     stet build
@@ -82,7 +82,8 @@ A line that starts with `*` is a notice, which may come at any time between repl
 companies. A person can be on 100 open deals, cover 2,000 companies, make 60 calls a minute and have
 100 of the rooms that they called open.
 
-Chat pauses while rooms are judged again. With traders of 2,000 companies each, that took:
+Chat pauses while rooms are judged again, for many seconds at the edge of those limits. With traders
+of 2,000 companies each, that took:
 
 | Open rooms | Pause |
 |-|-|
@@ -90,6 +91,15 @@ Chat pauses while rooms are judged again. With traders of 2,000 companies each, 
 | 300, each with its own trader | 0.9 s, and 1 MB for each trader |
 | one with every limit reached | 1.4 s |
 | 2,000, each refused on the grounds of 18,000 records | 28 s |
+
+**A refusal is itself a hint.** It names no deal, company or person, but a trader who covers one
+company can guess why a banker is out of reach. To make fishing hard, only people who are signed in
+can be called, calls are paced, and reviewers are told of each refusal.
+
+**So is timing,** which the relay doesn't hide. A call with more records behind it takes longer to
+judge, and `LEAVE` waits for the disk if it changes a room's grounds. For a trader of 2,000
+companies, a free call takes about 2 ms if the other person is on any deal and 1 ms if not, and no
+reviewer is told of such a call.
 
 ## What's proved, and what isn't
 The proofs take the store's tables to work as documented, and cover calls that return. They stop at
@@ -127,7 +137,7 @@ signed in as a reviewer, and no record or decision is changed or removed.
 **Only tested,** with examples, a plain model of the relay, and simulated races, crashes and disk
 faults:
 - That over a whole day, staff get the same replies and notices, in the same order, from two banks
-  whose records differ and whose verdicts don't. Timing isn't compared (see NOTES.md).
+  whose records differ and whose verdicts don't. Timing isn't compared.
 - That each command is read as the right record, that only reviewers can enter or look one up, and
   that `WHY` prints the decision and the records that were saved.
 - The limits, the checks on a call, and who counts as slow or offline.
