@@ -52,6 +52,44 @@ Connect once for each person, as with `nc 127.0.0.1 7000`. Notices are left out 
     rita> JOIN 2                        OK
     ann>  SAY 2 Have you a minute?      OK
 
+## Changing the list of people
+Edit the list, and restart the relay. Before it accepts a connection, it compares the list with the
+records, and refuses to start if:
+- someone listed as a reviewer has coverage in force;
+- someone listed as staff has entered any record at or after the first record of a deal that's still
+  open, and so could have seen that deal;
+- someone who has coverage in force, or is on an open deal, isn't listed and isn't named by
+  `--left`.
+
+It then exits with 2, and changes no record or decision. Standard error names each such person, with
+the reason and what to do, and names no deal or company.
+
+**To take someone off,** remove their lines and name them in `--left`, as in `--left ann,bob`. That
+works for anyone, so there's always a way to start. Their records stay in force, reviewers can still
+use `PERSON` and `UNCOVERS` on them, and they're restricted as before if they're listed again. The
+setting isn't saved, so give it at every start until their coverage has ended and their deals have
+closed. It can be repeated. A name in it that's also on the list, or isn't valid, gives exit code 2,
+and one with nothing in force is ignored.
+
+**To rename someone:**
+1. List the new name in place of the old one, with a new token that you keep back for now. Restart
+   with the old name in `--left`.
+2. Have a reviewer look up the old name with `PERSON`, enter each of those records for the new name,
+   and end the old name's coverage with `UNCOVERS`.
+3. Only then hand over the token. Until step 2 is done, the new name has no restrictions.
+
+**To make a member of staff a reviewer,** have a reviewer end all of their coverage with `UNCOVERS`,
+and then change their role and restart.
+
+**To move a reviewer to the staff,** wait until every deal that was open when they entered their
+last record has closed, and then change their role and restart. Meanwhile they can be off the list.
+If they stay a reviewer, each record that they enter can make the wait longer.
+
+**What the relay can't tell.** It can't tell that a new name is an old person, so a new name starts
+with no deals, no coverage and no past as a reviewer. Nor can it tell what a reviewer has only read.
+One who has entered nothing since a deal began can be listed as staff, and then counts as not
+knowing of it until a reviewer brings them in with `CROSS`.
+
 ## The protocol
 A request is one line of UTF-8, and the first has to be `LOGIN token`. The reply is `OK …` or
 `ERR word`, and src/rejection.stet explains the words. A listing is `OK n` and then n lines. A name
@@ -105,7 +143,8 @@ reviewer is told of such a call.
 The proofs take the store's tables to work as documented, and cover calls that return. They stop at
 the shared state, so they don't cover reading a request, signing in, wording a reply or sending it.
 src/meaning.stet defines their terms, without calling the code. A verdict is about a room's members,
-and never its chaperone. The proofs don't say when `ERR limit`, `slow` or `offline` is due.
+and a chaperone is kept from being a trader by the check on the list of people. The proofs don't say
+when `ERR limit`, `slow` or `offline` is due.
 
 **Proved of every change** that the relay can make (`State.rules` in src/state.stet):
 - No open room has a laxer verdict than today's records call for, so staff who are due a refusal
@@ -131,8 +170,16 @@ and never its chaperone. The proofs don't say when `ERR limit`, `slow` or `offli
   unless it gets `ERR slow` or `ERR offline`.
 - A reviewer can join exactly the rooms that are waiting. Whoever leaves a room is out of it.
 
+**Proved of the check on the list of people** (src/vetting.stet), once the list has been read:
+- It passes exactly when none of the three reasons above holds of anyone, and nobody in `--left` is
+  listed. Otherwise it finds every person at fault, with each reason.
+- If it passes, everyone with coverage is on the staff, or is off the list and named by `--left`.
+- A list that passes still does after a listed reviewer enters any record, so long as deals and
+  coverage are only given to listed staff. That the relay takes no other record is only tested.
+
 **Checked on every change,** which is undone if it fails: a chaperone on whom a line depends is
-signed in as a reviewer, and no record or decision is changed or removed.
+signed in as a reviewer, nobody with coverage is signed in as a reviewer, and no record or decision
+is changed or removed.
 
 **Only tested,** with examples, a plain model of the relay, and simulated races, crashes and disk
 faults:
@@ -140,6 +187,9 @@ faults:
   whose records differ and whose verdicts don't. Timing isn't compared.
 - That each command is read as the right record, that only reviewers can enter or look one up, and
   that `WHY` prints the decision and the records that were saved.
+- That the list and `--left` are read rightly, that a pipe is refused, and what a refusal prints.
+- That as the list changes, no member of a room who knows of a deal has a chaperone who trades its
+  company.
 - The limits, the checks on a call, and who counts as slow or offline.
 - That a posted line is sent once, and to the right connection.
 - That a chaperone who has gone or fallen silent is noticed, and that a room is judged again when a
