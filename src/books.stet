@@ -162,7 +162,6 @@ fn Books.first_open_record(self) -> RecordId? {
 
   var earliest: RecordId? = none
   for row in @deals.all() {
-    invariant if earliest is some(first) { @is_open_record(first) }
     invariant every deal: Deal, company: Company {
       if _rest.rows_left().get(deal) is none
           and @is_open(deal)

@@ -374,6 +374,7 @@ pub proof fn Books.ties_only_through(self, was: Books, id: RecordId, record: Rec
       if @is_open_record(begun) { begun == id or was.is_open_record(begun) }
     }
 
+    // A deal that this record begins comes after all that anyone has entered before.
     prove every other: RecordId {
       if other != id and @records.row(other) is not none {
         @records.row(other) == was.records.row(other) and Int(other) < Int(id)
