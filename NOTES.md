@@ -1,10 +1,5 @@
 # Notes
 
-## Open question
-**May a banker who is still on an open deal be made a reviewer?** Today they may, if they have no
-coverage. They can then chaperone a trader of that deal's company, as can any reviewer, since they
-all see every deal. To forbid it, the relay could refuse such a list until the deal is closed.
-
 ## Rules that must always hold
 1. Nobody on the staff who knows of a deal shares a room with a colleague who trades its company and
    hasn't been brought in. That colleague can't be in the room as its chaperone either.
@@ -21,7 +16,13 @@ all see every deal. To forbid it, the relay could refuse such a list until the d
 9. Nobody with coverage or an open deal drops off the list, unless the operator names them as having
    left.
 10. A relay that has started with a list and settings starts again with the same ones, whatever was
-    entered meanwhile.
+    entered, said or reviewed meanwhile.
+11. Every line that anyone was sent, or that got `OK`, is in its transcript exactly once, in the
+    order heard, with just those it was sent to. No crash or command changes or removes an entry.
+12. Nobody clears a conversation that they took part in, and a cleared one gains no more lines.
+13. Nothing sent to staff shows that a call was read, queued or reviewed.
+14. When there's no more space for lines, reviewers can still enter records, and anyone can leave.
+15. Years of talk don't fill the relay's memory or slow it.
 
 ## Other rules that a user would notice
 - A call has no ringing: those who are called are in the room at once, and may leave it. A room
@@ -53,11 +54,21 @@ all see every deal. To forbid it, the relay could refuse such a list until the d
   after one has walked away or lost the network.
 - Someone who's been brought in stays restricted until a reviewer closes the deal. There's no way to
   take one person off a deal, even after a mistake, since nobody can forget what they were told.
-- Conversations aren't kept, and nor is who chaperoned a room. Only records and decisions are saved.
+- A line's listeners are the others in the room when it's accepted. One whose connection then ends
+  before the line reaches them is still listed, and counts as having been sent it.
+- A line that gets `ERR unconfirmed` goes to nobody, but may be in the transcript.
+- A chaperone's lines, and reviews, run out of space when the staff's lines do. What's held in
+  reserve is for records.
+- Someone who was in a room, but neither said nor was sent a line, took no part in its conversation.
+  Nothing is saved about such a chaperone, and reading a transcript leaves no trace either.
+- A banker who's on an open deal may be made a reviewer, if they have no coverage. They can then
+  chaperone a trader of that deal's company, as can any reviewer, since they all see every deal.
+- For the check on the list of people, a review counts as entering a record at that moment. So does
+  saying or being sent a line as a chaperone. Reading doesn't.
 - A company has one parent, so a joint venture is restricted through only one. To move a company,
   disown it first, and until the new `OWNS` neither parent's deals cover it.
 - Rooms that a caller has left count toward their 100 until the others leave, so that nobody can
   flood colleagues with rooms. Someone who sets up calls for others can run out.
-- A line can't hold control characters, or marks that change the direction of text.
+- A line or a note can't hold control characters, or marks that change the direction of text.
 - The list of people is read at startup. A person may have several tokens, all with the same role.
 - `--left ''` and `--left ann,` exit with 2, since an empty name isn't valid.
