@@ -20,7 +20,7 @@ pub fn run(directory: Directory, visit: Visit, request: Request) -> Text {
     :ping => "OK"
     :call(callees) => place_call(directory, visit, callees)
     :say(call, line) => {
-      visit.act((state, _) => relay.say(edit state, user.name, call, line))
+      visit.act((state, now) => relay.say(edit state, user.name, call, line, now))
       "OK"
     }
     :join(call) => {

@@ -18,7 +18,7 @@ import ./vetting { Vetted }
 data Options is cli.Cli {
   listen: net.Address,  // where clients connect
   people: cli.File,  // a line for each user: a name, 0 for staff or 1 for a reviewer, and a token
-  data: cli.File?,  // the folder that holds the records and decisions (data by default)
+  data: cli.File?,  // the folder that holds all that's saved (data by default)
   left: List<cli.AnyText>,  // those who were taken off the list on purpose, separated by commas
 }
 

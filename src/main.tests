@@ -54,7 +54,7 @@ fn enter(lines: [Str]) {
 // Leaves the times out of a listing.
 fn untimed(listing: Str) -> Text {
   lines =
-    listing.lines().map(line => line.words().filter(word => not word.ends_with("Z")).join(" "))
+    listing.lines().map(line => line.split(' ').filter(word => not word.ends_with("Z")).join(" "))
   lines.join("\n")
 }
 
@@ -443,12 +443,13 @@ test "whatever the traffic, lines cross for just 2 minutes after a chaperone's l
   })
 }
 
-test "on a full disk, no call is placed unrecorded, but people can still talk and leave" {
+test "on a full disk, no call is placed and no line is sent unrecorded, but people can leave" {
   with_chaperoned_room(() => {
     set_disk_fault(:full)
     expect send("bob", "CALL dan") == "ERR unavailable"
     expect receive("dan") == ""
-    expect send("ann", "SAY 1 hello") == "OK"
+    expect send("ann", "SAY 1 hello") == "ERR unavailable"
+    for name in ["cat", "rita"] { expect receive(name) == "" }
     expect send("rita", "LEAVE 1").ends_with("OK")
     expect send("ann", "SAY 1 psst") == "* ROOM 1 waiting ann cat\nERR waiting"
     set_disk_fault(:ok)
@@ -676,6 +677,57 @@ test "the log names no deal and no company" {
     expect send("rita", "CROSS bob falcon").ends_with("ERR unavailable")
     set_disk_fault(:ok)
     expect not since.was_logged("falcon") and not since.was_logged("acme")
+  })
+}
+
+// ## Transcripts
+
+// Returns a reviewer's listing, without its times or any notices.
+fn listing(reviewer: Str, request: Str) -> List<Text> {
+  ask(reviewer, request).map(line => untimed(line))
+}
+
+test "a line is kept as it was said, with its time, its decision and who was sent it" {
+  with_bank(() => {
+    expect send("cat", "CALL dan ann").ends_with("OK 1 waiting")
+    expect send("ann", "SAY 1 early").ends_with("ERR waiting")
+    expect listing("rita", "TRANSCRIPT 1") == ["OK 0"]
+    expect send("rita", "JOIN 1\nSAY 1 go ahead").ends_with("OK\nOK")
+    wait(1m)
+    since = Moment.from_ms(checkpoint().at)
+    expect send("dan", "SAY 1  café  at @noon, ").ends_with("OK")
+    said_at = ask("rita", "TRANSCRIPT 1 1")[1].words().list()[3]
+    expect "{since}" <= said_at <= "{since + 1s}"
+
+    expect send("cat", "LEAVE 1").ends_with("OK")
+    expect send("rita", "LEAVE 1").ends_with("OK")
+    expect send("ann", "SAY 1 alone").ends_with("OK")
+    power_loss()
+    start([])
+    sign_in(["ron"])
+    expect listing("ron", "TRANSCRIPT 1") == [
+      "OK 3",
+      "SAID 1 1 1 @rita cat,dan,ann go ahead",
+      "SAID 1 2 1 dan cat,ann,@rita  café  at @noon, ",
+      "SAID 1 3 2 ann dan alone",
+    ]
+  })
+}
+
+test "a transcript has just its own call's entries, and only reviewers can read it" {
+  with_bank(() => {
+    expect send("ann", "CALL dan\nCALL bob\nCALL dan\nSAY 3 b\nSAY 1 a").ends_with("OK\nOK")
+    expect listing("rita", "TRANSCRIPT 1") == ["OK 1", "SAID 1 1 1 ann dan a"]
+    for rest in ["1 1", "1 {Int.max_value()}", "2"] {
+      expect send("rita", "TRANSCRIPT {rest}") == "OK 0"
+    }
+
+    for rest in ["0", "4", "4 1"] { expect send("rita", "TRANSCRIPT {rest}") == "ERR missing" }
+    for rest in ["", "x", "1 x", "1 -1", "1 2 3"] {
+      expect send("rita", "TRANSCRIPT {rest}") == "ERR syntax"
+    }
+
+    for call in 1..=4 { expect send("ann", "TRANSCRIPT {call}") == "ERR forbidden" }
   })
 }
 

@@ -42,6 +42,7 @@ pub fn parse(line: [u8]) -> Request {
     ["WAITING", ..] => :query(:waiting(CallId(page_start(words[1..]))))
     ["WHY", call] => :query(:why(CallId(number(call)), none))
     ["WHY", call, decision] => :query(:why(CallId(number(call)), number(decision)))
+    ["TRANSCRIPT", call, ..] => :query(:transcript(CallId(number(call)), page_start(words[2..])))
     [word, ..] if is_command(word) => fail Rejection.syntax
     else => fail Rejection.unknown
   }
@@ -56,7 +57,7 @@ fn parse_say(arguments: Str) -> Request {
 
 fn is_command(word: Str) -> Bool {
   word is "PING" | "CALL" | "SAY" | "JOIN" | "LEAVE" | "COMPANY" | "OWNS" | "DISOWNS" | "DEAL"
-    | "ADVISES" | "CROSS" | "CLOSE" | "COVERS" | "UNCOVERS" | "PERSON" | "WHY"
+    | "ADVISES" | "CROSS" | "CLOSE" | "COVERS" | "UNCOVERS" | "PERSON" | "WHY" | "TRANSCRIPT"
 }
 
 fn page_start(arguments: [Str]) -> Int {

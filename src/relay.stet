@@ -10,6 +10,7 @@ import ./rejection { Rejection }
 import ./rooms { Room }
 import ./sessions { Session, Sessions }
 import ./state { State }
+import ./transcripts { Speech }
 
 const max_room_size = 10
 const max_rooms_per_caller = 100
@@ -176,7 +177,8 @@ fn check_call(sessions: Sessions, rooms_open: Int, caller: Person, callees: [Per
   sessions.check_reachable(callees)
 }
 
-pub fn say(edit state: State, speaker: Person, call: CallId, line: Line) {
+// The line is kept in the same change that posts it, so nobody is sent it until it's on disk.
+pub fn say(edit state: State, speaker: Person, call: CallId, line: Line, now: Moment) {
   claim if succeeds and (old state).has_safe_rooms() { state.has_only_due_lines(old state) }
 
   // Someone in a room that's free or has its chaperone is only turned away for a listener who can't
@@ -199,9 +201,13 @@ pub fn say(edit state: State, speaker: Person, call: CallId, line: Line) {
     }
   }
 
-  audience = room_with(state, speaker, call).audience(speaker)
-  state.sessions.check_reachable(audience)
-  state.sessions.tell(audience, :line(call, speaker, line))
+  room = room_with(state, speaker, call)
+  listeners = room.audience(speaker)
+  state.sessions.check_reachable(listeners)
+  decision = state.decisions.count_for(call)
+  speech = Speech { at: now, decision, speaker, listeners, chaperone: room.chaperone, line }
+  state.transcripts.add_line(call, speech)
+  state.sessions.tell(listeners, :line(call, speaker, line))
 }
 
 pub fn join(edit state: State, reviewer: Reviewer, call: CallId) {

@@ -1,10 +1,12 @@
-// What reviewers can look up. Only this module puts a record or a decision into words.
+// What reviewers can look up. Only this module puts a record, a decision or a transcript into
+// words.
 import ./books { Fact, Record }
 import ./decisions { Decision }
 import ./directory { Reviewer }
 import ./names { CallId, Person, RecordId }
 import ./rejection { Rejection }
 import ./state { State }
+import ./transcripts { Entry, Speech }
 
 const page_size = 100
 
@@ -15,6 +17,7 @@ pub type Query =
   | why(CallId, decision: Int?)
   | rooms(after: CallId)
   | waiting(after: CallId)
+  | transcript(CallId, after: Int)
 
 pub fn answer(state: State, _reviewer: Reviewer, query: Query) -> List<Text> {
   match query {
@@ -25,6 +28,7 @@ pub fn answer(state: State, _reviewer: Reviewer, query: Query) -> List<Text> {
     :why(call, number) => explain(state, call, number else state.decisions.count_for(call))
     :rooms(after) => open_rooms(state, after, only_waiting: false)
     :waiting(after) => open_rooms(state, after, only_waiting: true)
+    :transcript(call, after) => transcript(state, call, after)
   }
 }
 
@@ -71,6 +75,28 @@ fn decision_line(call: CallId, number: Int, decision: Decision) -> Text {
 
   verdict = decision.judgment.verdict.name
   "DECISION {call} {number} {decision.at} {cause} {verdict} {names.join(decision.people)}"
+}
+
+// ## Transcripts
+
+fn transcript(state: State, call: CallId, after: Int) -> List<Text> {
+  if state.decisions.count_for(call) == 0 { fail Rejection.missing }
+  page = state.transcripts.entries.all().under(call).after((call, after)).limit(page_size)
+  page.to_list().map(((key, entry)) => entry_line(call, key.1, entry))
+}
+
+fn entry_line(call: CallId, number: Int, entry: Entry) -> Text {
+  match entry {
+    :said(speech) => {
+      speaker = marked_name(speech, speech.speaker)
+      listeners = speech.listeners.map(it => marked_name(speech, it)).join(",")
+      "SAID {call} {number} {speech.at} {speech.decision} {speaker} {listeners} {speech.line}"
+    }
+  }
+}
+
+fn marked_name(speech: Speech, person: Person) -> Text {
+  if speech.chaperone == person { "@{person}" } else { "{person}" }
 }
 
 // ## Records

@@ -10,6 +10,7 @@ import ./names { CallId, Person }
 import ./rejection { Rejection }
 import ./rooms { Room }
 import ./sessions { Sessions }
+import ./transcripts { Transcripts }
 
 pub data RoomIndexes { occupant: store.Index<Person>, caller: store.Index<Person> }
 
@@ -37,6 +38,7 @@ pub RoomIndexes is store.Indexes<CallId, Room> {
 pub type State {
   pub books: Books = Books.new(),
   pub decisions: Decisions = Decisions.new(),
+  pub transcripts: Transcripts = Transcripts.new(),
   pub sessions: Sessions = Sessions.new(),
   pub rooms: store.Table<CallId, Room, store.Unsaved, RoomIndexes> = store.Table(),
 }
@@ -53,6 +55,10 @@ pub State is saved_state.Stored {
 
     decisions_are_fixed = after.decisions.log.all_old_rows(before.decisions.log, _ => false)
     tx.guard_rule("a decision is never changed or removed", decisions_are_fixed)
+
+    entries_are_fixed =
+      after.transcripts.entries.all_old_rows(before.transcripts.entries, _ => false)
+    tx.guard_rule("a transcript's entry is never changed or removed", entries_are_fixed)
 
     lines_may_cross = after.sessions.outboxes.all_changes(
       before.sessions.outboxes,

@@ -5,6 +5,7 @@ import ./directory
 import ./rooms
 import ./sessions { Session }
 import ./wall { Verdict }
+import ./notices
 
 // Ann and bob share room 1, which has no chaperone. Cat is signed in too.
 fn with_room(verdict: Verdict) -> State {
@@ -87,4 +88,23 @@ test "records and decisions can be added, and not taken away" {
 
   expect allows(empty, recorded) and not allows(recorded, empty)
   expect allows(empty, decided) and not allows(decided, empty)
+}
+
+fn speech(line: notices.Line) -> transcripts.Speech {
+  transcripts.Speech {
+    at: Moment.epoch(),
+    decision: 1,
+    speaker: Person("ann"),
+    listeners: [Person("bob")],
+    chaperone: none,
+    line,
+  }
+}
+
+test "a transcript's entries can be added, and not changed or taken away" {
+  empty = State {}
+  var said = State {}, reworded = State {}
+  said.transcripts.add_line(CallId(1), speech("buy"))
+  reworded.transcripts.add_line(CallId(1), speech("sell"))
+  expect allows(empty, said) and not allows(said, empty) and not allows(said, reworded)
 }
