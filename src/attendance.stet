@@ -54,7 +54,7 @@ pub fn Visit.act<T: Copy + Owned>(
 ) -> T fails Rejection {
   settle(Attendance.departures()) catch _ { fail Rejection.unavailable }
   session = @session
-  change(is_urgent: is_urgent or @user.role is :reviewer, (state, now) => {
+  change(is_urgent: is_urgent, (state, now) => {
     if not state.sessions.is_current(session) { fail Rejection.replaced }
     apply(edit state, now)
   })

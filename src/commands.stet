@@ -25,7 +25,7 @@ pub fn run(directory: Directory, visit: Visit, request: Request) -> Text {
     }
     :join(call) => {
       reviewer = user.as_reviewer()
-      visit.act((state, _) => relay.join(edit state, reviewer, call))
+      visit.act(is_urgent: true, (state, _) => relay.join(edit state, reviewer, call))
       "OK"
     }
     :leave(call) => {
@@ -38,7 +38,9 @@ pub fn run(directory: Directory, visit: Visit, request: Request) -> Text {
         directory.check_is_staff(person)
       }
 
-      "OK {visit.act((state, now) => relay.enter(edit state, reviewer, fact, now))}"
+      // No line is urgent, not even a chaperone's, so that the store's reserve is left for these.
+      id = visit.act(is_urgent: true, (state, now) => relay.enter(edit state, reviewer, fact, now))
+      "OK {id}"
     }
     :query(query) => look_up(user, query)
   }
