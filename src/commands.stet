@@ -42,7 +42,7 @@ pub fn run(directory: Directory, visit: Visit, request: Request) -> Text {
       id = visit.act(is_urgent: true, (state, now) => relay.enter(edit state, reviewer, fact, now))
       "OK {id}"
     }
-    :query(query) => look_up(user, query)
+    :query(query) => look_up(directory, user, query)
   }
 }
 
@@ -57,11 +57,11 @@ fn place_call(directory: Directory, visit: Visit, callees: [Person]) -> Text {
   }
 }
 
-fn look_up(user: User, query: Query) -> Text {
+fn look_up(directory: Directory, user: User, query: Query) -> Text {
   reviewer = user.as_reviewer()
   lines = store.read_state(
     database.state(),
-    state => reports.answer(state, reviewer, query),
+    state => reports.answer(state, directory, reviewer, query),
   ) catch error.Error(e) {
     Log.line("can't read the store: {e}")
     fail Rejection.unavailable

@@ -24,6 +24,19 @@ pub fn Decisions.call_count(self) -> Int {
 // This is also the number of the call's latest decision.
 pub fn Decisions.count_for(self, call: CallId) -> Int { @log.count_under(call) }
 
+pub fn Decisions.first_people(self, call: CallId) -> List<Person> {
+  @log.get((call, 1))?.people else panic("a call begins with a decision")
+}
+
+// Whether any of the call's decisions was chaperone or refused.
+pub fn Decisions.was_ever_restricted(self, call: CallId) -> Bool {
+  for row in @log.all().under(call) {
+    if row.value().judgment.verdict is not :free { return true }
+  }
+
+  false
+}
+
 // Whether the call has a decision about these people that it didn't have in `was`.
 pub spec fn Decisions.has_added(self, was: Decisions, call: CallId, people: [Person]) -> Bool {
   any number: Int {

@@ -687,6 +687,8 @@ fn listing(reviewer: Str, request: Str) -> List<Text> {
   ask(reviewer, request).map(line => untimed(line))
 }
 
+fn time_in(line: Str) -> Text { "{line.words().list()[3]}" }
+
 test "a line is kept as it was said, with its time, its decision and who was sent it" {
   with_bank(() => {
     expect send("cat", "CALL dan ann").ends_with("OK 1 waiting")
@@ -696,7 +698,7 @@ test "a line is kept as it was said, with its time, its decision and who was sen
     wait(1m)
     since = Moment.from_ms(checkpoint().at)
     expect send("dan", "SAY 1  café  at @noon, ").ends_with("OK")
-    said_at = ask("rita", "TRANSCRIPT 1 1")[1].words().list()[3]
+    said_at = time_in(ask("rita", "TRANSCRIPT 1 1")[1])
     expect "{since}" <= said_at <= "{since + 1s}"
 
     expect send("cat", "LEAVE 1").ends_with("OK")
@@ -728,6 +730,63 @@ test "a transcript has just its own call's entries, and only reviewers can read 
     }
 
     for call in 1..=4 { expect send("ann", "TRANSCRIPT {call}") == "ERR forbidden" }
+  })
+}
+
+test "a person's talks are the calls in which they said or were sent a line" {
+  with_bank(() => {
+    expect send("bob", "CALL cat dan\nCALL dan\nCALL cat").ends_with("OK 3 open")
+    expect send("dan", "LEAVE 1").ends_with("OK")
+    wait(1m)
+    expect send("bob", "SAY 3 a\nSAY 1 b").ends_with("OK\nOK")
+    wait(1m)
+    expect send("cat", "SAY 1 c\nLEAVE 3").ends_with("OK")
+    for name in ["bob", "cat"] {
+      expect listing("rita", "TALKS {name}")
+        == ["OK 2", "TALK 1 2 live none bob cat dan", "TALK 3 1 ended none bob cat"]
+    }
+
+    expect time_in(ask("rita", "TALKS cat")[1]) == time_in(ask("rita", "TRANSCRIPT 1")[1])
+    for rest in ["dan", "ron", "bob 3", "bob {Int.max_value()}"] {
+      expect send("rita", "TALKS {rest}") == "OK 0"
+    }
+
+    for rest in ["bo", "zed 1"] { expect send("rita", "TALKS {rest}") == "ERR no_person" }
+    for line in ["TALKS", "TALKS Bob", "TALKS bob x", "TALKS bob 1 2", "QUEUE x", "QUEUE 1 2"] {
+      expect send("rita", line) == "ERR syntax"
+    }
+
+    for line in ["TALKS ann", "TALKS zed", "QUEUE"] { expect send("ann", line) == "ERR forbidden" }
+  })
+}
+
+test "a call is due once it has a line and a decision that isn't free, in either order" {
+  with_bank(() => {
+    expect send("dan", "CALL cat\nCALL bob\nCALL ann\nCALL cat\nCALL bob").ends_with("OK 5 open")
+    expect send("dan", "SAY 1 a\nSAY 2 b\nSAY 3 c").ends_with("OK\nOK\nOK")
+    expect send("rita", "QUEUE") == "OK 0"
+
+    enter(["CROSS dan falcon", "CLOSE falcon"])
+    due = ["TALK 1 1 live due dan cat", "TALK 2 1 ended due dan bob"]
+    expect listing("rita", "QUEUE") == ["OK 2", due[0], due[1]]
+
+    // Room 4 needed a chaperone only for a while, and before anyone spoke.
+    expect send("dan", "SAY 4 d").ends_with("OK")
+    expect listing("rita", "QUEUE 1") == ["OK 2", due[1], "TALK 4 1 live due dan cat"]
+  })
+}
+
+test "talks and the queue come a page at a time" {
+  with_bank(() => {
+    for name in ["bob", "cat"] { _ = send(name, "CALL dan\n".repeat(55) + "PING") }
+    calls = List.filled_by(110, i => i + 1)
+    _ = send("dan", calls.map(call => "SAY {call} hello").join("\n"))
+    enter(["CROSS dan falcon"])
+    for request in ["TALKS dan", "QUEUE"] {
+      lines = listing("rita", request)[1..] + listing("rita", "{request} 100")[1..]
+      expect send("rita", request).starts_with("OK 100\n")
+      expect lines.map(line => line.words().get(1)?.to_int() else 0) == calls
+    }
   })
 }
 

@@ -43,6 +43,8 @@ pub fn parse(line: [u8]) -> Request {
     ["WHY", call] => :query(:why(CallId(number(call)), none))
     ["WHY", call, decision] => :query(:why(CallId(number(call)), number(decision)))
     ["TRANSCRIPT", call, ..] => :query(:transcript(CallId(number(call)), page_start(words[2..])))
+    ["TALKS", who, ..] => :query(:talks(person(who), CallId(page_start(words[2..]))))
+    ["QUEUE", ..] => :query(:queue(CallId(page_start(words[1..]))))
     [word, ..] if is_command(word) => fail Rejection.syntax
     else => fail Rejection.unknown
   }
@@ -58,6 +60,7 @@ fn parse_say(arguments: Str) -> Request {
 fn is_command(word: Str) -> Bool {
   word is "PING" | "CALL" | "SAY" | "JOIN" | "LEAVE" | "COMPANY" | "OWNS" | "DISOWNS" | "DEAL"
     | "ADVISES" | "CROSS" | "CLOSE" | "COVERS" | "UNCOVERS" | "PERSON" | "WHY" | "TRANSCRIPT"
+    | "TALKS"
 }
 
 fn page_start(arguments: [Str]) -> Int {

@@ -206,7 +206,7 @@ pub fn say(edit state: State, speaker: Person, call: CallId, line: Line, now: Mo
   state.sessions.check_reachable(listeners)
   decision = state.decisions.count_for(call)
   speech = Speech { at: now, decision, speaker, listeners, chaperone: room.chaperone, line }
-  state.transcripts.add_line(call, speech)
+  state.transcripts.add_line(call, speech, state.decisions)
   state.sessions.tell(listeners, :line(call, speaker, line))
 }
 
@@ -297,6 +297,7 @@ fn apply_judgment(
   if judgment == room.judgment { return }
 
   state.decisions.add(call, Decision { at: now, cause, people: room.members, judgment })
+  if judgment.verdict is not :free { state.transcripts.note_restriction(call) }
   if room.under(judgment) is some(judged) {
     update_room(edit state, call, judged)
   } else {

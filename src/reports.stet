@@ -2,11 +2,11 @@
 // words.
 import ./books { Fact, Record }
 import ./decisions { Decision }
-import ./directory { Reviewer }
+import ./directory { Directory, Reviewer }
 import ./names { CallId, Person, RecordId }
 import ./rejection { Rejection }
 import ./state { State }
-import ./transcripts { Entry, Speech }
+import ./transcripts { Entry, Speech, Talk }
 
 const page_size = 100
 
@@ -18,8 +18,10 @@ pub type Query =
   | rooms(after: CallId)
   | waiting(after: CallId)
   | transcript(CallId, after: Int)
+  | talks(Person, after: CallId)
+  | queue(after: CallId)
 
-pub fn answer(state: State, _reviewer: Reviewer, query: Query) -> List<Text> {
+pub fn answer(state: State, directory: Directory, _reviewer: Reviewer, query: Query) -> List<Text> {
   match query {
     :records(after) =>
       record_lines(state, state.books.records.all().after(after).limit(page_size).keys())
@@ -29,6 +31,8 @@ pub fn answer(state: State, _reviewer: Reviewer, query: Query) -> List<Text> {
     :rooms(after) => open_rooms(state, after, only_waiting: false)
     :waiting(after) => open_rooms(state, after, only_waiting: true)
     :transcript(call, after) => transcript(state, call, after)
+    :talks(person, after) => talks_of(state, directory, person, after)
+    :queue(after) => queue(state, after)
   }
 }
 
@@ -97,6 +101,27 @@ fn entry_line(call: CallId, number: Int, entry: Entry) -> Text {
 
 fn marked_name(speech: Speech, person: Person) -> Text {
   if speech.chaperone == person { "@{person}" } else { "{person}" }
+}
+
+fn talks_of(state: State, directory: Directory, person: Person, after: CallId) -> List<Text> {
+  talks = state.transcripts.talks
+  if directory.role_of(person) is none and talks.count_by(it => it.party, person) == 0 {
+    fail Rejection.no_person
+  }
+
+  page = talks.all_with_key(it => it.party, person).after(after).limit(page_size)
+  page.to_list().map(((call, talk)) => talk_line(state, call, talk))
+}
+
+fn queue(state: State, after: CallId) -> List<Text> {
+  page = state.transcripts.talks.all_by(it => it.queue).after(after).limit(page_size)
+  page.to_list().map(((call, talk)) => talk_line(state, call, talk))
+}
+
+fn talk_line(state: State, call: CallId, talk: Talk) -> Text {
+  life = if state.rooms.has(call) { "live" } else { "ended" }
+  review = if talk.state is :not_due { "none" } else { talk.state.name }
+  "TALK {call} {talk.lines} {talk.first_said} {life} {review} {names.join(talk.members)}"
 }
 
 // ## Records

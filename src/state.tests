@@ -16,7 +16,8 @@ fn with_room(verdict: Verdict) -> State {
 
   members: List<Person> = [Person("ann"), Person("bob")]
   room = rooms.open(members[0], members, Judgment { verdict, grounds: [] }) else panic("refused")
-  state.rooms.put(CallId(1), room)
+  decision = Decision { at: Moment.epoch(), cause: :call, people: members, judgment: room.judgment }
+  state.rooms.put(state.decisions.add_call(decision), room)
   state
 }
 
@@ -102,9 +103,9 @@ fn speech(line: notices.Line) -> transcripts.Speech {
 }
 
 test "a transcript's entries can be added, and not changed or taken away" {
-  empty = State {}
-  var said = State {}, reworded = State {}
-  said.transcripts.add_line(CallId(1), speech("buy"))
-  reworded.transcripts.add_line(CallId(1), speech("sell"))
+  empty = with_room(:free)
+  var said = copy empty, reworded = copy empty
+  said.transcripts.add_line(CallId(1), speech("buy"), empty.decisions)
+  reworded.transcripts.add_line(CallId(1), speech("sell"), empty.decisions)
   expect allows(empty, said) and not allows(said, empty) and not allows(said, reworded)
 }

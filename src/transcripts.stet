@@ -1,5 +1,6 @@
 // What was said in each call. It keeps growing, so it's on disk.
 import server/store
+import ./decisions { Decisions }
 import ./names { CallId, Person }
 import ./notices { Line }
 
@@ -16,17 +17,55 @@ pub data Speech {
 
 pub type Entry = said(Speech)
 
+pub type ReviewState = not_due | due
+
+// What a call's entries come to, so that no listing has to read them. Only a call with a line has
+// one. `members` are those that it began with, and `parties` have said or been sent a line.
+pub data Talk {
+  first_said: Moment,
+  members: List<Person>,
+  state: ReviewState,
+  lines: Int = 0,
+  parties: List<Person> = [],
+}
+
+pub data TalkIndexes { party: store.Index<Person>, queue: store.Index<CallId> }
+
+pub TalkIndexes is store.Indexes<CallId, Talk> {
+  fn add_keys(edit self, call: CallId, talk: Talk) {
+    for person in talk.parties { @party.add(person) }
+    if talk.state is :due { @queue.add(call) }
+  }
+}
+
 // A call's entries are numbered from 1.
 pub type Transcripts {
   pub readonly entries: store.Table<(CallId, Int), Entry, store.OnDisk> = store.Table(),
+  pub readonly talks: store.Table<CallId, Talk, store.OnDisk, TalkIndexes> = store.Table(),
 }
 
 pub Transcripts is store.Tables
 
 pub fn Transcripts.new() -> Transcripts { Transcripts {} }
 
-pub fn Transcripts.add_line(edit self, call: CallId, take speech: Speech) {
+pub fn Transcripts.add_line(edit self, call: CallId, take speech: Speech, decisions: Decisions) {
+  var talk = @talks.get(call) else Talk {
+    first_said: speech.at,
+    members: decisions.first_people(call),
+    state: if decisions.was_ever_restricted(call) { :due } else { :not_due },
+  }
+
+  talk.lines += 1
+  talk.parties.push_unique(speech.speaker)
+  for listener in speech.listeners { talk.parties.push_unique(listener) }
+  @talks.put(call, talk)
   @add(call, :said(speech))
+}
+
+// A decision of chaperone or refused makes the lines before it due for review too.
+pub fn Transcripts.note_restriction(edit self, call: CallId) {
+  talk = @talks.get(call) else return
+  if talk.state is :not_due { @talks.put(call, Talk { ..talk, state: :due }) }
 }
 
 fn Transcripts.add(edit self, call: CallId, take entry: Entry) {
