@@ -42,6 +42,11 @@ pub fn run(directory: Directory, visit: Visit, request: Request) -> Text {
       id = visit.act(is_urgent: true, (state, now) => relay.enter(edit state, reviewer, fact, now))
       "OK {id}"
     }
+    :review(call, finding, note) => {
+      reviewer = user.as_reviewer()
+      visit.act((state, now) => relay.review(edit state, reviewer, call, finding, note, now))
+      "OK"
+    }
     :query(query) => look_up(directory, user, query)
   }
 }

@@ -790,6 +790,65 @@ test "talks and the queue come a page at a time" {
   })
 }
 
+// ## Reviews
+
+test "a review needs a reviewer, a note and a call with a line" {
+  with_bank(() => {
+    expect send("ann", "CALL dan\nCALL bob\nCALL dan\nSAY 1 a\nLEAVE 1").ends_with("OK\nOK")
+    skip_notices(["rita"])
+    command = each("FLAG", "CLEAR")
+    for call in [0, 2, 3, 4] { expect send("rita", "{command} {call} why") == "ERR missing" }
+    for rest in ["", " ", " 1", " 1 ", " x y", " 1 a\tb", " 1 a\u{202e}b"] {
+      expect send("rita", "{command}{rest}") == "ERR syntax"
+    }
+
+    for call in 1..=4 {
+      expect send("ann", "{command} {call} why") == "ERR forbidden"
+    }
+
+    expect send("rita", "TRANSCRIPT 1 1") == "OK 0"
+    expect send("rita", "{command} 1  two  spaces") == "OK"
+    expect listing("rita", "TRANSCRIPT 1 1")[1].ends_with("ED 1 2 rita  two  spaces")
+  })
+}
+
+test "every review is kept, and the latest gives the call its state" {
+  with_bank(() => {
+    expect send("dan", "CALL bob\nSAY 1 a").ends_with("OK")
+    expect send("rita", "FLAG 1 odd") == "OK"
+    expect send("dan", "SAY 1 b") == "OK"
+    enter(["CROSS dan falcon"])
+    expect listing("rita", "QUEUE") == ["OK 1", "TALK 1 2 ended flagged dan bob"]
+    expect send("rita", "CLEAR 1 fine\nCLEAR 1 fine\nQUEUE") == "OK\nOK\nOK 0"
+    expect listing("rita", "TALKS bob") == ["OK 1", "TALK 1 2 ended cleared dan bob"]
+    expect send("rita", "FLAG 1 again") == "OK"
+    expect listing("rita", "QUEUE") == ["OK 1", "TALK 1 2 ended flagged dan bob"]
+    expect listing("rita", "TRANSCRIPT 1 1") == [
+      "OK 5",
+      "FLAGGED 1 2 rita odd",
+      "SAID 1 3 1 dan bob b",
+      "CLEARED 1 4 rita fine",
+      "CLEARED 1 5 rita fine",
+      "FLAGGED 1 6 rita again",
+    ]
+  })
+}
+
+test "a chaperone who said or was sent a line can flag the call, and can't clear it" {
+  with_chaperoned_room(() => {
+    sign_in(["ron"])
+    expect send(each("ann", "rita"), "SAY 1 hello") == "OK"
+    expect send("rita", "LEAVE 1").ends_with("OK")
+    for name in ["rita", "ron"] { expect ask(name, "CLEAR 1 fine") == ["ERR live"] }
+
+    // Ron comes and goes between lines, and so takes no part.
+    expect send("ron", "JOIN 1\nLEAVE 1").ends_with("OK")
+    expect send("ann", "LEAVE 1").ends_with("OK")
+    expect ask("rita", "CLEAR 1 fine\nFLAG 1 odd\nCLEAR 1 fine") == ["ERR own", "OK", "ERR own"]
+    expect ask("ron", "CLEAR 1 fine") == ["OK"]
+  })
+}
+
 // ## Against the model
 
 // With so few of each, random records often meet.

@@ -4,6 +4,7 @@ import ./names { CallId, Company, Deal, Name, Person, RecordId }
 import ./notices { Line }
 import ./rejection { Rejection }
 import ./reports { Query }
+import ./transcripts { Finding }
 
 pub type Request =
   | ping
@@ -12,6 +13,7 @@ pub type Request =
   | join(CallId)
   | leave(CallId)
   | enter(Fact)
+  | review(CallId, Finding, note: Line)
   | query(Query)
 
 // Returns the token in a connection's first line.
@@ -19,7 +21,10 @@ pub fn parse_login(line: [u8]) -> Text? { try (try line.utf8()).strip_prefix("LO
 
 pub fn parse(line: [u8]) -> Request {
   text = line.utf8() else fail Rejection.syntax
-  if text.strip_prefix("SAY ") is some(rest) { return parse_say(rest) }
+  if text.cut(' ') is (command, some(rest)) and command is "SAY" | "FLAG" | "CLEAR" {
+    return parse_with_text(command, rest)
+  }
+
   words = text.words().list()
   match words[..] {
     ["PING"] => :ping
@@ -50,17 +55,22 @@ pub fn parse(line: [u8]) -> Request {
   }
 }
 
-// The line keeps its spaces.
-fn parse_say(arguments: Str) -> Request {
+// A line or a note keeps its spaces.
+fn parse_with_text(command: Str, arguments: Str) -> Request {
   (room, text) = arguments.cut(' ')
   line = Line.of(text else fail Rejection.syntax) else fail Rejection.syntax
-  :say(CallId(number(room)), line)
+  call = CallId(number(room))
+  match command {
+    "FLAG" => :review(call, :flagged, line)
+    "CLEAR" => :review(call, :cleared, line)
+    else => :say(call, line)
+  }
 }
 
 fn is_command(word: Str) -> Bool {
   word is "PING" | "CALL" | "SAY" | "JOIN" | "LEAVE" | "COMPANY" | "OWNS" | "DISOWNS" | "DEAL"
     | "ADVISES" | "CROSS" | "CLOSE" | "COVERS" | "UNCOVERS" | "PERSON" | "WHY" | "TRANSCRIPT"
-    | "TALKS"
+    | "TALKS" | "FLAG" | "CLEAR"
 }
 
 fn page_start(arguments: [Str]) -> Int {

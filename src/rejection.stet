@@ -6,7 +6,7 @@ pub type Rejection =
   | syntax       // The command has the wrong arguments.
   | forbidden    // The command is for the other role.
   | exists       // That's on record already.
-  | missing      // There's no such record in force, or no such room for this user.
+  | missing      // There's no such record in force, room for this user, call, or line to review.
   | no_company   // The company hasn't been added.
   | no_person    // Nobody on the staff has that name.
   | no_deal      // There's no deal by that name.
@@ -18,6 +18,8 @@ pub type Rejection =
   | slow         // Someone is too far behind with what they've been sent.
   | waiting      // The room needs a chaperone, and has none.
   | not_waiting  // The room needs no chaperone, or has one.
+  | live         // The call can't be cleared while its room exists.
+  | own          // The reviewer said or was sent one of the call's lines, and so can't clear it.
   | too_fast     // The user has made too many calls in the last minute.
   | replaced     // The user has signed in again somewhere else.
   | unavailable  // The store couldn't make the change, and nothing happened.

@@ -10,7 +10,7 @@ import ./rejection { Rejection }
 import ./rooms { Room }
 import ./sessions { Session, Sessions }
 import ./state { State }
-import ./transcripts { Speech }
+import ./transcripts { Finding, Review, Speech }
 
 const max_room_size = 10
 const max_rooms_per_caller = 100
@@ -110,6 +110,20 @@ pub fn enter(edit state: State, reviewer: Reviewer, fact: Fact, now: Moment) -> 
   }
 
   id
+}
+
+// ## Reviews
+
+pub fn review(
+  edit state: State,
+  reviewer: Reviewer,
+  call: CallId,
+  finding: Finding,
+  note: Line,
+  now: Moment,
+) {
+  entry = Review { at: now, finding, by: reviewer.name, note }
+  state.transcripts.add_review(call, entry, is_live: state.rooms.has(call))
 }
 
 // ## Rooms

@@ -96,6 +96,8 @@ fn entry_line(call: CallId, number: Int, entry: Entry) -> Text {
       listeners = speech.listeners.map(it => marked_name(speech, it)).join(",")
       "SAID {call} {number} {speech.at} {speech.decision} {speaker} {listeners} {speech.line}"
     }
+    :reviewed(review) =>
+      "{review.finding.name.upper_ascii()} {call} {number} {review.at} {review.by} {review.note}"
   }
 }
 
@@ -120,7 +122,12 @@ fn queue(state: State, after: CallId) -> List<Text> {
 
 fn talk_line(state: State, call: CallId, talk: Talk) -> Text {
   life = if state.rooms.has(call) { "live" } else { "ended" }
-  review = if talk.state is :not_due { "none" } else { talk.state.name }
+  review = match talk.state {
+    :not_due => "none"
+    :due => "due"
+    :reviewed(finding) => finding.name
+  }
+
   "TALK {call} {talk.lines} {talk.first_said} {life} {review} {names.join(talk.members)}"
 }
 

@@ -1,8 +1,9 @@
-// What was said in each call. It keeps growing, so it's on disk.
+// What was said in each call, and what reviewers made of it. It keeps growing, so it's on disk.
 import server/store
 import ./decisions { Decisions }
 import ./names { CallId, Person }
 import ./notices { Line }
+import ./rejection { Rejection }
 
 // `decision` is the number of the call's latest one. If the room had a chaperone, they're the
 // speaker or the last of the listeners.
@@ -15,9 +16,12 @@ pub data Speech {
   line: Line,
 }
 
-pub type Entry = said(Speech)
+pub type Finding = flagged | cleared
+pub data Review { at: Moment, finding: Finding, by: Person, note: Line }
 
-pub type ReviewState = not_due | due
+pub type Entry = said(Speech) | reviewed(Review)
+
+pub type ReviewState = not_due | due | reviewed(latest: Finding)
 
 // What a call's entries come to, so that no listing has to read them. Only a call with a line has
 // one. `members` are those that it began with, and `parties` have said or been sent a line.
@@ -34,7 +38,7 @@ pub data TalkIndexes { party: store.Index<Person>, queue: store.Index<CallId> }
 pub TalkIndexes is store.Indexes<CallId, Talk> {
   fn add_keys(edit self, call: CallId, talk: Talk) {
     for person in talk.parties { @party.add(person) }
-    if talk.state is :due { @queue.add(call) }
+    if talk.state is :due | :reviewed(:flagged) { @queue.add(call) }
   }
 }
 
@@ -66,6 +70,17 @@ pub fn Transcripts.add_line(edit self, call: CallId, take speech: Speech, decisi
 pub fn Transcripts.note_restriction(edit self, call: CallId) {
   talk = @talks.get(call) else return
   if talk.state is :not_due { @talks.put(call, Talk { ..talk, state: :due }) }
+}
+
+pub fn Transcripts.add_review(edit self, call: CallId, take review: Review, is_live: Bool) {
+  talk = @talks.get(call) else fail Rejection.missing
+  if review.finding is :cleared {
+    if is_live { fail Rejection.live }
+    if talk.parties.has(review.by) { fail Rejection.own }
+  }
+
+  @talks.put(call, Talk { ..talk, state: :reviewed(review.finding) })
+  @add(call, :reviewed(review))
 }
 
 fn Transcripts.add(edit self, call: CallId, take entry: Entry) {
