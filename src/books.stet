@@ -93,6 +93,9 @@ pub fn Books.record(self, id: RecordId) -> Record {
   @records.get(id) else panic("a record is never removed")
 }
 
+// This is 0 if there's none.
+pub fn Books.latest_id(self) -> RecordId { RecordId(@records.size()) }
+
 // ## People
 
 pub fn Books.is_trader(self, person: Person) -> Bool { @coverage.count_under(person) > 0 }
@@ -154,7 +157,7 @@ pub fn Books.all_witnesses(self) -> Set<Person> {
 }
 
 // The record that began the oldest open deal.
-fn Books.first_open_record(self) -> RecordId? {
+pub fn Books.first_open_record(self) -> RecordId? {
   claim if result is some(first) { @is_open_record(first) }
   claim every id: RecordId {
     if @is_open_record(id) { result is some(first) and Int(first) <= Int(id) }

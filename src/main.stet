@@ -48,7 +48,7 @@ fn main() {
   data: Path = options.data?.path() else "data"
   with saved_state.Store = saved_state_disk.open_in(database, data, store_options),
       Attendance = Register.new() {
-    vetted = vetting.check_list(database.state().books, people, left)
+    vetted = vetting.check_list(database.state(), people, left)
     database.upkeep().run(() => run_listener(options.listen, vetted))
   }
 }

@@ -1317,6 +1317,60 @@ test "any record since an open deal's first one counts, whatever it's about" {
   })
 }
 
+// Call 1 gets a line from its chaperone, rita, and ends.
+fn have_a_talk() {
+  expect ask("ann", "CALL cat") == ["OK 1 waiting"]
+  expect ask("rita", "JOIN 1\nSAY 1 hello") == ["OK", "OK"]
+  expect ask("ann", "LEAVE 1") == ["OK"]
+}
+
+test "a review or a chaperoned line counts as a record, and reading or just joining doesn't" {
+  with_falcon(() => {
+    (who, request, counts) = each(
+      ("sam", "FLAG 1 odd", true),
+      ("sam", "CLEAR 1 fine", true),
+      ("sam", "SAY 2 hello", true),
+      ("cat", "SAY 2 hello", true),
+      ("sam", "CLEAR 2 rejected", false),
+      ("sam", "TRANSCRIPT 1\nTALKS bob\nQUEUE", false),
+    )
+    Roster {}.run(() => {
+      have_a_talk()
+      expect send("ann", "CALL cat").ends_with("OK 2 waiting")
+      expect send("sam", "JOIN 2").ends_with("OK")
+      _ = send(who, request)
+    })
+
+    sam_moved = Roster { staff: ["ann", "bob", "cat", "sam"], reviewers: ["rita"] }
+    if counts {
+      expect sam_moved.refused_for() == ["sam"]
+    } else {
+      sam_moved.run(() => {})
+    }
+  })
+}
+
+test "a review counts for a deal that began just before it, and not for one just after" {
+  with_falcon(() => {
+    is_deal_first = each(true, false)
+    Roster {}.run(() => {
+      have_a_talk()
+      expect ask("sam", "FLAG 1 odd") == ["OK"]
+      enter(["CLOSE falcon"])
+      if is_deal_first { enter(["DEAL owl acme"]) }
+      expect send("sam", "FLAG 1 still odd") == "OK"
+      if not is_deal_first { enter(["DEAL owl acme"]) }
+    })
+
+    sam_moved = Roster { staff: ["ann", "bob", "cat", "sam"], reviewers: ["rita"] }
+    if is_deal_first {
+      expect sam_moved.refused_for() == ["sam"]
+    } else {
+      sam_moved.run(() => {})
+    }
+  })
+}
+
 test "one refusal names everyone at fault, each with the reason and what to do" {
   with_falcon(() => {
     muddled = Roster { staff: ["cat", "rita"], reviewers: ["bob", "sam"] }

@@ -144,7 +144,7 @@ pub spec fn Books.is_on_a_deal(self, person: Person) -> Bool {
 }
 
 // Whether a record names one of an open deal's companies.
-spec fn Books.is_open_record(self, id: RecordId) -> Bool {
+pub spec fn Books.is_open_record(self, id: RecordId) -> Bool {
   any deal: Deal, company: Company { @is_open(deal) and @restriction(deal, company) == id }
 }
 

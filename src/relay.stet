@@ -124,6 +124,7 @@ pub fn review(
 ) {
   entry = Review { at: now, finding, by: reviewer.name, note }
   state.transcripts.add_review(call, entry, is_live: state.rooms.has(call))
+  state.transcripts.note_witness(reviewer.name, state.books.latest_id())
 }
 
 // ## Rooms
@@ -221,6 +222,10 @@ pub fn say(edit state: State, speaker: Person, call: CallId, line: Line, now: Mo
   decision = state.decisions.count_for(call)
   speech = Speech { at: now, decision, speaker, listeners, chaperone: room.chaperone, line }
   state.transcripts.add_line(call, speech, state.decisions)
+  if room.chaperone is some(reviewer) {
+    state.transcripts.note_witness(reviewer, state.books.latest_id())
+  }
+
   state.sessions.tell(listeners, :line(call, speaker, line))
 }
 

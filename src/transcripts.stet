@@ -1,7 +1,7 @@
 // What was said in each call, and what reviewers made of it. It keeps growing, so it's on disk.
 import server/store
 import ./decisions { Decisions }
-import ./names { CallId, Person }
+import ./names { CallId, Person, RecordId }
 import ./notices { Line }
 import ./rejection { Rejection }
 
@@ -46,6 +46,10 @@ pub TalkIndexes is store.Indexes<CallId, Talk> {
 pub type Transcripts {
   pub readonly entries: store.Table<(CallId, Int), Entry, store.OnDisk> = store.Table(),
   pub readonly talks: store.Table<CallId, Talk, store.OnDisk, TalkIndexes> = store.Table(),
+
+  // For each reviewer, the latest record when they last made a review or chaperoned a line. This is
+  // in memory, so that the check on the list of people reads no transcript.
+  pub readonly witnesses: store.Table<Person, RecordId> = store.Table(),
 }
 
 pub Transcripts is store.Tables
@@ -81,6 +85,20 @@ pub fn Transcripts.add_review(edit self, call: CallId, take review: Review, is_l
 
   @talks.put(call, Talk { ..talk, state: :reviewed(review.finding) })
   @add(call, :reviewed(review))
+}
+
+pub fn Transcripts.note_witness(edit self, reviewer: Person, latest: RecordId) {
+  if @witnesses.get(reviewer) != latest { @witnesses.put(reviewer, latest) }
+}
+
+// Everyone who has made a review or chaperoned a line since this record was entered.
+pub fn Transcripts.witnesses_since(self, record: RecordId) -> Set<Person> {
+  var people = Set<Person>()
+  for row in @witnesses.all() {
+    if Int(row.value()) >= Int(record) { people.add(row.key()) }
+  }
+
+  people
 }
 
 fn Transcripts.add(edit self, call: CallId, take entry: Entry) {
