@@ -1209,15 +1209,22 @@ fn Roster.refused_for(self) -> List<Text> {
   employees.filter(name => said.contains(name)).map(name => "{name}")
 }
 
+const falcon_records = [
+  "COMPANY acme",
+  "COMPANY acme-labs",
+  "OWNS acme acme-labs",
+  "DEAL falcon acme",
+  "ADVISES ann falcon",
+  "COVERS bob acme-labs",
+  "COVERS cat acme",
+  "CROSS cat falcon",
+]
+
 // The relay is stopped. Rita has entered a deal that ann advises on. Bob trades a subsidiary of its
 // company, and cat trades the company and has been brought in.
 fn with_falcon(scenario: fn()) {
   scenarios.run(main, autostart: false, () => {
-    Roster {}.run(() => {
-      enter(["COMPANY acme", "COMPANY acme-labs", "OWNS acme acme-labs", "DEAL falcon acme"])
-      enter(["ADVISES ann falcon", "COVERS bob acme-labs", "COVERS cat acme", "CROSS cat falcon"])
-    })
-
+    Roster {}.run(() => enter(falcon_records))
     scenario()
   })
 }
@@ -1476,5 +1483,144 @@ test "however the list changes, the relay starts with it just when it fits the r
         expect changed.refused_for() == due.map(it => "{it}")
       }
     }
+  })
+}
+
+// ## A whole review
+// Each part of this story goes on from the one before, and uma makes the listings.
+
+const first_list = Roster {
+  staff: ["ann", "bob", "cat", "dan"],
+  reviewers: ["rita", "sam", "tom", "uma"],
+}
+
+const three_moved = Roster { staff: first_list.staff + ["sam", "tom", "uma"], reviewers: ["rita"] }
+
+fn expect_reply(name: Str, request: Str, reply: Str) { expect ask(name, request) == [reply] }
+
+fn expect_listed(request: Str, lines: List<Text>) {
+  expect listing("uma", request) == ["OK {lines.size}"] + lines
+}
+
+fn lunch_is_kept() {
+  expect_reply("dan", "CALL bob", "OK 1 open")
+  expect_reply("dan", "SAY 1 Lunch  at one?", "OK")
+  expect_reply("bob", "SAY 1 Yes", "OK")
+  expect_listed("TRANSCRIPT 1", ["SAID 1 1 1 dan bob Lunch  at one?", "SAID 1 2 1 bob dan Yes"])
+  expect_listed("TRANSCRIPT 1 1", ["SAID 1 2 1 bob dan Yes"])
+  expect_listed("QUEUE", [])
+  expect_listed("TALKS bob", ["TALK 1 2 live none dan bob"])
+  expect_reply("uma", "TRANSCRIPT 9", "ERR missing")
+  expect_reply("dan", "TRANSCRIPT 1", "ERR forbidden")
+}
+
+fn a_late_record_makes_lunch_due() {
+  expect send("rita", "ADVISES dan falcon") == "* REFUSED 1 dan bob\nOK 9"
+  expect_listed("QUEUE", ["TALK 1 2 ended due dan bob"])
+  expect_reply("rita", "CLEAR 1", "ERR syntax")
+  expect_reply("rita", "CLEAR 1 Only lunch", "OK")
+  expect_listed("QUEUE", [])
+  expect_listed("TRANSCRIPT 1 2", ["CLEARED 1 3 rita Only lunch"])
+}
+
+fn a_price_is_named() {
+  expect_reply("ann", "CALL cat dan", "OK 2 waiting")
+  expect_reply("ann", "SAY 2 Early", "ERR waiting")
+  for request in ["TRANSCRIPT 2", "QUEUE"] { expect_listed(request, []) }
+  expect_reply("tom", "FLAG 2 Why?", "ERR missing")
+  expect_reply("sam", "JOIN 2", "OK")
+  expect_reply("ann", "SAY 2 We bid 40", "OK")
+  expect_reply("dan", "LEAVE 2", "OK")
+  expect_reply("sam", "SAY 2 Careful", "OK")
+  expect_listed("TRANSCRIPT 2", [
+    "SAID 2 1 1 ann cat,dan,@sam We bid 40",
+    "SAID 2 2 2 @sam ann,cat Careful",
+  ])
+  expect_listed("QUEUE", ["TALK 2 2 live due ann cat dan"])
+}
+
+fn the_price_is_flagged() {
+  skip_notices(staff)
+  expect_reply("tom", "CLEAR 2 Fine", "ERR live")
+  expect_reply("tom", "FLAG 2 A price was named", "OK")
+  for name in staff { expect receive(name) == "" }
+  expect_reply("rita", "UNCOVERS cat acme", "OK 10")
+  expect_reply("cat", "SAY 2 Understood", "OK")
+  expect_listed("TRANSCRIPT 2 2", [
+    "FLAGGED 2 3 tom A price was named",
+    "SAID 2 4 3 cat ann,@sam Understood",
+  ])
+}
+
+fn reviews_go_on_after_a_kill() {
+  transcripts = ask("uma", "TRANSCRIPT 1\nTRANSCRIPT 2")
+  scenarios.kill()
+  for name in first_list.staff + first_list.reviewers { close(name) }
+  first_list.run(() => {
+    expect ask("uma", "TRANSCRIPT 1\nTRANSCRIPT 2") == transcripts
+    expect_listed("QUEUE", ["TALK 2 3 ended flagged ann cat dan"])
+    expect_reply("sam", "CLEAR 2 Fine", "ERR own")
+    expect_reply("rita", "CLEAR 2 All are on the deal", "OK")
+    expect_listed("QUEUE", [])
+    expect_reply("rita", "FLAG 1 Look again", "OK")
+    expect_listed("QUEUE", ["TALK 1 2 ended flagged dan bob"])
+    expect_listed("QUEUE 1", [])
+  })
+}
+
+fn ann_is_promoted_and_dan_leaves() {
+  Roster { staff: ["bob", "cat"], reviewers: first_list.reviewers + ["ann"], left: ["dan"] }.run(
+    () => {
+      expect_reply("ann", "CLEAR 2 Fine", "ERR own")
+      cleared = "TALK 2 3 ended cleared ann cat dan"
+      expect_listed("TALKS dan", ["TALK 1 2 ended flagged dan bob", cleared])
+      expect_listed("TALKS dan 2", [])
+      expect_listed("TALKS sam", [cleared])
+      expect_listed("TALKS tom", [])
+      expect_reply("uma", "TALKS zed", "ERR no_person")
+    }
+  )
+}
+
+fn reviewers_wait_for_the_deal_to_close() {
+  refusal = three_moved.refusal()
+  expect three_moved.staff.filter(name => refusal.contains(name)) == ["sam", "tom"]
+  first_list.run(() => expect_reply("rita", "CLOSE falcon", "OK 11"))
+  three_moved.run(() => { expect send("rita", "TRANSCRIPT 2").contains(" @sam ") })
+}
+
+fn a_long_talk_is_spot_checked() {
+  three_moved.run(() => {
+    expect_reply("ann", "CALL bob", "OK 3 open")
+    expect ask("ann", List.filled_by(250, i => "SAY 3 line-{i}").join("\n")).count(it => it == "OK")
+      == 250
+    heard = receive("bob").lines().filter_map(line => "{try line.strip_prefix("* LINE 3 ann ")}")
+    var kept = List<Text>()
+    for (after, size) in [("", 100), (" 100", 100), (" 200", 50)] {
+      page = listing("rita", "TRANSCRIPT 3{after}")
+      expect page[0] == "OK {size}"
+      kept.extend(page[1..])
+    }
+
+    expect kept == List.filled_by(250, i => "SAID 3 {i + 1} 1 ann bob {heard[i]}")
+    expect_reply("bob", "LEAVE 3", "OK")
+    expect listing("rita", "TALKS ann 2") == ["OK 1", "TALK 3 250 ended none ann bob"]
+    expect_reply("rita", "CLEAR 3 Spot check", "OK")
+  })
+}
+
+test "talk is kept, queued and reviewed, through a kill and changes to the list" {
+  scenarios.run(main, autostart: false, () => {
+    start(first_list.install())
+    for name in first_list.staff + first_list.reviewers { sign_in([name]) }
+    enter(falcon_records)
+    lunch_is_kept()
+    a_late_record_makes_lunch_due()
+    a_price_is_named()
+    the_price_is_flagged()
+    reviews_go_on_after_a_kill()
+    ann_is_promoted_and_dan_leaves()
+    reviewers_wait_for_the_deal_to_close()
+    a_long_talk_is_spot_checked()
   })
 }
