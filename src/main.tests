@@ -933,6 +933,8 @@ fn take_random_step(edit rng: random.Rng, edit model: Model) {
       for other in everyone {
         expect send(other, "PING").contains("* LINE") == model.hears(other, name, room)
       }
+
+      model.say(name, room, "hello")
     }
   }
 }
@@ -952,6 +954,48 @@ test "the relay agrees with a plain model about verdicts, grounds, rooms and who
     }
 
     for (call, people) in model.open_rooms() { expect_grounds(model, call, people) }
+  })
+}
+
+// Everyone in turn may speak in an open room, and then a reviewer reviews any call.
+fn talk_and_review(edit rng: random.Rng, edit model: Model) {
+  room = rng.choice(model.open_rooms())?.0 else 1
+  for name in staff[..] + reviewers {
+    if rng.below(4) > 0 { continue }
+    text = "line-{rng.below(1_000)}"
+    _ = ask(name, "SAY {room} {text}")
+    model.say(name, room, text)
+  }
+
+  skip_notices(staff[..] + reviewers)
+  if rng.below(3) > 0 { return }
+  (command, reviewer) = (pick(edit rng, ["FLAG", "CLEAR", "CLEAR"]), pick(edit rng, reviewers))
+  call = 1 + rng.below(model.calls_made + 1)
+  expect ask(reviewer, "{command} {call} note") == [model.review(command, reviewer, call, "note")]
+}
+
+test "the relay agrees with a plain model about transcripts, talks, reviews and the queue" {
+  set_time_limit(120s)
+  var rng = random.new(each(0..12))
+  with_server(() => {
+    sign_in(staff)
+    sign_in(reviewers)
+    for name in companies { enter(["COMPANY {name}"]) }
+    enter(first_opening.map(it => it[..]))
+    var model = model_after(first_opening)
+    for _ in 0..100 {
+      take_random_step(edit rng, edit model)
+      talk_and_review(edit rng, edit model)
+      expect listing("rita", "QUEUE")[1..] == model.queue()
+    }
+
+    for name in staff[..] + reviewers {
+      expect listing("rita", "TALKS {name}")[1..] == model.talks(name)
+    }
+
+    for call in 1..=model.calls_made {
+      expect listing("rita", "TRANSCRIPT {call}")[1..] == model.transcript(call).first_items(100)
+    }
   })
 }
 
@@ -1425,7 +1469,7 @@ fn expect_no_tipping_off(model: Model, reviewer: Str) {
 }
 
 // Reviewers enter records about anyone, listed or not. Then the staff all call each other, and each
-// reviewer tries to chaperone.
+// reviewer tries to chaperone, and to review a call.
 fn Roster.work_a_day(self, edit rng: random.Rng, edit model: Model) {
   for reviewer in @reviewers {
     for _ in 0..6 {
@@ -1448,9 +1492,21 @@ fn Roster.work_a_day(self, edit rng: random.Rng, edit model: Model) {
   for reviewer in @reviewers {
     for (call, _) in model.open_rooms() {
       if ask(reviewer, "JOIN {call}") != ["OK"] { continue }
+      model.join(reviewer, call)
       expect_no_tipping_off(model, reviewer)
+      if rng.below(2) == 0 {
+        expect ask(reviewer, "SAY {call} hello") == ["OK"]
+        model.say(reviewer, call, "hello")
+      }
+
       expect ask(reviewer, "LEAVE {call}") == ["OK"]
+      model.leave(reviewer, call)
     }
+  }
+
+  for reviewer in @reviewers {
+    (command, call) = (pick(edit rng, ["FLAG", "CLEAR"]), 1 + rng.below(model.calls_made + 1))
+    expect ask(reviewer, "{command} {call} note") == [model.review(command, reviewer, call, "note")]
   }
 
   model.stop()

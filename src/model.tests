@@ -4,14 +4,23 @@
 // A record in force, as the words of its command. A crossing is kept as ADVISES.
 data Entry { id: Int, kind: Text, first: Text, second: Text }
 data Room { number: Int, members: List<Text>, chaperone: Text? = none }
-data Sighting { reviewer: Text, deal: Text }  // They entered a record while this deal was open.
+data Sighting { reviewer: Text, deal: Text }  // They did a reviewer's work while it was open.
 data Conflict { is_breach: Bool, records: List<Int> }
+
+// All that has happened in a call. A decision is its verdict and its grounds, and an entry is its
+// line in the transcript, without the time.
+data History {
+  members: List<Text>,
+  decisions: List<(Text, List<Int>)> = [],
+  entries: List<Text> = [],
+}
 
 pub type Model {
   entries: List<Entry> = [],
   closed_deals: List<Text> = [],
   sightings: List<Sighting> = [],
   rooms: List<Room> = [],
+  histories: List<History> = [],
   records_entered: Int,
   pub readonly calls_made: Int = 0,
 }
@@ -97,7 +106,21 @@ pub fn Model.room_lines(self) -> List<Text> {
   @rooms.map(room => "ROOM {room.number} {@status(room)} {room.members.join(" ")}")
 }
 
+fn Model.note_decision(edit self, number: Int, members: [Text]) {
+  decision = (@verdict(members), @grounds(members))
+  edit decisions = @histories[number - 1].decisions
+  if decisions.last() != decision { decisions.push(decision) }
+}
+
+fn Model.note_sighting(edit self, reviewer: Str) {
+  for deal in @all("DEAL") { @sightings.push(Sighting { reviewer, deal: deal.first }) }
+}
+
 fn Model.close_rooms(edit self) {
+  for room in @rooms.filter(it => it.members.size >= 2) {
+    @note_decision(room.number, room.members)
+  }
+
   @rooms = @rooms.filter(room => room.members.size >= 2 and not @is_refused(room.members))
 }
 
@@ -134,7 +157,7 @@ pub fn Model.enter(edit self, command: Str, first: Str, second: Str, by: Str = "
     else => @entries.push(entry)
   }
 
-  for deal in @all("DEAL") { @sightings.push(Sighting { reviewer: by, deal: deal.first }) }
+  @note_sighting(by)
   @close_rooms()
   true
 }
@@ -142,6 +165,8 @@ pub fn Model.enter(edit self, command: Str, first: Str, second: Str, by: Str = "
 // Returns the reply.
 pub fn Model.call(edit self, members: List<Text>) -> Text {
   @calls_made += 1
+  @histories.push(History { members })
+  @note_decision(@calls_made, members)
   if @is_refused(members) { return "ERR refused {@calls_made}" }
   room = Room { number: @calls_made, members }
   @rooms.push(room)
@@ -169,6 +194,70 @@ pub fn Model.hears(self, listener: Str, speaker: Str, number: Int) -> Bool {
     and [listener, speaker].all(name => room.members.has(name) or room.chaperone == name)
     and @status(room) != "waiting"
 }
+
+// ## Transcripts and reviews
+
+pub fn Model.say(edit self, speaker: Str, number: Int, text: Str) {
+  room = copy (@rooms.first_where(it => it.number == number) else return)
+  var everyone = room.members.map(it => (it, it))
+  if room.chaperone is some(name) { everyone.push((name, "@{name}")) }
+  listeners = everyone.filter(it => @hears(it.0, speaker, number)).map(it => it.1).join(",")
+  if listeners.is_empty() { return }
+
+  if room.chaperone is some(name) { @note_sighting(name) }
+  mark = if room.chaperone == speaker { "@" } else { "" }
+  edit history = @histories[number - 1]
+  place = "{number} {history.entries.size + 1} {history.decisions.size}"
+  history.entries.push("SAID {place} {mark}{speaker} {listeners} {text}")
+}
+
+fn History.lines(self) -> List<Text> { @entries.filter(it => it.starts_with("SAID")) }
+
+fn History.involves(self, name: Str) -> Bool {
+  @lines().any(line => line.words()
+    .list()[4..6]
+    .any(names => { names.split(',').any(it => it.trim_prefix("@") == name) }))
+}
+
+fn History.state(self) -> Text {
+  if @entries.last_where(it => not it.starts_with("SAID")) is some(review) {
+    return review.cut(' ').0.lower_ascii()
+  }
+
+  if not @lines().is_empty() and @decisions.any(it => it.0 != "free") { "due" } else { "none" }
+}
+
+// Returns the reply to FLAG or CLEAR.
+pub fn Model.review(edit self, command: Str, reviewer: Str, number: Int, note: Str) -> Text {
+  history = copy (@histories.get(number - 1) else return "ERR missing")
+  if history.lines().is_empty() { return "ERR missing" }
+  if command == "CLEAR" and @rooms.any(it => it.number == number) { return "ERR live" }
+  if command == "CLEAR" and history.involves(reviewer) { return "ERR own" }
+
+  @note_sighting(reviewer)
+  word = if command == "FLAG" { "FLAGGED" } else { "CLEARED" }
+  @histories[number - 1].entries.push(
+    "{word} {number} {history.entries.size + 1} {reviewer} {note}"
+  )
+  "OK"
+}
+
+pub fn Model.transcript(self, number: Int) -> List<Text> { @histories[number - 1].entries }
+
+fn Model.talk_lines(self, is_listed: fn(History) -> Bool) -> List<Text> {
+  var lines = List<Text>()
+  for at, history in @histories {
+    if not is_listed(history) { continue }
+    life = if @rooms.any(it => it.number == at + 1) { "live" } else { "ended" }
+    summary = "{history.lines().size} {life} {history.state()}"
+    lines.push("TALK {at + 1} {summary} {history.members.join(" ")}")
+  }
+
+  lines
+}
+
+pub fn Model.talks(self, name: Str) -> List<Text> { @talk_lines(it => it.involves(name)) }
+pub fn Model.queue(self) -> List<Text> { @talk_lines(it => it.state() is "due" | "flagged") }
 
 // ## Starting
 
