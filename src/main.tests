@@ -667,13 +667,17 @@ test "staff get the same answer whether or not the deal, the record or the decis
   })
 }
 
-test "the log names no deal and no company" {
+test "the log names no deal and no company, and has no line or note" {
   with_server(() => {
     since = checkpoint()
     sign_in(["rita", "ann", "bob"])
     enter(["COMPANY acme", "DEAL falcon acme", "ADVISES ann falcon", "COVERS bob acme"])
     expect send("bob", "CALL ann") == "ERR refused 1"
+    sign_in(["dan"])
+    expect send("ann", "CALL dan\nSAY 2 falcon").ends_with("OK")
+    expect send("rita", "FLAG 2 falcon").ends_with("OK")
     set_disk_fault(:full)
+    expect send("ann", "SAY 2 falcon") == "ERR unavailable"
     expect send("rita", "CROSS bob falcon").ends_with("ERR unavailable")
     set_disk_fault(:ok)
     expect not since.was_logged("falcon") and not since.was_logged("acme")
@@ -790,6 +794,111 @@ test "talks and the queue come a page at a time" {
   })
 }
 
+// The lines of room 1 in what someone received, each as its speaker and its text.
+fn lines_heard(received: Str) -> List<Text> {
+  received.lines().filter_map(line => "{try line.strip_prefix("* LINE 1 ")}")
+}
+
+// The same of room 1's transcript, for the lines that have this listener.
+fn lines_kept_for(listener: Str, transcript: [Text]) -> List<Text> {
+  entries = transcript[1..].map(line => line.words().list())
+  entries.filter(it => it[5].split(',').has(listener)).map(it => "{it[4]} {it[6]}")
+}
+
+// Has people send their requests at once, and returns all that each gets. A simulation may hold up
+// a reply for longer than `send` waits after a notice.
+fn send_together(requests: [(Str, Str)]) -> List<Text> {
+  tasks.map(requests, ((name, line)) => {
+    first = send(name, line)
+    wait(2s)
+    "{first}\n{receive(name)}"
+  })
+}
+
+fn replies_in(received: Str) -> List<Text> {
+  received.lines().filter(it => not it.is_empty() and not it.starts_with("* ")).map(it => "{it}")
+}
+
+test "lines that race each other and a leaver are kept just as each listener heard them" {
+  with_bank(() => {
+    expect send("bob", "CALL cat dan").ends_with("OK 1 open")
+    requests = [("bob", "SAY 1 a\nSAY 1 b"), ("cat", "SAY 1 c\nSAY 1 d"), ("dan", "LEAVE 1")]
+    received = simulate(only: [], () => send_together(requests))
+
+    transcript = listing("rita", "TRANSCRIPT 1")
+    expect transcript[0] == "OK 4"
+    for at, (name, _) in requests {
+      expect lines_heard(received[at]) == lines_kept_for(name, transcript)
+    }
+  })
+}
+
+// This runs many times, with a crash, a power loss, a full disk or a failed sync at each write.
+test "whatever fails, a line that was confirmed or heard is kept once, and a rejected one isn't" {
+  with_bank(() => {
+    expect send("bob", "CALL cat dan\nSAY 1 first").ends_with("OK")
+    requests = [("bob", "SAY 1 a"), ("cat", "SAY 1 b"), ("dan", "PING")]
+    received = simulate(() => send_together(requests))
+
+    wait(10s)
+    heard = lines_heard(received[2] + "\n" + receive("dan"))
+    power_loss()
+    start([])
+    sign_in(["ron"])
+    transcript = listing("ron", "TRANSCRIPT 1")
+    expect lines_kept_for("dan", transcript).filter(line => heard.has(line)) == heard
+
+    // A fault may end dan's connection, and a later line isn't for him.
+    kept = transcript[1..].map(line => line.words().list()).map(it => "{it[4]} {it[6]}")
+    for at, line in ["bob a", "cat b"] {
+      (times, reply) = (kept.count(it => it == line), replies_in(received[at]))
+      expect times <= 1
+      if reply.has("OK") { expect times == 1 }
+      if reply.has("ERR unavailable") { expect times == 0 }
+      if reply.has("ERR unconfirmed") { expect not heard.has(line) }
+    }
+
+    expect listing("ron", "TALKS bob") == ["OK 1", "TALK 1 {kept.size} ended none bob cat dan"]
+  })
+}
+
+test "nobody is sent a line until it's on disk" {
+  with_bank(() => {
+    expect send("bob", "CALL dan").ends_with("OK 1 open")
+    skip_notices(["dan"])
+    set_disk_fault(:slow(5s))
+    expect write_bytes("bob", "SAY 1 hello\n", 1s).bytes() == ""
+    expect receive("dan") == ""
+    wait(10s)
+    set_disk_fault(:ok)
+    expect receive("dan") == "* LINE 1 bob hello"
+  })
+}
+
+test "a line whose sync fails goes to nobody, even once the disk works again" {
+  with_bank(() => {
+    expect send("bob", "CALL dan").ends_with("OK 1 open")
+    skip_notices(["dan"])
+    set_disk_fault(:error)
+    expect send("bob", "SAY 1 lost") == "ERR unconfirmed"
+    set_disk_fault(:ok)
+    wait(1m)
+    expect send("bob", "SAY 1 next") == "OK"
+    expect receive("dan") == "* LINE 1 bob next"
+  })
+}
+
+test "someone can leave at the same time as a line finds the disk full" {
+  with_bank(() => {
+    expect send("bob", "CALL cat dan").ends_with("OK 1 open")
+    set_disk_fault(:full)
+    requests = [("bob", "SAY 1 a"), ("dan", "LEAVE 1"), ("cat", "SAY 1 b")]
+    replies = simulate(only: [], () => send_together(requests)).map(it => replies_in(it))
+    expect replies == [["ERR unavailable"], ["OK"], ["ERR unavailable"]]
+    set_disk_fault(:ok)
+  })
+}
+
 // ## Reviews
 
 test "a review needs a reviewer, a note and a call with a line" {
@@ -849,6 +958,35 @@ test "a chaperone who said or was sent a line can flag the call, and can't clear
   })
 }
 
+test "a clearing that races the last line comes after it, or is refused" {
+  with_bank(() => {
+    expect send("bob", "CALL dan\nSAY 1 first").ends_with("OK")
+    requests = [("bob", "SAY 1 last"), ("dan", "LEAVE 1"), ("rita", "CLEAR 1 fine")]
+    replies = simulate(only: [], () => send_together(requests)).map(it => replies_in(it))
+
+    var due: List<Text> = ["SAID"]
+    if replies[0] == ["OK"] { due.push("SAID") }
+    if replies[2] != ["ERR live"] { due.push("CLEARED") }
+    expect listing("rita", "TRANSCRIPT 1")[1..].map(line => "{line.cut(' ').0}") == due
+  })
+}
+
+test "whatever fails, a call is queued if the record that closed it, or a flag, was saved" {
+  with_bank(() => {
+    expect send("dan", "CALL bob\nSAY 1 hello").ends_with("OK")
+    (request, state) = each(("CROSS dan falcon", "due"), ("FLAG 1 odd", "flagged"))
+    reply = simulate(() => ask("rita", request))
+
+    wait(10s)
+    power_loss()
+    start([])
+    sign_in(["ron"])
+    is_saved = send("ron", "PERSON dan\nTRANSCRIPT 1 1").contains("OK 1")
+    expect is_saved or not reply.any(it => it.starts_with("OK"))
+    expect listing("ron", "QUEUE")[1..].has("TALK 1 1 ended {state} dan bob") == is_saved
+  })
+}
+
 // ## Against the model
 
 // With so few of each, random records often meet.
@@ -865,7 +1003,7 @@ fn ask(name: Str, line: Str) -> List<Text> {
     expect not companies.any(it => received.contains(it))
   }
 
-  received.lines().filter(it => not it.starts_with("* ")).map(it => "{it}")
+  replies_in(received)
 }
 
 // Returns a command and its two arguments.
@@ -1031,6 +1169,7 @@ type Event =
   | request(name: Text, line: Text)
   | reconnect(name: Text)
   | records(first: List<Text>, second: List<Text>)  // Each bank enters its own.
+  | review(line: Text)                              // Only the first bank's reviewers send this.
 
 // Returns each reply and notice that the staff get, in order, and after which event.
 fn sent_to_staff(bank: Bank, day: [Event]) -> List<Text> {
@@ -1065,6 +1204,7 @@ fn play(bank: Bank, event: Event) -> List<(Text, Text)> {
       for line in if bank is :first { first } else { second } { enter([line]) }
       []
     }
+    :review(line) => if bank is :first { [("ron", send("ron", line))] } else { [] }
   }
 }
 
@@ -1197,6 +1337,22 @@ test "on a random day, staff get the same from two banks that agree only on verd
   sent = sent_to_staff(:first, day)
   expect sent == sent_to_staff(:second, day)
   expect sent.any(line => line.ends_with("refused") or line.contains("ERR refused"))
+}
+
+test "staff get the same from a bank that reads and reviews its calls as from one that doesn't" {
+  set_time_limit(120s)
+  var rng = random.new(each(0..4))
+  var banks = [model_after(first_opening), model_after(second_opening)]
+  var day: List<Event> = [:records(first_opening, second_opening)]
+  for _ in 0..50 {
+    day.push(random_event(edit rng, edit banks))
+    (name, call) = (pick(edit rng, staff), max(banks[0].calls_made - rng.below(4), 1))
+    requests = ["TRANSCRIPT {call}", "TALKS {name}", "QUEUE", "FLAG {call} a", "CLEAR {call} b"]
+    day.push(:review(requests[rng.below(5)]))
+    day.push(:request(name, "SAY {call} hello\n{requests[rng.below(5)]}"))
+  }
+
+  expect sent_to_staff(:first, day) == sent_to_staff(:second, day)
 }
 
 // ## Changing the list of people
