@@ -24,7 +24,13 @@ data Options is cli.Cli {
 
 // A record and every decision that follows from it are one change. With a limit on its size, enough
 // open rooms could keep a reviewer from putting up a wall.
-const store_options = saved_state.Options { max_change_bytes: system.no_limit }
+//
+// To erase removed rows, the store would rewrite years of talk every day. It has nothing to erase,
+// since the records and the transcripts still say whatever such a row did.
+const store_options = saved_state.Options {
+  max_change_bytes: system.no_limit,
+  erase_within: forever,
+}
 
 fn run_listener(address: net.Address, vetted: Vetted) {
   has_listened = listener.serve(

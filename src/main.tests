@@ -899,6 +899,21 @@ test "someone can leave at the same time as a line finds the disk full" {
   })
 }
 
+test "old talk isn't written out again day after day" {
+  with_bank(() => {
+    text = "q8Zk3vXw91LmTp"
+    expect send("bob", "CALL dan\nSAY 1 {text}").ends_with("OK")
+    var writes = List<Int>()
+    for _ in 0..3 {
+      expect send("bob", "SAY 1 hello") == "OK"
+      wait(24h)
+      writes.push(scenarios.count_writes_containing(text))
+    }
+
+    expect 0 < writes[0] == writes[2]
+  })
+}
+
 // ## Reviews
 
 test "a review needs a reviewer, a note and a call with a line" {
