@@ -291,6 +291,7 @@ fn apply_judgment(
   claim identical(state.books, old state.books)
   claim state.sessions.has_no_new_line(old state.sessions)
   claim state.has_only_due_decisions(old state)
+  claim identical(state.transcripts.witnesses, old state.transcripts.witnesses)
   claim state.rooms.differs_only_at(old state.rooms, call)
   claim has_judged(state, call, room)
 

@@ -83,6 +83,7 @@ pub State is saved_state.Stored {
       proved require if before.has_safe_rooms() { after.has_only_due_lines(before) }
       proved require after.has_only_due_decisions(before)
       proved require if before.books.follows_records() { after.books.follows_records() }
+      proved require if before.has_no_future_witness() { after.has_no_future_witness() }
     }
   }
 }
@@ -124,18 +125,26 @@ pub spec fn State.has_only_due_decisions(self, was: State) -> Bool {
   }
 }
 
+// Whether each reviewer's last review or line is dated by a record that has been entered.
+pub spec fn State.has_no_future_witness(self) -> Bool {
+  every person: Person {
+    if @transcripts.witnesses.row(person) is some(latest) { Int(latest) <= @books.records.size() }
+  }
+}
+
 // What each step but `relay.say` shows, so that `State.rules` can be proved of any series of them.
 pub spec fn State.keeps_wall(self, was: State) -> Bool {
   (if was.has_safe_rooms() { @has_safe_rooms() })
     and @sessions.has_no_new_line(was.sessions)
     and @has_only_due_decisions(was)
+    and (if was.has_no_future_witness() { @has_no_future_witness() })
 }
 
 // A new relay starts out with what `State.rules` keeps true. Rooms aren't saved, so a restart has
 // none, whatever is on record.
-pub proof fn starts_out_right(books: Books, decisions: Decisions) {
-  claim State {}.books.follows_records()
-  claim State { books, decisions }.has_safe_rooms()
+pub proof fn starts_out_right(books: Books, decisions: Decisions, transcripts: Transcripts) {
+  claim State {}.books.follows_records() and State {}.has_no_future_witness()
+  claim State { books, decisions, transcripts }.has_safe_rooms()
 }
 
 // This is written apart from `Room.audience`, so that one mistake can't be in both.

@@ -93,8 +93,19 @@ pub fn Transcripts.note_witness(edit self, reviewer: Person, latest: RecordId) {
 
 // Everyone who has made a review or chaperoned a line since this record was entered.
 pub fn Transcripts.witnesses_since(self, record: RecordId) -> Set<Person> {
+  claim every person: Person {
+    result.has(person) == (@witnesses.row(person) is some(latest) and Int(latest) >= Int(record))
+  }
+
   var people = Set<Person>()
   for row in @witnesses.all() {
+    invariant every person: Person {
+      people.has(person)
+        == (@witnesses.row(person) is some(latest)
+          and Int(latest) >= Int(record)
+          and _rest.rows_left().get(person) is none)
+    }
+
     if Int(row.value()) >= Int(record) { people.add(row.key()) }
   }
 

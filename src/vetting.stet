@@ -125,6 +125,7 @@ pub proof fn still_fits(
 ) {
   require was.books.follows_records(), state.books.has_entered(was.books, id, record)
   require identical(state.transcripts.witnesses, was.transcripts.witnesses), fits(was, people, left)
+  require was.has_no_future_witness()
   require people.role_of(record.by) is some(:reviewer)
   require if record.fact is :advises(person, _) | :crossed(person, _) | :covers(person, _) {
     people.role_of(person) is some(:staff)
@@ -133,4 +134,18 @@ pub proof fn still_fits(
   claim fits(state, people, left)
 
   state.books.ties_only_through(was.books, id, record)
+}
+
+// It also does after a listed reviewer makes a review or chaperones a line.
+pub proof fn still_fits_with_witness(
+  was: State,
+  state: State,
+  reviewer: Person,
+  people: Directory,
+  left: Set<Person>,
+) {
+  require identical(state.books, was.books), fits(was, people, left)
+  require state.transcripts.witnesses.differs_only_at(was.transcripts.witnesses, reviewer)
+  require people.role_of(reviewer) is some(:reviewer)
+  claim fits(state, people, left)
 }

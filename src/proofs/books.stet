@@ -361,6 +361,15 @@ pub proof fn Books.ties_only_through(self, was: Books, id: RecordId, record: Rec
     }
   }
 
+  // Nor can it open a deal under an earlier number.
+  claim every begun: RecordId {
+    if @is_open_record(begun) { begun == id or was.is_open_record(begun) }
+  } by {
+    prove every deal: Deal, company: Company {
+      @restriction(deal, company) == @source_of(:restricts(deal, company))
+    }
+  }
+
   claim every person: Person {
     if @could_have_seen_a_deal(person) and not was.could_have_seen_a_deal(person) {
       record.by == person
