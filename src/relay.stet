@@ -122,6 +122,19 @@ pub fn review(
   note: Line,
   now: Moment,
 ) {
+  claim if succeeds { state.has_noted_witness(old state, reviewer.name) }
+  claim if succeeds {
+    state.transcripts.has_appended(old state.transcripts, call, :reviewed(Review {
+      at: now,
+      finding,
+      by: reviewer.name,
+      note,
+    }))
+  }
+
+  // **Secrecy.** Nobody is posted anything, and no room changes.
+  claim identical(state, State { ..old state, transcripts: state.transcripts })
+
   entry = Review { at: now, finding, by: reviewer.name, note }
   state.transcripts.add_review(call, entry, is_live: state.rooms.has(call))
   state.transcripts.note_witness(reviewer.name, state.books.latest_id())
@@ -216,6 +229,30 @@ pub fn say(edit state: State, speaker: Person, call: CallId, line: Line, now: Mo
     }
   }
 
+  // **Keeping.** It's the one new entry, and names just those to whom it's posted.
+  claim if succeeds {
+    key = (old state.transcripts).next_key(call)
+    state.transcripts.entries.row(key) is some(:said(speech))
+      and state.transcripts.has_appended(old state.transcripts, call, :said(speech))
+      and (speech.at, speech.speaker, speech.line) == (now, speaker, line)
+      and speech.decision == state.decisions.log.count_in(:under(call))
+      and speech.chaperone == state.rooms.row(call)?.chaperone
+      and every person: Person {
+        speech.listeners.has(person) == (is_in_room(state, person, call) and person != speaker)
+      }
+  }
+
+  claim if succeeds { state.keeps_its_lines(old state) }
+
+  // A chaperone is noted for the check on the list of people, and nobody else is.
+  claim if succeeds {
+    if state.rooms.row(call)?.chaperone is some(reviewer) {
+      state.has_noted_witness(old state, reviewer)
+    } else {
+      identical(state.transcripts.witnesses, old state.transcripts.witnesses)
+    }
+  }
+
   room = room_with(state, speaker, call)
   listeners = room.audience(speaker)
   state.sessions.check_reachable(listeners)
@@ -292,6 +329,7 @@ fn apply_judgment(
   claim state.sessions.has_no_new_line(old state.sessions)
   claim state.has_only_due_decisions(old state)
   claim identical(state.transcripts.witnesses, old state.transcripts.witnesses)
+  claim identical(state.transcripts.entries, old state.transcripts.entries)
   claim state.rooms.differs_only_at(old state.rooms, call)
   claim has_judged(state, call, room)
 

@@ -7,10 +7,11 @@ import server/store
 import ./books { Books }
 import ./decisions { Decisions }
 import ./names { CallId, Person }
+import ./notices { Notice }
 import ./rejection { Rejection }
 import ./rooms { Room }
 import ./sessions { Sessions }
-import ./transcripts { Transcripts }
+import ./transcripts { Entry, Transcripts }
 
 pub data RoomIndexes { occupant: store.Index<Person>, caller: store.Index<Person> }
 
@@ -81,6 +82,7 @@ pub State is saved_state.Stored {
     if not tx.skips_proof {
       proved require if before.has_safe_rooms() { after.has_safe_rooms() }
       proved require if before.has_safe_rooms() { after.has_only_due_lines(before) }
+      proved require after.keeps_its_lines(before)
       proved require after.has_only_due_decisions(before)
       proved require if before.books.follows_records() { after.books.follows_records() }
       proved require if before.has_no_future_witness() { after.has_no_future_witness() }
@@ -125,6 +127,45 @@ pub spec fn State.has_only_due_decisions(self, was: State) -> Bool {
   }
 }
 
+// Whether the lines that have been posted since `was` are just those that have been kept since,
+// each with its speaker and its listeners.
+pub spec fn State.keeps_its_lines(self, was: State) -> Bool {
+  (every key: (Person, Int) {
+    if @newly_posted(was, key) is some(:line(call, speaker, line)) {
+      @newly_kept(was, was.transcripts.next_key(call)) is some(:said(speech))
+        and speech.speaker == speaker
+        and speech.line == line
+        and speech.listeners.has(key.0)
+    }
+  })
+    and every key: (CallId, Int) {
+      if @newly_kept(was, key) is some(:said(speech)) {
+        every listener in speech.listeners {
+          any number: Int {
+            @newly_posted(was, (listener, number)) == :line(key.0, speech.speaker, speech.line)
+          }
+        }
+      }
+    }
+}
+
+spec fn State.newly_posted(self, was: State, key: (Person, Int)) -> Notice? {
+  notice = @sessions.outboxes.row(key)
+  if notice == was.sessions.outboxes.row(key) { none } else { notice }
+}
+
+spec fn State.newly_kept(self, was: State, key: (CallId, Int)) -> Entry? {
+  entry = @transcripts.entries.row(key)
+  if entry == was.transcripts.entries.row(key) { none } else { entry }
+}
+
+// Whether this reviewer, and nobody else, has been noted as at work since the latest record.
+pub spec fn State.has_noted_witness(self, was: State, reviewer: Person) -> Bool {
+  @transcripts.witnesses.row(reviewer) is some(latest)
+    and Int(latest) == @books.records.size()
+    and @transcripts.witnesses.differs_only_at(was.transcripts.witnesses, reviewer)
+}
+
 // Whether each reviewer's last review or line is dated by a record that has been entered.
 pub spec fn State.has_no_future_witness(self) -> Bool {
   every person: Person {
@@ -132,10 +173,12 @@ pub spec fn State.has_no_future_witness(self) -> Bool {
   }
 }
 
-// What each step but `relay.say` shows, so that `State.rules` can be proved of any series of them.
+// What each step but a line or a review shows, so that `State.rules` can be proved of any series of
+// them.
 pub spec fn State.keeps_wall(self, was: State) -> Bool {
   (if was.has_safe_rooms() { @has_safe_rooms() })
     and @sessions.has_no_new_line(was.sessions)
+    and identical(@transcripts.entries, was.transcripts.entries)
     and @has_only_due_decisions(was)
     and (if was.has_no_future_witness() { @has_no_future_witness() })
 }

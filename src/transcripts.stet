@@ -57,6 +57,8 @@ pub Transcripts is store.Tables
 pub fn Transcripts.new() -> Transcripts { Transcripts {} }
 
 pub fn Transcripts.add_line(edit self, call: CallId, take speech: Speech, decisions: Decisions) {
+  claim @has_appended(old self, call, :said(old speech))
+
   var talk = @talks.get(call) else Talk {
     first_said: speech.at,
     members: decisions.first_people(call),
@@ -77,6 +79,8 @@ pub fn Transcripts.note_restriction(edit self, call: CallId) {
 }
 
 pub fn Transcripts.add_review(edit self, call: CallId, take review: Review, is_live: Bool) {
+  claim if succeeds { @has_appended(old self, call, :reviewed(old review)) }
+
   talk = @talks.get(call) else fail Rejection.missing
   if review.finding is :cleared {
     if is_live { fail Rejection.live }
@@ -113,5 +117,21 @@ pub fn Transcripts.witnesses_since(self, record: RecordId) -> Set<Person> {
 }
 
 fn Transcripts.add(edit self, call: CallId, take entry: Entry) {
+  claim @has_appended(old self, call, old entry)
+
   @entries.insert((call, @entries.count_under(call) + 1), entry)
+}
+
+// ## What's proved
+
+pub spec fn Transcripts.next_key(self, call: CallId) -> (CallId, Int) {
+  (call, @entries.count_in(:under(call)) + 1)
+}
+
+// Whether these are the entries of `was` and just one more, under the call's next number.
+pub spec fn Transcripts.has_appended(self, was: Transcripts, call: CallId, entry: Entry) -> Bool {
+  key = was.next_key(call)
+  was.entries.row(key) is none
+    and @entries.row(key) == entry
+    and @entries.differs_only_at(was.entries, key)
 }
