@@ -49,12 +49,13 @@ pub spec fn Decisions.has_added(self, was: Decisions, call: CallId, people: [Per
 // Saves a call's first decision, and returns the call's number.
 pub fn Decisions.add_call(edit self, take decision: Decision) -> CallId {
   claim @has_added(old self, result, (old decision).people)
+  claim (old @log).row((result, 1)) is none
   claim every key: (CallId, Int) {
     @log.row(key) == (old @log).row(key) or @log.row(key) == old decision
   }
 
   call = CallId(@call_count() + 1)
-  @add(call, decision)
+  @log.insert((call, 1), decision)
   call
 }
 

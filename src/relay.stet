@@ -132,6 +132,22 @@ pub fn review(
     }))
   }
 
+  // **Reviewing.** Any call with a line can be flagged, and cleared once its room has gone, by
+  // anyone who took no part.
+  claim if (old state.transcripts).follows_entries() {
+    if not (old state.transcripts).has_line(call) {
+      fails :missing
+    } else if finding is :cleared and (old state.rooms).row(call) is not none {
+      fails :live
+    } else if finding is :cleared and (old state.transcripts).took_part(reviewer.name, call) {
+      fails :own
+    } else {
+      succeeds
+    }
+  }
+
+  claim if succeeds and (old state).has_sound_reviews() { state.has_sound_reviews() }
+
   // **Secrecy.** Nobody is posted anything, and no room changes.
   claim identical(state, State { ..old state, transcripts: state.transcripts })
 
@@ -243,6 +259,7 @@ pub fn say(edit state: State, speaker: Person, call: CallId, line: Line, now: Mo
   }
 
   claim if succeeds { state.keeps_its_lines(old state) }
+  claim if succeeds and (old state).has_sound_reviews() { state.has_sound_reviews() }
 
   // A chaperone is noted for the check on the list of people, and nobody else is.
   claim if succeeds {
@@ -330,6 +347,7 @@ fn apply_judgment(
   claim state.has_only_due_decisions(old state)
   claim identical(state.transcripts.witnesses, old state.transcripts.witnesses)
   claim identical(state.transcripts.entries, old state.transcripts.entries)
+  claim if (old state).has_sound_reviews() { state.has_sound_reviews() }
   claim state.rooms.differs_only_at(old state.rooms, call)
   claim has_judged(state, call, room)
 

@@ -83,6 +83,7 @@ pub State is saved_state.Stored {
       proved require if before.has_safe_rooms() { after.has_safe_rooms() }
       proved require if before.has_safe_rooms() { after.has_only_due_lines(before) }
       proved require after.keeps_its_lines(before)
+      proved require if before.has_sound_reviews() { after.has_sound_reviews() }
       proved require after.has_only_due_decisions(before)
       proved require if before.books.follows_records() { after.books.follows_records() }
       proved require if before.has_no_future_witness() { after.has_no_future_witness() }
@@ -159,6 +160,23 @@ spec fn State.newly_kept(self, was: State, key: (CallId, Int)) -> Entry? {
   if entry == was.transcripts.entries.row(key) { none } else { entry }
 }
 
+// Whether every call that has ever been cleared is without a room, and so without new lines, and
+// was cleared by someone who took no part. Its first decision keeps its number from being used
+// again.
+pub spec fn State.has_sound_reviews(self) -> Bool {
+  @transcripts.follows_entries()
+    and (every call: CallId {
+      if @transcripts.talks.row(call) is not none { @decisions.log.row((call, 1)) is not none }
+    })
+    and every key: (CallId, Int) {
+      if @transcripts.entries.row(key) is some(:reviewed(review)) and review.finding is :cleared {
+        @transcripts.talks.row(key.0) is not none
+          and @rooms.row(key.0) is none
+          and not @transcripts.took_part(review.by, key.0)
+      }
+    }
+}
+
 // Whether this reviewer, and nobody else, has been noted as at work since the latest record.
 pub spec fn State.has_noted_witness(self, was: State, reviewer: Person) -> Bool {
   @transcripts.witnesses.row(reviewer) is some(latest)
@@ -179,6 +197,7 @@ pub spec fn State.keeps_wall(self, was: State) -> Bool {
   (if was.has_safe_rooms() { @has_safe_rooms() })
     and @sessions.has_no_new_line(was.sessions)
     and identical(@transcripts.entries, was.transcripts.entries)
+    and (if was.has_sound_reviews() { @has_sound_reviews() })
     and @has_only_due_decisions(was)
     and (if was.has_no_future_witness() { @has_no_future_witness() })
 }
@@ -187,6 +206,7 @@ pub spec fn State.keeps_wall(self, was: State) -> Bool {
 // none, whatever is on record.
 pub proof fn starts_out_right(books: Books, decisions: Decisions, transcripts: Transcripts) {
   claim State {}.books.follows_records() and State {}.has_no_future_witness()
+  claim State {}.has_sound_reviews()
   claim State { books, decisions, transcripts }.has_safe_rooms()
 }
 

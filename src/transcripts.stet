@@ -58,6 +58,7 @@ pub fn Transcripts.new() -> Transcripts { Transcripts {} }
 
 pub fn Transcripts.add_line(edit self, call: CallId, take speech: Speech, decisions: Decisions) {
   claim @has_appended(old self, call, :said(old speech))
+  claim if (old self).follows_entries() { @follows_entries() }
 
   var talk = @talks.get(call) else Talk {
     first_said: speech.at,
@@ -66,20 +67,22 @@ pub fn Transcripts.add_line(edit self, call: CallId, take speech: Speech, decisi
   }
 
   talk.lines += 1
-  talk.parties.push_unique(speech.speaker)
-  for listener in speech.listeners { talk.parties.push_unique(listener) }
+  talk.parties = Set.of(talk.parties + [speech.speaker] + speech.listeners).keys()
   @talks.put(call, talk)
   @add(call, :said(speech))
 }
 
 // A decision of chaperone or refused makes the lines before it due for review too.
 pub fn Transcripts.note_restriction(edit self, call: CallId) {
+  claim if (old self).follows_entries() { @follows_entries() }
+
   talk = @talks.get(call) else return
   if talk.state is :not_due { @talks.put(call, Talk { ..talk, state: :due }) }
 }
 
 pub fn Transcripts.add_review(edit self, call: CallId, take review: Review, is_live: Bool) {
   claim if succeeds { @has_appended(old self, call, :reviewed(old review)) }
+  claim if succeeds and (old self).follows_entries() { @follows_entries() }
 
   talk = @talks.get(call) else fail Rejection.missing
   if review.finding is :cleared {
@@ -134,4 +137,24 @@ pub spec fn Transcripts.has_appended(self, was: Transcripts, call: CallId, entry
   was.entries.row(key) is none
     and @entries.row(key) == entry
     and @entries.differs_only_at(was.entries, key)
+}
+
+pub spec fn Transcripts.has_line(self, call: CallId) -> Bool {
+  any number: Int { @entries.row((call, number)) is some(:said(_)) }
+}
+
+// Whether someone said or was sent one of a call's lines.
+pub spec fn Transcripts.took_part(self, person: Person, call: CallId) -> Bool {
+  any number: Int {
+    @entries.row((call, number)) is some(:said(speech))
+      and (speech.speaker == person or speech.listeners.has(person))
+  }
+}
+
+// Whether just the calls with a line have a Talk, and each has just those who took part.
+pub spec fn Transcripts.follows_entries(self) -> Bool {
+  (every call: CallId { (@talks.row(call) is not none) == @has_line(call) })
+    and every call: CallId, person: Person {
+      (@talks.row(call) is some(talk) and talk.parties.has(person)) == @took_part(person, call)
+    }
 }
