@@ -28,13 +28,27 @@ pub fn Decisions.first_people(self, call: CallId) -> List<Person> {
   @log.get((call, 1))?.people else panic("a call begins with a decision")
 }
 
-// Whether any of the call's decisions was chaperone or refused.
 pub fn Decisions.was_ever_restricted(self, call: CallId) -> Bool {
+  claim result == @has_restriction(call)
+
   for row in @log.all().under(call) {
+    invariant every number: Int {
+      if @log.row((call, number)) is some(decision) and decision.judgment.verdict is not :free {
+        _rest.rows_left().get((call, number)) is not none
+      }
+    }
+
     if row.value().judgment.verdict is not :free { return true }
   }
 
   false
+}
+
+// Whether any of the call's decisions was chaperone or refused.
+pub spec fn Decisions.has_restriction(self, call: CallId) -> Bool {
+  any number: Int {
+    @log.row((call, number)) is some(decision) and decision.judgment.verdict is not :free
+  }
 }
 
 // Whether the call has a decision about these people that it didn't have in `was`.
@@ -50,6 +64,7 @@ pub spec fn Decisions.has_added(self, was: Decisions, call: CallId, people: [Per
 pub fn Decisions.add_call(edit self, take decision: Decision) -> CallId {
   claim @has_added(old self, result, (old decision).people)
   claim (old @log).row((result, 1)) is none
+  claim every key: (CallId, Int) { key.0 == result or @log.row(key) == (old @log).row(key) }
   claim every key: (CallId, Int) {
     @log.row(key) == (old @log).row(key) or @log.row(key) == old decision
   }

@@ -124,6 +124,10 @@ pub fn review(
 ) {
   claim if succeeds { state.has_noted_witness(old state, reviewer.name) }
   claim if succeeds {
+    state.transcripts.talks.row(call)?.state == :reviewed(finding)
+  }
+
+  claim if succeeds {
     state.transcripts.has_appended(old state.transcripts, call, :reviewed(Review {
       at: now,
       finding,
@@ -203,6 +207,10 @@ pub fn place_call(edit state: State, caller: Person, callees: [Person], now: Mom
   judgment = state.books.judge(members, edit desks)
   call = state.decisions.add_call(Decision { at: now, cause: :call, people: members, judgment })
   prove state.has_only_due_decisions(old state)  // This keeps the proof short.
+
+  // The call is new, so it has no talk that its decision or its room could bear on.
+  prove if (old state).has_sound_reviews() { state.has_sound_reviews() }
+
   room = rooms.open(caller, members, judgment) else {
     state.sessions.tell_reviewers(:refused(call, members))
     return :refused(call)

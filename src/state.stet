@@ -165,6 +165,7 @@ spec fn State.newly_kept(self, was: State, key: (CallId, Int)) -> Entry? {
 // again.
 pub spec fn State.has_sound_reviews(self) -> Bool {
   @transcripts.follows_entries()
+    and @transcripts.follows_decisions(@decisions)
     and (every call: CallId {
       if @transcripts.talks.row(call) is not none { @decisions.log.row((call, 1)) is not none }
     })

@@ -58,6 +58,7 @@ pub fn Transcripts.new() -> Transcripts { Transcripts {} }
 
 pub fn Transcripts.add_line(edit self, call: CallId, take speech: Speech, decisions: Decisions) {
   claim @has_appended(old self, call, :said(old speech))
+  claim if (old self).follows_decisions(decisions) { @follows_decisions(decisions) }
   claim if (old self).follows_entries() { @follows_entries() }
 
   var talk = @talks.get(call) else Talk {
@@ -157,4 +158,19 @@ pub spec fn Transcripts.follows_entries(self) -> Bool {
     and every call: CallId, person: Person {
       (@talks.row(call) is some(talk) and talk.parties.has(person)) == @took_part(person, call)
     }
+}
+
+// Whether each call that has a line and no review is due just if a decision restricted it.
+pub spec fn Transcripts.follows_decisions(self, decisions: Decisions) -> Bool {
+  every call: CallId {
+    if @talks.row(call) is some(talk) {
+      match talk.state {
+        :not_due => not decisions.has_restriction(call)
+        :due => decisions.has_restriction(call)
+        :reviewed(finding) => any number: Int {
+          @entries.row((call, number)) is some(:reviewed(review)) and review.finding == finding
+        }
+      }
+    }
+  }
 }
