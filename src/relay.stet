@@ -424,6 +424,9 @@ pub fn rooms_of(state: State, person: Person) -> List<CallId> {
 
 // To an outsider, a room looks the same as one that doesn't exist.
 fn room_with(state: State, person: Person, call: CallId) -> Room {
+  claim succeeds == is_in_room(state, person, call)
+  claim if succeeds { state.rooms.row(call) == result }
+
   room = state.rooms.get(call) else fail Rejection.missing
   if not room.occupants().has(person) { fail Rejection.missing }
   room

@@ -375,14 +375,6 @@ pub proof fn Books.ties_only_through(self, was: Books, id: RecordId, record: Rec
       record.by == person
     }
   } by {
-    prove every deal: Deal, company: Company {
-      @restriction(deal, company) == @source_of(:restricts(deal, company))
-    }
-
-    prove every begun: RecordId {
-      if @is_open_record(begun) { begun == id or was.is_open_record(begun) }
-    }
-
     // A deal that this record begins comes after all that anyone has entered before.
     prove every other: RecordId {
       if other != id and @records.row(other) is not none {
