@@ -70,6 +70,7 @@ test "whoever uses up the space for lines, records can be entered and anyone can
 
       expect kept > 100
       expect ask(people, rita, "TRANSCRIPT 1 {kept - 1}").starts_with("OK 1\n")
+      expect ask(people, rita, "FLAG 1 odd") == "ERR unavailable"
       for i in 0..2_000 { expect ask(people, rita, "COMPANY c{i}") == "OK {i + 6}" }
       expect ask(people, rita, "ADVISES bob owl") == "OK 2006"
       expect ask(people, rita, "WHY 2").contains("record:2006 chaperone")
