@@ -1,5 +1,9 @@
 # Notes
 
+## Open question
+**Should a reviewer be able to flag or clear a call when there's no more space for lines?** Today
+they get `ERR unavailable`, since long notes could use up the reserve that records depend on.
+
 ## Rules that must always hold
 1. Nobody on the staff who knows of a deal shares a room with a colleague who trades its company and
    hasn't been brought in. That colleague can't be in the room as its chaperone either.
@@ -57,8 +61,7 @@
 - A line's listeners are the others in the room when it's accepted. One whose connection then ends
   before the line reaches them is still listed, and counts as having been sent it.
 - A line that gets `ERR unconfirmed` goes to nobody, but may be in the transcript.
-- A chaperone's lines, and reviews, run out of space when the staff's lines do. What's held in
-  reserve is for records.
+- A chaperone's lines run out of space when the staff's do, so that the reserve is left for records.
 - Someone who was in a room, but neither said nor was sent a line, took no part in its conversation.
   Nothing is saved about such a chaperone, and reading a transcript leaves no trace either.
 - A banker who's on an open deal may be made a reviewer, if they have no coverage. They can then

@@ -1,7 +1,8 @@
 # Chat Across the Wall
 A chat relay for a bank, which keeps those who know of a private deal apart from colleagues who
 trade its companies. Reviewers enter the deals, the company family trees and each employee's
-coverage. The relay then connects each call freely, holds it for a chaperone or refuses it.
+coverage. The relay then connects each call freely, holds it for a chaperone or refuses it. It keeps
+every line, and queues the sensitive conversations for a reviewer to read.
 
 When one person in a call knows of a deal:
 
@@ -19,6 +20,7 @@ The strictest pair decides for the whole room.
     rita 1 rita-demo-token-0001
     ann 0 ann-demo-token-00002
     bob 0 bob-demo-token-00003
+    sam 1 sam-demo-token-00004
     END
     tmp/main --listen 127.0.0.1:7000 --people people --data data
 
@@ -52,12 +54,70 @@ Connect once for each person, as with `nc 127.0.0.1 7000`. Notices are left out 
     rita> JOIN 2                        OK
     ann>  SAY 2 Have you a minute?      OK
 
+## Reviewing what was said
+Every accepted line is on disk before anyone is sent it. One that can't be saved goes to nobody, and
+gets `ERR unavailable` or `ERR unconfirmed`. When the disk is too full for lines, anyone can still
+leave, and reviewers can enter records from a reserve of space.
+
+A call is `due` once it has a line, if any of its decisions, before or after that line, was
+chaperone or refused. Otherwise its state is `none`. A review makes it `flagged` or `cleared`, and
+the latest one counts. Here sam signs in, and takes up the call above:
+
+    bob>  SAY 2 Is it 40 a share?       OK
+    sam>  QUEUE                         OK 1
+                                        TALK 2 2 2027-01-07T09:01:02.000Z live due ann bob
+    sam>  TRANSCRIPT 2                  OK 2
+                                        SAID 2 1 2027-01-07T09:01:02.000Z 1 ann bob,@rita Have you a minute?
+                                        SAID 2 2 2027-01-07T09:01:09.000Z 1 bob ann,@rita Is it 40 a share?
+    sam>  FLAG 2 A price was named      OK
+    sam>  CLEAR 2 Both are on the deal  ERR live
+    bob>  LEAVE 2                       OK
+    rita> CLEAR 2 Both are on the deal  ERR own
+    sam>  CLEAR 2 Both are on the deal  OK
+    sam>  TRANSCRIPT 2 2                OK 2
+                                        FLAGGED 2 3 2027-01-07T09:02:15.000Z sam A price was named
+                                        CLEARED 2 4 2027-01-07T09:04:40.000Z sam Both are on the deal
+    sam>  QUEUE                         OK 0
+    sam>  TALKS bob                     OK 1
+                                        TALK 2 2 2027-01-07T09:01:02.000Z ended cleared ann bob
+
+The listings have these lines:
+
+    SAID call n time decision speaker listeners text
+    FLAGGED call n time reviewer note
+    CLEARED call n time reviewer note
+    TALK call lines time live|ended state member…
+
+`decision` is the number that `WHY` takes, of the call's latest decision at that moment. `listeners`
+are the others then in the room, and `@` marks the chaperone. A `TALK` has its first line's time and
+the members that the call began with, and is `live` while its room exists.
+
+Data from before lines were kept still starts, and its calls have none. That older relay won't start
+on data that has a line.
+
+**What it costs.** slow/million_lines.py says lines of 100 bytes in rooms of two, on 1,000
+connections, with `STET_MEMORY=128M`. On a machine with a fast disk, it measured:
+
+| Lines kept | 1 million | 4 million |
+|-|-|-|
+| Disk, besides a reserve of 76 MB | 138 MB | 518 MB |
+| Memory after a start | 24 MB | 37 MB |
+| Memory at most, while all are talking | 99 MB | 112 MB |
+| Starting after a kill | 0.1 s | 0.1 s |
+| Saying one line, including the wait for the disk | 0.3 to 0.5 ms | 0.3 ms |
+| Saying the latest million | 150 s | 175 s |
+| A page of `TRANSCRIPT`, `TALKS` or `QUEUE` | 0.2 to 0.5 ms | 0.2 to 0.5 ms |
+
+The lines stay on disk, and the store sizes its caches by `STET_MEMORY`, or else by the machine's
+memory. Without that setting, 3 million lines took 163 MB at most, and the reserve was 300 MB.
+
 ## Changing the list of people
 Edit the list, and restart the relay. Before it accepts a connection, it compares the list with the
 records, and refuses to start if:
 - someone listed as a reviewer has coverage in force;
 - someone listed as staff has entered any record at or after the first record of a deal that's still
-  open, and so could have seen that deal;
+  open, and so could have seen that deal. A review counts as entering a record at that moment, and
+  so does saying or being sent a line as a chaperone;
 - someone who has coverage in force, or is on an open deal, isn't listed and isn't named by
   `--left`.
 
@@ -79,16 +139,17 @@ and one with nothing in force is ignored.
 3. Only then hand over the token. Until step 2 is done, the new name has no restrictions.
 
 **To make a member of staff a reviewer,** have a reviewer end all of their coverage with `UNCOVERS`,
-and then change their role and restart.
+and then change their role and restart. They may still be on an open deal.
 
-**To move a reviewer to the staff,** wait until every deal that was open when they entered their
-last record has closed, and then change their role and restart. Meanwhile they can be off the list.
-If they stay a reviewer, each record that they enter can make the wait longer.
+**To move a reviewer to the staff,** wait until every deal that was open at their last record, review
+or chaperoned line has closed, and then change their role and restart. Meanwhile they can be off the
+list. If they stay a reviewer, each of those can make the wait longer.
 
 **What the relay can't tell.** It can't tell that a new name is an old person, so a new name starts
-with no deals, no coverage and no past as a reviewer. Nor can it tell what a reviewer has only read.
-One who has entered nothing since a deal began can be listed as staff, and then counts as not
-knowing of it until a reviewer brings them in with `CROSS`.
+with no deals, no coverage, no past as a reviewer and no talks. As a reviewer, it could clear a call
+that the old name took part in. Nor can the relay tell what a reviewer has only read, even a
+transcript. One who has done no more since a deal began can be listed as staff, and then counts as
+not knowing of it until a reviewer brings them in with `CROSS`.
 
 ## The protocol
 A request is one line of UTF-8, and the first has to be `LOGIN token`. The reply is `OK …` or
@@ -108,6 +169,10 @@ has 1 to 32 lower-case letters, digits, dashes and dots.
 | | `WHY call [n]` | Lists a call's latest or nth decision, and the records behind it |
 | | `PERSON person` | Lists the records in force about someone |
 | | `RECORDS`, `CALLS`, `ROOMS` or `WAITING`, each with `[after]` | Lists up to 100 that follow that number |
+| | `TRANSCRIPT call [after]` | Lists a call's lines and reviews, paged in the same way |
+| | `TALKS person [after]` | Lists the calls in which someone said or was sent a line, even if they've left the bank |
+| | `QUEUE [after]` | Lists the calls that are `due` or `flagged` |
+| | `FLAG call note`, `CLEAR call note` | Reviews a call that has a line. `CLEAR` needs its room to have ended, and a reviewer who neither said nor was sent any of its lines |
 
 A line that starts with `*` is a notice, which may come at any time between replies:
 
@@ -137,7 +202,8 @@ can be called, calls are paced, and reviewers are told of each refusal.
 **So is timing,** which the relay doesn't hide. A call with more records behind it takes longer to
 judge, and `LEAVE` waits for the disk if it changes a room's grounds. For a trader of 2,000
 companies, a free call takes about 2 ms if the other person is on any deal and 1 ms if not, and no
-reviewer is told of such a call.
+reviewer is told of such a call. A line waits for the disk too, along with any review that's being
+saved.
 
 ## What's proved, and what isn't
 The proofs take the store's tables to work as documented, and cover calls that return. They stop at
@@ -155,6 +221,11 @@ when `ERR limit`, `slow` or `offline` is due.
   behind it: each deciding conflict's deal, coverage, insiders in the room and ownership links.
 - What's in force is what some record began and no later one ended. That's proved from an empty
   store onward, and isn't checked of the data that's read at startup.
+- A line that's posted is kept in the same change, with its speaker, its text and that listener. A
+  line that's kept is posted to each of its listeners.
+- A call that has ever been cleared has no room, and whoever cleared it neither said nor was sent
+  any of its lines. A call with a line is `none` only if all of its decisions were free, and `due`
+  only if one wasn't. These too are proved from an empty store onward.
 
 **Proved of each step:**
 - The verdict on a group is the one in the table above, for any records and any depth of family.
@@ -168,6 +239,12 @@ when `ERR limit`, `slow` or `offline` is due.
   from judging one room again. That leaves out the call's number, and the order of the rooms.
 - A member's or a chaperone's line in a room that isn't waiting is posted to everyone else there,
   unless it gets `ERR slow` or `ERR offline`.
+- That line is the one new entry, under its call's next number, and its listeners are just the
+  others in the room.
+- A review is saved, and sets its call's state, unless it's due `ERR missing`, `live` or `own`. It
+  posts nothing to anyone, and changes no room.
+- A review, or a line in a room with a chaperone, notes that reviewer and the latest record, for the
+  check on the list of people.
 - A reviewer can join exactly the rooms that are waiting. Whoever leaves a room is out of it.
 
 **Proved of the check on the list of people** (src/vetting.stet), once the list has been read:
@@ -175,11 +252,12 @@ when `ERR limit`, `slow` or `offline` is due.
   listed. Otherwise it finds every person at fault, with each reason.
 - If it passes, everyone with coverage is on the staff, or is off the list and named by `--left`.
 - A list that passes still does after a listed reviewer enters any record, so long as deals and
-  coverage are only given to listed staff. That the relay takes no other record is only tested.
+  coverage are only given to listed staff. That the relay takes no other record is only tested. It
+  also still passes after a listed reviewer is noted for a review or a line.
 
 **Checked on every change,** which is undone if it fails: a chaperone on whom a line depends is
-signed in as a reviewer, nobody with coverage is signed in as a reviewer, and no record or decision
-is changed or removed.
+signed in as a reviewer, nobody with coverage is signed in as a reviewer, and no record, decision
+or entry in a transcript is changed or removed.
 
 **Only tested,** with examples, a plain model of the relay, and simulated races, crashes and disk
 faults:
@@ -194,7 +272,13 @@ faults:
 - That a posted line is sent once, and to the right connection.
 - That a chaperone who has gone or fallen silent is noticed, and that a room is judged again when a
   member leaves.
-- That confirmed records survive a crash, and that stopping the relay adds no decision.
+- That confirmed records, lines and reviews survive a crash, that nobody is sent a line until it's on
+  disk, and that stopping the relay adds no decision.
+- That a transcript has its lines in the order heard, that `TRANSCRIPT`, `TALKS` and `QUEUE` find and
+  print the right rows, and that a call's state stays as its latest review left it.
+- That only reviewers can read or review a call, and that staff get the same replies and notices
+  whether or not they do.
+- That records can be entered, and rooms left, once lines have filled the disk.
 
-The scripts in test/ and slow/ try large sizes on the built relay. Those in slow/ take a minute or
-two, so run each by hand in an empty folder, with the relay's path in `PROGRAM` and a free `PORT`.
+The scripts in test/ and slow/ try large sizes on the built relay. Those in slow/ take up to three
+minutes, so run each by hand in an empty folder, with the relay's path in `PROGRAM` and a free `PORT`.
