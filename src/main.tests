@@ -835,6 +835,7 @@ test "lines that race each other and a leaver are kept just as each listener hea
 
 // This runs many times, with a crash, a power loss, a full disk or a failed sync at each write.
 test "whatever fails, a line that was confirmed or heard is kept once, and a rejected one isn't" {
+  set_time_limit(120s)
   with_bank(() => {
     expect send("bob", "CALL cat dan\nSAY 1 first").ends_with("OK")
     requests = [("bob", "SAY 1 a"), ("cat", "SAY 1 b"), ("dan", "PING")]
