@@ -1,8 +1,10 @@
 # Notes
 
 ## Open question
-**Should a reviewer be able to flag or clear a call when there's no more space for lines?** Today
-they get `ERR unavailable`, since long notes could use up the reserve that records depend on.
+**Should a recap have the lines that were said after someone left the call?** The ticket asks for "a
+row for each line". Today it has just those that they said or were sent, since the rest would break
+rules 1, 2 and 7: a trader could leave a room, so that it becomes free, and then read what the
+bankers went on to say.
 
 ## Rules that must always hold
 1. Nobody on the staff who knows of a deal shares a room with a colleague who trades its company and
@@ -27,6 +29,9 @@ they get `ERR unavailable`, since long notes could use up the reserve that recor
 13. Nothing sent to staff shows that a call was read, queued or reviewed.
 14. When there's no more space for lines, reviewers can still enter records, and anyone can leave.
 15. Years of talk don't fill the relay's memory or slow it.
+16. A recap gives the speaker and text of each line that its reader said or was sent, exactly as
+    said, once, in the order heard.
+17. `RECAP` changes nothing, and nobody else is sent anything because of it.
 
 ## Other rules that a user would notice
 - A call has no ringing: those who are called are in the room at once, and may leave it. A room
@@ -60,8 +65,15 @@ they get `ERR unavailable`, since long notes could use up the reserve that recor
   take one person off a deal, even after a mistake, since nobody can forget what they were told.
 - A line's listeners are the others in the room when it's accepted. One whose connection then ends
   before the line reaches them is still listed, and counts as having been sent it.
-- A line that gets `ERR unconfirmed` goes to nobody, but may be in the transcript.
+- A line that gets `ERR unconfirmed` brings nobody a notice, but may be in the transcript. If so,
+  it's in its speaker's and its listeners' recaps too, since the relay can't tell it from the rest.
 - A chaperone's lines run out of space when the staff's do, so that the reserve is left for records.
+  `FLAG` and `CLEAR` then get `ERR unavailable` too.
+- A recap's rows are numbered with no gaps, so that they show nothing of a review, or of a line that
+  its reader wasn't sent. So its numbers needn't match the transcript's, or a colleague's.
+- Later records don't take a line out of a recap, even if they closed its room as refused.
+- A reviewer who has moved to the staff can recap the lines that they said or were sent as a
+  chaperone.
 - Someone who was in a room, but neither said nor was sent a line, took no part in its conversation.
   Nothing is saved about such a chaperone, and reading a transcript leaves no trace either.
 - A banker who's on an open deal may be made a reviewer, if they have no coverage. They can then
