@@ -2,7 +2,7 @@
 A chat relay for a bank, which keeps those who know of a private deal apart from colleagues who
 trade its companies. Reviewers enter the deals, the company family trees and each employee's
 coverage. The relay then connects each call freely, holds it for a chaperone or refuses it. It keeps
-every line, and queues the sensitive conversations for a reviewer to read.
+every line, lets staff read back their own calls, and queues the sensitive ones for a reviewer.
 
 When one person in a call knows of a deal:
 
@@ -54,6 +54,22 @@ Connect once for each person, as with `nc 127.0.0.1 7000`. Notices are left out 
     rita> JOIN 2                        OK
     ann>  SAY 2 Have you a minute?      OK
 
+## Reading back a call
+Staff can read back any call in which they've said or been sent a line, while it's live or after it
+has ended, and after a new sign-in or a restart. Here bob answers ann, and then looks back:
+
+    bob>  SAY 2 Is it 40 a share?       OK
+    bob>  RECAP 2                       OK 2
+                                        PAST 2 1 2027-01-07T09:01:02.000Z ann Have you a minute?
+                                        PAST 2 2 2027-01-07T09:01:09.000Z bob Is it 40 a share?
+    bob>  RECAP 2 1                     OK 1
+                                        PAST 2 2 2027-01-07T09:01:09.000Z bob Is it 40 a share?
+    bob>  RECAP 1                       ERR missing
+
+A row is `PAST call n time speaker text`, oldest first, and `n` counts the rows from 1. A recap has
+just the lines that its reader said or was sent, so it ends where they left the room or lost their
+connection. It shows no review, and nobody else is told of it.
+
 ## Reviewing what was said
 Every accepted line is on disk before anyone is sent it. One that can't be saved goes to nobody, and
 gets `ERR unavailable` or `ERR unconfirmed`. When the disk is too full for lines, anyone can still
@@ -63,7 +79,6 @@ A call is `due` once it has a line, if any of its decisions, before or after tha
 chaperone or refused. Otherwise its state is `none`. A review makes it `flagged` or `cleared`, and
 the latest one counts. Here sam signs in, and takes up the call above:
 
-    bob>  SAY 2 Is it 40 a share?       OK
     sam>  QUEUE                         OK 1
                                         TALK 2 2 2027-01-07T09:01:02.000Z live due ann bob
     sam>  TRANSCRIPT 2                  OK 2
@@ -147,9 +162,12 @@ list. If they stay a reviewer, each of those can make the wait longer.
 
 **What the relay can't tell.** It can't tell that a new name is an old person, so a new name starts
 with no deals, no coverage, no past as a reviewer and no talks. As a reviewer, it could clear a call
-that the old name took part in. Nor can the relay tell what a reviewer has only read, even a
-transcript. One who has done no more since a deal began can be listed as staff, and then counts as
-not knowing of it until a reviewer brings them in with `CROSS`.
+that the old name took part in. Nor can it tell that an old name is a new person, who could read back
+the earlier one's calls, so never give a name to someone else.
+
+It also can't tell what a reviewer has only read, even a transcript. One who has done no more since a
+deal began can be listed as staff, and then counts as not knowing of it until a reviewer brings them
+in with `CROSS`.
 
 ## The protocol
 A request is one line of UTF-8, and the first has to be `LOGIN token`. The reply is `OK …` or
@@ -159,6 +177,7 @@ has 1 to 32 lower-case letters, digits, dashes and dots.
 | Who | Command | What it does |
 |-|-|-|
 | staff | `CALL person…` | Replies `OK call open`, `OK call waiting` or `ERR refused call`. The room has the call's number |
+| | `RECAP call [after]` | Lists the lines that they said or were sent in a call, up to 100 that follow that row. If there are none at all, it gets `ERR missing` |
 | anyone | `SAY call text`, `LEAVE call`, `PING` | |
 | reviewers | `JOIN call` | Chaperones a waiting room. Send a request, such as `PING`, at least every 2 minutes |
 | | `COMPANY company` | Adds a company, which other records can then name |

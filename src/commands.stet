@@ -1,15 +1,16 @@
 // Carries out a signed-in user's request, and words the reply.
 import error
+import server/marks
 import server/rate
 import server/store
 import ./attendance { Visit }
 import ./directory { Directory, User }
-import ./names { Person }
+import ./names { CallId, Person }
 import ./protocol { Request }
 import ./rejection { Rejection }
 import ./relay
 import ./reports { Query }
-import ./state { database }
+import ./state { database, State }
 
 // Each call is saved for good, and calling around is how someone would fish for deals.
 const call_pace = rate.Rate { name: "calls", n: 60, per: 1m }
@@ -32,6 +33,7 @@ pub fn run(directory: Directory, visit: Visit, request: Request) -> Text {
       visit.leave(call)
       "OK"
     }
+    :recap(call, after) => recap(user, call, after)
     :enter(fact) => {
       reviewer = user.as_reviewer()
       if fact is :advises(person, _) | :crossed(person, _) | :covers(person, _) {
@@ -62,12 +64,18 @@ fn place_call(directory: Directory, visit: Visit, callees: [Person]) -> Text {
   }
 }
 
+fn recap(user: User, call: CallId, after: Int) -> Text {
+  if user.role is not :staff { fail Rejection.forbidden }
+  listing(state => reports.recap(state.transcripts, user.name, call, after))
+}
+
 fn look_up(directory: Directory, user: User, query: Query) -> Text {
   reviewer = user.as_reviewer()
-  lines = store.read_state(
-    database.state(),
-    state => reports.answer(state, directory, reviewer, query),
-  ) catch error.Error(e) {
+  listing(state => reports.answer(state, directory, reviewer, query))
+}
+
+fn listing(find_lines: pure fn(State) -> List<Text> fails Rejection allowing marks.Rows) -> Text {
+  lines = store.read_state(database.state(), state => find_lines(state)) catch error.Error(e) {
     Log.line("can't read the store: {e}")
     fail Rejection.unavailable
   }

@@ -12,6 +12,7 @@ pub type Request =
   | say(CallId, Line)
   | join(CallId)
   | leave(CallId)
+  | recap(CallId, after: Int)
   | enter(Fact)
   | review(CallId, Finding, note: Line)
   | query(Query)
@@ -31,6 +32,7 @@ pub fn parse(line: [u8]) -> Request {
     ["CALL", _, ..] => :call(words[1..].map(who => person(who)))
     ["JOIN", room] => :join(CallId(number(room)))
     ["LEAVE", room] => :leave(CallId(number(room)))
+    ["RECAP", call, ..] => :recap(CallId(number(call)), page_start(words[2..]))
     ["COMPANY", name] => :enter(:company(company(name)))
     ["OWNS", parent, subsidiary] => :enter(:owns(company(parent), company(subsidiary)))
     ["DISOWNS", parent, subsidiary] => :enter(:disowns(company(parent), company(subsidiary)))
@@ -70,7 +72,7 @@ fn parse_with_text(command: Str, arguments: Str) -> Request {
 fn is_command(word: Str) -> Bool {
   word is "PING" | "CALL" | "SAY" | "JOIN" | "LEAVE" | "COMPANY" | "OWNS" | "DISOWNS" | "DEAL"
     | "ADVISES" | "CROSS" | "CLOSE" | "COVERS" | "UNCOVERS" | "PERSON" | "WHY" | "TRANSCRIPT"
-    | "TALKS" | "FLAG" | "CLEAR"
+    | "TALKS" | "FLAG" | "CLEAR" | "RECAP"
 }
 
 fn page_start(arguments: [Str]) -> Int {

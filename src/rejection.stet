@@ -6,7 +6,7 @@ pub type Rejection =
   | syntax       // The command has the wrong arguments.
   | forbidden    // The command is for the other role.
   | exists       // That's on record already.
-  | missing      // There's no such record in force, room for this user, call, or line to review.
+  | missing      // There's no such call or record in force, or no room or line for this user.
   | no_company   // The company hasn't been added.
   | no_person    // Nobody on the staff has that name.
   | no_deal      // There's no deal by that name.

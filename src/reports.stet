@@ -1,12 +1,12 @@
-// What reviewers can look up. Only this module puts a record, a decision or a transcript into
-// words.
+// What reviewers can look up, and what staff can read back. Only this module puts a record, a
+// decision or a transcript into words.
 import ./books { Fact, Record }
 import ./decisions { Decision }
 import ./directory { Directory, Reviewer }
 import ./names { CallId, Person, RecordId }
 import ./rejection { Rejection }
 import ./state { State }
-import ./transcripts { Entry, Speech, Talk }
+import ./transcripts { Entry, Speech, Talk, Transcripts }
 
 const page_size = 100
 
@@ -34,6 +34,17 @@ pub fn answer(state: State, directory: Directory, _reviewer: Reviewer, query: Qu
     :talks(person, after) => talks_of(state, directory, person, after)
     :queue(after) => queue(state, after)
   }
+}
+
+// This is for staff, so it isn't given the records. Nor does it show a transcript's numbers, whose
+// gaps would give away a review.
+pub fn recap(transcripts: Transcripts, reader: Person, call: CallId, after: Int) -> List<Text> {
+  var rows = List<Text>()
+  for at, speech in transcripts.lines_for(reader, call, after, most: page_size) {
+    rows.push("PAST {call} {after + at + 1} {speech.at} {speech.speaker} {speech.line}")
+  }
+
+  rows
 }
 
 fn open_rooms(state: State, after: CallId, only_waiting: Bool) -> List<Text> {

@@ -120,6 +120,29 @@ pub fn Transcripts.witnesses_since(self, record: RecordId) -> Set<Person> {
   people
 }
 
+// Up to `most` of the lines that someone said or was sent in a call, after the first `after` of
+// them. A line from after they left is never among them, since the wall may depend on that.
+pub fn Transcripts.lines_for(
+  self,
+  person: Person,
+  call: CallId,
+  after: Int,
+  most: Int,
+) -> List<Speech> {
+  talk = @talks.get(call) else fail Rejection.missing
+  if not talk.parties.has(person) { fail Rejection.missing }
+
+  var lines = List<Speech>(), to_skip = after
+  for row in @entries.all().under(call) {
+    :said(speech) = row.value() else continue
+    if speech.speaker != person and not speech.listeners.has(person) { continue }
+    if to_skip > 0 { to_skip -= 1 } else { lines.push(speech) }
+    if lines.size == most { break }
+  }
+
+  lines
+}
+
 fn Transcripts.add(edit self, call: CallId, take entry: Entry) {
   claim @has_appended(old self, call, old entry)
 
