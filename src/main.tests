@@ -860,6 +860,8 @@ test "whatever fails, a line that was confirmed or heard is kept once, and a rej
     }
 
     expect listing("ron", "TALKS bob") == ["OK 1", "TALK 1 {kept.size} ended none bob cat dan"]
+    expect send("laptop", "LOGIN {token("dan")}") == "OK dan staff"
+    expect lines_recapped(send("laptop", "RECAP 1")) == lines_kept_for("dan", transcript)
   })
 }
 
@@ -1065,6 +1067,43 @@ test "wherever a call was flagged, a recap has no row for that, and no gap" {
   })
 }
 
+// The rows of room 1's recap in what someone received, each as its speaker and its text.
+fn lines_recapped(received: Str) -> List<Text> {
+  rows = received.lines().filter(it => it.starts_with("PAST 1 ")).map(it => it.words().list())
+  rows.map(it => "{it[4]} {it[5]}")
+}
+
+test "recaps that race lines, a flag and a leaver have just what each reader heard" {
+  with_bank(() => {
+    expect send("bob", "CALL cat dan\nSAY 1 a").ends_with("OK")
+    requests = [
+      ("bob", "SAY 1 b\nSAY 1 c"),
+      ("rita", "FLAG 1 odd"),
+      ("cat", "RECAP 1"),
+      ("dan", "LEAVE 1\nRECAP 1"),
+    ]
+    received = simulate(only: [], () => send_together(requests))
+
+    said: List<Text> = ["bob a", "bob b", "bob c"]
+    so_far = lines_recapped(received[2])
+    expect so_far == said[..max(so_far.size, 1)]
+    expect lines_recapped(send("cat", "RECAP 1")) == said
+    expect lines_recapped(received[3]) == lines_heard(received[3])
+    expect lines_recapped(send("dan", "RECAP 1")) == lines_heard(received[3])
+  })
+}
+
+test "a recap works on a full disk, and has no line that isn't saved" {
+  with_bank(() => {
+    expect send("bob", "CALL dan\nSAY 1 saved").ends_with("OK")
+    skip_notices(["dan"])
+    set_disk_fault(each(:full, :error, :slow(5s)))
+    expect write_bytes("bob", "SAY 1 unsaved\n", 1s).bytes() != "OK\n"
+    expect_recap("dan", "RECAP 1", ["PAST 1 1 bob saved"])
+    set_disk_fault(:ok)
+  })
+}
+
 test "a chaperone who has moved to the staff reads back just the lines that she was there for" {
   with_falcon(() => {
     Roster {}.run(() => {
@@ -1218,7 +1257,15 @@ fn talk_and_review(edit rng: random.Rng, edit model: Model) {
   expect ask(reviewer, "{command} {call} note") == [model.review(command, reviewer, call, "note")]
 }
 
-test "the relay agrees with a plain model about transcripts, talks, reviews and the queue" {
+// Asks for the first page, and for one that starts at a random row.
+fn expect_model_recap(edit rng: random.Rng, model: Model, name: Str, call: Int) {
+  first = model.recap(name, call, 0)
+  expect listing(name, "RECAP {call}") == first
+  after = 1 + rng.below(first.size)
+  expect listing(name, "RECAP {call} {after}") == model.recap(name, call, after)
+}
+
+test "the relay agrees with a plain model about transcripts, talks, reviews, recaps and the queue" {
   set_time_limit(120s)
   var rng = random.new(each(0..12))
   with_server(() => {
@@ -1239,6 +1286,7 @@ test "the relay agrees with a plain model about transcripts, talks, reviews and 
 
     for call in 1..=model.calls_made {
       expect listing("rita", "TRANSCRIPT {call}")[1..] == model.transcript(call).first_items(100)
+      for name in staff { expect_model_recap(edit rng, model, name, call) }
     }
   })
 }
@@ -1277,7 +1325,8 @@ type Event =
   | records(first: List<Text>, second: List<Text>)  // Each bank enters its own.
   | review(line: Text)                              // Only the first bank's reviewers send this.
 
-// Returns each reply and notice that the staff get, in order, and after which event.
+// Returns each reply and notice that the staff get, in order, and after which event. A recap's
+// times are left out, since one bank's day starts after the other's.
 fn sent_to_staff(bank: Bank, day: [Event]) -> List<Text> {
   var sent = List<Text>()
   with_server_in(bank.name, () => {
@@ -1287,7 +1336,9 @@ fn sent_to_staff(bank: Bank, day: [Event]) -> List<Text> {
     for at, event in day {
       for (name, received) in play(bank, event) + staff.map(name => (name, send(name, "PING"))) {
         if staff.has(name) {
-          sent.extend(received.lines().map(line => "{at} {name}: {line}"))
+          for line in received.lines() {
+            sent.push("{at} {name}: {if line.starts_with("PAST ") { untimed(line) } else { line }}")
+          }
         }
       }
 
@@ -1342,6 +1393,8 @@ test "staff can't tell which deals are behind their verdicts, or when those chan
     // Room 3 is refused, at one bank for a crossing and at the other for new coverage.
     :records(["CROSS dan falcon"], ["COVERS dan chips"]),
     :request("bob", "SAY 3 psst"),
+    :request("bob", "RECAP 1\nRECAP 3"),
+    :request("ann", "RECAP 2"),
   ]
 
   sent = sent_to_staff(:first, day)
@@ -1351,6 +1404,7 @@ test "staff can't tell which deals are behind their verdicts, or when those chan
     "4 cat: ERR waiting",
     "7 ann: * LINE 2 cat hello",
     "10 dan: * CLOSED 3 refused",
+    "13 ann: PAST 2 1 cat hello",
   ] {
     expect sent.has(line)
   }
@@ -1415,7 +1469,7 @@ fn random_event(edit rng: random.Rng, edit banks: [Model; 2]) -> Event {
       _ = banks[0].call(people)
       :request(people[0], "CALL {people[1..].join(" ")}")
     }
-    11..=13 => :request(name, "SAY {room} hello")
+    11..=13 => :request(name, "SAY {room} hello\nRECAP {room}")
     14 => :request(name, "LEAVE {room}")
     15 => :request(pick(edit rng, reviewers), "JOIN {room}")
     16 => :reconnect(pick(edit rng, staff[..] + reviewers))
@@ -1445,6 +1499,20 @@ test "on a random day, staff get the same from two banks that agree only on verd
   expect sent.any(line => line.ends_with("refused") or line.contains("ERR refused"))
 }
 
+test "a recap doesn't show that its call was flagged or cleared" {
+  day: List<Event> = [
+    :request("bob", "CALL dan\nSAY 1 a"),
+    :review("FLAG 1 odd"),
+    :request("dan", "SAY 1 b\nSAY 1 c\nRECAP 1\nLEAVE 1"),
+    :review("CLEAR 1 fine"),
+    :request("bob", "RECAP 1 1\nRECAP 1 2\nRECAP 1 3\nRECAP 1 4"),
+  ]
+
+  sent = sent_to_staff(:first, day)
+  expect sent == sent_to_staff(:second, day)
+  expect sent.has("4 bob: PAST 1 3 dan c")
+}
+
 test "staff get the same from a bank that reads and reviews its calls as from one that doesn't" {
   set_time_limit(120s)
   var rng = random.new(each(0..4))
@@ -1458,7 +1526,13 @@ test "staff get the same from a bank that reads and reviews its calls as from on
     day.push(:request(name, "SAY {call} hello\n{requests[rng.below(5)]}"))
   }
 
-  expect sent_to_staff(:first, day) == sent_to_staff(:second, day)
+  for call in 1..=banks[0].calls_made {
+    for name in staff { day.push(:request(name, "RECAP {call}\nRECAP {call} 1")) }
+  }
+
+  sent = sent_to_staff(:first, day)
+  expect sent == sent_to_staff(:second, day)
+  expect sent.any(line => line.contains("PAST")) == sent.any(line => line.contains("* LINE"))
 }
 
 // ## Changing the list of people

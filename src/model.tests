@@ -213,11 +213,13 @@ pub fn Model.say(edit self, speaker: Str, number: Int, text: Str) {
 
 fn History.lines(self) -> List<Text> { @entries.filter(it => it.starts_with("SAID")) }
 
-fn History.involves(self, name: Str) -> Bool {
-  @lines().any(line => line.words()
+fn History.lines_with(self, name: Str) -> List<Text> {
+  @lines().filter(line => line.words()
     .list()[4..6]
     .any(names => { names.split(',').any(it => it.trim_prefix("@") == name) }))
 }
+
+fn History.involves(self, name: Str) -> Bool { not @lines_with(name).is_empty() }
 
 fn History.state(self) -> Text {
   if @entries.last_where(it => not it.starts_with("SAID")) is some(review) {
@@ -243,6 +245,19 @@ pub fn Model.review(edit self, command: Str, reviewer: Str, number: Int, note: S
 }
 
 pub fn Model.transcript(self, number: Int) -> List<Text> { @histories[number - 1].entries }
+
+// Returns the reply to RECAP, without the times.
+pub fn Model.recap(self, name: Str, number: Int, after: Int) -> List<Text> {
+  var rows = List<Text>()
+  for at, line in @histories.get(number - 1)?.lines_with(name) else [] {
+    words = line.words().list()
+    rows.push("PAST {number} {at + 1} {words[4].trim_prefix("@")} {words[6]}")
+  }
+
+  if rows.is_empty() { return ["ERR missing"] }
+  page = copy rows[min(after, rows.size)..].first_items(100)
+  ["OK {page.size}"] + page
+}
 
 fn Model.talk_lines(self, is_listed: fn(History) -> Bool) -> List<Text> {
   var lines = List<Text>()
