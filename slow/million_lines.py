@@ -106,7 +106,10 @@ def time_requests():
     typical("TRANSCRIPT", lambda: rita.listing(f"TRANSCRIPT {random.randint(1, 500)} 700"))
     typical("TALKS", lambda: rita.listing(f"TALKS {random.choice(PAIRS)[0]}"))
     typical("QUEUE", lambda: rita.listing("QUEUE"))
-    for client in [ann, bob, rita]:
+    reader = Client(PAIRS[0][0])
+    assert len(reader.listing("RECAP 1 700")) == 100
+    typical("RECAP", lambda: reader.listing(f"RECAP 1 {random.randint(0, 900)}"))
+    for client in [ann, bob, rita, reader]:
         client.close()
 
 

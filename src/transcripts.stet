@@ -21,6 +21,15 @@ pub data Review { at: Moment, finding: Finding, by: Person, note: Line }
 
 pub type Entry = said(Speech) | reviewed(Review)
 
+// Lines have no index, since one for their listeners makes each much slower to save.
+pub data EntryIndexes { review: store.Index<CallId> }
+
+pub EntryIndexes is store.Indexes<(CallId, Int), Entry> {
+  fn add_keys(edit self, key: (CallId, Int), entry: Entry) {
+    if entry is :reviewed(_) { @review.add(key.0) }
+  }
+}
+
 pub type ReviewState = not_due | due | reviewed(latest: Finding)
 
 // What a call's entries come to, so that no listing has to read them. Only a call with a line has
@@ -44,7 +53,8 @@ pub TalkIndexes is store.Indexes<CallId, Talk> {
 
 // A call's entries are numbered from 1.
 pub type Transcripts {
-  pub readonly entries: store.Table<(CallId, Int), Entry, store.OnDisk> = store.Table(),
+  pub readonly entries: store.Table<(CallId, Int), Entry, store.OnDisk, EntryIndexes> =
+    store.Table(),
   pub readonly talks: store.Table<CallId, Talk, store.OnDisk, TalkIndexes> = store.Table(),
 
   // For each reviewer, the latest record when they last made a review or chaperoned a line. This is
@@ -131,16 +141,35 @@ pub fn Transcripts.lines_for(
 ) -> List<Speech> {
   talk = @talks.get(call) else fail Rejection.missing
   if not talk.parties.has(person) { fail Rejection.missing }
+  if after >= talk.lines { return [] }
 
-  var lines = List<Speech>(), to_skip = after
-  for row in @entries.all().under(call) {
+  // A member is there from the start and can't come back, so theirs are the call's first lines, and
+  // a page can be found without reading those before it. A chaperone may have come and gone.
+  is_member = talk.members.has(person)
+  start = if is_member { @entry_number(call, line: after) } else { 0 }
+  var lines = List<Speech>(), to_skip = if is_member { 0 } else { after }
+  for row in @entries.all().under(call).after((call, start)) {
     :said(speech) = row.value() else continue
-    if speech.speaker != person and not speech.listeners.has(person) { continue }
+    if speech.speaker != person and not speech.listeners.has(person) {
+      if is_member { break } else { continue }
+    }
+
     if to_skip > 0 { to_skip -= 1 } else { lines.push(speech) }
     if lines.size == most { break }
   }
 
   lines
+}
+
+// Where a call's nth line comes among its entries, since each review before it has a number too.
+fn Transcripts.entry_number(self, call: CallId, line: Int) -> Int {
+  var number = line
+  for review in @entries.all_with_key(it => it.review, call) {
+    if review.key().1 > number { break }
+    number += 1
+  }
+
+  number
 }
 
 fn Transcripts.add(edit self, call: CallId, take entry: Entry) {

@@ -48,6 +48,12 @@ def main():
         enter([reviewer], [note] * 100)
         cleared = reviewer.listing("TRANSCRIPT 2 101")
         assert [entry.split(" ", 4)[4] for entry in cleared] == [f"{REVIEWER} {note[8:]}"] * 100
+
+        reader = Client(STAFF[9])
+        past = timed("RECAP", lambda: reader.listing("RECAP 2 1"))
+        times = [entry.split()[3] for entry in said]
+        assert past == [f"PAST 2 {n} {at} {STAFF[0]} {line[6:]}" for n, at in enumerate(times, 2)]
+        assert reader.listing("RECAP 2 101") == []
     finally:
         server.kill()
 
