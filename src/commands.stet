@@ -2,6 +2,7 @@
 import error
 import server/marks
 import server/rate
+import server/saved_state
 import server/store
 import ./attendance { Visit }
 import ./directory { Directory, User }
@@ -65,6 +66,9 @@ fn place_call(directory: Directory, visit: Visit, callees: [Person]) -> Text {
 }
 
 fn recap(user: User, call: CallId, after: Int) -> Text {
+  // It changes nothing, and so posts no notice either.
+  claim never uses saved_state.Store except [saved_state.Database.state]
+
   if user.role is not :staff { fail Rejection.forbidden }
   listing(state => reports.recap(state.transcripts, user.name, call, after))
 }

@@ -139,8 +139,24 @@ pub fn Transcripts.lines_for(
   after: Int,
   most: Int,
 ) -> List<Speech> {
+  claim if @follows_entries() {
+    if @took_part(person, call) { succeeds } else { fails :missing }
+  }
+
+  // **Privacy.** Nobody reads back a line that they neither said nor were sent.
+  claim if succeeds {
+    every speech in result { speech.speaker == person or speech.listeners.has(person) }
+  }
+
+  // The lines are this call's, just as they were kept, in order and with none repeated.
+  claim if succeeds {
+    any numbers: List<Int> { @has_in_order(call, numbers, result) }
+  }
+
   talk = @talks.get(call) else fail Rejection.missing
   if not talk.parties.has(person) { fail Rejection.missing }
+  spec var numbers = List<Int>()
+  prove @has_in_order(call, numbers, [])
   if after >= talk.lines { return [] }
 
   // A member is there from the start and can't come back, so theirs are the call's first lines, and
@@ -149,12 +165,28 @@ pub fn Transcripts.lines_for(
   start = if is_member { @entry_number(call, line: after) } else { 0 }
   var lines = List<Speech>(), to_skip = if is_member { 0 } else { after }
   for row in @entries.all().under(call).after((call, start)) {
+    invariant @has_in_order(call, numbers, lines)
+    invariant every number: Int {
+      if _rest.rows_left().get((call, number)) is not none and numbers.size > 0 {
+        numbers[numbers.size - 1] < number
+      }
+    }
+
     :said(speech) = row.value() else continue
     if speech.speaker != person and not speech.listeners.has(person) {
       if is_member { break } else { continue }
     }
 
-    if to_skip > 0 { to_skip -= 1 } else { lines.push(speech) }
+    if to_skip > 0 {
+      to_skip -= 1
+      continue
+    }
+
+    prove row.key().0 == call
+    prove @entries.row((call, row.key().1)) == :said(speech)
+    proof @adds_in_order(call, numbers, lines, row.key().1, speech)
+    lines.push(speech)
+    spec numbers.push(row.key().1)
     if lines.size == most { break }
   }
 
@@ -202,6 +234,26 @@ pub spec fn Transcripts.took_part(self, person: Person, call: CallId) -> Bool {
     @entries.row((call, number)) is some(:said(speech))
       and (speech.speaker == person or speech.listeners.has(person))
   }
+}
+
+// Whether these numbers rise, and the call's entries under them are these lines.
+spec fn Transcripts.has_in_order(self, call: CallId, numbers: [Int], lines: [Speech]) -> Bool {
+  numbers.size == lines.size
+    and (every i in 1..numbers.size { numbers[i - 1] < numbers[i] })
+    and every i in 0..lines.size { @entries.row((call, numbers[i])) == :said(lines[i]) }
+}
+
+proof fn Transcripts.adds_in_order(
+  self,
+  call: CallId,
+  numbers: [Int],
+  lines: [Speech],
+  number: Int,
+  line: Speech,
+) {
+  require @has_in_order(call, numbers, lines), @entries.row((call, number)) == :said(line)
+  require if numbers.size > 0 { numbers[numbers.size - 1] < number }
+  claim @has_in_order(call, numbers + [number], lines + [line])
 }
 
 // Whether just the calls with a line have a Talk, and each has just those who took part.
