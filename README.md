@@ -73,7 +73,8 @@ connection. It shows no review, and nobody else is told of it.
 ## Reviewing what was said
 Every accepted line is on disk before anyone is sent it. One that can't be saved goes to nobody, and
 gets `ERR unavailable` or `ERR unconfirmed`. When the disk is too full for lines, anyone can still
-leave, and reviewers can enter records from a reserve of space.
+leave, and reviewers can enter records from a reserve of space. `FLAG` and `CLEAR` then get
+`ERR unavailable`, so that notes can't use up that reserve.
 
 A call is `due` once it has a line, if any of its decisions, before or after that line, was
 chaperone or refused. Otherwise its state is `none`. A review makes it `flagged` or `cleared`, and
@@ -297,7 +298,8 @@ faults:
   print the right rows, and that a call's state stays as its latest review left it.
 - That only reviewers can read or review a call, and that staff get the same replies and notices
   whether or not they do.
-- That records can be entered, and rooms left, once lines have filled the disk.
+- That records can be entered, and rooms left, once lines have filled the disk, and that no review
+  is then saved.
 
 The scripts in test/ and slow/ try large sizes on the built relay. Those in slow/ take up to three
 minutes, so run each by hand in an empty folder, with the relay's path in `PROGRAM` and a free `PORT`.

@@ -59,6 +59,9 @@ test "whoever uses up the space for lines, records can be entered and anyone can
       expect ask(people, ann, "CALL cat") == "OK 1 waiting"
       expect ask(people, bob, "CALL cat") == "OK 2 open"
       expect ask(people, rita, "JOIN 1") == "OK"
+      for line in ["CALL ann", "SAY 3 hello", "LEAVE 3"] {
+        expect ask(people, bob, line).starts_with("OK")
+      }
 
       size = each(200, 4_000)
       everyone = [ann.session, cat.session, rita.session]
@@ -70,7 +73,9 @@ test "whoever uses up the space for lines, records can be entered and anyone can
 
       expect kept > 100
       expect ask(people, rita, "TRANSCRIPT 1 {kept - 1}").starts_with("OK 1\n")
+      expect ask(people, cat, "RECAP 1 {kept - 1}").starts_with("OK 1\nPAST 1 {kept} ")
       expect ask(people, rita, "FLAG 1 odd") == "ERR unavailable"
+      expect ask(people, rita, "CLEAR 3 fine") == "ERR unavailable"
       for i in 0..2_000 { expect ask(people, rita, "COMPANY c{i}") == "OK {i + 6}" }
       expect ask(people, rita, "ADVISES bob owl") == "OK 2006"
       expect ask(people, rita, "WHY 2").contains("record:2006 chaperone")
@@ -81,6 +86,7 @@ test "whoever uses up the space for lines, records can be entered and anyone can
       Fs.free_bytes = 1_000_000_000
       _ = tasks.sleep(1m)
       expect ask(people, bob, "SAY 2 hello") == "OK"
+      expect ask(people, rita, "CLEAR 3 fine") == "OK"
     })
   }
 }
