@@ -70,6 +70,14 @@ A row is `PAST call n time speaker text`, oldest first, and `n` counts the rows 
 just the lines that its reader said or was sent, so it ends where they left the room or lost their
 connection. It shows no review, and nobody else is told of it.
 
+With a million lines kept, a page takes about 0.4 ms, and it's no slower far into a long call. The
+exception is a former chaperone who has moved to the staff, for whom the call is read from its start.
+That took 0.2 s for 100,000 lines of 100 bytes, and 1.2 s for 40,000 of the longest, while others
+were still served.
+
+Lines from before there was `RECAP` can be read back too. The first start on that data builds an
+index of its reviews, which took 1.4 s for a million lines, and needs some free disk.
+
 ## Reviewing what was said
 Every accepted line is on disk before anyone is sent it. One that can't be saved goes to nobody, and
 gets `ERR unavailable` or `ERR unconfirmed`. When the disk is too full for lines, anyone can still
@@ -223,7 +231,7 @@ can be called, calls are paced, and reviewers are told of each refusal.
 judge, and `LEAVE` waits for the disk if it changes a room's grounds. For a trader of 2,000
 companies, a free call takes about 2 ms if the other person is on any deal and 1 ms if not, and no
 reviewer is told of such a call. A line waits for the disk too, along with any review that's being
-saved.
+saved, and a recap takes slightly longer for each review that it passes over.
 
 ## What's proved, and what isn't
 The proofs take the store's tables to work as documented, and cover calls that return. They stop at
@@ -265,6 +273,10 @@ when `ERR limit`, `slow` or `offline` is due.
   posts nothing to anyone, and changes no room.
 - A review, or a line in a room with a chaperone, notes that reviewer and the latest record, for the
   check on the list of people.
+- Each line that's found for a recap is one of that call's, just as it was kept, and its reader said
+  or was sent it. A page has them in the transcript's order, and none twice. The search fails with
+  `ERR missing` exactly when they said and were sent none. That it finds them all is only tested.
+- Answering `RECAP` makes no change to the shared state, and so posts no notice.
 - A reviewer can join exactly the rooms that are waiting. Whoever leaves a room is out of it.
 
 **Proved of the check on the list of people** (src/vetting.stet), once the list has been read:
@@ -282,7 +294,8 @@ or entry in a transcript is changed or removed.
 **Only tested,** with examples, a plain model of the relay, and simulated races, crashes and disk
 faults:
 - That over a whole day, staff get the same replies and notices, in the same order, from two banks
-  whose records differ and whose verdicts don't. Timing isn't compared.
+  whose records differ and whose verdicts don't. Timing isn't compared, and nor are the times in a
+  recap.
 - That each command is read as the right record, that only reviewers can enter or look one up, and
   that `WHY` prints the decision and the records that were saved.
 - That the list and `--left` are read rightly, that a pipe is refused, and what a refusal prints.
@@ -296,8 +309,10 @@ faults:
   disk, and that stopping the relay adds no decision.
 - That a transcript has its lines in the order heard, that `TRANSCRIPT`, `TALKS` and `QUEUE` find and
   print the right rows, and that a call's state stays as its latest review left it.
-- That only reviewers can read or review a call, and that staff get the same replies and notices
-  whether or not they do.
+- That only reviewers can read a transcript or review a call, and that staff get the same replies,
+  recaps and notices whether or not they do.
+- That only staff can ask for a recap, that its pages together have each of their lines once, and
+  that its rows are numbered and printed rightly.
 - That records can be entered, and rooms left, once lines have filled the disk, and that no review
   is then saved.
 

@@ -243,6 +243,7 @@ spec fn Transcripts.has_in_order(self, call: CallId, numbers: [Int], lines: [Spe
     and every i in 0..lines.size { @entries.row((call, numbers[i])) == :said(lines[i]) }
 }
 
+// The loop in `lines_for` needs this for each line that it adds.
 proof fn Transcripts.adds_in_order(
   self,
   call: CallId,
