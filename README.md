@@ -70,7 +70,7 @@ A row is `PAST call n time speaker text`, oldest first, and `n` counts the rows 
 just the lines that its reader said or was sent, so it ends where they left the room or lost their
 connection. It shows no review, and nobody else is told of it.
 
-With a million lines kept, a page takes about 0.4 ms, and it's no slower far into a long call. The
+With a million lines kept, a page takes 0.2 to 0.7 ms, and it's no slower far into a long call. The
 exception is a former chaperone who has moved to the staff, for whom the call is read from its start.
 That took 0.2 s for 100,000 lines of 100 bytes, and 1.2 s for 40,000 of the longest, while others
 were still served.
