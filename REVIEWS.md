@@ -21,7 +21,7 @@ other 300 rooms has anything to do with ann or falcon. At the very least, a requ
 **What it did.** rita's connection was reset, with no reply and no `BYE`. The same happened to the
 next two reviewers who tried, and to one who sent `CLOSE falcon`. `PERSON ann` listed nothing. ann's
 line got `OK`, and cat was sent `* LINE 301 ann psst`. The log said `task stopped: Memory`. So chat
-goes on while no wall can be put up, and no command lets a reviewer close the rooms.
+goes on, while the crossing fails however often it's tried.
 
 These also ended with a reset, and a line that got `OK`:
 
@@ -32,7 +32,7 @@ These also ended with a reset, and a line that got `OK`:
 | 1G | 4,000 as in slow/large_change.py | |
 
 Without `STET_MEMORY`, on a machine with 24 GB, the first input works, and so do 8,000 rooms as in
-slow/large_change.py. Those took 2.3 GB, and one crossing took 96 s.
+slow/large_change.py. Those took 2.6 GB at most, and one crossing took 96 s.
 
 ### Bug 2. Loading a family tree takes minutes while unrelated rooms are open
 **Input.** Have 300 rooms open as in bug 1, but with traders of 200 companies each, and no
