@@ -234,11 +234,18 @@ reviewer is told of such a call. A line waits for the disk too, along with any r
 saved, and a recap takes slightly longer for each review that it passes over.
 
 ## What's proved, and what isn't
-The proofs take the store's tables to work as documented, and cover calls that return. They stop at
-the shared state, so they don't cover reading a request, signing in, wording a reply or sending it.
-src/meaning.stet defines their terms, without calling the code. A verdict is about a room's members,
-and a chaperone is kept from being a trader by the check on the list of people. The proofs don't say
-when `ERR limit`, `slow` or `offline` is due.
+The proofs are about the relay's records, decisions, rooms and transcripts, and about what it
+*posts*, which means putting it in someone's outbox to be sent. src/meaning.stet defines their terms,
+without calling the code. They all share these gaps:
+- They don't cover reading a request, knowing who sent it, wording a reply or sending anything.
+- They say what a request does if it finishes and is saved, and not that it will be. Any change can
+  fail for lack of disk or memory. If judging the open rooms runs out of memory, the record isn't
+  entered, and the reviewer is cut off with no reply (see REVIEWS.md).
+- They don't say when `ERR limit`, `slow` or `offline` is due.
+- They assume that the store works as documented, and that the relay wrote all of its data, from an
+  empty start. Data that's read at startup isn't checked against them.
+- A verdict is about a room's members. It's the check on the list of people that keeps a trader from
+  being its chaperone.
 
 **Proved of every change** that the relay can make (`State.rules` in src/state.stet):
 - No open room has a laxer verdict than today's records call for, so staff who are due a refusal
@@ -247,41 +254,44 @@ when `ERR limit`, `slow` or `offline` is due.
   members free to talk, or call for a chaperone and the room has one.
 - Each decision that's saved has the verdict that the records then call for, and exactly the records
   behind it: each deciding conflict's deal, coverage, insiders in the room and ownership links.
-- What's in force is what some record began and no later one ended. That's proved from an empty
-  store onward, and isn't checked of the data that's read at startup.
+- What's in force is what some record began and no later one ended.
 - A line that's posted is kept in the same change, with its speaker, its text and that listener. A
   line that's kept is posted to each of its listeners.
 - A call that has ever been cleared has no room, and whoever cleared it neither said nor was sent
-  any of its lines. A call with a line is `none` only if all of its decisions were free, and `due`
-  only if one wasn't. These too are proved from an empty store onward.
+  any of its lines.
+- Until it's reviewed, a call with a line is `none` if all of its decisions were free, and `due` if
+  one wasn't.
 
 **Proved of each step:**
 - The verdict on a group is the one in the table above, for any records and any depth of family.
 - Entering a record puts what it says in force, ends what it says has ended, and leaves all else
-  alone. It's accepted exactly when it makes sense and is new, unless it gets `ERR limit`.
+  alone. It's rejected exactly when it makes no sense or isn't new, apart from `ERR limit` and the
+  check that it names someone on the staff.
 - Each open room is then judged by it, and closes only if it's due a refusal. A room is skipped only
   if the record changes nothing that bears on its members.
 - A call that passes the checks on its size, its callees and the caller's rooms is answered with its
   verdict. A decision is saved for it, and for each later change in its room's judgment.
-- A call's answer and its notices depend on the records only through its verdict. So do the notices
-  from judging one room again. That leaves out the call's number, and the order of the rooms.
+- A call's answer and its notices show nothing of the records but its verdict. Nor do the notices
+  from judging one room again. That isn't proved of the call's number, or of the order in which
+  several rooms are told.
 - A member's or a chaperone's line in a room that isn't waiting is posted to everyone else there,
   unless it gets `ERR slow` or `ERR offline`.
 - That line is the one new entry, under its call's next number, and its listeners are just the
   others in the room.
 - A review is saved, and sets its call's state, unless it's due `ERR missing`, `live` or `own`. It
   posts nothing to anyone, and changes no room.
-- A review, or a line in a room with a chaperone, notes that reviewer and the latest record, for the
-  check on the list of people.
-- Each line that's found for a recap is one of that call's, just as it was kept, and its reader said
-  or was sent it. A page has them in the transcript's order, and none twice. The search fails with
-  `ERR missing` exactly when they said and were sent none. That it finds them all is only tested.
+- When a reviewer makes a review or chaperones a line, the relay notes that they could have seen the
+  records so far. That this note lasts until the next check on the list of people is only tested.
+- A page of a recap has only lines of that call that its reader said or was sent, just as they were
+  kept, in order and with none twice. It gets `ERR missing` exactly when the call has no such line.
+  That none is left out is only tested.
 - Answering `RECAP` makes no change to the shared state, and so posts no notice.
 - A reviewer can join exactly the rooms that are waiting. Whoever leaves a room is out of it.
 
 **Proved of the check on the list of people** (src/vetting.stet), once the list has been read:
-- It passes exactly when none of the three reasons above holds of anyone, and nobody in `--left` is
-  listed. Otherwise it finds every person at fault, with each reason.
+- It passes exactly when none of the three reasons in "Changing the list of people" holds of anyone,
+  and nobody in `--left` is listed. Otherwise it finds every person at fault, with each reason. For
+  reviews and chaperoned lines, it goes by the notes above, and not by the transcripts.
 - If it passes, everyone with coverage is on the staff, or is off the list and named by `--left`.
 - A list that passes still does after a listed reviewer enters any record, so long as deals and
   coverage are only given to listed staff. That the relay takes no other record is only tested. It
