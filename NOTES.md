@@ -1,11 +1,5 @@
 # Notes
 
-## Open question
-**Should a recap have the lines that were said after someone left the call?** The ticket asks for "a
-row for each line". Today it has just those that they said or were sent, since the rest would break
-rules 1, 2 and 7: a trader could leave a room, so that it becomes free, and then read what the
-bankers went on to say.
-
 ## Rules that must always hold
 1. Nobody on the staff who knows of a deal shares a room with a colleague who trades its company and
    hasn't been brought in. That colleague can't be in the room as its chaperone either.
@@ -30,7 +24,7 @@ bankers went on to say.
 14. When there's no more space for lines, reviewers can still enter records, and anyone can leave.
 15. Years of talk don't fill the relay's memory or slow it.
 16. A recap gives the speaker and text of each line that its reader said or was sent, exactly as
-    said, once, in the order heard.
+    said, once, in the order heard. It has no other line, so none from after they left the call.
 17. `RECAP` changes nothing, and nobody else is sent anything because of it.
 
 ## Other rules that a user would notice
