@@ -1647,6 +1647,22 @@ test "a reviewer can end the coverage of a trader who has left" {
   })
 }
 
+test "a name that is neither listed nor has a record in force has no file" {
+  scenarios.run(main, autostart: false, () => {
+    Roster { staff: ["ann", "cat", "dan"] }.run(() => {
+      enter(["COMPANY acme", "DEAL falcon acme", "ADVISES ann falcon"])
+      enter(["COVERS dan acme", "UNCOVERS dan acme"])
+    })
+
+    Roster { staff: ["cat"], reviewers: ["rita"], left: ["ann"] }.run(() => {
+      expect untimed(send("rita", "PERSON ann")) == "OK 1\nRECORD 3 rita ADVISES ann falcon"
+      for name in ["cat", "rita"] { expect send("rita", "PERSON {name}") == "OK 0" }
+      for name in ["an", "dan"] { expect send("rita", "PERSON {name}") == "ERR no_person" }
+      expect send("cat", "PERSON an") == "ERR forbidden"
+    })
+  })
+}
+
 test "a name in --left has to be valid, and off the list" {
   with_falcon(() => {
     for name in ["bob", "sam"] { expect Roster { left: [name] }.refused_for() == [name] }
