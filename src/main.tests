@@ -1864,6 +1864,21 @@ fn Roster.work_a_day(self, edit rng: random.Rng, edit model: Model) {
   model.stop()
 }
 
+// An empty listing has to mean that there's nothing to find, and never that the name is wrong.
+fn Roster.expect_lookups(self, model: Model) {
+  reviewer = @reviewers.first() else return
+  for name in employees[..] + ["an"] {
+    for (command, count) in [
+      ("PERSON", model.records_about(name).size),
+      ("TALKS", min(model.talks(name).size, 100)),
+    ] {
+      is_known = count > 0 or @role_of(name) != "unlisted"
+      expect ask(reviewer, "{command} {name}")[0]
+        == if is_known { "OK {count}" } else { "ERR no_person" }
+    }
+  }
+}
+
 test "however the list changes, the relay starts with it just when it fits the records" {
   set_time_limit(120s)
   var rng = random.new(each(0..12))
@@ -1875,7 +1890,9 @@ test "however the list changes, the relay starts with it just when it fits the r
 
     for _ in 0..12 {
       roster.run(() => roster.work_a_day(edit rng, edit model))
-      roster.run(() => {})  // Whatever was entered, the same list and settings still start it.
+
+      // Whatever was entered, the same list and settings still start it.
+      roster.run(() => roster.expect_lookups(model))
 
       for _ in 0..3 {
         var changed = copy roster

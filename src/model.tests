@@ -278,6 +278,11 @@ pub fn Model.queue(self) -> List<Text> { @talk_lines(it => it.state() is "due" |
 
 pub fn Model.stop(edit self) { @rooms.clear() }
 
+// The records in force that put someone on a deal or give them coverage.
+pub fn Model.records_about(self, name: Str) -> List<Int> {
+  @entries.filter(it => it.kind is "ADVISES" | "COVERS" and it.first == name).map(it => it.id)
+}
+
 // Whether the relay has to refuse to start on account of this person, who is "staff", a "reviewer"
 // or "unlisted".
 pub fn Model.objects_to(self, name: Str, role: Str, has_left: Bool) -> Bool {
