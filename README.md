@@ -195,7 +195,7 @@ has 1 to 32 lower-case letters, digits, dashes and dots.
 | | `ADVISES person deal`, `CROSS person deal` | Puts a banker on a deal, or brings someone in |
 | | `COVERS person company`, `UNCOVERS person company` | Edits trading coverage |
 | | `WHY call [n]` | Lists a call's latest or nth decision, and the records behind it |
-| | `PERSON person` | Lists the records in force about someone |
+| | `PERSON person` | Lists the records in force about someone. A name that has none, and isn't on the list of people, gets `ERR no_person` |
 | | `RECORDS`, `CALLS`, `ROOMS` or `WAITING`, each with `[after]` | Lists up to 100 that follow that number |
 | | `TRANSCRIPT call [after]` | Lists a call's lines and reviews, paged in the same way |
 | | `TALKS person [after]` | Lists the calls in which someone said or was sent a line, even if they've left the bank |

@@ -1873,7 +1873,7 @@ fn Roster.expect_lookups(self, model: Model) {
       ("TALKS", min(model.talks(name).size, 100)),
     ] {
       is_known = count > 0 or @role_of(name) != "unlisted"
-      expect ask(reviewer, "{command} {name}")[0]
+      expect replies_in(send(reviewer, "{command} {name}"))[0]
         == if is_known { "OK {count}" } else { "ERR no_person" }
     }
   }

@@ -8,7 +8,7 @@ pub type Rejection =
   | exists       // That's on record already.
   | missing      // There's no such call or record in force, or no room or line for this user.
   | no_company   // The company hasn't been added.
-  | no_person    // Nobody on the staff has that name.
+  | no_person    // Nobody on the staff has that name, or a lookup finds nobody by it.
   | no_deal      // There's no deal by that name.
   | closed       // The deal has been closed.
   | owned        // The subsidiary has a parent already.

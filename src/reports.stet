@@ -25,7 +25,7 @@ pub fn answer(state: State, directory: Directory, _reviewer: Reviewer, query: Qu
   match query {
     :records(after) =>
       record_lines(state, state.books.records.all().after(after).limit(page_size).keys())
-    :person(person) => record_lines(state, state.books.records_about(person))
+    :person(person) => records_about(state, directory, person)
     :calls(after) => latest_decisions(state, after)
     :why(call, number) => explain(state, call, number else state.decisions.count_for(call))
     :rooms(after) => open_rooms(state, after, only_waiting: false)
@@ -143,6 +143,13 @@ fn talk_line(state: State, call: CallId, talk: Talk) -> Text {
 }
 
 // ## Records
+
+// A misspelled name mustn't look like someone who has no deals and no coverage.
+fn records_about(state: State, directory: Directory, person: Person) -> List<Text> {
+  records = state.books.records_about(person)
+  if directory.role_of(person) is none and records.is_empty() { fail Rejection.no_person }
+  record_lines(state, records)
+}
 
 fn record_lines(state: State, ids: [RecordId]) -> List<Text> {
   ids.map(id => record_line(id, state.books.record(id)))
