@@ -484,6 +484,38 @@ test "no line crosses while the chaperone is far behind, and none is lost" {
   })
 }
 
+// ## Falling behind
+
+// Says lines of this size in a room until one gets `ERR slow`, and returns how many got `OK`. Only
+// the `readers` take in what they're sent.
+fn talk_until_slow(speaker: Str, call: Int, size: Int, readers: [Str] = []) -> Int {
+  var accepted = 0
+  loop {
+    replies = replies_in(send(speaker, "SAY {call} {"x".repeat(size)}\n".repeat(49) + "PING"))
+    expect replies.all(reply => reply is "OK" | "ERR slow")
+    accepted += replies.count(reply => reply == "OK") - 1
+    skip_notices(readers)
+    if replies.has("ERR slow") { return accepted }
+  }
+}
+
+test "someone who catches up while the disk is failing can be reached once it works again" {
+  with_server(() => {
+    sign_in(staff)
+    expect ask("ann", "CALL bob") == ["OK 1 open"]
+    accepted = talk_until_slow("ann", 1, 1_000)
+    set_disk_fault(:error)
+    expect ask("cat", "CALL ann") == ["ERR unconfirmed"]
+    expect receive("bob").count("* LINE") == accepted
+    wait(1s)
+    set_disk_fault(:ok)
+    wait(9s)
+    expect ask("ann", "SAY 1 hi") == ["OK"]
+    expect receive("bob") == "* LINE 1 ann hi"
+    expect ask("cat", "CALL bob")[0].ends_with(" open")
+  })
+}
+
 // ## Judging again
 
 test "bringing someone in restricts them, and every open room is judged again" {
