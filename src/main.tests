@@ -516,6 +516,23 @@ test "someone who catches up while the disk is failing can be reached once it wo
   })
 }
 
+test "whatever the disk does as they read, a member or a chaperone who has read it all isn't slow" {
+  set_time_limit(120s)
+  with_chaperoned_room(() => {
+    (listener, other) = each(("cat", "rita"), ("rita", "cat"))
+    accepted = talk_until_slow("ann", 1, 200, readers: [other])
+    set_disk_fault(each(:error, :full, :slow(2s)))
+    if each(true, false) { _ = ask("bob", "CALL dan") }  // The store finds out, or doesn't yet.
+    expect receive(listener).count("* LINE") == accepted
+    wait(each(1s, 20s))
+    set_disk_fault(:ok)
+    wait(9s)
+    expect ask("ann", "SAY 1 hi") == ["OK"]
+    expect receive(listener) == "* LINE 1 ann hi"
+    expect ask("dan", "CALL cat")[0].ends_with(" open")
+  })
+}
+
 // ## Judging again
 
 test "bringing someone in restricts them, and every open room is judged again" {
