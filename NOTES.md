@@ -51,8 +51,8 @@
 - A client has 30 seconds and one try to sign in. One that reads nothing for 30 seconds while it's
   being written to is disconnected. So is a chaperone whose client is still taking in what it was
   sent 2 minutes after their last request.
-- Nobody's notices are dropped. While someone is 1,000 behind, a call or a line to them gets
-  `ERR slow`, and goes to nobody.
+- Nobody's notices are dropped. While someone's client isn't taking in what it's sent, and they're
+  1,000 behind, a call or a line to them gets `ERR slow`, and goes to nobody.
 - A chaperone is present for 2 minutes after their last request, so lines can cross for that long
   after one has walked away or lost the network.
 - Someone who's been brought in stays restricted until a reviewer closes the deal. There's no way to

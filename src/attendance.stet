@@ -10,12 +10,24 @@ import ./directory { User }
 import ./names { CallId, Person }
 import ./rejection { Rejection }
 import ./relay
-import ./sessions { Session }
+import ./sessions { Session, Stalls }
 import ./state { change, State }
 
-pub shared port Attendance = Register { new_session_number, note_departure, departures, forget }
+pub shared port Attendance = Register {
+  new_session_number,
+  note_departure,
+  departures,
+  forget,
+  note_stall,
+  end_stall,
+  stalls,
+}
 
-pub type Register { sessions_begun: Int = 0, unsettled: Set<Session> = Set() }
+pub type Register {
+  sessions_begun: Int = 0,
+  unsettled: Set<Session> = Set(),
+  stalled: Stalls = Frozen.of(Map()),
+}
 
 pub fn Register.new() -> Register { Register {} }
 
@@ -30,6 +42,20 @@ fn Register.departures(self) -> List<Session> { @unsettled.keys() }
 fn Register.forget(edit self, settled: [Session]) {
   for session in settled { @unsettled.swap_remove(session) }
 }
+
+// A session is stalled for as long as its connection holds one of these.
+pub unique type Stall { session: Session } cleanup Attendance.end_stall(session)
+
+fn Register.note_stall(edit self, session: Session, sent: Int) -> Stall {
+  @stalled.edit_value(stalled => { stalled[session] = sent })
+  Stall { session }
+}
+
+fn Register.end_stall(edit self, session: Session) {
+  _ = @stalled.edit_value(stalled => stalled.swap_remove(session))
+}
+
+fn Register.stalls(self) -> Stalls { @stalled }
 
 // However a connection ends, even in a panic, its Visit is dropped, and that signs it out.
 pub unique type Visit { pub readonly user: User, pub readonly session: Session }

@@ -4,7 +4,7 @@ import server/marks
 import server/rate
 import server/saved_state
 import server/store
-import ./attendance { Visit }
+import ./attendance { Attendance, Visit }
 import ./directory { Directory, User }
 import ./names { CallId, Person }
 import ./protocol { Request }
@@ -22,7 +22,8 @@ pub fn run(directory: Directory, visit: Visit, request: Request) -> Text {
     :ping => "OK"
     :call(callees) => place_call(directory, visit, callees)
     :say(call, line) => {
-      visit.act((state, now) => relay.say(edit state, user.name, call, line, now))
+      stalls = Attendance.stalls()
+      visit.act((state, now) => relay.say(edit state, user.name, call, line, stalls, now))
       "OK"
     }
     :join(call) => {
@@ -59,7 +60,8 @@ fn place_call(directory: Directory, visit: Visit, callees: [Person]) -> Text {
   if visit.user.role is not :staff { fail Rejection.forbidden }
   for callee in callees { directory.check_is_staff(callee) }
   if not rate.spend(call_pace, "{caller}", 1) { fail Rejection.too_fast }
-  match visit.act((state, now) => relay.place_call(edit state, caller, callees, now)) {
+  stalls = Attendance.stalls()
+  match visit.act((state, now) => relay.place_call(edit state, caller, callees, stalls, now)) {
     :connected(call, status) => "OK {call} {status.words()}"
     :refused(call) => "ERR refused {call}"
   }

@@ -522,7 +522,7 @@ test "whatever the disk does as they read, a member or a chaperone who has read 
     (listener, other) = each(("cat", "rita"), ("rita", "cat"))
     accepted = talk_until_slow("ann", 1, 200, readers: [other])
     set_disk_fault(each(:error, :full, :slow(2s)))
-    if each(true, false) { _ = ask("bob", "CALL dan") }  // The store finds out, or doesn't yet.
+    _ = ask("bob", "CALL dan")  // This runs into the fault.
     expect receive(listener).count("* LINE") == accepted
     wait(each(1s, 20s))
     set_disk_fault(:ok)

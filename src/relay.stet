@@ -8,7 +8,7 @@ import ./notices { Ending, Line, Status }
 import ./privacy
 import ./rejection { Rejection }
 import ./rooms { Room }
-import ./sessions { Session, Sessions }
+import ./sessions { Session, Sessions, Stalls }
 import ./state { State }
 import ./transcripts { Finding, Review, Speech }
 
@@ -165,7 +165,13 @@ pub fn review(
 // All that a caller learns of the decision.
 pub type Answer = connected(CallId, Status) | refused(CallId)
 
-pub fn place_call(edit state: State, caller: Person, callees: [Person], now: Moment) -> Answer {
+pub fn place_call(
+  edit state: State,
+  caller: Person,
+  callees: [Person],
+  stalls: Stalls,
+  now: Moment,
+) -> Answer {
   claim if succeeds { state.keeps_wall(old state) }
 
   // **Secrecy.** Only `check_call` turns a request away, and it isn't given the records. The answer
@@ -175,6 +181,7 @@ pub fn place_call(edit state: State, caller: Person, callees: [Person], now: Mom
     (old state.rooms).count_by(it => it.caller, caller),
     caller,
     callees,
+    stalls,
   )
   spec due = (old state.books).due_verdict([caller] + callees)
   claim if checked fails reason { fails reason } else { succeeds }
@@ -201,7 +208,7 @@ pub fn place_call(edit state: State, caller: Person, callees: [Person], now: Mom
       and room.judgment.verdict == due
   }
 
-  check_call(state.sessions, state.rooms.count_by(it => it.caller, caller), caller, callees)
+  check_call(state.sessions, state.rooms.count_by(it => it.caller, caller), caller, callees, stalls)
   members = [caller] + callees
   var desks = DeskCache()
   judgment = state.books.judge(members, edit desks)
@@ -221,16 +228,29 @@ pub fn place_call(edit state: State, caller: Person, callees: [Person], now: Mom
   :connected(call, room.status())
 }
 
-fn check_call(sessions: Sessions, rooms_open: Int, caller: Person, callees: [Person]) {
+fn check_call(
+  sessions: Sessions,
+  rooms_open: Int,
+  caller: Person,
+  callees: [Person],
+  stalls: Stalls,
+) {
   members = [caller] + callees
   if members.size > max_room_size { fail Rejection.limit }
   if Set.of(members).size < members.size { fail Rejection.syntax }
   if rooms_open >= max_rooms_per_caller { fail Rejection.limit }
-  sessions.check_reachable(callees)
+  sessions.check_reachable(callees, stalls)
 }
 
 // The line is kept in the same change that posts it, so nobody is sent it until it's on disk.
-pub fn say(edit state: State, speaker: Person, call: CallId, line: Line, now: Moment) {
+pub fn say(
+  edit state: State,
+  speaker: Person,
+  call: CallId,
+  line: Line,
+  stalls: Stalls,
+  now: Moment,
+) {
   claim if succeeds and (old state).has_safe_rooms() { state.has_only_due_lines(old state) }
 
   // Someone in a room that's free or has its chaperone is only turned away for a listener who can't
@@ -280,7 +300,7 @@ pub fn say(edit state: State, speaker: Person, call: CallId, line: Line, now: Mo
 
   room = room_with(state, speaker, call)
   listeners = room.audience(speaker)
-  state.sessions.check_reachable(listeners)
+  state.sessions.check_reachable(listeners, stalls)
   decision = state.decisions.count_for(call)
   speech = Speech { at: now, decision, speaker, listeners, chaperone: room.chaperone, line }
   state.transcripts.add_line(call, speech, state.decisions)

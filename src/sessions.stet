@@ -11,6 +11,10 @@ const max_backlog = 1_000
 // One sign-in. The number tells it from the same person's earlier and later ones.
 pub data Session { person: Person, number: Int }
 
+// The sessions whose clients aren't taking in what's being written to them, each with the number of
+// notices that it had been sent in full.
+pub type Stalls = Frozen<Map<Session, Int>>
+
 data Presence { number: Int, role: Role, notices_posted: Int = 0 }
 data PresenceIndexes { role: store.Index<Text> }
 
@@ -52,10 +56,12 @@ pub fn Sessions.end(edit self, person: Person) {
 }
 
 // No notice is ever dropped. Instead, staff can't add to the outbox of someone who is far behind.
-pub fn Sessions.check_reachable(self, people: [Person]) {
+// An outbox can't show who that is, since it keeps what has been sent while the disk is failing.
+pub fn Sessions.check_reachable(self, people: [Person], stalls: Stalls) {
   for person in people {
-    if not @present.has(person) { fail Rejection.offline }
-    if @outboxes.count_under(person) >= max_backlog { fail Rejection.slow }
+    presence = @present.get(person) else fail Rejection.offline
+    sent = stalls.get(Session { person, number: presence.number }) else continue
+    if presence.notices_posted - sent >= max_backlog { fail Rejection.slow }
   }
 }
 

@@ -2,7 +2,7 @@
 import net
 import tasks
 import server/listener
-import ./attendance
+import ./attendance { Attendance }
 import ./commands
 import ./directory { Directory, User }
 import ./protocol
@@ -25,9 +25,9 @@ pub const options: listener.Options = listener.Options {
 pub fn handle_connection(edit connection: listener.Connection, directory: Directory) {
   user = authenticate(edit connection, directory) else return
   visit = attendance.arrive(user) catch _ { return connection.send("ERR unavailable\n") }
-  connection.send("OK {user.name} {user.role.name}\n")
-  connection.idle_timeout = forever  // Most users may only listen. TCP keepalive drops a dead one.
   session = visit.session
+  write(edit connection, session, 0, "OK {user.name} {user.role.name}\n")
+  connection.idle_timeout = forever  // Most users may only listen. TCP keepalive drops a dead one.
   var sent = 0, silence = Silence { user, since: Clock.monotonic() }
   while silence.limit(() => send_notices(edit connection, session, edit sent)) {
     line = silence.limit(() => read_line_or_news(edit connection, session, sent)) else continue
@@ -36,7 +36,7 @@ pub fn handle_connection(edit connection: listener.Connection, directory: Direct
 
     // The notices go first, so that none from before a reply can seem to contradict it.
     _ = silence.limit(() => send_notices(edit connection, session, edit sent))
-    silence.limit(() => connection.send("{reply}\n"))
+    silence.limit(() => write(edit connection, session, sent, "{reply}\n"))
   }
 
   connection.send("* BYE replaced\n")
@@ -62,13 +62,26 @@ fn Silence.limit<T: Owned>(self, wait_for_client: fn() -> T fails listener.EndRe
 fn send_notices(edit connection: listener.Connection, session: Session, edit sent: Int) -> Bool {
   notices = database.state().sessions.unsent(session, sent) else return false
   if notices.is_empty() { return true }
-  for notice in notices { connection.send("* {notice.words()}\n") }
-  connection.flush()
+  for notice in notices {
+    write(edit connection, session, sent, "* {notice.words()}\n")
+  }
+
   sent += notices.size
 
   // If the store is down, they're discarded along with the next ones.
   change(is_urgent: true, (state, _) => state.sessions.discard_sent(session, sent)) catch _ {}
   true
+}
+
+// All that a session is sent goes through here. Its outbox can grow while this waits for the
+// client, and only being noted as stalled puts a limit on that.
+fn write(edit connection: listener.Connection, session: Session, sent: Int, text: Str) {
+  written = if Net.write_some(connection.socket, text) is :sent(count) { count } else { 0 }
+  if written == text.size { return }
+
+  _stall = Attendance.note_stall(session, sent)
+  connection.send(text.bytes[written..])
+  connection.flush()
 }
 
 // Returns none if a notice comes, or the session ends, before a line arrives.
