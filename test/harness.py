@@ -2,9 +2,12 @@
 
 The test runner sets PROGRAM and PORT, and starts each script in an empty folder.
 """
+import contextlib
 import os
+import resource
 import socket
 import subprocess
+import tempfile
 import time
 
 PORT = int(os.environ["PORT"])
@@ -21,8 +24,9 @@ def list_people(staff, reviewers):
         people.writelines(f"{name} 1 {token(name)}\n" for name in reviewers)
 
 
-def start(*options):
-    server = subprocess.Popen([*COMMAND, *options], stdout=subprocess.PIPE)
+def start(*options, memory=None):
+    environment = {**os.environ, "STET_MEMORY": memory} if memory else None
+    server = subprocess.Popen([*COMMAND, *options], stdout=subprocess.PIPE, env=environment)
     assert server.stdout.readline().startswith(b"listening"), "the relay didn't start"
     return server
 
@@ -67,6 +71,21 @@ def enter(reviewers, records):
         for reviewer, share in shares:
             for record in share:
                 assert reviewer.reply().startswith("OK"), f"{record} was rejected"
+
+
+@contextlib.contextmanager
+def small_relay(staff, reviewers=(), memory="128M"):
+    """Runs a relay with little memory, on fresh data."""
+    _, most_files = resource.getrlimit(resource.RLIMIT_NOFILE)
+    resource.setrlimit(resource.RLIMIT_NOFILE, (most_files, most_files))
+    list_people(staff, reviewers)
+    with tempfile.TemporaryDirectory(dir=".") as data:
+        server = start("--data", data, memory=memory)
+        try:
+            yield
+        finally:
+            server.kill()
+            server.wait()
 
 
 def timed(title, action):
