@@ -2,6 +2,8 @@
 """However many listeners stop reading, only what's meant for them is turned away."""
 from harness import Client, small_relay, timed
 
+READERS = [f"reader{i}" for i in range(10)]
+
 
 def line(number):
     return f"{number:04}" * 1_000
@@ -19,9 +21,20 @@ def talk_until_slow(eve, calls):
     return accepted
 
 
+def talk_together(clients):
+    """These all read, so none is slow, even with the longest lines from all the others at once."""
+    call = clients[0].expect(f"CALL {' '.join(READERS[1:])}", "OK").split()[1]
+    for number in range(20):
+        for client in clients:
+            client.socket.sendall(f"SAY {call} {line(number)}\n".encode())
+        assert [client.reply() for client in clients] == ["OK"] * len(clients)
+        for client in clients:
+            client.expect("PING", "OK")
+
+
 def stall(rooms, size):
     groups = [[f"p{room}-{seat}" for seat in range(size)] for room in range(rooms)]
-    with small_relay(["ann", "bob", "dan", "eve"] + sum(groups, [])):
+    with small_relay(["ann", "bob", "dan", "eve"] + READERS + sum(groups, [])):
         ann, bob, eve = Client("ann"), Client("bob"), Client("eve")
         listeners = [Client(name) for group in groups for name in group]
         ann.expect("CALL bob", "OK 1 open")
@@ -31,6 +44,7 @@ def stall(rooms, size):
         ann.expect("SAY 1 hi", "OK")
         bob.expect("CALL ann", f"OK {rooms + 2} open")
         Client("dan")
+        talk_together([Client(name) for name in READERS])
         for listener, call in [(listeners[0], calls[0]), (listeners[-1], calls[-1])]:
             listener.expect("PING", "OK")
             assert listener.notices[1:] == [
@@ -38,5 +52,5 @@ def stall(rooms, size):
             ]
 
 
-for rooms, size in [(3, 9), (12, 9)]:
+for rooms, size in [(3, 9), (12, 9), (60, 1), (60, 9)]:
     timed(f"{rooms} rooms of {size} listeners", lambda: stall(rooms, size))
