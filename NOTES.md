@@ -26,6 +26,8 @@
 16. A recap gives the speaker and text of each line that its reader said or was sent, exactly as
     said, once, in the order heard. It has no other line, so none from after they left the call.
 17. `RECAP` changes nothing, and nobody else is sent anything because of it.
+18. Someone who has read all that they were sent isn't slow, and isn't turned away because others are
+    behind. Nobody's notices are dropped.
 
 ## Other rules that a user would notice
 - A call has no ringing: those who are called are in the room at once, and may leave it. A room
@@ -51,8 +53,6 @@
 - A client has 30 seconds and one try to sign in. One that reads nothing for 30 seconds while it's
   being written to is disconnected. So is a chaperone whose client is still taking in what it was
   sent 2 minutes after their last request.
-- Nobody's notices are dropped. While someone's client isn't taking in what it's sent, and they're
-  1,000 behind, a call or a line to them gets `ERR slow`, and goes to nobody.
 - A chaperone is present for 2 minutes after their last request, so lines can cross for that long
   after one has walked away or lost the network.
 - Someone who's been brought in stays restricted until a reviewer closes the deal. There's no way to

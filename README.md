@@ -213,6 +213,12 @@ A line that starts with `*` is a notice, which may come at any time between repl
 companies. A person can be on 100 open deals, cover 2,000 companies, make 60 calls a minute and have
 100 of the rooms that they called open.
 
+**Falling behind.** A client is *stalled* while its connection's buffers are full, so that the relay
+has to wait to write to it. Those who are stalled share an allowance of 1,000 notices equally. So one
+alone is slow once 1,000 are waiting for them, and each of 27 is slow at 38. A call or a line to
+someone who is slow gets `ERR slow`, and goes to nobody. Someone who isn't stalled is never slow, and
+no notice is dropped.
+
 Chat pauses while rooms are judged again, for many seconds at the edge of those limits. With traders
 of 2,000 companies each, that took:
 

@@ -6,6 +6,8 @@ import ./names { Person }
 import ./notices { Notice }
 import ./rejection { Rejection }
 
+// Those who are stalled share this. Each gets less as more of them stall, so even thousands of them
+// have only about ten times as many notices waiting.
 const max_backlog = 1_000
 
 // One sign-in. The number tells it from the same person's earlier and later ones.
@@ -66,7 +68,7 @@ pub fn Sessions.check_reachable(self, people: [Person], stalls: Stalls) {
   for person in people {
     presence = @present.get(person) else fail Rejection.offline
     sent = stalls.get(Session { person, number: presence.number }) else continue
-    if presence.notices_posted - sent >= max_backlog { fail Rejection.slow }
+    if (presence.notices_posted - sent) * stalls.size >= max_backlog { fail Rejection.slow }
   }
 }
 

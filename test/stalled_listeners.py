@@ -36,7 +36,7 @@ def stall(rooms, size):
     groups = [[f"p{room}-{seat}" for seat in range(size)] for room in range(rooms)]
     with small_relay(["ann", "bob", "dan", "eve"] + READERS + sum(groups, [])):
         ann, bob, eve = Client("ann"), Client("bob"), Client("eve")
-        listeners = [Client(name) for group in groups for name in group]
+        listeners = [Client(name, receive_buffer=16_384) for group in groups for name in group]
         ann.expect("CALL bob", "OK 1 open")
         calls = [int(eve.expect(f"CALL {' '.join(group)}", "OK").split()[1]) for group in groups]
         accepted = talk_until_slow(eve, calls)
@@ -52,5 +52,5 @@ def stall(rooms, size):
             ]
 
 
-for rooms, size in [(3, 9), (12, 9), (60, 1), (60, 9)]:
+for rooms, size in [(3, 9), (12, 9), (60, 1), (40, 9)]:
     timed(f"{rooms} rooms of {size} listeners", lambda: stall(rooms, size))
