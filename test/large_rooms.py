@@ -1,0 +1,49 @@
+#!/usr/bin/env python3
+"""With little memory, 550 rooms whose decisions each rest on 16,000 records stop nobody."""
+import contextlib
+
+from harness import Client, enter, small_relay, timed
+
+TRADERS = [f"t{i}" for i in range(7)]
+CALLERS = [f"c{i}" for i in range(11)]
+STAFF = ["ann", "bob", "dan", "eve"] + TRADERS + CALLERS
+REVIEWERS = [f"r{i}" for i in range(50)]
+
+
+def fill_the_books():
+    """Each trader covers 2,000 sisters of the deal's company."""
+    reviewers = [Client(name) for name in REVIEWERS]
+    sisters = [f"x{i}" for i in range(2_000)]
+    enter(reviewers, [f"COMPANY {name}" for name in ["top", "acme"] + sisters])
+    enter(reviewers, ["DEAL kite acme"] + [f"OWNS top {name}" for name in ["acme"] + sisters])
+    enter(reviewers, [f"COVERS {trader} {name}" for trader in TRADERS for name in sisters])
+    for reviewer in reviewers:
+        reviewer.close()
+
+
+@contextlib.contextmanager
+def large_rooms(records, status):
+    """Room 1 has bob and dan. Each of the others has ann, eve and all the traders."""
+    with small_relay(STAFF, REVIEWERS + ["rita"]):
+        fill_the_books()
+        clients = {name: Client(name) for name in STAFF + ["rita"]}
+        enter([clients["rita"]], records)
+        clients["bob"].expect("CALL dan", "OK 1 open")
+        for at in range(550):
+            caller = clients[CALLERS[at // 50]]
+            caller.expect(f"CALL ann eve {' '.join(TRADERS)}", f"OK {at + 2} {status}")
+        yield clients
+
+
+def a_crossing_bears_on_them_all():
+    with large_rooms([], "open") as clients:
+        rita = clients["rita"]
+        timed("the crossing", lambda: rita.expect("CROSS ann kite", "OK 18005"))
+        clients["ann"].expect("SAY 2 psst", "ERR waiting")
+        rita.expect("PING", "OK")
+        clients["bob"].expect("SAY 1 hi", "OK")
+        grounds = rita.listing("WHY 2")[1:]
+        assert len(grounds) == 2 + 2_001 + 14_000 and rita.listing("WHY 551")[1:] == grounds
+
+
+a_crossing_bears_on_them_all()
