@@ -48,6 +48,8 @@
 - A closed deal's name can't be used again.
 - A rejected request changes nothing, except that a refused call is saved as a decision. A call to
   someone who is offline or slow, or over a limit, still counts toward the 60 a minute.
+- A request that memory can't hold gets `ERR unavailable`, and changes nothing. If memory runs out
+  only once its change is being written, the connection ends, since the change may yet take effect.
 - A person has one session, and signing in again ends the earlier one. The end of a session takes
   them out of their rooms. A restart ends all rooms, and saves no decision for that.
 - A client has 30 seconds and one try to sign in. One that reads nothing for 30 seconds while it's

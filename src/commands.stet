@@ -11,7 +11,7 @@ import ./protocol { Request }
 import ./rejection { Rejection }
 import ./relay
 import ./reports { Query }
-import ./state { database, State }
+import ./state { database, within_memory, State }
 
 // Each call is saved for good, and calling around is how someone would fish for deals.
 const call_pace = rate.Rate { name: "calls", n: 60, per: 1m }
@@ -81,12 +81,14 @@ fn look_up(directory: Directory, user: User, query: Query) -> Text {
 }
 
 fn listing(find_lines: pure fn(State) -> List<Text> fails Rejection allowing marks.Rows) -> Text {
-  lines = store.read_state(database.state(), state => find_lines(state)) catch error.Error(e) {
-    Log.line("can't read the store: {e}")
-    fail Rejection.unavailable
-  }
+  within_memory(() => {
+    lines = store.read_state(database.state(), state => find_lines(state)) catch error.Error(e) {
+      Log.line("can't read the store: {e}")
+      fail Rejection.unavailable
+    }
 
-  var reply = "OK {lines.size}"
-  for line in lines { reply.add("\n{line}") }
-  reply
+    var reply = "OK {lines.size}"
+    for line in lines { reply.add("\n{line}") }
+    reply
+  })
 }

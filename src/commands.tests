@@ -19,14 +19,19 @@ fn arrive(people: Directory, name: Person) -> Visit {
   attendance.arrive(directory.fake_user(name, people.role_of(name) else panic("not listed")))
 }
 
-// Talks in room 1 until a line gets `ERR unavailable`, and returns how many were accepted. The
+// Talks in room 1 until the disk is full for good, and returns how many were accepted. The
 // lines are random, since the store compresses them.
 fn talk_until_full(people: Directory, visit: Visit, size: Int, everyone: [Session]) -> Int {
   var rng = random.new(1), accepted = 0
   loop {
     var line = "SAY 1 "
     for _ in 0..size { line.push_char(Char(u8(0x21 + rng.below(94)))) }
-    reply = ask(people, visit, line)
+    var reply = ask(people, visit, line)
+    if reply == "ERR unavailable" {
+      _ = tasks.sleep(1m)  // The store's upkeep may yet free some space.
+      reply = ask(people, visit, line)
+    }
+
     if reply == "ERR unavailable" { return accepted }
     expect reply == "OK"
     accepted += 1

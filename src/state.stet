@@ -1,5 +1,6 @@
 // Everything that the connections share, and the rules that every change to it has to follow.
 import error
+import tasks
 import server/marks
 import server/rules
 import server/saved_state
@@ -225,10 +226,21 @@ pub fn change<T: Copy + Owned>(
   apply: pure fn(edit State, Moment) -> T fails Rejection allowing marks.Rows,
   is_urgent: Bool = false,
 ) -> T fails Rejection {
-  database.change(rules.no_caller(), (state, tx) => {
-    if is_urgent { tx.allow_when_full() }
-    apply(edit state, tx.now)
-  }) catch error.Error(e) {
-    fail if e.had_no_effect() { Rejection.unavailable } else { Rejection.unconfirmed }
+  within_memory(() => {
+    database.change(rules.no_caller(), (state, tx) => {
+      if is_urgent { tx.allow_when_full() }
+      apply(edit state, tx.now)
+    }) catch error.Error(e) {
+      fail if e.had_no_effect() { Rejection.unavailable } else { Rejection.unconfirmed }
+    }
+  })
+}
+
+// If `work` runs out of memory, this fails, where otherwise the whole connection would be stopped.
+pub fn within_memory<T: Copy + Owned>(work: concurrent fn() -> T fails Rejection) -> T
+    fails Rejection {
+  tasks.isolated(work) catch tasks.StopReport(stop) {
+    is_clean = not stop.had_side_effect and stop.reason is not :panic
+    fail if is_clean { Rejection.unavailable } else { Rejection.stopped }
   }
 }

@@ -31,7 +31,11 @@ pub fn handle_connection(edit connection: listener.Connection, directory: Direct
   var sent = 0, silence = Silence { user, since: Clock.monotonic() }
   while silence.limit(() => send_notices(edit connection, session, edit sent)) {
     line = silence.limit(() => read_line_or_news(edit connection, session, sent)) else continue
-    reply = commands.run(directory, visit, protocol.parse(line)) catch e { "ERR {e.name}" }
+    reply = commands.run(directory, visit, protocol.parse(line)) catch e {
+      if e is :stopped { fail listener.EndReason.aborted }
+      "ERR {e.name}"
+    }
+
     silence.since = Clock.monotonic()
 
     // The notices go first, so that none from before a reply can seem to contradict it.
