@@ -11,7 +11,7 @@ import ./names { CallId, Person }
 import ./rejection { Rejection }
 import ./relay
 import ./sessions { Session, Stalls }
-import ./state { change, State }
+import ./state { change, spare_memory, State }
 
 pub shared port Attendance = Register {
   new_session_number,
@@ -97,7 +97,8 @@ pub fn Visit.leave(self, call: CallId) {
 // order in which its connections close is no ground for a decision.
 fn judge_without(person: Person, calls: [CallId]) {
   if calls.is_empty() or listener.is_draining() { return }
-  change((state, now) => relay.judge_again(edit state, calls, :left(person), now)) catch _ {}
+  spare = spare_memory()
+  change((state, now) => relay.judge_again(edit state, calls, :left(person), spare, now)) catch _ {}
 }
 
 // Each connection settles just its own, since thousands may end together.

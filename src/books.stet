@@ -200,8 +200,17 @@ fn DealFile.first_record(self) -> RecordId? {
 pub data Judgment { verdict: Verdict, grounds: List<RecordId> }
 
 // A desk is slow to make, and a trader may be in thousands of rooms. So while the books stay the
-// same, pass each judgment the same cache.
-pub type DeskCache = Map<Person, Desk>
+// same, pass each judgment the same cache. A desk can take megabytes, so once the cache is over
+// `max_bytes`, it keeps only the desks of those who are being judged.
+pub type DeskCache { max_bytes: Int, bytes: Int = 0, desks: Map<Person, Desk> = Map() }
+
+pub fn DeskCache.new(max_bytes: Int = 0) -> DeskCache { DeskCache { max_bytes } }
+
+fn DeskCache.make_room(edit self, people: [Person]) {
+  if @bytes <= @max_bytes { return }
+  @desks.retain((trader, _) => people.has(trader))
+  @bytes = @desks.values().sum(desk => desk.rough_bytes())
+}
 
 pub fn Books.judge(self, people: [Person], edit cache: DeskCache) -> Judgment {
   proved require @matches(cache)
@@ -319,9 +328,13 @@ fn Books.desks_of(self, people: [Person], edit cache: DeskCache) -> List<Desk> {
   proved require @matches(cache)
   claim @matches(cache) and @are_desks_of(people, result)
 
+  cache.make_room(people)
   var desks = List<Desk>()
   for person in people {
-    desks.push(cache.get_or_insert_by(person, () => @desk_of(person)))
+    is_new = not cache.desks.has(person)
+    desk = copy cache.desks.get_or_insert_by(person, () => @desk_of(person))
+    if is_new { cache.bytes += desk.rough_bytes() }
+    desks.push(desk)
   }
 
   desks

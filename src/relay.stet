@@ -63,7 +63,13 @@ fn remove_person(edit state: State, person: Person) -> List<CallId> {
 
 // ## Records
 
-pub fn enter(edit state: State, reviewer: Reviewer, fact: Fact, now: Moment) -> RecordId {
+pub fn enter(
+  edit state: State,
+  reviewer: Reviewer,
+  fact: Fact,
+  spare_memory: Int,
+  now: Moment,
+) -> RecordId {
   claim if succeeds { state.keeps_wall(old state) }
   claim if succeeds and (old state.books).follows_records() { state.books.follows_records() }
 
@@ -96,7 +102,7 @@ pub fn enter(edit state: State, reviewer: Reviewer, fact: Fact, now: Moment) -> 
     else => state.rooms.all().keys()
   }
 
-  judge_again(edit state, calls, :record(id), now)
+  judge_again(edit state, calls, :record(id), spare_memory, now)
 
   // The rooms that were skipped are due the verdicts that they were due before.
   prove every call: CallId {
@@ -344,12 +350,18 @@ pub fn leave(edit state: State, person: Person, call: CallId) {
 
 // Saves a decision for each of these rooms that's still open, if its verdict or grounds have
 // changed.
-pub fn judge_again(edit state: State, calls: [CallId], cause: Cause, now: Moment) {
+pub fn judge_again(
+  edit state: State,
+  calls: [CallId],
+  cause: Cause,
+  spare_memory: Int,
+  now: Moment,
+) {
   claim identical(state.books, old state.books)
   claim state.keeps_wall(old state)
   claim has_judged_all(state, old state, calls)
 
-  var desks = DeskCache()
+  var desks = DeskCache(max_bytes: spare_memory / 4)
   for done, call in calls {
     invariant has_judged_all(state, old state, calls[..done])
     invariant state.books.matches(desks)  // Judging a room leaves the books alone.

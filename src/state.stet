@@ -1,5 +1,7 @@
 // Everything that the connections share, and the rules that every change to it has to follow.
 import error
+import runtime
+import system
 import tasks
 import server/marks
 import server/rules
@@ -234,6 +236,11 @@ pub fn change<T: Copy + Owned>(
       fail if e.had_no_effect() { Rejection.unavailable } else { Rejection.unconfirmed }
     }
   })
+}
+
+// How many bytes are left for requests to work in.
+pub fn spare_memory() -> Int {
+  (runtime.read(:memory_limit) else system.no_limit) - (runtime.read(:memory_long_lived) else 0)
 }
 
 // If `work` runs out of memory, this fails, where otherwise the whole connection would be stopped.

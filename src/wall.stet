@@ -13,6 +13,13 @@ pub type Reach = Map<Company, List<Company>>
 // One person's duties. All the rooms that they're in share one `reach`.
 pub data Desk { trader: Person, reach: Frozen<Reach> }
 
+// About how much memory it takes.
+pub fn Desk.rough_bytes(self) -> Int {
+  var bytes = 400
+  for _, trades in @reach.value { bytes += 300 + 60 * trades.size }
+  bytes
+}
+
 // The closest that a desk comes to a deal's company.
 type Tie =
   | restricted   // It trades that company, or a subsidiary at any remove.

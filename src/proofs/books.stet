@@ -77,7 +77,7 @@ spec fn reaches(reach: Reach, owner: Company, traded: Company) -> Bool {
 
 // Whether each desk in the cache is the one that these books would make.
 pub spec fn Books.matches(self, cache: DeskCache) -> Bool {
-  every trader, desk in cache { desk.trader == trader and @is_desk(desk) }
+  every trader, desk in cache.desks { desk.trader == trader and @is_desk(desk) }
 }
 
 spec fn Books.are_desks_of(self, people: [Person], desks: [Desk]) -> Bool {
