@@ -6,7 +6,8 @@
 2. No line crosses a room that needs a chaperone while none is present.
 3. A restriction on a company also covers its subsidiaries, however far down.
 4. Once a reviewer has been told that someone is brought in, or that any other record is entered,
-   every open room has been judged by it, and no crash makes the relay forget it.
+   every open room that it bears on has been judged by it, and no crash makes the relay forget it.
+   Rooms that a record doesn't bear on never keep it from being entered.
 5. The relay never tells staff which deal, company or record is behind a decision. Two banks whose
    verdicts are the same send their staff the same replies and notices, in the same order.
 6. Reviewers can see the exact records behind each decision, as they stood when it was made.
@@ -37,7 +38,8 @@
   one. A chaperone hears every line, may speak, and may stay if the room becomes free.
 - A room that's judged again and refused closes for all of its members, even if it has a chaperone.
 - A room is also judged again when a member leaves. If that can't be saved, the room keeps its old
-  verdict, which is never the laxer one, until it's next judged.
+  verdict, which is never the laxer one, until it's next judged. That's tried after any record but
+  `COMPANY`, `COVERS` and `UNCOVERS`, and by any record that bears on the room.
 - Judging a room again saves a decision only if the verdict or its grounds have changed.
 - A decision's grounds are the records of the conflicts that call for its verdict. So a refusal
   leaves out those that would only need a chaperone, and a free call has none.

@@ -6,8 +6,10 @@
 import tasks
 import server/listener
 import server/marks
-import ./directory { User }
-import ./names { CallId, Person }
+import ./books { Fact }
+import ./decisions { Cause }
+import ./directory { Reviewer, User }
+import ./names { CallId, RecordId }
 import ./rejection { Rejection }
 import ./relay
 import ./sessions { Session, Stalls }
@@ -18,6 +20,8 @@ pub shared port Attendance = Register {
   note_departure,
   departures,
   forget,
+  note_unjudged,
+  take_unjudged,
   note_stall,
   end_stall,
   stalls,
@@ -26,6 +30,7 @@ pub shared port Attendance = Register {
 pub type Register {
   sessions_begun: Int = 0,
   unsettled: Set<Session> = Set(),
+  unjudged: Set<CallId> = Set(),  // These rooms' new judgments couldn't be saved.
   stalled: Stalls = Frozen.of(Map()),
 }
 
@@ -41,6 +46,12 @@ fn Register.departures(self) -> List<Session> { @unsettled.keys() }
 
 fn Register.forget(edit self, settled: [Session]) {
   for session in settled { @unsettled.swap_remove(session) }
+}
+
+fn Register.note_unjudged(edit self, calls: [CallId]) { @unjudged.extend(calls) }
+
+fn Register.take_unjudged(edit self) -> List<CallId> {
+  replace(edit @unjudged, Set()).keys().sorted()
 }
 
 // A session is stalled for as long as its connection holds one of these.
@@ -68,7 +79,7 @@ pub fn arrive(user: User) -> Visit {
     is_urgent: user.role is :reviewer,
     (state, _) => relay.sign_in(edit state, session, user.role),
   )
-  judge_without(user.name, left)
+  judge_again(left, :left(user.name))
   visit
 }
 
@@ -86,19 +97,36 @@ pub fn Visit.act<T: Copy + Owned>(
   })
 }
 
+pub fn Visit.enter(self, reviewer: Reviewer, fact: Fact) -> RecordId {
+  spare = spare_memory()
+
+  // No line is urgent, not even a chaperone's, so that the store's reserve is left for records.
+  id = @act(is_urgent: true, (state, now) => relay.enter(edit state, reviewer, fact, spare, now))
+
+  // This is a change of its own, so that it can't keep the record out. Companies and coverage come
+  // by the thousand, and don't wait for it.
+  if fact is not (:company(_) | :covers(_, _) | :uncovers(_, _)) {
+    judge_again(Attendance.take_unjudged(), :record(id))
+  }
+
+  id
+}
+
 pub fn Visit.leave(self, call: CallId) {
   person = @user.name
   @act(is_urgent: true, (state, _) => relay.leave(edit state, person, call))
-  judge_without(person, [call])
+  judge_again([call], :left(person))
 }
 
 // A room is never judged more strictly for having fewer people. So if the decision can't be saved,
 // the room can safely keep the verdict that it has. In a shutdown every room is ending, and the
 // order in which its connections close is no ground for a decision.
-fn judge_without(person: Person, calls: [CallId]) {
+fn judge_again(calls: [CallId], cause: Cause) {
   if calls.is_empty() or listener.is_draining() { return }
   spare = spare_memory()
-  change((state, now) => relay.judge_again(edit state, calls, :left(person), spare, now)) catch _ {}
+  change((state, now) => relay.judge_again(edit state, calls, cause, spare, now)) catch _ {
+    Attendance.note_unjudged(calls)
+  }
 }
 
 // Each connection settles just its own, since thousands may end together.
@@ -117,5 +145,5 @@ fn settle(departed: [Session]) {
   if departed.is_empty() { return }
   left = change(is_urgent: true, (state, _) => relay.sign_out(edit state, departed))
   Attendance.forget(departed)
-  for (person, calls) in left { judge_without(person, calls) }
+  for (person, calls) in left { judge_again(calls, :left(person)) }
 }

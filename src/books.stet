@@ -59,13 +59,11 @@ pub fn Books.enter(edit self, take record: Record) -> RecordId {
     if succeeds and (old self).follows_records() { @still_follows(old self, result, old record) }
   }
 
-  // A new company bears on nobody, and coverage bears only on groups that have its trader.
-  claim if succeeds and (old record).fact is :company(_) {
-    every people: List<Person> { @agrees_about(old self, people) }
-  }
-
-  claim if succeeds and (old record).fact is :covers(trader, _) | :uncovers(trader, _) {
-    every people: List<Person> { people.has(trader) or @agrees_about(old self, people) }
+  // It makes no difference to a group that it doesn't bear on.
+  claim if succeeds {
+    every people: List<Person> {
+      (old self).bears_on((old record).fact, people) or @agrees_about(old self, people)
+    }
   }
 
   id = RecordId(@records.size() + 1)
@@ -288,6 +286,23 @@ pub fn Books.judge(self, people: [Person], edit cache: DeskCache) -> Judgment {
   }
 
   Judgment { verdict, grounds: @grounds_for(verdict, secrets, desks) }
+}
+
+// Whether entering a fact could change the judgment on these people. This reads no coverage, so it
+// costs little however much they trade.
+pub fn Books.could_affect(self, fact: Fact, people: [Person]) -> Bool {
+  claim result == @bears_on(fact, people)
+
+  match fact {
+    :company(_) => false
+    :advises(person, _) | :crossed(person, _) | :covers(person, _) | :uncovers(person, _) =>
+      people.has(person)
+    :deal(deal, _) | :closed(deal) => people.any(person => @insiders.has((person, deal)))
+    :owns(parent, subsidiary) | :disowns(parent, subsidiary) => {
+      owners = @families.lineage(parent) + @families.lineage(subsidiary)
+      @secrets_among(people).any(secret => owners.has(secret.family_head()))
+    }
+  }
 }
 
 fn Books.secrets_among(self, people: [Person]) -> List<Secret> {

@@ -71,6 +71,29 @@ test "a restriction ends with its deal, its coverage or its ownership" {
   expect books.verdict_on("ann bob") == (:free, [])
 }
 
+test "a record can only affect a group through its people, their deals or those deals' families" {
+  var books = sample()
+  books.enter_lines(["COVERS bob bolt", "COMPANY nuts", "DEAL owl bolt", "ADVISES cat owl"])
+  for (line, is_affected) in [
+    ("COMPANY echo", false),
+    ("CROSS bob owl", true),
+    ("CROSS cat falcon", false),
+    ("UNCOVERS bob bolt", true),
+    ("COVERS cat acme", false),
+    ("DEAL falcon nuts", true),
+    ("DEAL owl acme", false),
+    ("CLOSE falcon", true),
+    ("CLOSE owl", false),
+    ("OWNS sister nuts", true),
+    ("OWNS nuts group", true),
+    ("DISOWNS labs chips", true),
+    ("OWNS bolt nuts", false),
+  ] {
+    :enter(fact) = protocol.parse(line) else panic("not a record")
+    expect books.could_affect(fact, [person("ann"), person("bob")]) == is_affected
+  }
+}
+
 test "a deal's companies, a person's deals and a person's coverage are limited" {
   var books = sample()
   for i in 0..2_000 { books.enter_lines(["COMPANY c{i}", "COVERS bob c{i}"]) }

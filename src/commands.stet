@@ -11,7 +11,7 @@ import ./protocol { Request }
 import ./rejection { Rejection }
 import ./relay
 import ./reports { Query }
-import ./state { database, spare_memory, within_memory, State }
+import ./state { database, within_memory, State }
 
 // Each call is saved for good, and calling around is how someone would fish for deals.
 const call_pace = rate.Rate { name: "calls", n: 60, per: 1m }
@@ -42,14 +42,7 @@ pub fn run(directory: Directory, visit: Visit, request: Request) -> Text {
         directory.check_is_staff(person)
       }
 
-      spare = spare_memory()
-
-      // No line is urgent, not even a chaperone's, so that the store's reserve is left for these.
-      id = visit.act(
-        is_urgent: true,
-        (state, now) => relay.enter(edit state, reviewer, fact, spare, now),
-      )
-      "OK {id}"
+      "OK {visit.enter(reviewer, fact)}"
     }
     :review(call, finding, note) => {
       reviewer = user.as_reviewer()

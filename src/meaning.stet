@@ -121,16 +121,35 @@ pub spec fn Books.follows_records(self) -> Bool {
     }
 }
 
-// Whether two sets of books differ in nothing that bears on these people.
-pub spec fn Books.agrees_about(self, other: Books, people: [Person]) -> Bool {
-  identical(@deals, other.deals)
-    and identical(@insiders, other.insiders)
-    and @families.has_links_of(other.families)
-    and every person in people {
-      every company: Company {
-        @coverage.row((person, company)) == other.coverage.row((person, company))
-      }
+// Whether a fact is about one of these people, a deal that one of them knows of, or the family of
+// one of that deal's companies.
+pub spec fn Books.bears_on(self, fact: Fact, people: [Person]) -> Bool {
+  match fact {
+    :company(_) => false
+    :advises(person, _) | :crossed(person, _) | :covers(person, _) | :uncovers(person, _) =>
+      people.has(person)
+    :deal(deal, _) | :closed(deal) => any knower in people { @knows(knower, deal) }
+    :owns(parent, subsidiary) | :disowns(parent, subsidiary) =>
+      @has_secret_in_family(people, parent) or @has_secret_in_family(people, subsidiary)
+  }
+}
+
+spec fn Books.has_secret_in_family(self, people: [Person], relative: Company) -> Bool {
+  any knower in people {
+    any deal: Deal, company: Company {
+      @knows(knower, deal)
+        and @restricts(deal, company)
+        and @families.are_related(company, relative)
     }
+  }
+}
+
+// Whether two sets of books call for the same verdict on these people, on the same grounds.
+pub spec fn Books.agrees_about(self, other: Books, people: [Person]) -> Bool {
+  opaque
+  @due_verdict(people) == other.due_verdict(people) and every judgment: Judgment {
+    @calls_for(people, judgment) == other.calls_for(people, judgment)
+  }
 }
 
 // ## People

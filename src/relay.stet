@@ -79,43 +79,42 @@ pub fn enter(
     state.books.has_entered(old state.books, result, Record { fact, by: reviewer.name, at: now })
   }
 
-  // **Judging again.** Each open room is judged by the new record, unless that bears on none of its
-  // members, and then its judgment stands.
+  // **Judging again.** Each open room that the record bears on is judged by it. Any other is left
+  // alone, and is due the judgment that it was due before.
   claim if succeeds {
     every call: CallId {
-      if (old state.rooms).row(call) is some(room) {
-        has_judged(state, call, room)
-          or (state.rooms.row(call) == room
-            and state.books.agrees_about(old state.books, room.members))
-      } else {
+      if (old state.rooms).row(call) is not some(room) {
         state.rooms.row(call) is none
+      } else if (old state.books).bears_on(fact, room.members) {
+        has_judged(state, call, room)
+      } else {
+        state.rooms.row(call) == room and state.books.agrees_about(old state.books, room.members)
       }
     }
   }
 
+  calls = rooms_affected_by(state, fact)
   id = state.books.enter(Record { fact, by: reviewer.name, at: now })
+  judge_again(edit state, calls, :record(id), spare_memory, now)
+  id
+}
 
-  // Companies and coverage come by the thousand, so those skip the rooms that they can't affect.
+fn rooms_affected_by(state: State, fact: Fact) -> List<CallId> {
+  claim every call: CallId {
+    result.has(call)
+      == (state.rooms.row(call) is some(room) and state.books.bears_on(fact, room.members))
+  }
+
+  // Companies and coverage come by the thousand, so those don't go through every room.
   calls = match fact {
     :company(_) => []
     :covers(person, _) | :uncovers(person, _) => rooms_of(state, person)
     else => state.rooms.all().keys()
   }
 
-  judge_again(edit state, calls, :record(id), spare_memory, now)
-
-  // The rooms that were skipped are due the verdicts that they were due before.
-  prove every call: CallId {
-    if (old state.rooms).row(call) is some(room) and not calls.has(call) {
-      state.books.due_verdict(room.members) == (old state.books).due_verdict(room.members)
-    }
-  } by {
-    if (old state.rooms).row(call) is some(room) {
-      state.books.judges_alike(old state.books, room.members, room.judgment)
-    }
-  }
-
-  id
+  calls.filter(
+    call => state.rooms.get(call) is some(room) and state.books.could_affect(fact, room.members)
+  )
 }
 
 // ## Reviews

@@ -319,16 +319,6 @@ proof fn Books.grounds_agree(
 
 // ## What leaves a judgment standing
 
-pub proof fn Books.judges_alike(self, other: Books, people: [Person], judgment: Judgment) {
-  require @agrees_about(other, people)
-  claim @due_verdict(people) == other.due_verdict(people)
-  claim @calls_for(people, judgment) == other.calls_for(people, judgment)
-
-  prove every id: RecordId {
-    @is_ground(people, judgment.verdict, id) == other.is_ground(people, judgment.verdict, id)
-  }
-}
-
 // A group is never judged more strictly for having fewer people.
 pub proof fn Books.allows_fewer(self, people: [Person], fewer: [Person], verdict: Verdict) {
   require every person in fewer { people.has(person) }
