@@ -9,8 +9,10 @@ pub type Cause = call | record(RecordId) | left(Person)
 pub data Decision { at: Moment, cause: Cause, people: List<Person>, judgment: Judgment }
 
 // A call's decisions are numbered from 1.
+pub type DecisionKey = (CallId, Int)
+
 pub type Decisions {
-  pub readonly log: store.Table<(CallId, Int), Decision, store.OnDisk> = store.Table(),
+  pub readonly log: store.Table<DecisionKey, Decision, store.OnDisk> = store.Table(),
 }
 
 pub Decisions is store.Tables
@@ -26,6 +28,10 @@ pub fn Decisions.count_for(self, call: CallId) -> Int { @log.count_under(call) }
 
 pub fn Decisions.first_people(self, call: CallId) -> List<Person> {
   @log.get((call, 1))?.people else panic("a call begins with a decision")
+}
+
+pub fn Decisions.has_judgment(self, key: DecisionKey, judgment: Judgment) -> Bool {
+  @log.get(key)?.judgment == judgment
 }
 
 pub fn Decisions.was_ever_restricted(self, call: CallId) -> Bool {
@@ -74,11 +80,15 @@ pub fn Decisions.add_call(edit self, take decision: Decision) -> CallId {
   call
 }
 
-pub fn Decisions.add(edit self, call: CallId, take decision: Decision) {
+// Returns the key of the decision that holds its grounds.
+pub fn Decisions.add(edit self, call: CallId, take decision: Decision) -> DecisionKey {
   claim @has_added(old self, call, (old decision).people)
+  claim @log.row(result)?.judgment == (old decision).judgment
   claim every key: (CallId, Int) {
     @log.row(key) == (old @log).row(key) or @log.row(key) == old decision
   }
 
-  @log.insert((call, @count_for(call) + 1), decision)
+  key = (call, @count_for(call) + 1)
+  @log.insert(key, decision)
+  key
 }

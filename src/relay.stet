@@ -210,7 +210,7 @@ pub fn place_call(
   claim if succeeds and result is :connected(call, _) {
     state.rooms.row(call) is some(room)
       and room.members == [caller] + callees
-      and room.judgment.verdict == due
+      and room.verdict == due
   }
 
   check_call(state.sessions, state.rooms.count_by(it => it.caller, caller), caller, callees, stalls)
@@ -223,7 +223,7 @@ pub fn place_call(
   // The call is new, so it has no talk that its decision or its room could bear on.
   prove if (old state).has_sound_reviews() { state.has_sound_reviews() }
 
-  room = rooms.open(caller, members, judgment) else {
+  room = rooms.open(caller, members, judgment.verdict, (call, 1)) else {
     state.sessions.tell_reviewers(:refused(call, members))
     return :refused(call)
   }
@@ -262,7 +262,7 @@ pub fn say(
   // be reached.
   claim if (old state.rooms).row(call) is some(room)
       and room.holds(speaker)
-      and (room.judgment.verdict is :free or room.chaperone is not none) {
+      and (room.verdict is :free or room.chaperone is not none) {
     succeeds or fails :slow or fails :offline
   }
 
@@ -339,7 +339,7 @@ pub fn leave(edit state: State, person: Person, call: CallId) {
   var room = room_with(state, person, call)
   spec members = room.members
   room.remove(person)
-  proof state.books.allows_fewer(members, room.members, room.judgment.verdict)
+  proof state.books.allows_fewer(members, room.members, room.verdict)
   if room.members.size < 2 {
     close_room(edit state, call, room, :ended)
   } else {
@@ -404,16 +404,19 @@ fn apply_judgment(
       call,
       room.members,
       room.chaperone,
-      room.judgment.verdict,
+      room.verdict,
       judgment.verdict,
     ),
   )
 
-  if judgment == room.judgment { return }
+  if judgment.verdict == room.verdict and state.decisions.has_judgment(room.grounds_in, judgment) {
+    return
+  }
 
-  state.decisions.add(call, Decision { at: now, cause, people: room.members, judgment })
+  grounds_in =
+    state.decisions.add(call, Decision { at: now, cause, people: room.members, judgment })
   if judgment.verdict is not :free { state.transcripts.note_restriction(call) }
-  if room.under(judgment) is some(judged) {
+  if room.under(judgment.verdict, grounds_in) is some(judged) {
     update_room(edit state, call, judged)
   } else {
     close_room(edit state, call, room, :refused)
@@ -428,9 +431,10 @@ spec fn has_judged(state: State, call: CallId, was: Room) -> Bool {
   room = state.rooms.row(call) else return due is :refused
   room.members == was.members
     and room.chaperone == was.chaperone
-    and room.judgment.verdict == due
+    and room.verdict == due
     and due is not :refused
-    and state.books.calls_for(room.members, room.judgment)
+    and state.decisions.log.row(room.grounds_in) is some(decision)
+    and state.books.calls_for(room.members, decision.judgment)
 }
 
 spec fn has_judged_all(state: State, was: State, calls: [CallId]) -> Bool {
@@ -478,7 +482,7 @@ fn update_room(edit state: State, call: CallId, room: Room) {
 fn announce(edit sessions: Sessions, call: CallId, room: Room) {
   claim sessions.has_no_new_line(old sessions)
   claim if room.chaperone is none {
-    identical(sessions, privacy.after_call(old sessions, call, room.members, room.judgment.verdict))
+    identical(sessions, privacy.after_call(old sessions, call, room.members, room.verdict))
   }
 
   sessions.tell(room.occupants(), room.notice(call))

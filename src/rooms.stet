@@ -1,39 +1,48 @@
 // One open room. Other modules can't write its fields.
-import ./books { Judgment }
+import ./decisions { DecisionKey }
 import ./directory { Reviewer }
 import ./names { CallId, Person }
 import ./notices { Notice, Status }
 import ./rejection { Rejection }
+import ./wall { Verdict }
 
 pub type Room {
   pub readonly caller: Person,
   pub readonly members: List<Person>,
-  pub readonly judgment: Judgment,
+  pub readonly verdict: Verdict,
+  pub readonly grounds_in: DecisionKey,  // The grounds stay on disk, since there may be thousands.
   pub readonly chaperone: Person? = none,
 }
   // **Refusals.** People who are refused never have a room.
-  claim @judgment.verdict is not :refused
+  claim @verdict is not :refused
 
-pub fn open(caller: Person, take members: List<Person>, take judgment: Judgment) -> Room? {
-  claim (result is none) == (judgment.verdict is :refused)
-  claim if result is some(room) { room.judgment == judgment and room.chaperone is none }
+pub fn open(
+  caller: Person,
+  take members: List<Person>,
+  verdict: Verdict,
+  grounds_in: DecisionKey,
+) -> Room? {
+  claim (result is none) == (verdict is :refused)
+  claim if result is some(room) {
+    room.verdict == verdict and room.grounds_in == grounds_in and room.chaperone is none
+  }
 
-  if judgment.verdict is :refused { return none }
-  Room { caller, members, judgment }
+  if verdict is :refused { return none }
+  Room { caller, members, verdict, grounds_in }
 }
 
 // The room under a new judgment, or none if it has to close.
-pub fn Room.under(self, take judgment: Judgment) -> Room? {
-  claim (result is none) == (judgment.verdict is :refused)
-  claim if result is some(room) { room.judgment == judgment }
+pub fn Room.under(self, verdict: Verdict, grounds_in: DecisionKey) -> Room? {
+  claim (result is none) == (verdict is :refused)
+  claim if result is some(room) { room.verdict == verdict and room.grounds_in == grounds_in }
 
-  if judgment.verdict is :refused { return none }
-  Room { ..self, judgment }
+  if verdict is :refused { return none }
+  Room { ..self, verdict, grounds_in }
 }
 
 pub fn Room.status(self) -> Status {
   if @chaperone is some(reviewer) { return :chaperoned(reviewer) }
-  if @judgment.verdict is :free { :open } else { :waiting }
+  if @verdict is :free { :open } else { :waiting }
 }
 
 pub fn Room.notice(self, call: CallId) -> Notice { :room(call, @status(), @members) }
@@ -49,7 +58,7 @@ pub spec fn Room.holds(self, person: Person) -> Bool {
 // Who is to get a line that `speaker` says.
 pub fn Room.audience(self, speaker: Person) -> List<Person> {
   // **Chaperones.** Someone in a room can speak exactly when it's free or has its chaperone.
-  claim succeeds == (@holds(speaker) and (@judgment.verdict is :free or @chaperone is not none))
+  claim succeeds == (@holds(speaker) and (@verdict is :free or @chaperone is not none))
 
   // **Privacy.** The line is for everyone else in the room, the chaperone too, and nobody outside.
   claim if succeeds {

@@ -97,7 +97,7 @@ pub State is saved_state.Stored {
 // Whether no open room has a laxer verdict than today's records call for.
 pub spec fn State.has_safe_rooms(self) -> Bool {
   every call: CallId {
-    if @rooms.row(call) is some(room) { @books.allows(room.members, room.judgment.verdict) }
+    if @rooms.row(call) is some(room) { @books.allows(room.members, room.verdict) }
   }
 }
 
@@ -219,7 +219,7 @@ fn State.may_carry(self, call: CallId, listener: Person) -> Bool {
   room = @rooms.get(call) else return false
   is_chaperoned = room.chaperone is some(reviewer) and @sessions.has_reviewer(reviewer)
   (room.members.has(listener) or room.chaperone == listener)
-    and (room.judgment.verdict is :free or is_chaperoned)
+    and (room.verdict is :free or is_chaperoned)
 }
 
 // Runs `apply` on a draft of the State, and waits until its edits are on disk. If it fails, they're

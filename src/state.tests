@@ -15,9 +15,15 @@ fn with_room(verdict: Verdict) -> State {
   }
 
   members: List<Person> = [Person("ann"), Person("bob")]
-  room = rooms.open(members[0], members, Judgment { verdict, grounds: [] }) else panic("refused")
-  decision = Decision { at: Moment.epoch(), cause: :call, people: members, judgment: room.judgment }
-  state.rooms.put(state.decisions.add_call(decision), room)
+  judgment = Judgment { verdict, grounds: [] }
+  call = state.decisions.add_call(Decision {
+    at: Moment.epoch(),
+    cause: :call,
+    people: members,
+    judgment,
+  })
+
+  state.rooms.put(call, rooms.open(members[0], members, verdict, (call, 1)) else panic("refused"))
   state
 }
 
