@@ -6,7 +6,15 @@ import ./names { CallId, Person, RecordId }
 // What made the relay judge a call.
 pub type Cause = call | record(RecordId) | left(Person)
 
-pub data Decision { at: Moment, cause: Cause, people: List<Person>, judgment: Judgment }
+// One record may give hundreds of rooms the same thousands of grounds. Only the first of those
+// decisions lists them, and the others name it in `grounds_in`. So read them by `grounds_of`.
+pub data Decision {
+  at: Moment,
+  cause: Cause,
+  people: List<Person>,
+  judgment: Judgment,
+  grounds_in: DecisionKey? = none,
+}
 
 // A call's decisions are numbered from 1.
 pub type DecisionKey = (CallId, Int)
@@ -32,6 +40,26 @@ pub fn Decisions.first_people(self, call: CallId) -> List<Person> {
 
 pub fn Decisions.has_judgment(self, key: DecisionKey, judgment: Judgment) -> Bool {
   @log.get(key)?.judgment == judgment
+}
+
+pub fn Decisions.grounds_of(self, decision: Decision) -> List<RecordId> {
+  claim @judgment_of(decision)?.grounds == result
+
+  key = decision.grounds_in else return decision.judgment.grounds
+  @log.get(key)?.judgment.grounds else panic("a decision is never removed")
+}
+
+// A decision's judgment, with its grounds.
+pub spec fn Decisions.judgment_of(self, decision: Decision) -> Judgment? {
+  key = decision.grounds_in else return decision.judgment
+  @log.row(key)?.judgment
+}
+
+// Whether every decision in `was` is still there.
+pub spec fn Decisions.extends(self, was: Decisions) -> Bool {
+  every key: DecisionKey {
+    was.log.row(key) is none or @log.row(key) == was.log.row(key)
+  }
 }
 
 pub fn Decisions.was_ever_restricted(self, call: CallId) -> Bool {
@@ -80,15 +108,37 @@ pub fn Decisions.add_call(edit self, take decision: Decision) -> CallId {
   call
 }
 
+// The decisions that one change has saved, by the sum of their grounds' numbers.
+pub type SavedGrounds = Map<Int, DecisionKey>
+
 // Returns the key of the decision that holds its grounds.
-pub fn Decisions.add(edit self, call: CallId, take decision: Decision) -> DecisionKey {
-  claim @has_added(old self, call, (old decision).people)
-  claim @log.row(result)?.judgment == (old decision).judgment
-  claim every key: (CallId, Int) {
-    @log.row(key) == (old @log).row(key) or @log.row(key) == old decision
+pub fn Decisions.add(
+  edit self,
+  call: CallId,
+  decision: Decision,
+  edit saved: SavedGrounds,
+) -> DecisionKey {
+  proved require decision.grounds_in is none
+  claim @has_added(old self, call, decision.people) and @extends(old self)
+  claim @log.row(result)?.judgment == decision.judgment
+  claim every key: DecisionKey {
+    @log.row(key) == (old @log).row(key)
+      or (key.0 == call
+        and @log.row(key) is some(added)
+        and added.people == decision.people
+        and added.judgment.verdict == decision.judgment.verdict
+        and @judgment_of(added) == decision.judgment)
   }
 
   key = (call, @count_for(call) + 1)
+  sum = decision.judgment.grounds.sum(id => Int(id))
+  if sum > 0 and saved.get(sum) is some(earlier) and @has_judgment(earlier, decision.judgment) {
+    judgment = Judgment { verdict: decision.judgment.verdict, grounds: [] }
+    @log.insert(key, Decision { ..decision, judgment, grounds_in: earlier })
+    return earlier
+  }
+
+  saved[sum] = key
   @log.insert(key, decision)
   key
 }

@@ -679,6 +679,26 @@ test "each of a room's decisions is kept, with its cause" {
   })
 }
 
+test "rooms that one record gives the same grounds each show them, even after a power failure" {
+  with_bank(() => {
+    _ = send("dan", "CALL cat\nCALL bob\nCALL cat\nCALL bob cat")
+    enter(["CROSS dan falcon", "CLOSE falcon"])
+    power_loss()
+    start([])
+    sign_in(["ron"])
+    for (call, verdict, grounds) in [
+      (1, "chaperone", "4 6 9 10"),
+      (2, "refused", "5 6 8 10"),
+      (3, "chaperone", "4 6 9 10"),
+      (4, "refused", "5 6 8 10"),
+    ] {
+      lines = listing("ron", "WHY {call} 2")
+      expect lines[1].starts_with("DECISION {call} 2 record:10 {verdict} dan ")
+      expect lines[2..].map(line => "{line.words().list()[1]}").join(" ") == grounds
+    }
+  })
+}
+
 test "a shutdown isn't saved as a trader's leaving the room" {
   with_bank(() => {
     expect send("cat", "CALL dan ann").ends_with("OK 1 waiting")

@@ -1,7 +1,7 @@
 // What the relay does at each event. Every function edits a draft of the State, which is discarded
 // if it fails, so none has to undo its earlier edits.
 import ./books { DeskCache, Fact, Judgment, Record }
-import ./decisions { Cause, Decision }
+import ./decisions { Cause, Decision, SavedGrounds }
 import ./directory { Reviewer, Role }
 import ./names { CallId, Person, RecordId }
 import ./notices { Ending, Line, Status }
@@ -360,18 +360,20 @@ pub fn judge_again(
   claim state.keeps_wall(old state)
   claim has_judged_all(state, old state, calls)
 
-  var desks = DeskCache(max_bytes: spare_memory / 4)
+  var desks = DeskCache(max_bytes: spare_memory / 4), saved = SavedGrounds()
   for done, call in calls {
     invariant has_judged_all(state, old state, calls[..done])
     invariant state.books.matches(desks)  // Judging a room leaves the books alone.
 
     room = state.rooms.get(call) else continue
-    apply_judgment(edit state, call, room, state.books.judge(room.members, edit desks), cause, now)
+    judgment = state.books.judge(room.members, edit desks)
+    apply_judgment(edit state, edit saved, call, room, judgment, cause, now)
   }
 }
 
 fn apply_judgment(
   edit state: State,
+  edit saved: SavedGrounds,
   call: CallId,
   room: Room,
   judgment: Judgment,
@@ -413,8 +415,11 @@ fn apply_judgment(
     return
   }
 
-  grounds_in =
-    state.decisions.add(call, Decision { at: now, cause, people: room.members, judgment })
+  grounds_in = state.decisions.add(
+    call,
+    Decision { at: now, cause, people: room.members, judgment },
+    edit saved,
+  )
   if judgment.verdict is not :free { state.transcripts.note_restriction(call) }
   if room.under(judgment.verdict, grounds_in) is some(judged) {
     update_room(edit state, call, judged)

@@ -74,7 +74,8 @@ fn latest_decisions(state: State, after: CallId) -> List<Text> {
 
 fn explain(state: State, call: CallId, number: Int) -> List<Text> {
   decision = find_decision(state, call, number)
-  [decision_line(call, number, decision)] + record_lines(state, decision.judgment.grounds)
+  [decision_line(call, number, decision)]
+    + record_lines(state, state.decisions.grounds_of(decision))
 }
 
 fn find_decision(state: State, call: CallId, number: Int) -> Decision {

@@ -124,9 +124,11 @@ pub spec fn State.has_only_due_lines(self, was: State) -> Bool {
 
 // Whether each decision since `was` has the verdict and the grounds that the records call for.
 pub spec fn State.has_only_due_decisions(self, was: State) -> Bool {
-  every key: (CallId, Int) {
-    if @decisions.log.row(key) is some(decision) {
-      was.decisions.log.row(key) == decision or @books.calls_for(decision.people, decision.judgment)
+  @decisions.extends(was.decisions) and every key: (CallId, Int) {
+    if @decisions.log.row(key) is some(decision) and was.decisions.log.row(key) is none {
+      @decisions.judgment_of(decision) is some(judgment)
+        and judgment.verdict == decision.judgment.verdict
+        and @books.calls_for(decision.people, judgment)
     }
   }
 }
