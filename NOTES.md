@@ -29,6 +29,7 @@
 17. `RECAP` changes nothing, and nobody else is sent anything because of it.
 18. Someone who has read all that they were sent isn't slow, and isn't turned away because others are
     behind. Nobody's notices are dropped.
+19. The end of a session takes that person out of their rooms, and never leaves others unable to talk.
 
 ## Other rules that a user would notice
 - A call has no ringing: those who are called are in the room at once, and may leave it. A room
@@ -52,8 +53,9 @@
   someone who is offline or slow, or over a limit, still counts toward the 60 a minute.
 - A request that memory can't hold gets `ERR unavailable`, and changes nothing. If memory runs out
   only once its change is being written, the connection ends, since the change may yet take effect.
-- A person has one session, and signing in again ends the earlier one. The end of a session takes
-  them out of their rooms. A restart ends all rooms, and saves no decision for that.
+- A person has one session, and signing in again ends the earlier one. The rooms that they were in
+  are then judged again a few at a time, and the new sign-in waits for that. A restart ends all
+  rooms, and saves no decision for that.
 - A client has 30 seconds and one try to sign in. One that reads nothing for 30 seconds while it's
   being written to is disconnected. So is a chaperone whose client is still taking in what it was
   sent 2 minutes after their last request.

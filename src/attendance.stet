@@ -19,6 +19,7 @@ pub shared port Attendance = Register {
   new_session_number,
   note_departure,
   departures,
+  hand_over,
   forget,
   note_unjudged,
   take_unjudged,
@@ -29,8 +30,8 @@ pub shared port Attendance = Register {
 
 pub type Register {
   sessions_begun: Int = 0,
-  unsettled: Set<Session> = Set(),
-  unjudged: Set<CallId> = Set(),  // These rooms' new judgments couldn't be saved.
+  departing: Map<Session, List<CallId>> = Map(),  // Each has the rooms that it has left so far.
+  unjudged: Set<CallId> = Set(),                  // These rooms' new judgments couldn't be saved.
   stalled: Stalls = Frozen.of(Map()),
 }
 
@@ -41,11 +42,22 @@ fn Register.new_session_number(edit self) -> Int {
   @sessions_begun
 }
 
-fn Register.note_departure(edit self, session: Session) { @unsettled.add(session) }
-fn Register.departures(self) -> List<Session> { @unsettled.keys() }
+fn Register.note_departure(edit self, session: Session) {
+  _ = @departing.get_or_insert(session, [])
+}
 
-fn Register.forget(edit self, settled: [Session]) {
-  for session in settled { @unsettled.swap_remove(session) }
+fn Register.departures(self) -> List<Session> { @departing.keys() }
+
+// Leaves these rooms for the session's own connection to judge, unless it has finished.
+fn Register.hand_over(edit self, session: Session, calls: [CallId]) -> Bool {
+  edit left = @departing.get(session) else return false
+  left.extend(calls)
+  true
+}
+
+// Returns the rooms that were handed over.
+fn Register.forget(edit self, session: Session) -> List<CallId> {
+  @departing.swap_remove(session) else []
 }
 
 fn Register.note_unjudged(edit self, calls: [CallId]) { @unjudged.extend(calls) }
@@ -75,10 +87,20 @@ pub unique type Visit { pub readonly user: User, pub readonly session: Session }
 pub fn arrive(user: User) -> Visit {
   session = Session { person: user.name, number: Attendance.new_session_number() }
   visit = Visit { user, session }
-  left = change(
-    is_urgent: user.role is :reviewer,
-    (state, _) => relay.sign_in(edit state, session, user.role),
-  )
+  var left = List<CallId>()
+  loop {
+    (calls, is_done) = change(
+      is_urgent: user.role is :reviewer or not left.is_empty(),
+      (state, _) => relay.sign_in(edit state, session, user.role),
+    ) catch e {
+      Attendance.note_unjudged(left)
+      fail e
+    }
+
+    left.extend(calls)
+    if is_done { break }
+  }
+
   judge_again(left, :left(user.name))
   visit
 }
@@ -122,28 +144,37 @@ pub fn Visit.leave(self, call: CallId) {
 // the room can safely keep the verdict that it has. In a shutdown every room is ending, and the
 // order in which its connections close is no ground for a decision.
 fn judge_again(calls: [CallId], cause: Cause) {
-  if calls.is_empty() or listener.is_draining() { return }
-  spare = spare_memory()
-  change((state, now) => relay.judge_again(edit state, calls, cause, spare, now)) catch _ {
-    Attendance.note_unjudged(calls)
+  var done = 0
+  while done < calls.size and not listener.is_draining() {
+    (rest, spare) = (calls[done..], spare_memory())
+    done += change((state, now) => relay.judge_some(edit state, rest, cause, spare, now)) catch _ {
+      return Attendance.note_unjudged(rest)
+    }
   }
 }
 
-// Each connection settles just its own, since thousands may end together.
+// Each connection settles just its own, since thousands may end together. It also judges its own
+// rooms, so that nobody's request has to wait for that.
 fn depart(session: Session) {
   Attendance.note_departure(session)
   loop {
     settle([session]) catch _ {
       if tasks.sleep(1s) is :woke { continue }
+      return
     }
 
-    return
+    return judge_again(Attendance.forget(session), :left(session.person))
   }
 }
 
 fn settle(departed: [Session]) {
   if departed.is_empty() { return }
-  left = change(is_urgent: true, (state, _) => relay.sign_out(edit state, departed))
-  Attendance.forget(departed)
-  for (person, calls) in left { judge_again(calls, :left(person)) }
+  loop {
+    (left, is_done) = change(is_urgent: true, (state, _) => relay.sign_out(edit state, departed))
+    for (session, calls) in left {
+      if not Attendance.hand_over(session, calls) { judge_again(calls, :left(session.person)) }
+    }
+
+    if is_done { return }
+  }
 }

@@ -15,49 +15,66 @@ import ./transcripts { Finding, Review, Speech }
 const max_room_size = 10
 const max_rooms_per_caller = 100
 
+// Someone may be in any number of rooms, so when their session ends, it may take several changes to
+// leave them and to judge them again. These keep each change small and brief.
+const max_rooms_per_change = 500
+const max_grounds_per_change = 200_000
+
 // ## Sessions
 
 // This ends the person's earlier session, so a connection that died unnoticed can't lock them out.
-// It returns the rooms that they've left.
-pub fn sign_in(edit state: State, session: Session, role: Role) -> List<CallId> {
-  calls = remove_person(edit state, session.person)
+// It returns the rooms that they've left, and whether they're now signed in. If not, call it again.
+pub fn sign_in(edit state: State, session: Session, role: Role) -> (List<CallId>, Bool) {
+  calls = remove_person(edit state, session.person, max_rooms_per_change)
+  if calls.size == max_rooms_per_change { return (calls, false) }
   state.sessions.begin(session, role)
-  calls
+  (calls, true)
 }
 
-// Returns each person whose session was still current, with the rooms that they've left.
-pub fn sign_out(edit state: State, departed: [Session]) -> List<(Person, List<CallId>)> {
+// Returns the rooms that each session has left, and whether all have ended. If not, call it again.
+pub fn sign_out(edit state: State, departed: [Session]) -> (List<(Session, List<CallId>)>, Bool) {
   claim if succeeds { state.keeps_wall(old state) }
   claim identical(state.books, old state.books)
 
-  var left = List<(Person, List<CallId>)>()
+  // Nobody will read these, and they'd pile up while those who went together leave the same rooms.
+  for session in departed { state.sessions.discard_all(session) }
+
+  var left = List<(Session, List<CallId>)>(), most: Size = max_rooms_per_change
   for session in departed {
     if not state.sessions.is_current(session) { continue }
-    left.push((session.person, remove_person(edit state, session.person)))
+    calls = remove_person(edit state, session.person, most)
+    left.push((session, calls))
+    if calls.size == most { return (left, false) }
+    most -= calls.size
   }
 
-  left
+  (left, true)
 }
 
-fn remove_person(edit state: State, person: Person) -> List<CallId> {
-  claim if succeeds { state.keeps_wall(old state) }
+// Leaves at most this many rooms, and returns them. If they're fewer, it ends the session too.
+fn remove_person(edit state: State, person: Person, most: Size) -> List<CallId> {
+  claim if succeeds { state.keeps_wall(old state) and result.size <= most }
   claim identical(state.books, old state.books)
 
-  // **Gone.** They're in no room any more, as a member or as a chaperone.
+  // **Gone.** They've left each of those rooms, and once the session has ended they're in none, as
+  // a member or as a chaperone.
   claim if succeeds {
-    every call: CallId { not is_in_room(state, person, call) }
+    every call: CallId {
+      if result.has(call) or result.size < most { not is_in_room(state, person, call) }
+    }
   }
 
-  calls = rooms_of(state, person)
+  theirs = rooms_of(state, person)
+  calls = theirs.first_items(most)
   for done, call in calls {
     invariant every other: CallId {
-      if is_in_room(state, person, other) { calls[done..].has(other) }
+      if is_in_room(state, person, other) { theirs.has(other) and not calls[..done].has(other) }
     }
 
     leave(edit state, person, call)
   }
 
-  state.sessions.end(person)
+  if calls.size < most { state.sessions.end(person) }
   calls
 }
 
@@ -95,7 +112,7 @@ pub fn enter(
 
   calls = rooms_affected_by(state, fact)
   id = state.books.enter(Record { fact, by: reviewer.name, at: now })
-  judge_again(edit state, calls, :record(id), spare_memory, now)
+  _ = judge_again(edit state, calls, :record(id), spare_memory, now)
   id
 }
 
@@ -347,28 +364,47 @@ pub fn leave(edit state: State, person: Person, call: CallId) {
   }
 }
 
-// Saves a decision for each of these rooms that's still open, if its verdict or grounds have
-// changed.
-pub fn judge_again(
+// Judges as many of these rooms as one brief change should, and returns how many that was.
+pub fn judge_some(
   edit state: State,
   calls: [CallId],
   cause: Cause,
   spare_memory: Int,
   now: Moment,
-) {
+) -> Int {
+  some_calls = calls.first_items(max_rooms_per_change)
+  judge_again(edit state, some_calls, cause, spare_memory, now, max_grounds: max_grounds_per_change)
+}
+
+// Saves a decision for each of these rooms that's still open, if its verdict or grounds have
+// changed. It stops once it has found `max_grounds` in all, and returns how many rooms it got
+// through.
+fn judge_again(
+  edit state: State,
+  calls: [CallId],
+  cause: Cause,
+  spare_memory: Int,
+  now: Moment,
+  max_grounds: Int? = none,
+) -> Size {
   claim identical(state.books, old state.books)
   claim state.keeps_wall(old state)
-  claim has_judged_all(state, old state, calls)
+  claim result <= calls.size and has_judged_all(state, old state, calls[..result])
+  claim result == calls.size or (max_grounds is not none and result > 0)
 
-  var desks = DeskCache(max_bytes: spare_memory / 4), saved = SavedGrounds()
+  var desks = DeskCache(max_bytes: spare_memory / 4), saved = SavedGrounds(), grounds = 0
   for done, call in calls {
     invariant has_judged_all(state, old state, calls[..done])
     invariant state.books.matches(desks)  // Judging a room leaves the books alone.
 
+    if max_grounds is some(most) and grounds > most and done > 0 { return done }
     room = state.rooms.get(call) else continue
     judgment = state.books.judge(room.members, edit desks)
+    grounds += judgment.grounds.size
     apply_judgment(edit state, edit saved, call, room, judgment, cause, now)
   }
+
+  calls.size
 }
 
 fn apply_judgment(

@@ -118,6 +118,10 @@ pub fn Sessions.unsent(self, session: Session, sent: Int) -> List<Notice>? {
   @outboxes.all().under(session.person).after((session.person, sent)).values()
 }
 
+pub fn Sessions.discard_all(edit self, session: Session) {
+  if @is_current(session) { _ = @outboxes.remove_range(:under(session.person)) }
+}
+
 pub fn Sessions.discard_sent(edit self, session: Session, sent: Int) {
   if not @is_current(session) { return }
   _ = @outboxes.remove_range(:between((session.person, 0), (session.person, sent + 1)))
