@@ -64,6 +64,10 @@ pub fn Books.enter(edit self, take record: Record) -> RecordId {
     every people: List<Person> {
       (old self).bears_on((old record).fact, people) or @agrees_about(old self, people)
     }
+  } by {
+    if succeeds and not (old self).bears_on((old record).fact, people) {
+      @spares(old self, result, old record, people)
+    }
   }
 
   id = RecordId(@records.size() + 1)
@@ -298,11 +302,25 @@ pub fn Books.could_affect(self, fact: Fact, people: [Person]) -> Bool {
     :advises(person, _) | :crossed(person, _) | :covers(person, _) | :uncovers(person, _) =>
       people.has(person)
     :deal(deal, _) | :closed(deal) => people.any(person => @insiders.has((person, deal)))
-    :owns(parent, subsidiary) | :disowns(parent, subsidiary) => {
-      owners = @families.lineage(parent) + @families.lineage(subsidiary)
-      @secrets_among(people).any(secret => owners.has(secret.family_head()))
-    }
+    :owns(parent, subsidiary) | :disowns(parent, subsidiary) =>
+      @knows_of_family(people, parent) or @knows_of_family(people, subsidiary)
   }
+}
+
+fn Books.knows_of_family(self, people: [Person], relative: Company) -> Bool {
+  claim result == @has_secret_in_family(people, relative)
+
+  owners = @families.lineage(relative)
+  head = owners[owners.size - 1]
+  @deals_known_to(people).any(deal => @restricts_under(deal, head))
+}
+
+fn Books.restricts_under(self, deal: Deal, owner: Company) -> Bool {
+  claim result == any company: Company {
+    @restricts(deal, company) and @families.is_under(company, owner)
+  }
+
+  @deal_file(deal).companies.keys().any(company => @families.lineage(company).has(owner))
 }
 
 fn Books.secrets_among(self, people: [Person]) -> List<Secret> {
@@ -316,6 +334,10 @@ fn Books.deals_known_to(self, people: [Person]) -> List<Deal> {
     every deal: Deal {
       if @knows(knower, deal) { result.has(deal) }
     }
+  }
+
+  claim every deal in result {
+    any knower in people { @knows(knower, deal) }
   }
 
   var deals = Set<Deal>()

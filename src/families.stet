@@ -36,6 +36,10 @@ pub spec fn Families.link_record(self, parent: Company, subsidiary: Company) -> 
   if @parent_of(subsidiary) == parent { @owners.row(subsidiary)?.record } else { none }
 }
 
+pub spec fn Families.has_links_of(self, other: Families) -> Bool {
+  identical(@owners, other.owners)
+}
+
 // Whether a company is `owner` itself, or its subsidiary at any remove.
 pub spec fn Families.is_under(self, company: Company, owner: Company) -> Bool {
   claim if company == owner { result } by {

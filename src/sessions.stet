@@ -60,6 +60,8 @@ pub fn Sessions.end(edit self, person: Person) {
 // No notice is ever dropped. Instead, staff can't add to the outbox of someone who is far behind.
 // An outbox can't show who that is, since it keeps what has been sent while the disk is failing.
 pub fn Sessions.check_reachable(self, people: [Person], stalls: Stalls) {
+  claim succeeds or fails :slow or fails :offline
+
   // **Keeping up.** However far behind others are, it takes a stalled client among these people.
   claim if fails :slow {
     any session, _ in stalls.value { people.has(session.person) }

@@ -319,6 +319,60 @@ proof fn Books.grounds_agree(
 
 // ## What leaves a judgment standing
 
+// Only a pairing that brings these people together counts, and the record changes none of those.
+proof fn Books.spares(self, was: Books, id: RecordId, record: Record, people: [Person]) {
+  require @has_entered(was, id, record), not was.bears_on(record.fact, people)
+  require if record.fact is :owns(parent, subsidiary) | :disowns(parent, subsidiary) {
+    @families.has_relinked(was.families, parent, subsidiary)
+  } else {
+    @families.has_links_of(was.families)
+  }
+
+  claim @agrees_about(was, people)
+
+  prove every person: Person, company: Company {
+    if people.has(person) {
+      @coverage.row((person, company)) == was.coverage.row((person, company))
+    }
+  } by {
+    prove @source_of(:trades(person, company)) == was.source_of(:trades(person, company))
+  }
+
+  prove every person: Person, deal: Deal {
+    if people.has(person) {
+      @insiders.row((person, deal)) == was.insiders.row((person, deal))
+    }
+  } by {
+    prove @source_of(:knows(person, deal)) == was.source_of(:knows(person, deal))
+  }
+
+  prove every person: Person, deal: Deal, company: Company {
+    if people.has(person) and was.knows(person, deal) {
+      @restriction(deal, company) == was.restriction(deal, company)
+    }
+  } by {
+    prove @source_of(:restricts(deal, company)) == was.source_of(:restricts(deal, company))
+  }
+
+  prove every pairing: Pairing {
+    if was.brings_together(people, pairing) {
+      @families.relates_alike(was.families, pairing.company, pairing.traded)
+    }
+  } by {
+    if record.fact is :owns(parent, subsidiary) | :disowns(parent, subsidiary) {
+      @families.spares(was.families, parent, subsidiary, pairing.company, pairing.traded)
+    }
+  }
+
+  prove every pairing: Pairing {
+    @verdict_for(people, pairing) == was.verdict_for(people, pairing)
+  }
+
+  prove every verdict: Verdict, ground: RecordId {
+    @is_ground(people, verdict, ground) == was.is_ground(people, verdict, ground)
+  }
+}
+
 // A group is never judged more strictly for having fewer people.
 pub proof fn Books.allows_fewer(self, people: [Person], fewer: [Person], verdict: Verdict) {
   require every person in fewer { people.has(person) }

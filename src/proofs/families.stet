@@ -104,3 +104,183 @@ pub proof fn Families.detours(
   claim @is_link_between(then, last, id) == @is_link_between(last, then, id)
   claim not @is_link_between(by_way, by_way, id)
 }
+
+// ## Changing one link
+
+proof fn adds_steps(owners: Owners, company: Company, first: Int, more: Int, by_way: Company) {
+  require first >= 0, more >= 0, owner_above(owners, company, first) == by_way
+  claim owner_above(owners, company, first + more) == owner_above(owners, by_way, more)
+
+  if more > 0 { adds_steps(owners, company, first, more - 1, by_way) }
+}
+
+// Of two owners of one company, one is above the other.
+proof fn is_in_line(owners: Owners, company: Company, first: Company, second: Company) {
+  require leads_to(owners, company, first)
+  claim if leads_to(owners, first, second) { leads_to(owners, company, second) }
+  claim if leads_to(owners, company, second) {
+    leads_to(owners, first, second) or leads_to(owners, second, first)
+  }
+
+  prove every near: Steps, far: Steps {
+    if near.count >= 0 and far.count >= 0 and owner_above(owners, company, near.count) == first {
+      (if owner_above(owners, first, far.count) == second { leads_to(owners, company, second) })
+        and (if owner_above(owners, company, far.count) == second {
+          leads_to(owners, first, second) or leads_to(owners, second, first)
+        })
+    }
+  } by {
+    adds_steps(owners, company, near.count, far.count, first)
+    if owner_above(owners, first, far.count) == second {
+      is_above(owners, company, Steps { count: near.count + far.count }, second)
+    }
+
+    if owner_above(owners, company, far.count) == second {
+      if near.count <= far.count {
+        adds_steps(owners, company, near.count, far.count - near.count, first)
+        is_above(owners, first, Steps { count: far.count - near.count }, second)
+      } else {
+        adds_steps(owners, company, far.count, near.count - far.count, second)
+        is_above(owners, second, Steps { count: near.count - far.count }, first)
+      }
+    }
+  }
+}
+
+// Whether the only difference is that a subsidiary now has this parent, or has none.
+spec fn is_relinked(now: Owners, was: Owners, parent: Company, subsidiary: Company) -> Bool {
+  (now.get(subsidiary) is none or now.get(subsidiary)?.parent == parent)
+    and every other: Company { other == subsidiary or now.get(other) == was.get(other) }
+}
+
+pub spec fn Families.has_relinked(
+  self,
+  was: Families,
+  parent: Company,
+  subsidiary: Company,
+) -> Bool {
+  is_relinked(@owners.contents(), was.owners.contents(), parent, subsidiary)
+}
+
+// A company that isn't under the subsidiary keeps its owners.
+proof fn keeps_owner(
+  now: Owners,
+  was: Owners,
+  parent: Company,
+  subsidiary: Company,
+  company: Company,
+  steps: Int,
+) {
+  require is_relinked(now, was, parent, subsidiary), not leads_to(was, company, subsidiary)
+  claim owner_above(now, company, steps) == owner_above(was, company, steps)
+
+  if steps > 0 {
+    keeps_owner(now, was, parent, subsidiary, company, steps - 1)
+    if owner_above(was, company, steps - 1) == subsidiary {
+      is_above(was, company, Steps { count: steps - 1 }, subsidiary)
+    }
+  }
+}
+
+proof fn keeps_owners(
+  now: Owners,
+  was: Owners,
+  parent: Company,
+  subsidiary: Company,
+  company: Company,
+) {
+  require is_relinked(now, was, parent, subsidiary), not leads_to(was, company, subsidiary)
+  claim every owner: Company {
+    leads_to(now, company, owner) == leads_to(was, company, owner)
+  }
+
+  prove every steps: Steps {
+    owner_above(now, company, steps.count) == owner_above(was, company, steps.count)
+  } by {
+    keeps_owner(now, was, parent, subsidiary, company, steps.count)
+  }
+}
+
+// An owner that isn't above the parent gains no company.
+proof fn gains_none(
+  now: Owners,
+  was: Owners,
+  parent: Company,
+  subsidiary: Company,
+  company: Company,
+  steps: Int,
+  owner: Company,
+) {
+  require is_relinked(now, was, parent, subsidiary), not leads_to(was, parent, owner)
+  require steps >= 0,
+    owner_above(now, company, steps) is some(above) and leads_to(was, above, owner)
+  claim leads_to(was, company, owner)
+  decreases steps
+
+  if steps > 0
+      and owner_above(now, company, steps - 1) is some(below)
+      and owner_above(now, company, steps) is some(above) {
+    is_above(was, below, Steps { count: 0 }, below)
+    leads_further(was, below, below, above)
+    is_in_line(was, below, above, owner)
+    gains_none(now, was, parent, subsidiary, company, steps - 1, owner)
+  }
+}
+
+// Whether two companies are related in the same way, by the same links, as they are in `other`.
+pub spec fn Families.relates_alike(
+  self,
+  other: Families,
+  company: Company,
+  relative: Company,
+) -> Bool {
+  @is_under(relative, company) == other.is_under(relative, company)
+    and @are_related(company, relative) == other.are_related(company, relative)
+    and every id: RecordId {
+      if @are_related(company, relative) {
+        @is_link_between(company, relative, id) == other.is_link_between(company, relative, id)
+      }
+    }
+}
+
+// A link makes no difference to a company that's related to neither of its ends.
+pub proof fn Families.spares(
+  self,
+  was: Families,
+  parent: Company,
+  subsidiary: Company,
+  company: Company,
+  relative: Company,
+) {
+  require @has_relinked(was, parent, subsidiary)
+  require not was.are_related(company, parent), not was.are_related(company, subsidiary)
+  claim @relates_alike(was, company, relative)
+
+  spec after = @owners.contents()
+  spec before = was.owners.contents()
+  prove was.is_under(subsidiary, subsidiary) and was.is_under(company, company)
+  keeps_owners(after, before, parent, subsidiary, company)
+  if not was.is_under(relative, subsidiary) {
+    keeps_owners(after, before, parent, subsidiary, relative)
+  } else {
+    prove every owner: Company {
+      if was.is_under(company, owner) { not was.is_under(relative, owner) }
+    } by {
+      is_in_line(before, relative, subsidiary, owner)
+      is_in_line(before, company, owner, subsidiary)
+    }
+
+    prove every owner: Company, steps: Steps {
+      if was.is_under(company, owner) and steps.count >= 0 {
+        owner_above(after, relative, steps.count) != owner
+      }
+    } by {
+      if owner_above(after, relative, steps.count) == owner {
+        prove was.is_under(owner, owner)
+        gains_none(after, before, parent, subsidiary, relative, steps.count, owner)
+      }
+    }
+
+    prove not @are_related(company, relative) and not was.are_related(company, relative)
+  }
+}
