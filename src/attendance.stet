@@ -67,15 +67,15 @@ fn Register.take_unjudged(edit self) -> List<CallId> {
 }
 
 // A session is stalled for as long as its connection holds one of these.
-pub unique type Stall { session: Session } cleanup Attendance.end_stall(session)
+pub unique type Stall { number: Int } cleanup Attendance.end_stall(number)
 
-fn Register.note_stall(edit self, session: Session, sent: Int) -> Stall {
-  @stalled.edit_value(stalled => { stalled[session] = sent })
-  Stall { session }
+fn Register.note_stall(edit self, number: Int, sent: Int) -> Stall {
+  @stalled.edit_value(stalled => { stalled[number] = sent })
+  Stall { number }
 }
 
-fn Register.end_stall(edit self, session: Session) {
-  _ = @stalled.edit_value(stalled => stalled.swap_remove(session))
+fn Register.end_stall(edit self, number: Int) {
+  _ = @stalled.edit_value(stalled => stalled.swap_remove(number))
 }
 
 fn Register.stalls(self) -> Stalls { @stalled }

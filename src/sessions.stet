@@ -13,9 +13,9 @@ const max_backlog = 1_000
 // One sign-in. The number tells it from the same person's earlier and later ones.
 pub data Session { person: Person, number: Int }
 
-// The sessions whose clients aren't taking in what's being written to them, each with the number of
-// notices that it had been sent in full.
-pub type Stalls = Frozen<Map<Session, Int>>
+// The numbers of the sessions whose clients aren't taking in what's being written to them, each
+// with how many notices it had been sent in full.
+pub type Stalls = Frozen<Map<Int, Int>>
 
 data Presence { number: Int, role: Role, notices_posted: Int = 0 }
 data PresenceIndexes { role: store.Index<Text> }
@@ -64,12 +64,14 @@ pub fn Sessions.check_reachable(self, people: [Person], stalls: Stalls) {
 
   // **Keeping up.** However far behind others are, it takes a stalled client among these people.
   claim if fails :slow {
-    any session, _ in stalls.value { people.has(session.person) }
+    any person in people {
+      @present.row(person) is some(presence) and stalls.has(presence.number)
+    }
   }
 
   for person in people {
     presence = @present.get(person) else fail Rejection.offline
-    sent = stalls.get(Session { person, number: presence.number }) else continue
+    sent = stalls.get(presence.number) else continue
     if (presence.notices_posted - sent) * stalls.size >= max_backlog { fail Rejection.slow }
   }
 }

@@ -19,7 +19,7 @@ test "a session that has been replaced can't read or discard the new one's notic
 // The crowd stop reading in any order, and some sign in again. Each is told all that they'll take.
 // Doubling the crowd may only add 1,000 notices, and one for each of them.
 test "however many stop reading, what waits for them stays small, and nobody else is slow" {
-  var rng = random.new(each(0..3)), sessions = Sessions.new(), stalls = Map<Session, Int>()
+  var rng = random.new(each(0..3)), sessions = Sessions.new(), stalls = Map<Int, Int>()
   doublings = each(0, 3, 6)
   crowd = List.filled_by(1 << doublings, i => Session { person: Person("p{i}"), number: i })
   reader = Session { person: Person("ann"), number: crowd.size }
@@ -29,7 +29,7 @@ test "however many stop reading, what waits for them stays small, and nobody els
     session = crowd[rng.below(crowd.size)]
     sessions.end(session.person)
     sessions.begin(session, :staff)
-    stalls[session] = 0
+    stalls[session.number] = 0
     loop {
       sessions.check_reachable([session.person], Frozen.of(stalls)) catch _ { break }
       sessions.tell([session.person], :closed(CallId(1), :ended))

@@ -83,7 +83,7 @@ fn write(edit connection: listener.Connection, session: Session, sent: Int, text
   written = if Net.write_some(connection.socket, text) is :sent(count) { count } else { 0 }
   if written == text.size { return }
 
-  _stall = Attendance.note_stall(session, sent)
+  _stall = Attendance.note_stall(session.number, sent)
   connection.send(text.bytes[written..])
   connection.flush()
 }

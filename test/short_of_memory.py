@@ -1,8 +1,8 @@
 #!/usr/bin/env python3
-"""Every kind of record is entered with little memory, or else is turned away cleanly."""
+"""Every kind of record is entered with little memory, and what can't fit is turned away cleanly."""
 import itertools
 
-from harness import Client, enter, small_relay, timed
+from harness import Client, enter, list_people, small_relay, start, timed
 
 REVIEWERS = [f"r{i}" for i in range(50)]
 
@@ -80,5 +80,34 @@ def a_crossing_that_cannot_fit():
         rita.expect("CROSS bob kite", "OK 28005")
 
 
+def a_listing_that_may_not_fit():
+    """A decision has 76,003 grounds, since each of 2,000 companies is 30 links from the deal's."""
+    traders = [f"t{i}" for i in range(8)]
+    list_people(["ann"] + traders, REVIEWERS)
+    server = start()
+    try:
+        load(
+            ["COMPANY top", "COMPANY acme"],
+            [f"COMPANY x{i}-{depth}" for i in range(2_000) for depth in range(30)],
+            ["DEAL kite acme", "OWNS top acme"] + [f"OWNS top x{i}-0" for i in range(2_000)],
+            [f"OWNS x{i}-{depth} x{i}-{depth + 1}" for depth in range(29) for i in range(2_000)],
+            ["ADVISES ann kite"] + [f"COVERS {it} x{i}-29" for it in traders for i in range(2_000)],
+        )
+        ann, *_traders = [Client(name) for name in ["ann"] + traders]
+        ann.expect(f"CALL {' '.join(traders)}", "OK 1 waiting")
+        for memory in ["36M", "40M", "44M", "48M", "128M"]:
+            server.kill()
+            server.wait()
+            server = start(memory=memory)
+            rita = Client(REVIEWERS[0], receive_buffer=65_536)
+            reply = rita.expect("WHY 1", "")
+            if reply != "ERR unavailable" or memory == "128M":
+                assert reply == "OK 76004" and all(rita.reply() for _ in range(76_004))
+            rita.expect("PING", "OK")
+    finally:
+        server.kill()
+
+
 timed("every kind of record", every_kind_of_record)
 timed("a crossing that can't fit", a_crossing_that_cannot_fit)
+timed("a listing that may not fit", a_listing_that_may_not_fit)
