@@ -325,7 +325,9 @@ pub fn say(
   state.sessions.check_reachable(listeners, stalls)
   decision = state.decisions.count_for(call)
   speech = Speech { at: now, decision, speaker, listeners, chaperone: room.chaperone, line }
+  spec kept = speech
   state.transcripts.add_line(call, speech, state.decisions)
+  prove state.transcripts.has_appended(old state.transcripts, call, :said(kept))
   if room.chaperone is some(reviewer) {
     state.transcripts.note_witness(reviewer, state.books.latest_id())
   }
