@@ -1,5 +1,6 @@
 // These tests run the real main on a simulated network, disk and clock.
 import random
+import runtime
 import tasks
 import server/scenarios {
   checkpoint, close, power_loss, run_command, send_sigterm, set_disk_fault, start, wait,
@@ -481,6 +482,23 @@ test "no line crosses while the chaperone is far behind, and none is lost" {
     expect send("ann", "SAY 1 psst") == "ERR slow"
     expect receive("rita").count("* LINE") == accepted
     expect send("ann", "SAY 1 hello") == "OK"
+  })
+}
+
+test "when memory is full, someone in many rooms can still go, and records are still entered" {
+  with_bank(() => {
+    _ = send("bob", "CALL dan cat\n".repeat(60) + "PING")
+    _ = send("cat", "CALL dan bob\n".repeat(60) + "PING")
+    expect ask("ann", "CALL dan") == ["OK 121 open"]
+    skip_notices(staff)
+    runtime.simulate_memory_shortage(true)
+    expect ask("ann", "SAY 121 hi") == ["ERR unavailable"]
+    close("cat")
+    wait(1s)
+    expect ask("rita", "DEAL owl acme") == ["OK 10"]
+    expect ask("ann", "LEAVE 121") == ["OK"]
+    expect ask("rita", "ROOMS 119") == ["OK 1", "ROOM 120 open dan bob"]
+    runtime.simulate_memory_shortage(false)
   })
 }
 
