@@ -1,8 +1,11 @@
 // Keeps the State's sessions in step with the connections that are really open.
 //
 // While the disk is failing, the store takes no change, and so can't be told that someone has gone.
-// Departures are therefore noted here first, and no command runs until the store has them all.
-// Otherwise a line could cross on the word of a chaperone who is no longer there.
+// Departures are therefore noted here first, and no line or call is taken until the store has them
+// all. Otherwise a line could cross on the word of a chaperone who is no longer there. An urgent
+// change, such as a record, sends no line, and goes ahead regardless.
+//
+// For the same reason, the clients that have stopped reading are noted here and not in the store.
 import tasks
 import server/listener
 import server/marks
@@ -111,7 +114,10 @@ pub fn Visit.act<T: Copy + Owned>(
   apply: pure fn(edit State, Moment) -> T fails Rejection allowing marks.Rows,
   is_urgent: Bool = false,
 ) -> T fails Rejection {
-  settle(Attendance.departures()) catch _ { fail Rejection.unavailable }
+  settle(Attendance.departures()) catch _ {
+    if not is_urgent { fail Rejection.unavailable }
+  }
+
   session = @session
   change(is_urgent: is_urgent, (state, now) => {
     if not state.sessions.is_current(session) { fail Rejection.replaced }

@@ -485,7 +485,7 @@ test "no line crosses while the chaperone is far behind, and none is lost" {
   })
 }
 
-test "when memory is full, someone in many rooms can still go, and records are still entered" {
+test "when memory is full, a departure that has to wait keeps nobody else from leaving" {
   with_bank(() => {
     _ = send("bob", "CALL dan cat\n".repeat(60) + "PING")
     _ = send("cat", "CALL dan bob\n".repeat(60) + "PING")
@@ -495,10 +495,12 @@ test "when memory is full, someone in many rooms can still go, and records are s
     expect ask("ann", "SAY 121 hi") == ["ERR unavailable"]
     close("cat")
     wait(1s)
-    expect ask("rita", "DEAL owl acme") == ["OK 10"]
     expect ask("ann", "LEAVE 121") == ["OK"]
-    expect ask("rita", "ROOMS 119") == ["OK 1", "ROOM 120 open dan bob"]
+    expect ask("rita", "COVERS ann acme") == ["ERR unavailable"]  // It would only add data.
     runtime.simulate_memory_shortage(false)
+    wait(10s)
+    expect ask("rita", "ROOMS 119") == ["OK 1", "ROOM 120 open dan bob"]
+    expect ask("dan", "SAY 120 hi") == ["OK"]
   })
 }
 

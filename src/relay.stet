@@ -17,16 +17,17 @@ const max_rooms_per_caller = 100
 
 // Someone may be in any number of rooms, so when their session ends, it may take several changes to
 // leave them and to judge them again. These keep each change small and brief.
-const max_rooms_per_change = 500
-const max_grounds_per_change = 200_000
+const max_rooms_left = 50
+const max_rooms_judged = 500
+const max_grounds_judged = 200_000
 
 // ## Sessions
 
 // This ends the person's earlier session, so a connection that died unnoticed can't lock them out.
 // It returns the rooms that they've left, and whether they're now signed in. If not, call it again.
 pub fn sign_in(edit state: State, session: Session, role: Role) -> (List<CallId>, Bool) {
-  calls = remove_person(edit state, session.person, max_rooms_per_change)
-  if calls.size == max_rooms_per_change { return (calls, false) }
+  calls = remove_person(edit state, session.person, max_rooms_left)
+  if calls.size == max_rooms_left { return (calls, false) }
   state.sessions.begin(session, role)
   (calls, true)
 }
@@ -39,7 +40,7 @@ pub fn sign_out(edit state: State, departed: [Session]) -> (List<(Session, List<
   // Nobody will read these, and they'd pile up while those who went together leave the same rooms.
   for session in departed { state.sessions.discard_all(session) }
 
-  var left = List<(Session, List<CallId>)>(), most: Size = max_rooms_per_change
+  var left = List<(Session, List<CallId>)>(), most: Size = max_rooms_left
   for session in departed {
     if not state.sessions.is_current(session) { continue }
     calls = remove_person(edit state, session.person, most)
@@ -64,11 +65,12 @@ fn remove_person(edit state: State, person: Person, most: Size) -> List<CallId> 
     }
   }
 
-  theirs = rooms_of(state, person)
-  calls = theirs.first_items(most)
+  calls = state.rooms.all_with_key(it => it.occupant, person).limit(most).keys()
   for done, call in calls {
     invariant every other: CallId {
-      if is_in_room(state, person, other) { theirs.has(other) and not calls[..done].has(other) }
+      if is_in_room(state, person, other) {
+        is_in_room(old state, person, other) and not calls[..done].has(other)
+      }
     }
 
     leave(edit state, person, call)
@@ -374,8 +376,8 @@ pub fn judge_some(
   spare_memory: Int,
   now: Moment,
 ) -> Int {
-  some_calls = calls.first_items(max_rooms_per_change)
-  judge_again(edit state, some_calls, cause, spare_memory, now, max_grounds: max_grounds_per_change)
+  some_calls = calls.first_items(max_rooms_judged)
+  judge_again(edit state, some_calls, cause, spare_memory, now, max_grounds: max_grounds_judged)
 }
 
 // Saves a decision for each of these rooms that's still open, if its verdict or grounds have
