@@ -451,9 +451,10 @@ fn apply_judgment(
     ),
   )
 
-  if judgment.verdict == room.verdict and state.decisions.has_judgment(room.grounds_in, judgment) {
-    return
-  }
+  // A free room has no grounds to compare, so it needs nothing from the disk.
+  is_unchanged = judgment.verdict == room.verdict
+    and (room.verdict is :free or state.decisions.has_judgment(room.grounds_in, judgment))
+  if is_unchanged { return }
 
   grounds_in = state.decisions.add(
     call,
@@ -478,8 +479,9 @@ spec fn has_judged(state: State, call: CallId, was: Room) -> Bool {
     and room.chaperone == was.chaperone
     and room.verdict == due
     and due is not :refused
-    and state.decisions.log.row(room.grounds_in) is some(decision)
-    and state.books.calls_for(room.members, decision.judgment)
+    and (due is :free
+      or (state.decisions.log.row(room.grounds_in) is some(decision)
+        and state.books.calls_for(room.members, decision.judgment)))
 }
 
 spec fn has_judged_all(state: State, was: State, calls: [CallId]) -> Bool {
