@@ -32,6 +32,7 @@ def fill_the_rooms(clients):
         keep_reading(clients[name])
     for name in CALLERS:
         clients[name].socket.sendall(f"CALL {' '.join(MEMBERS)}\n".encode() * 60)
+    for name in CALLERS:
         assert all(clients[name].reply().endswith(" waiting") for _ in range(60))
 
 
