@@ -131,17 +131,12 @@ proof fn is_in_line(owners: Owners, company: Company, first: Company, second: Co
     }
   } by {
     adds_steps(owners, company, near.count, far.count, first)
-    if owner_above(owners, first, far.count) == second {
-      is_above(owners, company, Steps { count: near.count + far.count }, second)
-    }
 
     if owner_above(owners, company, far.count) == second {
       if near.count <= far.count {
         adds_steps(owners, company, near.count, far.count - near.count, first)
-        is_above(owners, first, Steps { count: far.count - near.count }, second)
       } else {
         adds_steps(owners, company, far.count, near.count - far.count, second)
-        is_above(owners, second, Steps { count: near.count - far.count }, first)
       }
     }
   }
@@ -163,25 +158,6 @@ pub spec fn Families.has_relinked(
 }
 
 // A company that isn't under the subsidiary keeps its owners.
-proof fn keeps_owner(
-  now: Owners,
-  was: Owners,
-  parent: Company,
-  subsidiary: Company,
-  company: Company,
-  steps: Int,
-) {
-  require is_relinked(now, was, parent, subsidiary), not leads_to(was, company, subsidiary)
-  claim owner_above(now, company, steps) == owner_above(was, company, steps)
-
-  if steps > 0 {
-    keeps_owner(now, was, parent, subsidiary, company, steps - 1)
-    if owner_above(was, company, steps - 1) == subsidiary {
-      is_above(was, company, Steps { count: steps - 1 }, subsidiary)
-    }
-  }
-}
-
 proof fn keeps_owners(
   now: Owners,
   was: Owners,
@@ -192,12 +168,6 @@ proof fn keeps_owners(
   require is_relinked(now, was, parent, subsidiary), not leads_to(was, company, subsidiary)
   claim every owner: Company {
     leads_to(now, company, owner) == leads_to(was, company, owner)
-  }
-
-  prove every steps: Steps {
-    owner_above(now, company, steps.count) == owner_above(was, company, steps.count)
-  } by {
-    keeps_owner(now, was, parent, subsidiary, company, steps.count)
   }
 }
 
@@ -220,7 +190,6 @@ proof fn gains_none(
   if steps > 0
       and owner_above(now, company, steps - 1) is some(below)
       and owner_above(now, company, steps) is some(above) {
-    is_above(was, below, Steps { count: 0 }, below)
     leads_further(was, below, below, above)
     is_in_line(was, below, above, owner)
     gains_none(now, was, parent, subsidiary, company, steps - 1, owner)
@@ -258,11 +227,11 @@ pub proof fn Families.spares(
 
   spec after = @owners.contents()
   spec before = was.owners.contents()
-  prove was.is_under(subsidiary, subsidiary) and was.is_under(company, company)
   keeps_owners(after, before, parent, subsidiary, company)
   if not was.is_under(relative, subsidiary) {
     keeps_owners(after, before, parent, subsidiary, relative)
   } else {
+    // The two had no owner in common, and the new link gives them none.
     prove every owner: Company {
       if was.is_under(company, owner) { not was.is_under(relative, owner) }
     } by {
@@ -280,7 +249,5 @@ pub proof fn Families.spares(
         gains_none(after, before, parent, subsidiary, relative, steps.count, owner)
       }
     }
-
-    prove not @are_related(company, relative) and not was.are_related(company, relative)
   }
 }
