@@ -54,9 +54,11 @@
 - A request that memory can't hold gets `ERR unavailable`, and changes nothing. If memory runs out
   only once its change is being written, the connection ends, since the change may yet take effect.
 - A person has one session, and signing in again ends the earlier one. The rooms that they were in
-  are then judged again a few at a time, and the new sign-in waits for that. One that fails
-  partway may have taken them out of some of their rooms, if they were in 50 or more. A restart ends all
-  rooms, and saves no decision for that.
+  are then judged again a few at a time, and the new sign-in waits for that. If they were in 50 or
+  more, a sign-in that fails partway may have taken them out of some.
+- A restart ends all rooms, and saves no decision for that.
+- While a departure can't be saved, lines and calls get `ERR unavailable`. Records, `JOIN` and
+  `LEAVE` are still tried, and count that person as still in their rooms.
 - A client has 30 seconds and one try to sign in. One that reads nothing for 30 seconds while it's
   being written to is disconnected. So is a chaperone whose client is still taking in what it was
   sent 2 minutes after their last request.

@@ -219,15 +219,45 @@ alone is slow once 1,000 are waiting for them, and each of 27 is slow at 38. A c
 someone who is slow gets `ERR slow`, and goes to nobody. Someone who isn't stalled is never slow, and
 no notice is dropped.
 
-Chat pauses while rooms are judged again, for many seconds at the edge of those limits. With traders
-of 2,000 companies each, that took:
+**Judging again.** A record *bears on* a room if it's about one of the members, a deal that one of
+them knows of, or a link in the family of one of that deal's companies. It can't change any other
+room's judgment, so only those are judged again. Chat pauses meanwhile, for many seconds at the edge
+of the limits. With traders of 2,000 companies each, that took:
 
-| Open rooms | Pause |
+| Open rooms that the record bears on | Pause |
 |-|-|
 | 4,000 that share nine traders | 0.1 s |
-| 300, each with its own trader | 0.9 s, and 1 MB for each trader |
+| 300, each with its own trader | 0.9 s |
 | one with every limit reached | 1.4 s |
+| 550, each waiting on the grounds of 16,000 records | 7 s |
 | 2,000, each refused on the grounds of 18,000 records | 28 s |
+
+When a session ends, lines and calls wait until its rooms have been left, which took 2 s for 12,000
+rooms of ten. Those are then judged again a few at a time, while others are served.
+
+If one record gives several rooms the same grounds, they're saved once. A relay from before that
+won't start on such data.
+
+**Memory.** A request that memory can't hold gets `ERR unavailable`, nothing changes, and the
+connection stays open. Even a crossing can get that, and then it isn't in force until it's sent again
+and gets `OK`. So add up these, and set `STET_MEMORY` to twice the sum, which leaves room for the
+store's caches and its reserve:
+
+| For | Allow |
+|-|-|
+| The relay itself | 20 MB |
+| Each record | 100 bytes |
+| Each connection | 20 KB |
+| Each open room | 500 bytes |
+| Stalled clients, if they're sent the longest lines | 5 MB for one, 25 MB for 100 and 40 MB for 1,000 |
+| Judging the largest room | 1 KB for each of its grounds, and 1 MB for each trader of 2,000 companies. With every limit reached, 100 MB |
+| Each room whose judgment one record changes | 8 KB, and 30 bytes for each ground unless another of those rooms has the same grounds |
+
+That's on the safe side. In 128 MB, a crossing was entered beside 300 rooms with 600,000 coverage
+records, and so was one that gave 550 rooms the same 16,000 grounds. One that gave each room 16,000 of
+its own was entered with 250 rooms, and got `ERR unavailable` with 300. Once three quarters of the
+memory is taken, as by 100,000 rooms in 48 MB, nobody can talk or call, and soon only changes that
+remove data are taken.
 
 **A refusal is itself a hint.** It names no deal, company or person, but a trader who covers one
 company can guess why a banker is out of reach. To make fishing hard, only people who are signed in
@@ -245,9 +275,8 @@ The proofs are about the relay's records, decisions, rooms and transcripts, and 
 without calling the code. They all share these gaps:
 - They don't cover reading a request, knowing who sent it, wording a reply or sending anything.
 - They say what a request does if it finishes and is saved, and not that it will be. Any change can
-  fail for lack of disk or memory. If judging the open rooms runs out of memory, the record isn't
-  entered, and the reviewer is cut off with no reply (see REVIEWS.md).
-- They don't say when `ERR limit`, `slow` or `offline` is due.
+  fail for lack of disk or memory.
+- They don't say when `ERR limit`, `slow` or `offline` is due, except as below.
 - They assume that the store works as documented, and that the relay wrote all of its data, from an
   empty start. Data that's read at startup isn't checked against them.
 - A verdict is about a room's members. It's the check on the list of people that keeps a trader from
@@ -273,8 +302,8 @@ without calling the code. They all share these gaps:
 - Entering a record puts what it says in force, ends what it says has ended, and leaves all else
   alone. It's rejected exactly when it makes no sense or isn't new, apart from `ERR limit` and the
   check that it names someone on the staff.
-- Each open room is then judged by it, and closes only if it's due a refusal. A room is skipped only
-  if the record changes nothing that bears on its members.
+- Each open room that it bears on is then judged by it, and closes only if it's due a refusal. Any
+  other room is left alone, and is due the same verdict and grounds as before.
 - A call that passes the checks on its size, its callees and the caller's rooms is answered with its
   verdict. A decision is saved for it, and for each later change in its room's judgment.
 - A call's answer and its notices show nothing of the records but its verdict. Nor do the notices
@@ -293,6 +322,8 @@ without calling the code. They all share these gaps:
   That none is left out is only tested.
 - Answering `RECAP` makes no change to the shared state, and so posts no notice.
 - A reviewer can join exactly the rooms that are waiting. Whoever leaves a room is out of it.
+- The check on a call's callees or a line's listeners gives `ERR slow` only if one of them has been
+  noted as stalled. That only those who really are stalled are noted is only tested.
 
 **Proved of the check on the list of people** (src/vetting.stet), once the list has been read:
 - It passes exactly when none of the three reasons in "Changing the list of people" holds of anyone,
@@ -317,7 +348,10 @@ faults:
 - That the list and `--left` are read rightly, that a pipe is refused, and what a refusal prints.
 - That as the list changes, no member of a room who knows of a deal has a chaperone who trades its
   company.
-- The limits, the checks on a call, and who counts as slow or offline.
+- The limits, the checks on a call, who counts as slow or offline, and which names `PERSON` knows.
+- That with little memory, every kind of record is entered beside many rooms, a session can end in
+  thousands of them, and hundreds of stalled clients hold up nobody else. That a request which
+  doesn't fit gets `ERR unavailable`, and changes nothing.
 - That a posted line is sent once, and to the right connection.
 - That a chaperone who has gone or fallen silent is noticed, and that a room is judged again when a
   member leaves.
