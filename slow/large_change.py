@@ -1,12 +1,13 @@
 #!/usr/bin/env python3
 """A crossing has to take effect, however much its rooms' decisions add up to. Here it's 100 MB."""
+import itertools
 import os
 import sys
 
 sys.path.insert(0, os.path.join(os.path.dirname(__file__), "..", "test"))
 from harness import Client, enter, list_people, start, timed
 
-TRADERS = [f"t{i}" for i in range(8)]
+TRADERS = [f"t{i}" for i in range(14)]
 CALLERS = [f"c{i}" for i in range(40)]
 REVIEWERS = [f"r{i}" for i in range(50)]
 
@@ -27,9 +28,10 @@ def main():
     try:
         fill_the_books()
         clients = {name: Client(name) for name in ["ann"] + TRADERS + CALLERS}
+        groups = itertools.combinations(TRADERS, 8)  # so that no two rooms can share their grounds
         for name in CALLERS:
             for _ in range(50):
-                clients[name].expect(f"CALL ann {' '.join(TRADERS)}", "OK")
+                clients[name].expect(f"CALL ann {' '.join(next(groups))}", "OK")
 
         rita = Client(REVIEWERS[0])
         rita.socket.settimeout(300)
