@@ -46,7 +46,7 @@ fn run_listener(address: net.Address, vetted: Vetted) {
 
 // The exit code is 2 for a bad setting or list of people, 3 if the data is in use, 4 if it's
 // damaged, and 1 for any other failure.
-fn main() {
+pub fn main() {
   system.private_file_modes()  // so that this machine's other users can't read the deals
   options = cli.read<Options>("wall")
   people = directory.load(options.people.path())

@@ -7,67 +7,23 @@ import server/scenarios {
   write_bytes, write_file,
 }
 import ./model { Model }
+import ./scenes/helpers {
+  ask, companies, deals, enter, expect_listing, expect_reply, falcon_records, listing, receive,
+  replies_in, reviewers, send, send_together, sign_in, skip_notices, staff, time_in, token, untimed,
+  with_bank, with_chaperoned_room, with_falcon, with_machine, with_relay, Roster,
+}
 
 with scenarios
 
-const staff = ["ann", "bob", "cat", "dan"]
-const reviewers = ["rita", "ron"]
-
-fn token(name: Str) -> Text { "{name}-0123456789abcdef" }
-
-fn with_server(scenario: fn()) { with_server_in("data", scenario) }
-
-fn with_server_in(folder: Str, scenario: fn()) {
-  var people = ""
-  for name in staff { people.add("{name} 0 {token(name)}\n") }
-  for name in reviewers { people.add("{name} 1 {token(name)}\n") }
-  scenarios.run(
-    main,
-    settings: ["--listen", "127.0.0.1:8090", "--people", "people", "--data", folder],
-    files: [("people", people)],
-    scenario,
-  )
-}
-
-// Sends a line on the named connection, which stays open, and returns what arrives.
-fn send(connection: Str, line: Str) -> Text {
-  write_bytes(connection, "{line}\n", 10s).bytes().utf8_lossy().trim_end()
-}
-
-fn receive(connection: Str) -> Text {
-  write_bytes(connection, "", 1s).bytes().utf8_lossy().trim_end()
-}
-
-// Each person gets a connection that's named after them.
-fn sign_in(names: [Str]) {
-  for name in names {
-    expect send(name, "LOGIN {token(name)}").starts_with("OK {name} ")
-  }
-}
-
-// Has rita enter each of these records.
-fn enter(lines: [Str]) {
-  for line in lines {
-    expect send("rita", line).lines().last()?.starts_with("OK ") == true
-  }
-}
-
-// Leaves the times out of a listing.
-fn untimed(listing: Str) -> Text {
-  lines =
-    listing.lines().map(line => line.split(' ').filter(word => not word.ends_with("Z")).join(" "))
-  lines.join("\n")
-}
-
 test "a token says who is signing in, and in which role" {
-  with_server(() => {
+  with_relay(() => {
     expect send("a", "LOGIN {token("ann")}") == "OK ann staff"
     expect send("b", "LOGIN {token("rita")}") == "OK rita reviewer"
   })
 }
 
 test "a client that doesn't sign in is dropped, and its other lines aren't run" {
-  with_server(() => {
+  with_relay(() => {
     first = each("LOGIN wrong", "LOGIN ", "RECORDS", "")
     reply = write_bytes("stranger", "{first}\nLOGIN {token("rita")}\n", 1s)
     expect reply.bytes() == "ERR denied\n"
@@ -76,7 +32,7 @@ test "a client that doesn't sign in is dropped, and its other lines aren't run" 
 }
 
 test "the relay doesn't start with a bad name, an unknown role or two roles for one person" {
-  scenarios.run(main, autostart: false, () => {
+  with_machine(() => {
     line = each("Bob 0", "bob 2", "ann 1", "ann 2")
     write_file("people", "ann 0 {token("a")}\n{line} {token("b")}\n")
     expect run_command("--listen 127.0.0.1:8090 --people people").exit_code == 2
@@ -84,29 +40,24 @@ test "the relay doesn't start with a bad name, an unknown role or two roles for 
 }
 
 test "a token signs in with the role on its own line, or else the relay doesn't start" {
-  scenarios.run(
-    main,
-    autostart: false,
-    settings: ["--listen", "127.0.0.1:8090", "--people", "people"],
-    () => {
-      (name, role, other_role) = (each("ann", "bob"), each(0..4), each(0..4))
-      write_file(
-        "people",
-        "\u{feff}# 2 people\nann {other_role} {token("a")}\n\n{name}\t{role} {token("b")}\n",
-      )
-      if max(role, other_role) > 1 or (name == "ann" and role != other_role) {
-        expect run_command("--listen 127.0.0.1:8090 --people people").exit_code == 2
-      } else {
-        start([])
-        expect send("b", "LOGIN {token("b")}")
-          == "OK {name} {if role == 0 { "staff" } else { "reviewer" }}"
-      }
-    },
-  )
+  with_machine(() => {
+    (name, role, other_role) = (each("ann", "bob"), each(0..4), each(0..4))
+    write_file(
+      "people",
+      "\u{feff}# 2 people\nann {other_role} {token("a")}\n\n{name}\t{role} {token("b")}\n",
+    )
+    if max(role, other_role) > 1 or (name == "ann" and role != other_role) {
+      expect run_command("--listen 127.0.0.1:8090 --people people").exit_code == 2
+    } else {
+      start(["--listen", "127.0.0.1:8090", "--people", "people"])
+      expect send("b", "LOGIN {token("b")}")
+        == "OK {name} {if role == 0 { "staff" } else { "reviewer" }}"
+    }
+  })
 }
 
 test "a bad line gets an error, and one that's too long ends the connection" {
-  with_server(() => {
+  with_relay(() => {
     sign_in(["rita"])
     expect send("rita", "HELLO") == "ERR unknown"
     expect send("rita", "COMPANY") == "ERR syntax"
@@ -116,7 +67,7 @@ test "a bad line gets an error, and one that's too long ends the connection" {
 }
 
 test "only reviewers can enter or read records" {
-  with_server(() => {
+  with_relay(() => {
     sign_in(["ann", "rita"])
     expect send("rita", "COMPANY acme") == "OK 1"
     for line in ["COMPANY acme", "COMPANY bolt", "CROSS ann nothing", "RECORDS", "PERSON ann"] {
@@ -126,22 +77,22 @@ test "only reviewers can enter or read records" {
 }
 
 test "records survive a power failure, and are listed with who entered them" {
-  with_server(() => {
+  with_relay(() => {
     sign_in(["rita"])
     expect send("rita", "COMPANY acme") == "OK 1"
     power_loss()
     start([])
-    sign_in(["ron"])
-    expect send("ron", "COMPANY acme") == "ERR exists"
-    expect send("ron", "COMPANY bolt") == "OK 2"
-    expect untimed(send("ron", "RECORDS"))
-      == "OK 2\nRECORD 1 rita COMPANY acme\nRECORD 2 ron COMPANY bolt"
-    expect untimed(send("ron", "RECORDS 1")) == "OK 1\nRECORD 2 ron COMPANY bolt"
+    sign_in(["sam"])
+    expect send("sam", "COMPANY acme") == "ERR exists"
+    expect send("sam", "COMPANY bolt") == "OK 2"
+    expect untimed(send("sam", "RECORDS"))
+      == "OK 2\nRECORD 1 rita COMPANY acme\nRECORD 2 sam COMPANY bolt"
+    expect untimed(send("sam", "RECORDS 1")) == "OK 1\nRECORD 2 sam COMPANY bolt"
   })
 }
 
 test "a reviewer enters family trees, and a rejected record takes no number" {
-  with_server(() => {
+  with_relay(() => {
     sign_in(["rita"])
     expect send("rita", "COMPANY acme\nCOMPANY labs\nOWNS acme labs") == "OK 1\nOK 2\nOK 3"
     expect send("rita", "OWNS labs acme") == "ERR cycle"
@@ -152,7 +103,7 @@ test "a reviewer enters family trees, and a rejected record takes no number" {
 }
 
 test "a person's file has what they know and trade, until that ends" {
-  with_server(() => {
+  with_relay(() => {
     sign_in(["rita"])
     enter(["COMPANY acme", "DEAL falcon acme", "DEAL owl acme"])
     enter(["ADVISES ann owl", "COVERS ann acme", "CROSS ann falcon"])
@@ -169,7 +120,7 @@ test "a person's file has what they know and trade, until that ends" {
 }
 
 test "a record that is misspelled, repeated or about a closed deal is rejected" {
-  with_server(() => {
+  with_relay(() => {
     sign_in(["rita"])
     enter(["COMPANY acme", "DEAL falcon acme", "ADVISES ann falcon", "COVERS bob acme"])
     enter(["DEAL owl acme", "CLOSE owl"])
@@ -178,7 +129,7 @@ test "a record that is misspelled, repeated or about a closed deal is rejected" 
       ("COVERS bob acne", "no_company"),
       ("COVERS bib acme", "no_person"),
       ("ADVISES anne falcon", "no_person"),
-      ("CROSS ron falcon", "no_person"),
+      ("CROSS sam falcon", "no_person"),
       ("CROSS bob falkon", "no_deal"),
       ("DEAL falcon acme", "exists"),
       ("CROSS ann falcon", "exists"),
@@ -194,7 +145,7 @@ test "a record that is misspelled, repeated or about a closed deal is rejected" 
 }
 
 test "signing in again ends the earlier session, and not the new one" {
-  with_server(() => {
+  with_relay(() => {
     sign_in(["rita"])
     expect send("laptop", "LOGIN {token("rita")}") == "OK rita reviewer"
     goodbye = write_bytes("rita", "", 1s)
@@ -205,7 +156,7 @@ test "signing in again ends the earlier session, and not the new one" {
 }
 
 test "a client has 30 seconds to sign in, and may then stay silent" {
-  with_server(() => {
+  with_relay(() => {
     sign_in(["ann"])
     expect receive("stranger") == ""
     wait(5m)
@@ -215,7 +166,7 @@ test "a client has 30 seconds to sign in, and may then stay silent" {
 }
 
 test "a shutdown says goodbye, and doesn't wait for a silent client" {
-  with_server(() => {
+  with_relay(() => {
     sign_in(["ann"])
     since = checkpoint()
     send_sigterm()
@@ -225,17 +176,6 @@ test "a shutdown says goodbye, and doesn't wait for a silent client" {
 }
 
 // ## Calls
-
-// Ann advises on a deal about labs. Bob trades its subsidiary, and cat its parent. Dan does
-// neither.
-fn with_bank(scenario: fn()) {
-  with_server(() => {
-    sign_in(["rita", "ann", "bob", "cat", "dan"])
-    enter(["COMPANY acme", "COMPANY labs", "COMPANY chips", "OWNS acme labs", "OWNS labs chips"])
-    enter(["DEAL falcon labs", "ADVISES ann falcon", "COVERS bob chips", "COVERS cat acme"])
-    scenario()
-  })
-}
 
 test "a call is connected, waits for a chaperone or is refused" {
   with_bank(() => {
@@ -291,20 +231,6 @@ test "calls are paced, and a caller has at most 100 rooms open" {
 
 // ## Lines and chaperones
 
-fn skip_notices(names: [Str]) {
-  for name in names { _ = send(name, "PING") }
-}
-
-// Room 1 has ann and cat, and rita is their chaperone.
-fn with_chaperoned_room(scenario: fn()) {
-  with_bank(() => {
-    expect send("ann", "CALL cat").ends_with("OK 1 waiting")
-    expect send("rita", "JOIN 1") == "* WAITING 1 ann cat\n* ROOM 1 chaperoned rita ann cat\nOK"
-    skip_notices(["ann", "cat"])
-    scenario()
-  })
-}
-
 test "a line reaches the others in its room, and nobody else" {
   with_bank(() => {
     expect send("bob", "CALL cat dan").ends_with("OK 1 open")
@@ -349,7 +275,7 @@ test "a line that's said before the chaperone comes is never delivered" {
 
 test "however the chaperone goes, the room waits again" {
   with_chaperoned_room(() => {
-    sign_in(["ron"])
+    sign_in(["sam"])
     match each("leaves", "hangs up", "signs in elsewhere", "falls silent") {
       "leaves" => { _ = send("rita", "LEAVE 1") }
       "hangs up" => close("rita")
@@ -360,7 +286,7 @@ test "however the chaperone goes, the room waits again" {
       }
     }
 
-    expect receive("ron") == "* WAITING 1 ann cat"
+    expect receive("sam") == "* WAITING 1 ann cat"
     expect send("ann", "SAY 1 psst") == "* ROOM 1 waiting ann cat\nERR waiting"
     expect receive("cat") == "* ROOM 1 waiting ann cat"
   })
@@ -369,11 +295,11 @@ test "however the chaperone goes, the room waits again" {
 // The slow disk holds up the new sign-in, so the old connection still reads the request.
 test "a session that is being replaced can't become a chaperone" {
   with_bank(() => {
-    sign_in(["ron"])
+    sign_in(["sam"])
     expect send("ann", "CALL cat").ends_with("OK 1 waiting")
     skip_notices(["rita"])
     set_disk_fault(:slow(2s))
-    _ = write_bytes("ron", "COMPANY bolt\n", 100ms)
+    _ = write_bytes("sam", "COMPANY bolt\n", 100ms)
     _ = write_bytes("laptop", "LOGIN {token("rita")}\n", 100ms)
     expect send("rita", "JOIN 1") == "ERR replaced\n* BYE replaced"
     set_disk_fault(:ok)
@@ -520,7 +446,7 @@ fn talk_until_slow(speaker: Str, call: Int, size: Int, readers: [Str] = []) -> I
 }
 
 test "someone who catches up while the disk is failing can be reached once it works again" {
-  with_server(() => {
+  with_relay(() => {
     sign_in(staff)
     expect ask("ann", "CALL bob") == ["OK 1 open"]
     accepted = talk_until_slow("ann", 1, 1_000)
@@ -637,9 +563,9 @@ test "a call or a line that races a crossing comes wholly before it or after it"
 
 test "of two reviewers who come at once, one becomes the chaperone" {
   with_bank(() => {
-    sign_in(["ron"])
+    sign_in(["sam"])
     expect send("ann", "CALL cat").ends_with("OK 1 waiting")
-    replies = simulate(only: [], () => tasks.map(["rita", "ron"], name => send(name, "JOIN 1")))
+    replies = simulate(only: [], () => tasks.map(["rita", "sam"], name => send(name, "JOIN 1")))
     expect replies.count(it => it.ends_with("\nOK")) == 1
     expect replies.count(it => it.ends_with("ERR not_waiting")) == 1
   })
@@ -652,8 +578,8 @@ test "whatever fails, a confirmed crossing is kept, and no room outlives one tha
     reply = simulate(() => send("rita", "CROSS dan falcon"))
 
     wait(10s)
-    sign_in(["ron"])
-    is_on_record = send("ron", "PERSON dan").contains("CROSS dan falcon")
+    sign_in(["sam"])
+    is_on_record = send("sam", "PERSON dan").contains("CROSS dan falcon")
     expect is_on_record or not reply.ends_with("OK 10")
     _ = send("dan", "SAY 1 psst")
     expect not (is_on_record and receive("bob").contains("psst"))
@@ -668,8 +594,8 @@ test "a reviewer sees the records behind a refusal, even after they end and the 
     enter(["CLOSE falcon", "UNCOVERS bob chips", "DISOWNS labs chips"])
     power_loss()
     start([])
-    sign_in(["ron"])
-    expect untimed(send("ron", "WHY 1")).lines() == [
+    sign_in(["sam"])
+    expect untimed(send("sam", "WHY 1")).lines() == [
       "OK 5",
       "DECISION 1 1 call refused bob ann",
       "RECORD 5 rita OWNS labs chips",
@@ -705,14 +631,14 @@ test "rooms that one record gives the same grounds each show them, even after a 
     enter(["CROSS dan falcon", "CLOSE falcon"])
     power_loss()
     start([])
-    sign_in(["ron"])
+    sign_in(["sam"])
     for (call, verdict, grounds) in [
       (1, "chaperone", "4 6 9 10"),
       (2, "refused", "5 6 8 10"),
       (3, "chaperone", "4 6 9 10"),
       (4, "refused", "5 6 8 10"),
     ] {
-      lines = listing("ron", "WHY {call} 2")
+      lines = listing("sam", "WHY {call} 2")
       expect lines[1].starts_with("DECISION {call} 2 record:10 {verdict} dan ")
       expect lines[2..].map(line => "{line.words().list()[1]}").join(" ") == grounds
     }
@@ -724,8 +650,8 @@ test "a shutdown isn't saved as a trader's leaving the room" {
     expect send("cat", "CALL dan ann").ends_with("OK 1 waiting")
     send_sigterm()
     start([])
-    sign_in(["ron"])
-    expect untimed(send("ron", "CALLS")) == "OK 1\nDECISION 1 1 call chaperone cat dan ann"
+    sign_in(["sam"])
+    expect untimed(send("sam", "CALLS")) == "OK 1\nDECISION 1 1 call chaperone cat dan ann"
   })
 }
 
@@ -757,7 +683,7 @@ test "staff get the same answer whether or not the deal, the record or the decis
 }
 
 test "the log names no deal and no company, and has no line or note" {
-  with_server(() => {
+  with_relay(() => {
     since = checkpoint()
     sign_in(["rita", "ann", "bob"])
     enter(["COMPANY acme", "DEAL falcon acme", "ADVISES ann falcon", "COVERS bob acme"])
@@ -774,13 +700,6 @@ test "the log names no deal and no company, and has no line or note" {
 }
 
 // ## Transcripts
-
-// Returns a reviewer's listing, without its times or any notices.
-fn listing(reviewer: Str, request: Str) -> List<Text> {
-  ask(reviewer, request).map(line => untimed(line))
-}
-
-fn time_in(line: Str) -> Text { "{line.words().list()[3]}" }
 
 test "a line is kept as it was said, with its time, its decision and who was sent it" {
   with_bank(() => {
@@ -799,8 +718,8 @@ test "a line is kept as it was said, with its time, its decision and who was sen
     expect send("ann", "SAY 1 alone").ends_with("OK")
     power_loss()
     start([])
-    sign_in(["ron"])
-    expect listing("ron", "TRANSCRIPT 1") == [
+    sign_in(["sam"])
+    expect listing("sam", "TRANSCRIPT 1") == [
       "OK 3",
       "SAID 1 1 1 @rita cat,dan,ann go ahead",
       "SAID 1 2 1 dan cat,ann,@rita  café  at @noon, ",
@@ -840,7 +759,7 @@ test "a person's talks are the calls in which they said or were sent a line" {
     }
 
     expect time_in(ask("rita", "TALKS cat")[1]) == time_in(ask("rita", "TRANSCRIPT 1")[1])
-    for rest in ["dan", "ron", "bob 3", "bob {Int.max_value()}"] {
+    for rest in ["dan", "sam", "bob 3", "bob {Int.max_value()}"] {
       expect send("rita", "TALKS {rest}") == "OK 0"
     }
 
@@ -894,20 +813,6 @@ fn lines_kept_for(listener: Str, transcript: [Text]) -> List<Text> {
   entries.filter(it => it[5].split(',').has(listener)).map(it => "{it[4]} {it[6]}")
 }
 
-// Has people send their requests at once, and returns all that each gets. A simulation may hold up
-// a reply for longer than `send` waits after a notice.
-fn send_together(requests: [(Str, Str)]) -> List<Text> {
-  tasks.map(requests, ((name, line)) => {
-    first = send(name, line)
-    wait(2s)
-    "{first}\n{receive(name)}"
-  })
-}
-
-fn replies_in(received: Str) -> List<Text> {
-  received.lines().filter(it => not it.is_empty() and not it.starts_with("* ")).map(it => "{it}")
-}
-
 test "lines that race each other and a leaver are kept just as each listener heard them" {
   with_bank(() => {
     expect send("bob", "CALL cat dan").ends_with("OK 1 open")
@@ -934,8 +839,8 @@ test "whatever fails, a line that was confirmed or heard is kept once, and a rej
     heard = lines_heard(received[2] + "\n" + receive("dan"))
     power_loss()
     start([])
-    sign_in(["ron"])
-    transcript = listing("ron", "TRANSCRIPT 1")
+    sign_in(["sam"])
+    transcript = listing("sam", "TRANSCRIPT 1")
     expect lines_kept_for("dan", transcript).filter(line => heard.has(line)) == heard
 
     // A fault may end dan's connection, and a later line isn't for him.
@@ -948,7 +853,7 @@ test "whatever fails, a line that was confirmed or heard is kept once, and a rej
       if reply.has("ERR unconfirmed") { expect not heard.has(line) }
     }
 
-    expect listing("ron", "TALKS bob") == ["OK 1", "TALK 1 {kept.size} ended none bob cat dan"]
+    expect listing("sam", "TALKS bob") == ["OK 1", "TALK 1 {kept.size} ended none bob cat dan"]
     expect send("laptop", "LOGIN {token("dan")}") == "OK dan staff"
     expect lines_recapped(send("laptop", "RECAP 1")) == lines_kept_for("dan", transcript)
   })
@@ -1052,16 +957,16 @@ test "every review is kept, and the latest gives the call its state" {
 
 test "a chaperone who said or was sent a line can flag the call, and can't clear it" {
   with_chaperoned_room(() => {
-    sign_in(["ron"])
+    sign_in(["sam"])
     expect send(each("ann", "rita"), "SAY 1 hello") == "OK"
     expect send("rita", "LEAVE 1").ends_with("OK")
-    for name in ["rita", "ron"] { expect ask(name, "CLEAR 1 fine") == ["ERR live"] }
+    for name in ["rita", "sam"] { expect ask(name, "CLEAR 1 fine") == ["ERR live"] }
 
-    // Ron comes and goes between lines, and so takes no part.
-    expect send("ron", "JOIN 1\nLEAVE 1").ends_with("OK")
+    // Sam comes and goes between lines, and so takes no part.
+    expect send("sam", "JOIN 1\nLEAVE 1").ends_with("OK")
     expect send("ann", "LEAVE 1").ends_with("OK")
     expect ask("rita", "CLEAR 1 fine\nFLAG 1 odd\nCLEAR 1 fine") == ["ERR own", "OK", "ERR own"]
-    expect ask("ron", "CLEAR 1 fine") == ["OK"]
+    expect ask("sam", "CLEAR 1 fine") == ["OK"]
   })
 }
 
@@ -1087,18 +992,14 @@ test "whatever fails, a call is queued if the record that closed it, or a flag, 
     wait(10s)
     power_loss()
     start([])
-    sign_in(["ron"])
-    is_saved = send("ron", "PERSON dan\nTRANSCRIPT 1 1").contains("OK 1")
+    sign_in(["sam"])
+    is_saved = send("sam", "PERSON dan\nTRANSCRIPT 1 1").contains("OK 1")
     expect is_saved or not reply.any(it => it.starts_with("OK"))
-    expect listing("ron", "QUEUE")[1..].has("TALK 1 1 ended {state} dan bob") == is_saved
+    expect listing("sam", "QUEUE")[1..].has("TALK 1 1 ended {state} dan bob") == is_saved
   })
 }
 
 // ## Recaps
-
-fn expect_recap(name: Str, request: Str, rows: List<Text>) {
-  expect listing(name, request) == ["OK {rows.size}"] + rows
-}
 
 test "a trader who leaves can't read what the bankers go on to say, or tell that they did" {
   with_bank(() => {
@@ -1113,9 +1014,9 @@ test "a trader who leaves can't read what the bankers go on to say, or tell that
     }
 
     expect_reply("ann", "SAY 1 We bid 40", "OK")
-    expect_recap("dan", "RECAP 1", ["PAST 1 1 rita go ahead", "PAST 1 2 ann We bid 40"])
-    expect_recap("cat", "RECAP 1", ["PAST 1 1 rita go ahead"])
-    for after in [1, 2, Int.max_value()] { expect_recap("cat", "RECAP 1 {after}", []) }
+    expect_listing("dan", "RECAP 1", ["PAST 1 1 rita go ahead", "PAST 1 2 ann We bid 40"])
+    expect_listing("cat", "RECAP 1", ["PAST 1 1 rita go ahead"])
+    for after in [1, 2, Int.max_value()] { expect_listing("cat", "RECAP 1 {after}", []) }
   })
 }
 
@@ -1151,8 +1052,8 @@ test "wherever a call was flagged, a recap has no row for that, and no gap" {
       for _ in 0..each(0, 2) { expect_reply("rita", "FLAG 1 odd", "OK") }
     }
 
-    for after in 0..=3 { expect_recap("bob", "RECAP 1 {after}", copy rows[after..]) }
-    for after in [4, Int.max_value()] { expect_recap("bob", "RECAP 1 {after}", []) }
+    for after in 0..=3 { expect_listing("bob", "RECAP 1 {after}", copy rows[after..]) }
+    for after in [4, Int.max_value()] { expect_listing("bob", "RECAP 1 {after}", []) }
   })
 }
 
@@ -1188,7 +1089,7 @@ test "a recap works on a full disk, and has no line that isn't saved" {
     skip_notices(["dan"])
     set_disk_fault(each(:full, :error, :slow(5s)))
     expect write_bytes("bob", "SAY 1 unsaved\n", 1s).bytes() != "OK\n"
-    expect_recap("dan", "RECAP 1", ["PAST 1 1 bob saved"])
+    expect_listing("dan", "RECAP 1", ["PAST 1 1 bob saved"])
     set_disk_fault(:ok)
   })
 }
@@ -1215,7 +1116,7 @@ test "a chaperone who has moved to the staff reads back just the lines that she 
         "PAST 1 3 sam here-2",
         "PAST 1 4 ann with-2",
       ]
-      for after in 0..=4 { expect_recap("sam", "RECAP 1 {after}", copy rows[after..]) }
+      for after in 0..=4 { expect_listing("sam", "RECAP 1 {after}", copy rows[after..]) }
       expect_reply("ann", "RECAP 1", "ERR forbidden")
     })
   })
@@ -1223,22 +1124,7 @@ test "a chaperone who has moved to the staff reads back just the lines that she 
 
 // ## Against the model
 
-// With so few of each, random records often meet.
-const companies = ["acme", "bolt", "chips", "dynamo", "echo"]
-const deals = ["falcon", "owl", "hawk"]
-
 fn pick(edit rng: random.Rng, choices: [Str]) -> Text { "{choices[rng.below(choices.size)]}" }
-
-// Sends a line, and returns the reply without the notices.
-fn ask(name: Str, line: Str) -> List<Text> {
-  received = send(name, line)
-  if staff.has(name) {
-    expect not deals.any(it => received.contains(it))
-    expect not companies.any(it => received.contains(it))
-  }
-
-  replies_in(received)
-}
 
 // Returns a command and its two arguments.
 fn random_record(edit rng: random.Rng, people: [Str] = staff) -> (Text, Text, Text) {
@@ -1314,7 +1200,7 @@ fn take_random_step(edit rng: random.Rng, edit model: Model) {
 test "the relay agrees with a plain model about verdicts, grounds, rooms and who hears what" {
   set_time_limit(120s)
   var rng = random.new(each(0..25))
-  with_server(() => {
+  with_relay(() => {
     sign_in(staff)
     sign_in(reviewers)
     for name in companies { enter(["COMPANY {name}"]) }
@@ -1357,7 +1243,7 @@ fn expect_model_recap(edit rng: random.Rng, model: Model, name: Str, call: Int) 
 test "the relay agrees with a plain model about transcripts, talks, reviews, recaps and the queue" {
   set_time_limit(120s)
   var rng = random.new(each(0..12))
-  with_server(() => {
+  with_relay(() => {
     sign_in(staff)
     sign_in(reviewers)
     for name in companies { enter(["COMPANY {name}"]) }
@@ -1383,7 +1269,7 @@ test "the relay agrees with a plain model about transcripts, talks, reviews, rec
 test "however the relay is stopped, reviewers find the same records and decisions afterward" {
   set_time_limit(120s)
   var rng = random.new(each(0..8))
-  with_server(() => {
+  with_relay(() => {
     sign_in(staff)
     sign_in(["rita"])
     for name in companies { enter(["COMPANY {name}"]) }
@@ -1397,8 +1283,8 @@ test "however the relay is stopped, reviewers find the same records and decision
     on_file = ask("rita", "RECORDS") + ask("rita", "CALLS")
     if each(true, false) { send_sigterm() } else { power_loss() }
     start([])
-    sign_in(["ron"])
-    expect ask("ron", "RECORDS") + ask("ron", "CALLS") == on_file
+    sign_in(["sam"])
+    expect ask("sam", "RECORDS") + ask("sam", "CALLS") == on_file
   })
 }
 
@@ -1418,7 +1304,8 @@ type Event =
 // times are left out, since one bank's day starts after the other's.
 fn sent_to_staff(bank: Bank, day: [Event]) -> List<Text> {
   var sent = List<Text>()
-  with_server_in(bank.name, () => {
+  with_machine(() => {
+    start(Roster {}.install() + ["--data", bank.name])
     sign_in(staff)
     sign_in(reviewers)
     for name in companies { enter(["COMPANY {name}"]) }
@@ -1450,7 +1337,7 @@ fn play(bank: Bank, event: Event) -> List<(Text, Text)> {
       for line in if bank is :first { first } else { second } { enter([line]) }
       []
     }
-    :review(line) => if bank is :first { [("ron", send("ron", line))] } else { [] }
+    :review(line) => if bank is :first { [("sam", send("sam", line))] } else { [] }
   }
 }
 
@@ -1626,76 +1513,12 @@ test "staff get the same from a bank that reads and reviews its calls as from on
 
 // ## Changing the list of people
 
-// Who is on the list, and whom `--left` names.
-data Roster {
-  staff: List<Text> = ["ann", "bob", "cat"],
-  reviewers: List<Text> = ["rita", "sam"],
-  left: List<Text> = [],
-}
-
-// Writes the people file, and returns the arguments to start with.
-fn Roster.install(self) -> List<Text> {
-  var people = "# name role token\n"
-  for name in @staff { people.add("{name} 0 {token(name)}\n") }
-  for name in @reviewers { people.add("{name} 1 {token(name)}\n") }
-  write_file("people", people)
-
-  arguments: List<Text> = ["--listen", "127.0.0.1:8090", "--people", "people"]
-  if @left.is_empty() { arguments } else { arguments + ["--left", @left.join(",")] }
-}
-
-// Starts the relay, signs employees in, plays the scenario and stops the relay.
-fn Roster.run(self, scenario: fn()) {
-  start(@install())
-  for name in @staff {
-    expect send(name, "LOGIN {token(name)}") == "OK {name} staff"
-  }
-
-  for name in @reviewers {
-    expect send(name, "LOGIN {token(name)}") == "OK {name} reviewer"
-  }
-
-  scenario()
-  send_sigterm()
-  for name in @staff + @reviewers { close(name) }
-}
-
-// Expects the relay not to start, and returns its standard error.
-fn Roster.refusal(self) -> Text {
-  relay = scenarios.start_command(@install().join(" "))
-  expect relay.wait_for_exit(10s) == 2
-  expect relay.stdout() == ""
-  expect not deals.any(it => relay.stderr().contains(it))
-  expect not companies.any(it => relay.stderr().contains(it))
-  relay.stderr()
-}
-
 const employees = ["ann", "bob", "cat", "dan", "rita", "sam"]
 
 // Expects the relay not to start, and returns the people whom it names.
 fn Roster.refused_for(self) -> List<Text> {
   said = @refusal()
   employees.filter(name => said.contains(name)).map(name => "{name}")
-}
-
-const falcon_records = [
-  "COMPANY acme",
-  "COMPANY acme-labs",
-  "OWNS acme acme-labs",
-  "DEAL falcon acme",
-  "ADVISES ann falcon",
-  "COVERS bob acme-labs",
-  "COVERS cat acme",
-  "CROSS cat falcon",
-]
-
-// The relay is stopped. Rita has entered a deal that ann advises on. Bob trades a subsidiary of its
-// company, and cat trades the company and has been brought in.
-fn with_falcon(scenario: fn()) {
-  scenarios.run(main, autostart: false, () => {
-    Roster {}.run(() => enter(falcon_records))
-    scenario()
-  })
 }
 
 test "a banker who is renamed has to be named as having left, at every start" {
@@ -1737,7 +1560,7 @@ test "a reviewer can end the coverage of a trader who has left" {
 }
 
 test "a name that is neither listed nor has a record in force has no file" {
-  scenarios.run(main, autostart: false, () => {
+  with_machine(() => {
     Roster { staff: ["ann", "cat", "dan"] }.run(() => {
       enter(["COMPANY acme", "DEAL falcon acme", "ADVISES ann falcon"])
       enter(["COVERS dan acme", "UNCOVERS dan acme"])
@@ -1962,7 +1785,7 @@ fn Roster.expect_lookups(self, model: Model) {
       ("TALKS", min(model.talks(name).size, 100)),
     ] {
       is_known = count > 0 or @role_of(name) != "unlisted"
-      expect replies_in(send(reviewer, "{command} {name}"))[0]
+      expect ask(reviewer, "{command} {name}")[0]
         == if is_known { "OK {count}" } else { "ERR no_person" }
     }
   }
@@ -1971,7 +1794,7 @@ fn Roster.expect_lookups(self, model: Model) {
 test "however the list changes, the relay starts with it just when it fits the records" {
   set_time_limit(120s)
   var rng = random.new(each(0..12))
-  scenarios.run(main, autostart: false, () => {
+  with_machine(() => {
     var roster = Roster {}, model = Model.new(records_entered: companies.size)
     roster.run(() => {
       for name in companies { enter(["COMPANY {name}"]) }
@@ -2010,47 +1833,44 @@ const first_list = Roster {
 
 const three_moved = Roster { staff: first_list.staff + ["sam", "tom", "uma"], reviewers: ["rita"] }
 
-fn expect_reply(name: Str, request: Str, reply: Str) { expect ask(name, request) == [reply] }
-
-fn expect_listed(request: Str, lines: List<Text>) {
-  expect listing("uma", request) == ["OK {lines.size}"] + lines
-}
-
 fn lunch_is_kept() {
   expect_reply("dan", "CALL bob", "OK 1 open")
   expect_reply("dan", "SAY 1 Lunch  at one?", "OK")
   expect_reply("bob", "SAY 1 Yes", "OK")
-  expect_listed("TRANSCRIPT 1", ["SAID 1 1 1 dan bob Lunch  at one?", "SAID 1 2 1 bob dan Yes"])
-  expect_listed("TRANSCRIPT 1 1", ["SAID 1 2 1 bob dan Yes"])
-  expect_listed("QUEUE", [])
-  expect_listed("TALKS bob", ["TALK 1 2 live none dan bob"])
+  expect_listing("uma", "TRANSCRIPT 1", [
+    "SAID 1 1 1 dan bob Lunch  at one?",
+    "SAID 1 2 1 bob dan Yes",
+  ])
+  expect_listing("uma", "TRANSCRIPT 1 1", ["SAID 1 2 1 bob dan Yes"])
+  expect_listing("uma", "QUEUE", [])
+  expect_listing("uma", "TALKS bob", ["TALK 1 2 live none dan bob"])
   expect_reply("uma", "TRANSCRIPT 9", "ERR missing")
   expect_reply("dan", "TRANSCRIPT 1", "ERR forbidden")
 }
 
 fn a_late_record_makes_lunch_due() {
   expect send("rita", "ADVISES dan falcon") == "* REFUSED 1 dan bob\nOK 9"
-  expect_listed("QUEUE", ["TALK 1 2 ended due dan bob"])
+  expect_listing("uma", "QUEUE", ["TALK 1 2 ended due dan bob"])
   expect_reply("rita", "CLEAR 1", "ERR syntax")
   expect_reply("rita", "CLEAR 1 Only lunch", "OK")
-  expect_listed("QUEUE", [])
-  expect_listed("TRANSCRIPT 1 2", ["CLEARED 1 3 rita Only lunch"])
+  expect_listing("uma", "QUEUE", [])
+  expect_listing("uma", "TRANSCRIPT 1 2", ["CLEARED 1 3 rita Only lunch"])
 }
 
 fn a_price_is_named() {
   expect_reply("ann", "CALL cat dan", "OK 2 waiting")
   expect_reply("ann", "SAY 2 Early", "ERR waiting")
-  for request in ["TRANSCRIPT 2", "QUEUE"] { expect_listed(request, []) }
+  for request in ["TRANSCRIPT 2", "QUEUE"] { expect_listing("uma", request, []) }
   expect_reply("tom", "FLAG 2 Why?", "ERR missing")
   expect_reply("sam", "JOIN 2", "OK")
   expect_reply("ann", "SAY 2 We bid 40", "OK")
   expect_reply("dan", "LEAVE 2", "OK")
   expect_reply("sam", "SAY 2 Careful", "OK")
-  expect_listed("TRANSCRIPT 2", [
+  expect_listing("uma", "TRANSCRIPT 2", [
     "SAID 2 1 1 ann cat,dan,@sam We bid 40",
     "SAID 2 2 2 @sam ann,cat Careful",
   ])
-  expect_listed("QUEUE", ["TALK 2 2 live due ann cat dan"])
+  expect_listing("uma", "QUEUE", ["TALK 2 2 live due ann cat dan"])
 }
 
 fn the_price_is_flagged() {
@@ -2060,7 +1880,7 @@ fn the_price_is_flagged() {
   for name in staff { expect receive(name) == "" }
   expect_reply("rita", "UNCOVERS cat acme", "OK 10")
   expect_reply("cat", "SAY 2 Understood", "OK")
-  expect_listed("TRANSCRIPT 2 2", [
+  expect_listing("uma", "TRANSCRIPT 2 2", [
     "FLAGGED 2 3 tom A price was named",
     "SAID 2 4 3 cat ann,@sam Understood",
   ])
@@ -2069,16 +1889,16 @@ fn the_price_is_flagged() {
 fn reviews_go_on_after_a_kill() {
   transcripts = ask("uma", "TRANSCRIPT 1\nTRANSCRIPT 2")
   scenarios.kill()
-  for name in first_list.staff + first_list.reviewers { close(name) }
+  first_list.hang_up()
   first_list.run(() => {
     expect ask("uma", "TRANSCRIPT 1\nTRANSCRIPT 2") == transcripts
-    expect_listed("QUEUE", ["TALK 2 3 ended flagged ann cat dan"])
+    expect_listing("uma", "QUEUE", ["TALK 2 3 ended flagged ann cat dan"])
     expect_reply("sam", "CLEAR 2 Fine", "ERR own")
     expect_reply("rita", "CLEAR 2 All are on the deal", "OK")
-    expect_listed("QUEUE", [])
+    expect_listing("uma", "QUEUE", [])
     expect_reply("rita", "FLAG 1 Look again", "OK")
-    expect_listed("QUEUE", ["TALK 1 2 ended flagged dan bob"])
-    expect_listed("QUEUE 1", [])
+    expect_listing("uma", "QUEUE", ["TALK 1 2 ended flagged dan bob"])
+    expect_listing("uma", "QUEUE 1", [])
   })
 }
 
@@ -2087,10 +1907,10 @@ fn ann_is_promoted_and_dan_leaves() {
     () => {
       expect_reply("ann", "CLEAR 2 Fine", "ERR own")
       cleared = "TALK 2 3 ended cleared ann cat dan"
-      expect_listed("TALKS dan", ["TALK 1 2 ended flagged dan bob", cleared])
-      expect_listed("TALKS dan 2", [])
-      expect_listed("TALKS sam", [cleared])
-      expect_listed("TALKS tom", [])
+      expect_listing("uma", "TALKS dan", ["TALK 1 2 ended flagged dan bob", cleared])
+      expect_listing("uma", "TALKS dan 2", [])
+      expect_listing("uma", "TALKS sam", [cleared])
+      expect_listing("uma", "TALKS tom", [])
       expect_reply("uma", "TALKS zed", "ERR no_person")
     }
   )
@@ -2124,9 +1944,8 @@ fn a_long_talk_is_spot_checked() {
 }
 
 test "talk is kept, queued and reviewed, through a kill and changes to the list" {
-  scenarios.run(main, autostart: false, () => {
-    start(first_list.install())
-    for name in first_list.staff + first_list.reviewers { sign_in([name]) }
+  with_machine(() => {
+    first_list.open()
     enter(falcon_records)
     lunch_is_kept()
     a_late_record_makes_lunch_due()
@@ -2142,10 +1961,8 @@ test "talk is kept, queued and reviewed, through a kill and changes to the list"
 // ## Reading back
 // Each part of this story goes on from the one before.
 
-const lunch_list = Roster { staff: ["ann", "bob", "cat", "dan"] }
-
 fn lunch_is_read_back() {
-  everyone = lunch_list.staff + lunch_list.reviewers
+  everyone = Roster {}.everyone()
   expect_reply("dan", "CALL bob", "OK 1 open")
   expect_reply("dan", "RECAP 1", "ERR missing")
   expect_reply("dan", "SAY 1 Lunch  at one?", "OK")
@@ -2183,12 +2000,8 @@ fn lunch_outlasts_a_drop_and_a_kill() {
   expect ask("bob", "RECAP 1") == reply
 
   scenarios.kill()
-  start(lunch_list.install())
-  for name in lunch_list.staff + lunch_list.reviewers {
-    close(name)
-    sign_in([name])
-  }
-
+  Roster {}.hang_up()
+  Roster {}.open()
   expect ask("bob", "RECAP 1") == reply
 }
 
@@ -2198,7 +2011,7 @@ fn a_chaperoned_call_is_read_back() {
   expect_reply("sam", "JOIN 2", "OK")
   expect_reply("ann", "SAY 2 Have you a minute?", "OK")
   expect_reply("sam", "SAY 2 Go ahead", "OK")
-  expect_recap("cat", "RECAP 2", ["PAST 2 1 ann Have you a minute?", "PAST 2 2 sam Go ahead"])
+  expect_listing("cat", "RECAP 2", ["PAST 2 1 ann Have you a minute?", "PAST 2 2 sam Go ahead"])
 }
 
 fn a_long_call_is_read_back() {
@@ -2206,9 +2019,9 @@ fn a_long_call_is_read_back() {
   speakers = ["dan", "ann", "bob"]
   for i in 0..250 { expect_reply(speakers[i % 3], "SAY 3 line-{i}", "OK") }
   rows = List.filled_by(250, i => "PAST 3 {i + 1} {speakers[i % 3]} line-{i}")
-  expect_recap("ann", "RECAP 3", copy rows[..100])
-  expect_recap("ann", "RECAP 3 100", copy rows[100..200])
-  expect_recap("ann", "RECAP 3 200", copy rows[200..])
+  expect_listing("ann", "RECAP 3", copy rows[..100])
+  expect_listing("ann", "RECAP 3 100", copy rows[100..200])
+  expect_listing("ann", "RECAP 3 200", copy rows[200..])
 }
 
 fn reviewers_find_nothing_changed() {
@@ -2217,9 +2030,8 @@ fn reviewers_find_nothing_changed() {
 }
 
 test "staff read back their own calls, through a dropped connection and a kill" {
-  scenarios.run(main, autostart: false, () => {
-    start(lunch_list.install())
-    for name in lunch_list.staff + lunch_list.reviewers { sign_in([name]) }
+  with_machine(() => {
+    Roster {}.open()
     enter(["COMPANY acme", "DEAL falcon acme", "ADVISES ann falcon"])
     enter(["COVERS cat acme", "CROSS cat falcon"])
     lunch_is_read_back()
