@@ -7,10 +7,13 @@ import server/scenarios {
   write_bytes, write_file,
 }
 import ./model { Model }
+import ./scenes/chance {
+  first_opening, model_after, pick, random_group, random_record, second_opening,
+}
 import ./scenes/helpers {
-  ask, companies, deals, enter, expect_listing, expect_reply, falcon_records, listing, receive,
-  replies_in, reviewers, send, send_together, sign_in, skip_notices, staff, time_in, token, untimed,
-  with_bank, with_chaperoned_room, with_falcon, with_machine, with_relay, Roster,
+  ask, companies, enter, expect_listing, expect_reply, falcon_records, listing, receive, replies_in,
+  reviewers, send, send_together, sign_in, skip_notices, staff, time_in, token, untimed, with_bank,
+  with_chaperoned_room, with_falcon, with_machine, with_relay, Roster,
 }
 
 with scenarios
@@ -1122,172 +1125,6 @@ test "a chaperone who has moved to the staff reads back just the lines that she 
   })
 }
 
-// ## Against the model
-
-fn pick(edit rng: random.Rng, choices: [Str]) -> Text { "{choices[rng.below(choices.size)]}" }
-
-// Returns a command and its two arguments.
-fn random_record(edit rng: random.Rng, people: [Str] = staff) -> (Text, Text, Text) {
-  person = pick(edit rng, people)
-  deal = pick(edit rng, deals)
-  company = pick(edit rng, companies)
-  match rng.below(24) {
-    0..=5 => ("OWNS", pick(edit rng, companies), company)
-    6..=7 => ("DISOWNS", pick(edit rng, companies), company)
-    8..=10 => ("DEAL", deal, company)
-    11..=15 => (if rng.below(2) == 0 { "ADVISES" } else { "CROSS" }, person, deal)
-    16..=19 => ("COVERS", person, company)
-    20..=22 => ("UNCOVERS", person, company)
-    else => ("CLOSE", deal, "")
-  }
-}
-
-fn enter_random_record(edit rng: random.Rng, edit model: Model) {
-  (command, first, second) = random_record(edit rng)
-  is_accepted = ask("rita", "{command} {first} {second}")[0].starts_with("OK")
-  expect is_accepted == model.enter(command, first, second)
-}
-
-fn random_group(edit rng: random.Rng) -> List<Text> {
-  var people: List<Text> = staff.map(it => "{it}")
-  rng.shuffle(edit people)
-  people.truncate(2 + rng.below(2))
-  people
-}
-
-fn expect_grounds(model: Model, call: Int, people: [Text]) {
-  shown = ask("rita", "WHY {call}")[2..].map(line => line.words().get(1)?.to_int())
-  expect shown == model.grounds(people).map(id => some(id))
-}
-
-fn take_random_step(edit rng: random.Rng, edit model: Model) {
-  everyone = staff.map(it => it) + reviewers.map(it => it)
-  name = pick(edit rng, everyone)
-  rooms = model.open_rooms()
-  room = rng.choice(rooms)?.0 else 1
-  match rng.below(16) {
-    0..=5 => enter_random_record(edit rng, edit model)
-    6..=8 => {
-      people = random_group(edit rng)
-      expect ask(people[0], "CALL {people[1..].join(" ")}") == [model.call(people)]
-      expect_grounds(model, model.calls_made, people)
-    }
-    9..=10 => {
-      reviewer = pick(edit rng, reviewers)
-      _ = ask(reviewer, "JOIN {room}")
-      model.join(reviewer, room)
-    }
-    11 => {
-      _ = ask(name, "LEAVE {room}")
-      model.leave(name, room)
-    }
-    12 => {
-      close(name)
-      sign_in([name])
-      for (number, _) in rooms { model.leave(name, number) }
-    }
-    else => {
-      expect not send(name, "SAY {room} hello").contains("* LINE")
-      for other in everyone {
-        expect send(other, "PING").contains("* LINE") == model.hears(other, name, room)
-      }
-
-      model.say(name, room, "hello")
-    }
-  }
-}
-
-test "the relay agrees with a plain model about verdicts, grounds, rooms and who hears what" {
-  set_time_limit(120s)
-  var rng = random.new(each(0..25))
-  with_relay(() => {
-    sign_in(staff)
-    sign_in(reviewers)
-    for name in companies { enter(["COMPANY {name}"]) }
-    var model = Model.new(records_entered: companies.size)
-    for _ in 0..15 { enter_random_record(edit rng, edit model) }
-    for _ in 0..80 {
-      take_random_step(edit rng, edit model)
-      expect ask("rita", "ROOMS")[1..] == model.room_lines()
-    }
-
-    for (call, people) in model.open_rooms() { expect_grounds(model, call, people) }
-  })
-}
-
-// Everyone in turn may speak in an open room, and then a reviewer reviews any call.
-fn talk_and_review(edit rng: random.Rng, edit model: Model) {
-  room = rng.choice(model.open_rooms())?.0 else 1
-  for name in staff[..] + reviewers {
-    if rng.below(4) > 0 { continue }
-    text = "line-{rng.below(1_000)}"
-    _ = ask(name, "SAY {room} {text}")
-    model.say(name, room, text)
-  }
-
-  skip_notices(staff[..] + reviewers)
-  if rng.below(3) > 0 { return }
-  (command, reviewer) = (pick(edit rng, ["FLAG", "CLEAR", "CLEAR"]), pick(edit rng, reviewers))
-  call = 1 + rng.below(model.calls_made + 1)
-  expect ask(reviewer, "{command} {call} note") == [model.review(command, reviewer, call, "note")]
-}
-
-// Asks for the first page, and for one that starts at a random row.
-fn expect_model_recap(edit rng: random.Rng, model: Model, name: Str, call: Int) {
-  first = model.recap(name, call, 0)
-  expect listing(name, "RECAP {call}") == first
-  after = 1 + rng.below(first.size)
-  expect listing(name, "RECAP {call} {after}") == model.recap(name, call, after)
-}
-
-test "the relay agrees with a plain model about transcripts, talks, reviews, recaps and the queue" {
-  set_time_limit(120s)
-  var rng = random.new(each(0..12))
-  with_relay(() => {
-    sign_in(staff)
-    sign_in(reviewers)
-    for name in companies { enter(["COMPANY {name}"]) }
-    enter(first_opening.map(it => it[..]))
-    var model = model_after(first_opening)
-    for _ in 0..100 {
-      take_random_step(edit rng, edit model)
-      talk_and_review(edit rng, edit model)
-      expect listing("rita", "QUEUE")[1..] == model.queue()
-    }
-
-    for name in staff[..] + reviewers {
-      expect listing("rita", "TALKS {name}")[1..] == model.talks(name)
-    }
-
-    for call in 1..=model.calls_made {
-      expect listing("rita", "TRANSCRIPT {call}")[1..] == model.transcript(call).first_items(100)
-      for name in staff { expect_model_recap(edit rng, model, name, call) }
-    }
-  })
-}
-
-test "however the relay is stopped, reviewers find the same records and decisions afterward" {
-  set_time_limit(120s)
-  var rng = random.new(each(0..8))
-  with_relay(() => {
-    sign_in(staff)
-    sign_in(["rita"])
-    for name in companies { enter(["COMPANY {name}"]) }
-    var model = Model.new(records_entered: companies.size)
-    for _ in 0..20 { enter_random_record(edit rng, edit model) }
-    for _ in 0..10 {
-      people = random_group(edit rng)
-      _ = ask(people[0], "CALL {people[1..].join(" ")}")
-    }
-
-    on_file = ask("rita", "RECORDS") + ask("rita", "CALLS")
-    if each(true, false) { send_sigterm() } else { power_loss() }
-    start([])
-    sign_in(["sam"])
-    expect ask("sam", "RECORDS") + ask("sam", "CALLS") == on_file
-  })
-}
-
 // ## Two banks
 // Each test plays one day at two banks whose records differ and whose verdicts don't. The staff
 // have to get the same bytes from both.
@@ -1341,16 +1178,6 @@ fn play(bank: Bank, event: Event) -> List<(Text, Text)> {
   }
 }
 
-// At both, ann is refused bob, and needs a chaperone with cat. The reasons are all different.
-const first_opening: List<Text> = [
-  "OWNS acme bolt", "DEAL falcon bolt", "ADVISES ann falcon", "COVERS bob bolt", "COVERS cat acme",
-]
-
-const second_opening: List<Text> = [
-  "DEAL owl chips", "ADVISES bob owl", "COVERS ann chips", "DEAL hawk echo", "CROSS ann hawk",
-  "CROSS cat hawk", "COVERS cat echo",
-]
-
 test "staff can't tell which deals are behind their verdicts, or when those change" {
   day: List<Event> = [
     :records(first_opening, second_opening),
@@ -1384,16 +1211,6 @@ test "staff can't tell which deals are behind their verdicts, or when those chan
   ] {
     expect sent.has(line)
   }
-}
-
-fn model_after(lines: [Text]) -> Model {
-  var model = Model.new(records_entered: companies.size)
-  for line in lines {
-    words = line.words().list()
-    expect model.enter(words[0], words[1], words[2])
-  }
-
-  model
 }
 
 // The strictest pair decides for a group, so banks that agree on these agree on every group.

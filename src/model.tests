@@ -1,4 +1,4 @@
-// A slow, plain relay for main.tests to compare the real one with. It's written from SPEC.md and
+// A slow, plain relay for the scenes to compare the real one with. It's written from SPEC.md and
 // NOTES.md, and calls none of the real code. It keeps no verdicts, but works each out when asked.
 
 // A record in force, as the words of its command. A crossing is kept as ADVISES.
