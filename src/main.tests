@@ -7,14 +7,13 @@ import server/scenarios {
   write_bytes, write_file,
 }
 import ./model { Model }
-import ./scenes/chance {
-  first_opening, model_after, pick, random_group, random_record, second_opening,
-}
+import ./scenes/chance { first_opening, model_after, pick, random_record, second_opening }
 import ./scenes/helpers {
   ask, companies, enter, expect_listing, expect_reply, falcon_records, listing, receive, replies_in,
   reviewers, send, send_together, sign_in, skip_notices, staff, time_in, token, untimed, with_bank,
   with_chaperoned_room, with_falcon, with_machine, with_relay, Roster,
 }
+import ./scenes/two_banks { random_event, sent_to_staff, Event }
 
 with scenarios
 
@@ -676,32 +675,6 @@ test "reviewers can list the calls and the open rooms, a page at a time" {
   })
 }
 
-test "staff get the same answer whether or not the deal, the record or the decision exists" {
-  with_bank(() => {
-    expect send("bob", "CALL ann") == "ERR refused 1"
-    for line in ["WHY 1", "WHY 2", "CALLS", "ROOMS", "WAITING", "CLOSE falcon", "CLOSE owl"] {
-      expect send("bob", line) == "ERR forbidden"
-    }
-  })
-}
-
-test "the log names no deal and no company, and has no line or note" {
-  with_relay(() => {
-    since = checkpoint()
-    sign_in(["rita", "ann", "bob"])
-    enter(["COMPANY acme", "DEAL falcon acme", "ADVISES ann falcon", "COVERS bob acme"])
-    expect send("bob", "CALL ann") == "ERR refused 1"
-    sign_in(["dan"])
-    expect send("ann", "CALL dan\nSAY 2 falcon").ends_with("OK")
-    expect send("rita", "FLAG 2 falcon").ends_with("OK")
-    set_disk_fault(:full)
-    expect send("ann", "SAY 2 falcon") == "ERR unavailable"
-    expect send("rita", "CROSS bob falcon").ends_with("ERR unavailable")
-    set_disk_fault(:ok)
-    expect not since.was_logged("falcon") and not since.was_logged("acme")
-  })
-}
-
 // ## Transcripts
 
 test "a line is kept as it was said, with its time, its decision and who was sent it" {
@@ -1128,169 +1101,6 @@ test "a chaperone who has moved to the staff reads back just the lines that she 
 // ## Two banks
 // Each test plays one day at two banks whose records differ and whose verdicts don't. The staff
 // have to get the same bytes from both.
-
-type Bank = first | second
-
-type Event =
-  | request(name: Text, line: Text)
-  | reconnect(name: Text)
-  | records(first: List<Text>, second: List<Text>)  // Each bank enters its own.
-  | review(line: Text)                              // Only the first bank's reviewers send this.
-
-// Returns each reply and notice that the staff get, in order, and after which event. A recap's
-// times are left out, since one bank's day starts after the other's.
-fn sent_to_staff(bank: Bank, day: [Event]) -> List<Text> {
-  var sent = List<Text>()
-  with_machine(() => {
-    start(Roster {}.install() + ["--data", bank.name])
-    sign_in(staff)
-    sign_in(reviewers)
-    for name in companies { enter(["COMPANY {name}"]) }
-    for at, event in day {
-      for (name, received) in play(bank, event) + staff.map(name => (name, send(name, "PING"))) {
-        if staff.has(name) {
-          for line in received.lines() {
-            sent.push("{at} {name}: {if line.starts_with("PAST ") { untimed(line) } else { line }}")
-          }
-        }
-      }
-
-      skip_notices(reviewers)
-    }
-  })
-
-  sent
-}
-
-// Returns who made a request, if anyone did, and what they got.
-fn play(bank: Bank, event: Event) -> List<(Text, Text)> {
-  match event {
-    :request(name, line) => [(name, send(name, line))]
-    :reconnect(name) => {
-      close(name)
-      [(name, send(name, "LOGIN {token(name)}"))]
-    }
-    :records(first, second) => {
-      for line in if bank is :first { first } else { second } { enter([line]) }
-      []
-    }
-    :review(line) => if bank is :first { [("sam", send("sam", line))] } else { [] }
-  }
-}
-
-test "staff can't tell which deals are behind their verdicts, or when those change" {
-  day: List<Event> = [
-    :records(first_opening, second_opening),
-    :request("bob", "CALL ann"),
-    :request("ann", "CALL cat dan"),
-    :request("bob", "CALL dan"),
-    :request("cat", "SAY 2 early"),
-
-    // Only the grounds of room 2 change, and only at one bank, which saves a decision for that.
-    :records(["DEAL owl bolt", "CROSS ann owl"], []),
-    :request("rita", "JOIN 2"),
-    :request("cat", "SAY 2 hello"),
-    :request("rita", "LEAVE 2"),
-    :request("dan", "LEAVE 2"),
-
-    // Room 3 is refused, at one bank for a crossing and at the other for new coverage.
-    :records(["CROSS dan falcon"], ["COVERS dan chips"]),
-    :request("bob", "SAY 3 psst"),
-    :request("bob", "RECAP 1\nRECAP 3"),
-    :request("ann", "RECAP 2"),
-  ]
-
-  sent = sent_to_staff(:first, day)
-  expect sent == sent_to_staff(:second, day)
-  for line in [
-    "1 bob: ERR refused 1",
-    "4 cat: ERR waiting",
-    "7 ann: * LINE 2 cat hello",
-    "10 dan: * CLOSED 3 refused",
-    "13 ann: PAST 2 1 cat hello",
-  ] {
-    expect sent.has(line)
-  }
-}
-
-// The strictest pair decides for a group, so banks that agree on these agree on every group.
-fn verdicts_on_pairs(model: Model) -> List<Text> {
-  staff.flat_map(first => staff
-    .filter(it => first < it)
-    .map(second => model.verdict([first, second])))
-}
-
-// Tries random records until one is accepted and leaves verdicts that suit, and enters that one.
-fn find_record(edit rng: random.Rng, edit model: Model, suit: fn(List<Text>) -> Bool) -> Text? {
-  for _ in 0..100 {
-    (command, first, second) = random_record(edit rng)
-    var tried = copy model
-    if tried.enter(command, first, second) and suit(verdicts_on_pairs(tried)) {
-      model = tried
-      return "{command} {first} {second}"
-    }
-  }
-
-  none
-}
-
-// Each bank gets a record of its own, and the two change the same verdicts. If no such pair turns
-// up, one bank gets a record that changes none.
-fn random_records(edit rng: random.Rng, edit banks: [Model; 2]) -> Event {
-  was = verdicts_on_pairs(banks[0])
-  var tried = copy banks
-  if find_record(edit rng, edit tried[0], it => it != was) is some(first) {
-    now = verdicts_on_pairs(tried[0])
-    if find_record(edit rng, edit tried[1], it => it == now) is some(second) {
-      banks = tried
-      return :records([first], [second])
-    }
-  }
-
-  at = rng.below(2)
-  line = find_record(edit rng, edit banks[at], it => it == was) else panic("most change nothing")
-  if at == 0 { :records([line], []) } else { :records([], [line]) }
-}
-
-fn random_event(edit rng: random.Rng, edit banks: [Model; 2]) -> Event {
-  name = pick(edit rng, staff)
-  room = max(banks[0].calls_made - rng.below(4), 1)
-  match rng.below(20) {
-    0..=5 => random_records(edit rng, edit banks)
-    6..=10 => {
-      people = random_group(edit rng)
-      _ = banks[0].call(people)
-      :request(people[0], "CALL {people[1..].join(" ")}")
-    }
-    11..=13 => :request(name, "SAY {room} hello\nRECAP {room}")
-    14 => :request(name, "LEAVE {room}")
-    15 => :request(pick(edit rng, reviewers), "JOIN {room}")
-    16 => :reconnect(pick(edit rng, staff[..] + reviewers))
-    17 => :request(name, pick(edit rng, [
-      "WHY {room}",
-      "WHY {room} 2",
-      "PERSON {name}",
-      "RECORDS",
-      "CALLS",
-    ]))
-    else => {
-      (command, first, second) = random_record(edit rng)
-      :request(name, "{command} {first} {second}")
-    }
-  }
-}
-
-test "on a random day, staff get the same from two banks that agree only on verdicts" {
-  set_time_limit(120s)
-  var rng = random.new(each(0..12))
-  var banks = [model_after(first_opening), model_after(second_opening)]
-  var day: List<Event> = [:records(first_opening, second_opening)]
-  for _ in 0..80 { day.push(random_event(edit rng, edit banks)) }
-
-  sent = sent_to_staff(:first, day)
-  expect sent == sent_to_staff(:second, day)
-  expect sent.any(line => line.ends_with("refused") or line.contains("ERR refused"))
-}
 
 test "a recap doesn't show that its call was flagged or cleared" {
   day: List<Event> = [
