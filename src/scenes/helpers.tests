@@ -81,6 +81,17 @@ pub fn untimed(listing: Str) -> Text {
 
 pub fn time_in(line: Str) -> Text { "{line.words().list()[3]}" }
 
+// The lines of room 1 in what someone received, each as its speaker and its text.
+pub fn lines_heard(received: Str) -> List<Text> {
+  received.lines().filter_map(line => "{try line.strip_prefix("* LINE 1 ")}")
+}
+
+// The rows of room 1's recap in what someone received, each as its speaker and its text.
+pub fn lines_recapped(received: Str) -> List<Text> {
+  rows = received.lines().filter(it => it.starts_with("PAST 1 ")).map(it => it.words().list())
+  rows.map(it => "{it[4]} {it[5]}")
+}
+
 // Sends a line, and returns the reply without the notices. It also fails the test if anyone but a
 // reviewer is sent the name of a deal or a company, and so do the three helpers below.
 pub fn ask(name: Str, line: Str) -> List<Text> {
