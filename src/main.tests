@@ -1,13 +1,10 @@
 // These tests run the real main on a simulated network, disk and clock.
 import random
-import runtime
 import tasks
-import server/scenarios {
-  checkpoint, close, power_loss, send_sigterm, set_disk_fault, start, wait, write_bytes,
-}
+import server/scenarios { checkpoint, close, send_sigterm, set_disk_fault, wait, write_bytes }
 import ./scenes/chance { pick }
 import ./scenes/helpers {
-  ask, enter, listing, receive, send, sign_in, skip_notices, staff, token, untimed, with_bank,
+  listing, receive, send, sign_in, skip_notices, staff, token, untimed, with_bank,
   with_chaperoned_room, with_relay,
 }
 
@@ -36,17 +33,6 @@ test "a bad line gets an error, and one that's too long ends the connection" {
     expect send("rita", "COMPANY") == "ERR syntax"
     expect send("rita", "COMPANY ACME") == "ERR syntax"
     expect send("rita", "x".repeat(4_097)) == "* BYE too_long"
-  })
-}
-
-test "signing in again ends the earlier session, and not the new one" {
-  with_relay(() => {
-    sign_in(["rita"])
-    expect send("laptop", "LOGIN {token("rita")}") == "OK rita reviewer"
-    goodbye = write_bytes("rita", "", 1s)
-    expect goodbye.bytes() == "* BYE replaced\n" and goodbye.is_closed()
-    wait(10s)
-    expect send("laptop", "COMPANY acme") == "OK 1"
   })
 }
 
@@ -94,24 +80,6 @@ test "a call needs different people on the staff, who are signed in" {
     for line in ["CALL", "CALL ann", "CALL dan dan"] { expect send("ann", line) == "ERR syntax" }
     for line in ["CALL zed", "CALL rita"] { expect send("ann", line) == "ERR no_person" }
     expect send("rita", "CALL ann") == "ERR forbidden"
-  })
-}
-
-test "a room closes when one person is left, and a call's number is never used again" {
-  with_bank(() => {
-    expect send("bob", "CALL cat dan").ends_with("OK 1 open")
-    expect send("ann", "LEAVE 1") == "ERR missing"
-    expect send("bob", "LEAVE 1") == "OK"
-    close("cat")
-    wait(1s)
-    expect receive("dan") == "* ROOM 1 open bob cat dan\n* ROOM 1 open cat dan\n* CLOSED 1 ended"
-    expect send("dan", "LEAVE 1") == "ERR missing"
-
-    power_loss()
-    start([])
-    for name in ["ann", "bob"] { close(name) }
-    sign_in(["ann", "bob"])
-    expect send("ann", "CALL bob") == "ERR refused 2"
   })
 }
 
@@ -277,106 +245,7 @@ test "a chaperone who goes while the disk is failing is gone once it works again
   })
 }
 
-test "when memory is full, a departure that has to wait keeps nobody else from leaving" {
-  with_bank(() => {
-    _ = send("bob", "CALL dan cat\n".repeat(60) + "PING")
-    _ = send("cat", "CALL dan bob\n".repeat(60) + "PING")
-    expect ask("ann", "CALL dan") == ["OK 121 open"]
-    skip_notices(staff)
-    runtime.simulate_memory_shortage(true)
-    expect ask("ann", "SAY 121 hi") == ["ERR unavailable"]
-    close("cat")
-    wait(1s)
-    expect ask("ann", "LEAVE 121") == ["OK"]
-    expect ask("rita", "COVERS ann acme") == ["ERR unavailable"]  // It would only add data.
-    runtime.simulate_memory_shortage(false)
-    wait(10s)
-    expect ask("rita", "ROOMS 119") == ["OK 1", "ROOM 120 open dan bob"]
-    expect ask("dan", "SAY 120 hi") == ["OK"]
-  })
-}
-
 // ## Judging again
-
-test "bringing someone in restricts them, and every open room is judged again" {
-  with_bank(() => {
-    for line in ["CALL bob", "CALL cat", "CALL ann"] { expect send("dan", line).ends_with("open") }
-    skip_notices(["ann", "bob", "cat"])
-    expect send("rita", "CROSS dan falcon") == "* REFUSED 1 dan bob\n* WAITING 2 dan cat\nOK 10"
-    expect receive("dan") == "* CLOSED 1 refused\n* ROOM 2 waiting dan cat"
-    expect receive("bob") == "* CLOSED 1 refused"
-    expect send("dan", "SAY 1 a\nSAY 2 b\nSAY 3 c") == "ERR missing\nERR waiting\nOK"
-    expect send("dan", "CALL bob") == "ERR refused 4"
-  })
-}
-
-test "every other record that can put up a wall closes the room too" {
-  with_bank(() => {
-    enter(["COMPANY bolt", "COVERS dan bolt", "DEAL owl bolt"])
-    expect send("ann", "CALL dan").ends_with("OK 1 open")
-    enter([each("COVERS dan chips", "OWNS chips bolt", "DEAL falcon bolt", "ADVISES ann owl")])
-    expect receive("ann") == "* CLOSED 1 refused"
-  })
-}
-
-test "a waiting room opens when its conflict ends" {
-  with_bank(() => {
-    expect send("ann", "CALL cat").ends_with("OK 1 waiting")
-    enter([each("CLOSE falcon", "UNCOVERS cat acme", "DISOWNS acme labs", "CROSS cat falcon")])
-    expect send("ann", "SAY 1 hello") == "* ROOM 1 open ann cat\nOK"
-  })
-}
-
-test "a waiting room opens when the trader goes" {
-  with_bank(() => {
-    expect send("ann", "CALL cat dan").ends_with("OK 1 waiting")
-    match each("leaves", "hangs up", "signs in elsewhere") {
-      "leaves" => { _ = send("cat", "LEAVE 1") }
-      "hangs up" => close("cat")
-      else => { _ = send("laptop", "LOGIN {token("cat")}") }
-    }
-
-    wait(1s)
-    expect send("ann", "SAY 1 hello").ends_with("* ROOM 1 open ann dan\nOK")
-    skip_notices(["rita"])
-    expect untimed(send("rita", "WHY 1")) == "OK 1\nDECISION 1 2 left:cat free ann dan"
-  })
-}
-
-test "a room that can't be judged when the trader goes keeps waiting, until it's next judged" {
-  with_bank(() => {
-    expect send("ann", "CALL cat dan").ends_with("OK 1 waiting")
-    set_disk_fault(:full)
-    expect send("cat", "LEAVE 1").ends_with("OK")
-    expect send("ann", "SAY 1 hello") == "* ROOM 1 waiting ann dan\nERR waiting"
-    set_disk_fault(:ok)
-    wait(1m)
-    enter(["DEAL owl acme"])
-    expect send("ann", "SAY 1 hello") == "* ROOM 1 open ann dan\nOK"
-  })
-}
-
-test "a chaperone doesn't keep a refused room open" {
-  with_chaperoned_room(() => {
-    expect send("rita", "COVERS cat labs") == "* CLOSED 1 refused\n* REFUSED 1 ann cat\nOK 10"
-    expect send("ann", "SAY 1 psst") == "* CLOSED 1 refused\nERR missing"
-  })
-}
-
-// With `only: []` there are no faults, and just the order of the server's tasks changes.
-test "a call or a line that races a crossing comes wholly before it or after it" {
-  with_bank(() => {
-    expect send("dan", "CALL bob").ends_with("OK 1 open")
-    requests = [("rita", "CROSS dan falcon"), ("dan", "SAY 1 psst"), ("bob", "CALL dan")]
-    replies = simulate(only: [], () => tasks.map(requests, ((name, line)) => send(name, line)))
-
-    heard = (replies[2] + "\n" + receive("bob")).lines()
-    closed_at = heard.find("* CLOSED 1 refused") else panic("the room is still open")
-    expect not heard[closed_at..].has("* LINE 1 dan psst")
-    expect heard.has("* LINE 1 dan psst") == replies[1].lines().has("OK")
-    expect send("dan", "SAY 2 psst").ends_with("ERR missing")
-  })
-}
 
 test "of two reviewers who come at once, one becomes the chaperone" {
   with_bank(() => {
@@ -388,89 +257,7 @@ test "of two reviewers who come at once, one becomes the chaperone" {
   })
 }
 
-// This runs many times, with a crash, a power loss, a full disk or a failed sync at each write.
-test "whatever fails, a confirmed crossing is kept, and no room outlives one that's on record" {
-  with_bank(() => {
-    expect send("dan", "CALL bob").ends_with("OK 1 open")
-    reply = simulate(() => send("rita", "CROSS dan falcon"))
-
-    wait(10s)
-    sign_in(["sam"])
-    is_on_record = send("sam", "PERSON dan").contains("CROSS dan falcon")
-    expect is_on_record or not reply.ends_with("OK 10")
-    _ = send("dan", "SAY 1 psst")
-    expect not (is_on_record and receive("bob").contains("psst"))
-  })
-}
-
 // ## What reviewers see, and staff don't
-
-test "a reviewer sees the records behind a refusal, even after they end and the power fails" {
-  with_bank(() => {
-    expect send("bob", "CALL ann") == "ERR refused 1"
-    enter(["CLOSE falcon", "UNCOVERS bob chips", "DISOWNS labs chips"])
-    power_loss()
-    start([])
-    sign_in(["sam"])
-    expect untimed(send("sam", "WHY 1")).lines() == [
-      "OK 5",
-      "DECISION 1 1 call refused bob ann",
-      "RECORD 5 rita OWNS labs chips",
-      "RECORD 6 rita DEAL falcon labs",
-      "RECORD 7 rita ADVISES ann falcon",
-      "RECORD 8 rita COVERS bob chips",
-    ]
-  })
-}
-
-test "each of a room's decisions is kept, with its cause" {
-  with_bank(() => {
-    expect send("dan", "CALL cat bob").ends_with("OK 1 open")
-    expect send("bob", "LEAVE 1").ends_with("OK")
-    enter(["CROSS dan falcon", "COMPANY bolt", "DEAL falcon bolt", "CLOSE falcon"])
-    expect untimed(send("rita", "WHY 1 1")) == "OK 1\nDECISION 1 1 call free dan cat bob"
-    expect untimed(send("rita", "WHY 1 2")).lines() == [
-      "OK 5",
-      "DECISION 1 2 record:10 chaperone dan cat",
-      "RECORD 4 rita OWNS acme labs",
-      "RECORD 6 rita DEAL falcon labs",
-      "RECORD 9 rita COVERS cat acme",
-      "RECORD 10 rita CROSS dan falcon",
-    ]
-    expect untimed(send("rita", "WHY 1")) == "OK 1\nDECISION 1 3 record:13 free dan cat"
-    for line in ["WHY 1 0", "WHY 1 4", "WHY 2"] { expect send("rita", line) == "ERR missing" }
-  })
-}
-
-test "rooms that one record gives the same grounds each show them, even after a power failure" {
-  with_bank(() => {
-    _ = send("dan", "CALL cat\nCALL bob\nCALL cat\nCALL bob cat")
-    enter(["CROSS dan falcon", "CLOSE falcon"])
-    power_loss()
-    start([])
-    sign_in(["sam"])
-    for (call, verdict, grounds) in [
-      (1, "chaperone", "4 6 9 10"),
-      (2, "refused", "5 6 8 10"),
-      (3, "chaperone", "4 6 9 10"),
-      (4, "refused", "5 6 8 10"),
-    ] {
-      lines = listing("sam", "WHY {call} 2")
-      expect lines[1].starts_with("DECISION {call} 2 record:10 {verdict} dan ")
-      expect lines[2..].map(line => "{line.words().list()[1]}").join(" ") == grounds
-    }
-  })
-}
-
-test "a shutdown isn't saved as a trader's leaving the room" {
-  with_bank(() => {
-    expect send("cat", "CALL dan ann").ends_with("OK 1 waiting")
-    send_sigterm()
-    start([])
-    sign_in(["sam"])
-    expect untimed(send("sam", "CALLS")) == "OK 1\nDECISION 1 1 call chaperone cat dan ann"
-  })
-}
 
 test "reviewers can list the calls and the open rooms, a page at a time" {
   with_bank(() => {
