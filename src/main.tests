@@ -1,6 +1,6 @@
 // How a connection begins and ends. The scenes on every other subject are in scenes/.
 import server/scenarios { checkpoint, send_sigterm, wait, write_bytes }
-import ./scenes/helpers { receive, send, sign_in, staff, token, with_relay }
+import ./scenes/helpers { receive, send, sign_in, token, with_relay }
 
 with scenarios
 

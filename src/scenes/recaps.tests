@@ -1,9 +1,9 @@
 // Staff read back their own calls.
 import server/scenarios { close, set_disk_fault, write_bytes }
 import ./helpers {
-  ask, enter, expect_listing, expect_reply, lines_heard, lines_recapped, listing, receive,
-  reviewers, send, send_together, sign_in, skip_notices, staff, time_in, untimed, with_bank,
-  with_falcon, with_machine, Roster,
+  ask, enter, expect_listing, expect_reply, lines_heard, lines_recapped, listing, receive, send,
+  send_together, sign_in, skip_notices, time_in, untimed, with_bank, with_falcon, with_machine,
+  Roster,
 }
 import ./two_banks { sent_to_staff, Event }
 

@@ -1,8 +1,6 @@
 // Reviewers enter records, and look them up.
 import server/scenarios { power_loss, start }
-import ./helpers {
-  enter, reviewers, send, sign_in, staff, untimed, with_machine, with_relay, Roster,
-}
+import ./helpers { enter, send, sign_in, untimed, with_machine, with_relay, Roster }
 
 with scenarios
 

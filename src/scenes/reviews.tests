@@ -3,8 +3,8 @@ import random
 import server/scenarios { power_loss, start, wait }
 import ./chance { first_opening, model_after, pick, second_opening }
 import ./helpers {
-  ask, enter, expect_listing, expect_reply, falcon_records, listing, receive, replies_in, reviewers,
-  send, send_together, sign_in, skip_notices, staff, with_bank, with_chaperoned_room, with_machine,
+  ask, enter, expect_listing, expect_reply, falcon_records, listing, receive, replies_in, send,
+  send_together, sign_in, skip_notices, staff, with_bank, with_chaperoned_room, with_machine,
   Roster,
 }
 import ./two_banks { random_event, sent_to_staff, Event }

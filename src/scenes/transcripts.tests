@@ -2,7 +2,7 @@
 import server/scenarios { checkpoint, power_loss, set_disk_fault, start, wait, write_bytes }
 import ./helpers {
   ask, lines_heard, lines_recapped, listing, receive, replies_in, send, send_together, sign_in,
-  skip_notices, staff, time_in, token, with_bank, with_chaperoned_room,
+  skip_notices, time_in, token, with_bank, with_chaperoned_room,
 }
 
 with scenarios
