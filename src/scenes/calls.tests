@@ -1,6 +1,9 @@
 // Staff call each other, and talk.
 import server/scenarios { close, wait }
-import ./helpers { listing, receive, send, skip_notices, untimed, with_bank }
+import ./helpers {
+  expect_listing, expect_reply, listing, receive, send, skip_notices, untimed, with_bank,
+  with_machine, Roster,
+}
 
 with scenarios
 
@@ -35,6 +38,18 @@ test "calls are paced, and a caller has at most 100 rooms open" {
     wait(2m)
     expect send("bob", "CALL dan\n".repeat(40) + "CALL dan").ends_with("OK 100 open\nERR limit")
     expect send("dan", "CALL bob").ends_with("OK 101 open")
+  })
+}
+
+test "calls to someone who is offline count toward the pace, and save nothing" {
+  with_machine(() => {
+    Roster {}.open()
+    close("bob")
+    wait(1s)
+    expect send("ann", "CALL bob\n".repeat(60) + "CALL cat")
+      == "ERR offline\n".repeat(60) + "ERR too_fast"
+    expect_listing("rita", "CALLS", [])
+    expect_reply("cat", "CALL ann", "OK 1 open")
   })
 }
 

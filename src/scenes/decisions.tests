@@ -1,6 +1,9 @@
 // Reviewers can see each decision, and the records behind it.
 import server/scenarios { power_loss, start }
-import ./helpers { enter, listing, send, sign_in, untimed, with_bank }
+import ./helpers {
+  ask, enter, expect_reply, grounds_in, listing, receive, send, sign_in, untimed, with_bank,
+  with_machine, Roster,
+}
 
 with scenarios
 
@@ -56,7 +59,28 @@ test "rooms that one record gives the same grounds each show them, even after a 
     ] {
       lines = listing("sam", "WHY {call} 2")
       expect lines[1].starts_with("DECISION {call} 2 record:10 {verdict} dan ")
-      expect lines[2..].map(line => "{line.words().list()[1]}").join(" ") == grounds
+      expect grounds_in(lines) == grounds
+    }
+  })
+}
+
+// Grounds that one record gives several rooms are looked up by the sum of their numbers.
+test "rooms whose grounds differ, but add up to the same, each show their own" {
+  with_machine(() => {
+    Roster {}.open()
+    enter(["COMPANY acme", "COMPANY bolt", "DEAL falcon acme", "DEAL falcon bolt"])
+    enter(["COVERS bob acme", "COVERS cat acme", "COVERS cat bolt", "COVERS bob bolt"])
+    expect ask("ann", "CALL bob\nCALL cat\nCALL bob") == ["OK 1 open", "OK 2 open", "OK 3 open"]
+    expect_reply("rita", "CROSS ann falcon", "OK 9")
+    expect receive("ann") == "* CLOSED 1 refused\n* CLOSED 2 refused\n* CLOSED 3 refused"
+    if each("at once", "after a kill") == "after a kill" {
+      scenarios.kill()
+      Roster {}.hang_up()
+      Roster {}.open()
+    }
+
+    for (call, grounds) in [(1, "3 4 5 8 9"), (2, "3 4 6 7 9"), (3, "3 4 5 8 9")] {
+      expect grounds_in(ask("rita", "WHY {call}")) == grounds
     }
   })
 }

@@ -81,6 +81,11 @@ pub fn untimed(listing: Str) -> Text {
 
 pub fn time_in(line: Str) -> Text { "{line.words().list()[3]}" }
 
+// The numbers of the records in a reply to WHY.
+pub fn grounds_in(reply: [Text]) -> Text {
+  reply[2..].map(line => "{line.words().list()[1]}").join(" ")
+}
+
 // The lines of room 1 in what someone received, each as its speaker and its text.
 pub fn lines_heard(received: Str) -> List<Text> {
   received.lines().filter_map(line => "{try line.strip_prefix("* LINE 1 ")}")

@@ -1,7 +1,10 @@
 // A new record takes effect in the rooms that are open.
 import tasks
 import server/scenarios { wait }
-import ./helpers { enter, receive, send, sign_in, skip_notices, with_bank, with_chaperoned_room }
+import ./helpers {
+  ask, enter, expect_listing, expect_reply, grounds_in, receive, send, sign_in, skip_notices,
+  with_bank, with_chaperoned_room, with_machine, Roster,
+}
 
 with scenarios
 
@@ -31,6 +34,25 @@ test "a waiting room opens when its conflict ends" {
     expect send("ann", "CALL cat").ends_with("OK 1 waiting")
     enter([each("CLOSE falcon", "UNCOVERS cat acme", "DISOWNS acme labs", "CROSS cat falcon")])
     expect send("ann", "SAY 1 hello") == "* ROOM 1 open ann cat\nOK"
+  })
+}
+
+test "a link far from a deal's company can make a room wait, and another can open it" {
+  with_machine(() => {
+    Roster {}.open()
+    enter(["COMPANY top", "COMPANY mid", "COMPANY acme", "COMPANY bolt"])
+    enter(["OWNS mid acme", "OWNS top bolt"])
+    enter(["DEAL falcon acme", "ADVISES ann falcon", "COVERS bob bolt"])
+    expect_reply("ann", "CALL bob", "OK 1 open")
+    skip_notices(["bob"])
+
+    expect_reply("rita", "OWNS top mid", "OK 10")
+    expect receive("bob") == "* ROOM 1 waiting ann bob"
+    expect grounds_in(ask("rita", "WHY 1")) == "5 6 7 8 9 10"
+
+    expect_reply("rita", "DISOWNS top bolt", "OK 11")
+    expect receive("bob") == "* ROOM 1 open ann bob"
+    expect_listing("rita", "WHY 1", ["DECISION 1 3 record:11 free ann bob"])
   })
 }
 

@@ -1,10 +1,12 @@
 // People leave a room, or their session ends and takes them out of all their rooms.
 import runtime
+import tasks
 import server/scenarios {
-  close, power_loss, send_sigterm, set_disk_fault, start, wait, write_bytes,
+  close, power_loss, send_sigterm, set_disk_fault, start, wait, write_bytes, write_file,
 }
 import ./helpers {
-  ask, enter, receive, send, sign_in, skip_notices, staff, token, untimed, with_bank, with_relay,
+  ask, enter, expect_reply, listing, receive, replies_in, reviewers, send, send_together, sign_in,
+  skip_notices, staff, token, untimed, with_bank, with_machine, with_relay, Roster,
 }
 
 with scenarios
@@ -68,6 +70,80 @@ test "signing in again ends the earlier session, and not the new one" {
     expect goodbye.bytes() == "* BYE replaced\n" and goodbye.is_closed()
     wait(10s)
     expect send("laptop", "COMPANY acme") == "OK 1"
+  })
+}
+
+test "a second token replaces the session too, and its recap has no carriage return" {
+  with_machine(() => {
+    arguments = Roster {}.install()
+    people = scenarios.read_file("people") else panic("it was just written")
+    write_file("people", people + "ann 0 {token("spare")}\n")
+    start(arguments)
+    sign_in(staff[..] + reviewers)
+    expect_reply("ann", "CALL bob", "OK 1 open")
+    expect_reply("ann", "SAY 1 hi\r", "OK")
+
+    expect send("laptop", "LOGIN {token("spare")}") == "OK ann staff"
+    expect receive("ann") == "* BYE replaced"
+    expect receive("bob") == "* ROOM 1 open ann bob\n* LINE 1 ann hi\n* CLOSED 1 ended"
+    recap = write_bytes("laptop", "RECAP 1\n", 1s).bytes()
+    expect recap.starts_with("OK 1\nPAST 1 1 ") and recap.ends_with(" ann hi\n")
+  })
+}
+
+// A session's rooms are left 50 at a time.
+test "signing in again leaves each room once, however many there are" {
+  with_machine(() => {
+    Roster {}.open()
+    rooms = each(49, 50, 51, 100)
+    var due = List<Text>()
+    for call in 1..=rooms {
+      (caller, callee) = if call % 2 == 1 { ("ann", "bob") } else { ("bob", "ann") }
+      expect_reply(caller, "CALL {callee} dan", "OK {call} open")
+      due.push("* ROOM {call} open {caller} {callee}")
+    }
+
+    skip_notices(staff)
+    expect send("laptop", "LOGIN {token("dan")}") == "OK dan staff"
+    expect receive("dan") == "* BYE replaced"
+    expect receive("ann") == due.join("\n")
+    expect send("laptop", "SAY {rooms} hi") == "ERR missing"
+    expect_reply("rita", "WHY {rooms} 2", "ERR missing")
+  })
+}
+
+test "when a chaperone of many rooms hangs up, each waits again, with no new decision" {
+  with_machine(() => {
+    Roster {}.open()
+    enter(["COMPANY acme", "DEAL falcon acme", "ADVISES ann falcon"])
+    enter(["COVERS bob acme", "CROSS bob falcon"])
+    for call in 1..=55 {
+      expect_reply("ann", "CALL bob", "OK {call} waiting")
+      expect_reply("sam", "JOIN {call}", "OK")
+    }
+
+    skip_notices(["rita"])
+    close("sam")
+    expect receive("rita") == List.filled_by(55, i => "* WAITING {i + 1} ann bob").join("\n")
+    expect_reply("ann", "SAY 55 psst", "ERR waiting")
+    expect_reply("rita", "WHY 55 2", "ERR missing")
+  })
+}
+
+// Other people's requests take a departed person out of their rooms too, and so does a new sign-in.
+test "whoever takes a trader out of a room, it's judged again once, for their leaving" {
+  set_time_limit(120s)
+  with_bank(() => {
+    expect ask("ann", "CALL cat dan\n".repeat(55) + "PING")[54] == "OK 55 waiting"
+    expect_reply("bob", "CALL dan", "OK 56 open")
+    login = "LOGIN {token("cat")}"
+    requests = [("bob", "SAY 56 hi"), each(("rita", "DEAL owl acme"), ("laptop", login[..]))]
+    (_, received) =
+      simulate(only: [], () => tasks.all(() => close("cat"), () => send_together(requests)))
+
+    expect received.all(it => replies_in(it).size == 1 and replies_in(it)[0].starts_with("OK"))
+    expect listing("rita", "CALLS")[1..56]
+      == List.filled_by(55, i => "DECISION {i + 1} 2 left:cat free ann dan")
   })
 }
 
