@@ -10,13 +10,15 @@ import tasks
 import server/listener
 import server/marks
 import ./books { Fact }
+import ./changes { change }
 import ./decisions { Cause }
 import ./directory { Reviewer, User }
+import ./memory { spare_memory }
 import ./names { CallId, RecordId }
 import ./rejection { Rejection }
 import ./relay
 import ./sessions { Session, Stalls }
-import ./state { change, spare_memory, State }
+import ./state { State }
 
 pub shared port Attendance = Register {
   new_session_number,

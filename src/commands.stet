@@ -6,12 +6,13 @@ import server/saved_state
 import server/store
 import ./attendance { Attendance, Visit }
 import ./directory { Directory, User }
+import ./memory { within_memory }
 import ./names { CallId, Person }
 import ./protocol { Request }
 import ./rejection { Rejection }
 import ./relay
 import ./reports { Query }
-import ./state { database, within_memory, State }
+import ./state { database, State }
 
 // Each call is saved for good, and calling around is how someone would fish for deals.
 const call_pace = rate.Rate { name: "calls", n: 60, per: 1m }

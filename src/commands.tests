@@ -6,8 +6,8 @@ import tasks
 import server/saved_state
 import server/saved_state_disk
 import ./attendance { Attendance, Register }
+import ./changes { change }
 import ./sessions { Session }
-import ./state { change }
 
 with Fs, Disk, FileInfo, FileControl = FakeDisk.new()
 

@@ -1,17 +1,10 @@
 // Everything that the connections share, and the rules that every change to it has to follow.
-import error
-import runtime
-import system
-import tasks
-import server/marks
-import server/rules
 import server/saved_state
 import server/store
 import ./books { Books }
 import ./decisions { Decisions }
 import ./names { CallId, Person }
 import ./notices { Notice }
-import ./rejection { Rejection }
 import ./rooms { Room }
 import ./sessions { Sessions }
 import ./transcripts { Entry, Transcripts }
@@ -222,34 +215,4 @@ fn State.may_carry(self, call: CallId, listener: Person) -> Bool {
   is_chaperoned = room.chaperone is some(reviewer) and @sessions.has_reviewer(reviewer)
   (room.members.has(listener) or room.chaperone == listener)
     and (room.verdict is :free or is_chaperoned)
-}
-
-// Runs `apply` on a draft of the State, and waits until its edits are on disk. If it fails, they're
-// discarded. An urgent change may use the room that's held back when memory or the disk is full.
-pub fn change<T: Copy + Owned>(
-  apply: pure fn(edit State, Moment) -> T fails Rejection allowing marks.Rows,
-  is_urgent: Bool = false,
-) -> T fails Rejection {
-  within_memory(() => {
-    database.change(rules.no_caller(), (state, tx) => {
-      if is_urgent { tx.allow_when_full() }
-      apply(edit state, tx.now)
-    }) catch error.Error(e) {
-      fail if e.had_no_effect() { Rejection.unavailable } else { Rejection.unconfirmed }
-    }
-  })
-}
-
-// How many bytes are left for requests to work in.
-pub fn spare_memory() -> Int {
-  (runtime.read(:memory_limit) else system.no_limit) - (runtime.read(:memory_long_lived) else 0)
-}
-
-// If `work` runs out of memory, this fails, where otherwise the whole connection would be stopped.
-pub fn within_memory<T: Copy + Owned>(work: concurrent fn() -> T fails Rejection) -> T
-    fails Rejection {
-  tasks.isolated(work) catch tasks.StopReport(stop) {
-    is_clean = not stop.had_side_effect and stop.reason is not :panic
-    fail if is_clean { Rejection.unavailable } else { Rejection.stopped }
-  }
 }

@@ -3,12 +3,13 @@ import net
 import tasks
 import server/listener
 import ./attendance { Attendance }
+import ./changes { change }
 import ./commands
 import ./directory { Directory, User }
 import ./protocol
 import ./relay
 import ./sessions { Session }
-import ./state { change, database }
+import ./state { database }
 
 const max_line_size = 4_096
 const max_chaperone_silence = 2m
