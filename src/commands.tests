@@ -35,8 +35,10 @@ fn talk_until_full(people: Directory, visit: Visit, size: Int, everyone: [Sessio
     if reply == "ERR unavailable" { return accepted }
     expect reply == "OK"
     accepted += 1
+
+    // No connection sends these notices, so they would pile up.
     for session in everyone {
-      change(is_urgent: true, (state, _) => state.sessions.discard_sent(session, accepted + 9))
+      change(is_urgent: true, (state, _) => state.sessions.discard_all(session))
     }
   }
 }

@@ -10,9 +10,9 @@ import server/listener
 import server/saved_state
 import server/saved_state_disk
 import ./attendance { Attendance, Register }
+import ./connections
 import ./directory
 import ./state { database }
-import ./talk
 import ./vetting { Vetted }
 
 data Options is cli.Cli {
@@ -36,10 +36,10 @@ fn run_listener(address: net.Address, vetted: Vetted) {
   has_listened = listener.serve(
     address.host,
     address.port,
-    talk.options,
+    connections.options,
     port => Console.line("listening on {address.line_with_port(port)}"),
-    connection => talk.handle_connection(edit connection, vetted.people),
-    talk.send_goodbye,
+    connection => connections.handle(edit connection, vetted.people),
+    connections.send_goodbye,
   )
   if not has_listened { tasks.quit(1) }
 }

@@ -396,7 +396,10 @@ fn judge_again(
   claim result <= calls.size and has_judged_all(state, old state, calls[..result])
   claim result == calls.size or (max_grounds is not none and result > 0)
 
-  var desks = DeskCache(max_bytes: spare_memory / 4), saved = SavedGrounds(), grounds = 0
+  // The cache only saves time, and its size is a rough count. So most of the memory is left for
+  // what the change can't do without, which is each room's grounds and the decisions that it saves.
+  var desks = DeskCache(max_bytes: spare_memory / 4)
+  var saved = SavedGrounds(), grounds = 0
   for done, call in calls {
     invariant has_judged_all(state, old state, calls[..done])
     invariant state.books.matches(desks)  // Judging a room leaves the books alone.

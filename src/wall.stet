@@ -98,10 +98,10 @@ pub fn judge(secrets: [Secret], desks: [Desk]) -> Verdict {
     every desk in desks { not conflicts(secret, desk) }
   }
 
-  if calls_for(:refused, secrets, desks) { return :refused }
-  if calls_for(:chaperone, secrets, desks) { :chaperone } else { :free }
+  if any_pair_weighs(:refused, secrets, desks) { return :refused }
+  if any_pair_weighs(:chaperone, secrets, desks) { :chaperone } else { :free }
 }
 
-fn calls_for(verdict: Verdict, secrets: [Secret], desks: [Desk]) -> Bool {
+fn any_pair_weighs(verdict: Verdict, secrets: [Secret], desks: [Desk]) -> Bool {
   secrets.any(secret => desks.any(desk => weigh(secret, desk) == verdict))
 }

@@ -23,7 +23,7 @@ pub const options: listener.Options = listener.Options {
   files_per_connection: 0,
 }
 
-pub fn handle_connection(edit connection: listener.Connection, directory: Directory) {
+pub fn handle(edit connection: listener.Connection, directory: Directory) {
   user = authenticate(edit connection, directory) else return
   visit = attendance.arrive(user) catch _ { return connection.send("ERR unavailable\n") }
   session = visit.session
