@@ -1,6 +1,6 @@
 // The records that reviewers enter. A record is never changed or removed, so a decision can cite it
 // for good. The other tables hold what's in force now, each row with the record that says so.
-part grounds, judging, meaning, people, proofs/books
+part grounds, judging, meaning, people, proofs/books, proofs/verdicts
 
 import server/store
 import ./families { Families, Lineage }

@@ -21,57 +21,6 @@ pub fn Books.judge(self, people: [Person], edit cache: DeskCache) -> Judgment {
   // **Grounds.** They're exactly the records behind that verdict.
   claim @calls_for(people, result)
 
-  // **Tipping off.** Whatever else is on record, someone who knows of a deal never talks freely to
-  // a colleague who trades its company or a subsidiary, and is refused unless that colleague knows
-  // too.
-  claim every knower in people {
-    every trader in people {
-      every deal: Deal, company: Company, traded: Company {
-        if knower != trader
-            and @knows(knower, deal)
-            and @restricts(deal, company)
-            and @trades(trader, traded)
-            and @families.is_under(traded, company) {
-          result.verdict is :refused or (result.verdict is :chaperone and @knows(trader, deal))
-        }
-      }
-    }
-  } by {
-    @stops_tipping_off(people)
-  }
-
-  // **Parents and sisters.** Nor do they talk freely to an outsider who trades anywhere else in
-  // that company's family.
-  claim every pairing: Pairing {
-    if @brings_together(people, pairing)
-        and @families.are_related(pairing.company, pairing.traded)
-        and not @knows(pairing.trader, pairing.deal) {
-      result.verdict is not :free
-    }
-  }
-
-  // **No needless refusals.** A refusal always has such an insider, and such a trader who isn't
-  // one.
-  claim if result.verdict is :refused {
-    any deal: Deal, company: Company, trader: Person {
-      people.has(trader)
-        and not @knows(trader, deal)
-        and @restricts(deal, company)
-        and (any knower in people { @knows(knower, deal) })
-        and (any traded: Company {
-          @trades(trader, traded) and @families.is_under(traded, company)
-        })
-    }
-  }
-
-  // **No needless chaperones.** People talk freely unless one of them knows of a deal, and another
-  // trades in the family of one of its companies.
-  claim if result.verdict is not :free {
-    any pairing: Pairing {
-      @brings_together(people, pairing) and @families.are_related(pairing.company, pairing.traded)
-    }
-  }
-
   secrets = @secrets_among(people)
   if secrets.is_empty() { return Judgment { verdict: :free, grounds: [] } }
   desks = @desks_of(people, edit cache)

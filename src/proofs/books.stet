@@ -125,25 +125,6 @@ proof fn Books.verdicts_agree(self, people: [Person], secrets: [Secret], desks: 
   }
 }
 
-proof fn Books.stops_tipping_off(self, people: [Person]) {
-  claim every knower in people {
-    every trader in people {
-      every deal: Deal, company: Company, traded: Company {
-        if knower != trader
-            and @knows(knower, deal)
-            and @restricts(deal, company)
-            and @trades(trader, traded)
-            and @families.is_under(traded, company) {
-          @due_verdict(people) is :refused
-            or (@due_verdict(people) is :chaperone and @knows(trader, deal))
-        }
-      }
-    }
-  } by {
-    prove @verdict_for(people, Pairing { trader, traded, deal, company }) is not :free
-  }
-}
-
 // ## Grounds
 
 spec fn scope_of(secret: Secret, desk: Desk) -> Company {
