@@ -98,8 +98,8 @@ pub spec fn Decisions.has_added(self, was: Decisions, call: CallId, people: [Per
 pub fn Decisions.add_call(edit self, take decision: Decision) -> CallId {
   claim @has_added(old self, result, (old decision).people)
   claim (old @log).row((result, 1)) is none
-  claim every key: (CallId, Int) { key.0 == result or @log.row(key) == (old @log).row(key) }
-  claim every key: (CallId, Int) {
+  claim every key: DecisionKey { key.0 == result or @log.row(key) == (old @log).row(key) }
+  claim every key: DecisionKey {
     @log.row(key) == (old @log).row(key) or @log.row(key) == old decision
   }
 

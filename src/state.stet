@@ -2,12 +2,12 @@
 import server/saved_state
 import server/store
 import ./books { Books }
-import ./decisions { Decisions }
+import ./decisions { DecisionKey, Decisions }
 import ./names { CallId, Person }
 import ./notices { Notice }
 import ./rooms { Room }
 import ./sessions { Sessions }
-import ./transcripts { Entry, Transcripts }
+import ./transcripts { Entry, EntryKey, Transcripts }
 
 pub data RoomIndexes { occupant: store.Index<Person>, caller: store.Index<Person> }
 
@@ -117,7 +117,7 @@ pub spec fn State.has_only_due_lines(self, was: State) -> Bool {
 
 // Whether each decision since `was` has the verdict and the grounds that the records call for.
 pub spec fn State.has_only_due_decisions(self, was: State) -> Bool {
-  @decisions.extends(was.decisions) and every key: (CallId, Int) {
+  @decisions.extends(was.decisions) and every key: DecisionKey {
     if @decisions.log.row(key) is some(decision) and was.decisions.log.row(key) is none {
       @decisions.judgment_of(decision) is some(judgment)
         and judgment.verdict == decision.judgment.verdict
@@ -137,7 +137,7 @@ pub spec fn State.keeps_its_lines(self, was: State) -> Bool {
         and speech.listeners.has(key.0)
     }
   })
-    and every key: (CallId, Int) {
+    and every key: EntryKey {
       if @newly_kept(was, key) is some(:said(speech)) {
         every listener in speech.listeners {
           any number: Int {
@@ -153,7 +153,7 @@ spec fn State.newly_posted(self, was: State, key: (Person, Int)) -> Notice? {
   if notice == was.sessions.outboxes.row(key) { none } else { notice }
 }
 
-spec fn State.newly_kept(self, was: State, key: (CallId, Int)) -> Entry? {
+spec fn State.newly_kept(self, was: State, key: EntryKey) -> Entry? {
   entry = @transcripts.entries.row(key)
   if entry == was.transcripts.entries.row(key) { none } else { entry }
 }
@@ -167,7 +167,7 @@ pub spec fn State.has_sound_reviews(self) -> Bool {
     and (every call: CallId {
       if @transcripts.talks.row(call) is not none { @decisions.log.row((call, 1)) is not none }
     })
-    and every key: (CallId, Int) {
+    and every key: EntryKey {
       if @transcripts.entries.row(key) is some(:reviewed(review)) and review.finding is :cleared {
         @transcripts.talks.row(key.0) is not none
           and @rooms.row(key.0) is none

@@ -21,11 +21,14 @@ pub data Review { at: Moment, finding: Finding, by: Person, note: Line }
 
 pub type Entry = said(Speech) | reviewed(Review)
 
+// A call's entries are numbered from 1.
+pub type EntryKey = (CallId, Int)
+
 // Lines have no index, since one for their listeners makes each much slower to save.
 pub data EntryIndexes { review: store.Index<CallId> }
 
-pub EntryIndexes is store.Indexes<(CallId, Int), Entry> {
-  fn add_keys(edit self, key: (CallId, Int), entry: Entry) {
+pub EntryIndexes is store.Indexes<EntryKey, Entry> {
+  fn add_keys(edit self, key: EntryKey, entry: Entry) {
     if entry is :reviewed(_) { @review.add(key.0) }
   }
 }
@@ -51,10 +54,8 @@ pub TalkIndexes is store.Indexes<CallId, Talk> {
   }
 }
 
-// A call's entries are numbered from 1.
 pub type Transcripts {
-  pub readonly entries: store.Table<(CallId, Int), Entry, store.OnDisk, EntryIndexes> =
-    store.Table(),
+  pub readonly entries: store.Table<EntryKey, Entry, store.OnDisk, EntryIndexes> = store.Table(),
   pub readonly talks: store.Table<CallId, Talk, store.OnDisk, TalkIndexes> = store.Table(),
 
   // For each reviewer, the latest record when they last made a review or chaperoned a line. This is
@@ -212,7 +213,7 @@ fn Transcripts.add(edit self, call: CallId, take entry: Entry) {
 
 // ## What's proved
 
-pub spec fn Transcripts.next_key(self, call: CallId) -> (CallId, Int) {
+pub spec fn Transcripts.next_key(self, call: CallId) -> EntryKey {
   (call, @entries.count_in(:under(call)) + 1)
 }
 
