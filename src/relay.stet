@@ -1,7 +1,7 @@
 // What the relay does at each event. Every function edits a draft of the State, which is discarded
 // if it fails, so none has to undo its earlier edits.
 import ./books { DeskCache, Fact, Judgment, Record }
-import ./decisions { Cause, Decision, SavedGrounds }
+import ./decisions { Cause, SavedGrounds }
 import ./directory { Reviewer, Role }
 import ./names { CallId, Person, RecordId }
 import ./notices { Ending, Line, Status }
@@ -236,13 +236,13 @@ pub fn place_call(
   members = [caller] + callees
   var desks = DeskCache()
   judgment = state.books.judge(members, edit desks)
-  call = state.decisions.add_call(Decision { at: now, cause: :call, people: members, judgment })
+  (call, grounds_in) = state.decisions.add_call(now, members, judgment)
   prove state.has_only_due_decisions(old state)  // This keeps the proof short.
 
   // The call is new, so it has no talk that its decision or its room could bear on.
   prove if (old state).has_sound_reviews() { state.has_sound_reviews() }
 
-  room = rooms.open(caller, members, judgment.verdict, (call, 1)) else {
+  room = rooms.open(caller, members, judgment.verdict, grounds_in) else {
     state.sessions.tell_reviewers(:refused(call, members))
     return :refused(call)
   }
@@ -303,7 +303,7 @@ pub fn say(
     state.transcripts.entries.row(key) is some(:said(speech))
       and state.transcripts.has_appended(old state.transcripts, call, :said(speech))
       and (speech.at, speech.speaker, speech.line) == (now, speaker, line)
-      and speech.decision == state.decisions.log.count_in(:under(call))
+      and speech.decision == state.decisions.latest_number(call)
       and speech.chaperone == state.rooms.row(call)?.chaperone
       and every person: Person {
         speech.listeners.has(person) == (is_in_room(state, person, call) and person != speaker)
@@ -459,11 +459,7 @@ fn apply_judgment(
     and (room.verdict is :free or state.decisions.has_judgment(room.grounds_in, judgment))
   if is_unchanged { return }
 
-  grounds_in = state.decisions.add(
-    call,
-    Decision { at: now, cause, people: room.members, judgment },
-    edit saved,
-  )
+  grounds_in = state.decisions.add(call, now, cause, room.members, judgment, edit saved)
   if judgment.verdict is not :free { state.transcripts.note_restriction(call) }
   if room.under(judgment.verdict, grounds_in) is some(judged) {
     update_room(edit state, call, judged)
@@ -483,8 +479,8 @@ spec fn has_judged(state: State, call: CallId, was: Room) -> Bool {
     and room.verdict == due
     and due is not :refused
     and (due is :free
-      or (state.decisions.log.row(room.grounds_in) is some(decision)
-        and state.books.calls_for(room.members, decision.judgment)))
+      or (state.decisions.judgment_in(room.grounds_in) is some(judgment)
+        and state.books.calls_for(room.members, judgment)))
 }
 
 spec fn has_judged_all(state: State, was: State, calls: [CallId]) -> Bool {

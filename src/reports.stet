@@ -75,11 +75,11 @@ fn latest_decisions(state: State, after: CallId) -> List<Text> {
 fn explain(state: State, call: CallId, number: Int) -> List<Text> {
   decision = find_decision(state, call, number)
   [decision_line(call, number, decision)]
-    + record_lines(state, state.decisions.grounds_of(decision))
+    + record_lines(state, state.decisions.grounds(decision.grounds_in))
 }
 
 fn find_decision(state: State, call: CallId, number: Int) -> Decision {
-  state.decisions.log.get((call, number)) else fail Rejection.missing
+  state.decisions.get((call, number)) else fail Rejection.missing
 }
 
 fn decision_line(call: CallId, number: Int, decision: Decision) -> Text {
@@ -89,7 +89,7 @@ fn decision_line(call: CallId, number: Int, decision: Decision) -> Text {
     :left(person) => "left:{person}"
   }
 
-  verdict = decision.judgment.verdict.name
+  verdict = decision.verdict.name
   "DECISION {call} {number} {decision.at} {cause} {verdict} {names.join(decision.people)}"
 }
 

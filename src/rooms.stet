@@ -1,5 +1,5 @@
 // One open room. Other modules can't write its fields.
-import ./decisions { DecisionKey }
+import ./decisions { GroundsKey }
 import ./directory { Reviewer }
 import ./names { CallId, Person }
 import ./notices { Notice, Status }
@@ -10,7 +10,7 @@ pub type Room {
   pub readonly caller: Person,
   pub readonly members: List<Person>,
   pub readonly verdict: Verdict,
-  pub readonly grounds_in: DecisionKey,  // The grounds stay on disk, since there may be thousands.
+  pub readonly grounds_in: GroundsKey,
   pub readonly chaperone: Person? = none,
 }
   // **Refusals.** People who are refused never have a room.
@@ -20,7 +20,7 @@ pub fn open(
   caller: Person,
   take members: List<Person>,
   verdict: Verdict,
-  grounds_in: DecisionKey,
+  grounds_in: GroundsKey,
 ) -> Room? {
   claim (result is none) == (verdict is :refused)
   claim if result is some(room) {
@@ -32,7 +32,7 @@ pub fn open(
 }
 
 // The room under a new judgment, or none if it has to close.
-pub fn Room.under(self, verdict: Verdict, grounds_in: DecisionKey) -> Room? {
+pub fn Room.under(self, verdict: Verdict, grounds_in: GroundsKey) -> Room? {
   claim (result is none) == (verdict is :refused)
   claim if result is some(room) { room.verdict == verdict and room.grounds_in == grounds_in }
 

@@ -50,7 +50,7 @@ pub State is saved_state.Stored {
     records_are_fixed = after.books.records.all_old_rows(before.books.records, _ => false)
     tx.guard_rule("a record is never changed or removed", records_are_fixed)
 
-    decisions_are_fixed = after.decisions.log.all_old_rows(before.decisions.log, _ => false)
+    decisions_are_fixed = after.decisions.has_only_grown(before.decisions)
     tx.guard_rule("a decision is never changed or removed", decisions_are_fixed)
 
     entries_are_fixed =
@@ -118,9 +118,9 @@ pub spec fn State.has_only_due_lines(self, was: State) -> Bool {
 // Whether each decision since `was` has the verdict and the grounds that the records call for.
 pub spec fn State.has_only_due_decisions(self, was: State) -> Bool {
   @decisions.extends(was.decisions) and every key: DecisionKey {
-    if @decisions.log.row(key) is some(decision) and was.decisions.log.row(key) is none {
-      @decisions.judgment_of(decision) is some(judgment)
-        and judgment.verdict == decision.judgment.verdict
+    if @decisions.decision_at(key) is some(decision) and was.decisions.decision_at(key) is none {
+      @decisions.judgment_in(decision.grounds_in) is some(judgment)
+        and judgment.verdict == decision.verdict
         and @books.calls_for(decision.people, judgment)
     }
   }
@@ -165,7 +165,7 @@ pub spec fn State.has_sound_reviews(self) -> Bool {
   @transcripts.follows_entries()
     and @transcripts.follows_decisions(@decisions)
     and (every call: CallId {
-      if @transcripts.talks.row(call) is not none { @decisions.log.row((call, 1)) is not none }
+      if @transcripts.talks.row(call) is not none { @decisions.decision_at((call, 1)) is not none }
     })
     and every key: EntryKey {
       if @transcripts.entries.row(key) is some(:reviewed(review)) and review.finding is :cleared {

@@ -1,6 +1,5 @@
 // These tests break each rule in `State.rules` on purpose, which the relay never does.
 import ./books { Judgment }
-import ./decisions { Decision }
 import ./directory
 import ./rooms
 import ./sessions { Session }
@@ -16,14 +15,8 @@ fn with_room(verdict: Verdict) -> State {
 
   members: List<Person> = [Person("ann"), Person("bob")]
   judgment = Judgment { verdict, grounds: [] }
-  call = state.decisions.add_call(Decision {
-    at: Moment.epoch(),
-    cause: :call,
-    people: members,
-    judgment,
-  })
-
-  state.rooms.put(call, rooms.open(members[0], members, verdict, (call, 1)) else panic("refused"))
+  (call, grounds_in) = state.decisions.add_call(Moment.epoch(), members, judgment)
+  state.rooms.put(call, rooms.open(members[0], members, verdict, grounds_in) else panic("refused"))
   state
 }
 
@@ -86,12 +79,7 @@ test "records and decisions can be added, and not taken away" {
   })
 
   judgment = Judgment { verdict: :free, grounds: [] }
-  _ = decided.decisions.add_call(Decision {
-    at: Moment.epoch(),
-    cause: :call,
-    people: [],
-    judgment,
-  })
+  _ = decided.decisions.add_call(Moment.epoch(), [], judgment)
 
   expect allows(empty, recorded) and not allows(recorded, empty)
   expect allows(empty, decided) and not allows(decided, empty)

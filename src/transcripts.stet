@@ -27,8 +27,10 @@ pub type EntryKey = (CallId, Int)
 // Lines have no index, since one for their listeners makes each much slower to save.
 pub data EntryIndexes { review: store.Index<CallId> }
 
-pub EntryIndexes is store.Indexes<EntryKey, Entry> {
-  fn add_keys(edit self, key: EntryKey, entry: Entry) {
+// This spells out `EntryKey`, since the store takes any edit here for a new index, and would go
+// through every line ever said at its next start.
+pub EntryIndexes is store.Indexes<(CallId, Int), Entry> {
+  fn add_keys(edit self, key: (CallId, Int), entry: Entry) {
     if entry is :reviewed(_) { @review.add(key.0) }
   }
 }
