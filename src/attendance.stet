@@ -4,8 +4,6 @@
 // Departures are therefore noted here first, and no line or call is taken until the store has them
 // all. Otherwise a line could cross on the word of a chaperone who is no longer there. An urgent
 // change, such as a record, sends no line, and goes ahead regardless.
-//
-// For the same reason, the clients that have stopped reading are noted here and not in the store.
 import tasks
 import server/listener
 import server/marks
@@ -17,35 +15,24 @@ import ./memory { spare_memory }
 import ./names { CallId, RecordId }
 import ./rejection { Rejection }
 import ./relay
-import ./sessions { Session, Stalls }
+import ./sessions { Session, SessionNumbers }
 import ./state { State }
 
 pub shared port Attendance = Register {
-  new_session_number,
   note_departure,
   departures,
   hand_over,
   forget,
   note_unjudged,
   take_unjudged,
-  note_stall,
-  end_stall,
-  stalls,
 }
 
 pub type Register {
-  sessions_begun: Int = 0,
   departing: Map<Session, List<CallId>> = Map(),  // Each has the rooms that it has left so far.
   unjudged: Set<CallId> = Set(),                  // These rooms' new judgments couldn't be saved.
-  stalled: Stalls = Frozen.of(Map()),
 }
 
 pub fn Register.new() -> Register { Register {} }
-
-fn Register.new_session_number(edit self) -> Int {
-  @sessions_begun += 1
-  @sessions_begun
-}
 
 fn Register.note_departure(edit self, session: Session) {
   _ = @departing.get_or_insert(session, [])
@@ -71,26 +58,12 @@ fn Register.take_unjudged(edit self) -> List<CallId> {
   replace(edit @unjudged, Set()).keys().sorted()
 }
 
-// A session is stalled for as long as its connection holds one of these.
-pub unique type Stall { number: Int } cleanup Attendance.end_stall(number)
-
-fn Register.note_stall(edit self, number: Int, sent: Int) -> Stall {
-  @stalled.edit_value(stalled => { stalled[number] = sent })
-  Stall { number }
-}
-
-fn Register.end_stall(edit self, number: Int) {
-  _ = @stalled.edit_value(stalled => stalled.swap_remove(number))
-}
-
-fn Register.stalls(self) -> Stalls { @stalled }
-
 // However a connection ends, even in a panic, its Visit is dropped, and that signs it out.
 pub unique type Visit { pub readonly user: User, pub readonly session: Session }
   cleanup depart(session)
 
 pub fn arrive(user: User) -> Visit {
-  session = Session { person: user.name, number: Attendance.new_session_number() }
+  session = Session { person: user.name, number: SessionNumbers.next() }
   visit = Visit { user, session }
   var left = List<CallId>()
   loop {

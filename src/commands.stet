@@ -4,7 +4,7 @@ import server/marks
 import server/rate
 import server/saved_state
 import server/store
-import ./attendance { Attendance, Visit }
+import ./attendance { Visit }
 import ./directory { Directory, User }
 import ./memory { within_memory }
 import ./names { CallId, Person }
@@ -12,6 +12,7 @@ import ./protocol { Request }
 import ./rejection { Rejection }
 import ./relay
 import ./reports { Query }
+import ./stalls { Stalled }
 import ./state { database, State }
 
 // Each call is saved for good, and calling around is how someone would fish for deals.
@@ -23,7 +24,7 @@ pub fn run(directory: Directory, visit: Visit, request: Request) -> Text {
     :ping => "OK"
     :call(callees) => place_call(directory, visit, callees)
     :say(call, line) => {
-      stalls = Attendance.stalls()
+      stalls = Stalled.all()
       visit.act((state, now) => relay.say(edit state, user.name, call, line, stalls, now))
       "OK"
     }
@@ -59,7 +60,7 @@ fn place_call(directory: Directory, visit: Visit, callees: [Person]) -> Text {
   if visit.user.role is not :staff { fail Rejection.forbidden }
   for callee in callees { directory.check_is_staff(callee) }
   if not rate.spend(call_pace, "{caller}", 1) { fail Rejection.too_fast }
-  stalls = Attendance.stalls()
+  stalls = Stalled.all()
   match visit.act((state, now) => relay.place_call(edit state, caller, callees, stalls, now)) {
     :connected(call, status) => "OK {call} {status.words()}"
     :refused(call) => "ERR refused {call}"

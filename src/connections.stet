@@ -2,13 +2,14 @@
 import net
 import tasks
 import server/listener
-import ./attendance { Attendance }
+import ./attendance
 import ./changes { change }
 import ./commands
 import ./directory { Directory, User }
 import ./protocol
 import ./relay
 import ./sessions { Session }
+import ./stalls { Stalled }
 import ./state { database }
 
 const max_line_size = 4_096
@@ -84,7 +85,7 @@ fn write(edit connection: listener.Connection, session: Session, sent: Int, text
   written = if Net.write_some(connection.socket, text) is :sent(count) { count } else { 0 }
   if written == text.size { return }
 
-  _stall = Attendance.note_stall(session.number, sent)
+  _stall = Stalled.begin(session.number, sent)
   connection.send(text.bytes[written..])
   connection.flush()
 }

@@ -8,7 +8,8 @@ import ./notices { Ending, Line, Status }
 import ./privacy
 import ./rejection { Rejection }
 import ./rooms { Room }
-import ./sessions { Session, Sessions, Stalls }
+import ./sessions { Session, Sessions }
+import ./stalls { Stalls }
 import ./state { State }
 import ./transcripts { Finding, Review, Speech }
 

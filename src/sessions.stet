@@ -5,6 +5,7 @@ import ./directory { Role }
 import ./names { Person }
 import ./notices { Notice }
 import ./rejection { Rejection }
+import ./stalls { Stalls }
 
 // Those who are stalled share this. Each gets less as more of them stall, so even thousands of them
 // have only about ten times as many notices waiting.
@@ -13,9 +14,16 @@ const max_backlog = 1_000
 // One sign-in. The number tells it from the same person's earlier and later ones.
 pub data Session { person: Person, number: Int }
 
-// The numbers of the sessions whose clients aren't taking in what's being written to them, each
-// with how many notices it had been sent in full.
-pub type Stalls = Frozen<Map<Int, Int>>
+// These are counted outside the store, so that a sign-in that fails has used up its number too.
+pub shared port SessionNumbers = Counter { next }
+default SessionNumbers = Counter {}
+
+type Counter { latest: Int = 0 }
+
+fn Counter.next(edit self) -> Int {
+  @latest += 1
+  @latest
+}
 
 data Presence { number: Int, role: Role, notices_posted: Int = 0 }
 data PresenceIndexes { role: store.Index<Text> }
