@@ -102,15 +102,10 @@ pub fn Visit.act<T: Copy + Owned>(
 
 pub fn Visit.enter(self, reviewer: Reviewer, fact: Fact) -> RecordId {
   spare = spare_memory()
-
-  // No line is urgent, not even a chaperone's, so that the store's reserve is left for records.
   id = @act(is_urgent: true, (state, now) => relay.enter(edit state, reviewer, fact, spare, now))
 
-  // This is a change of its own, so that it can't keep the record out. Companies and coverage come
-  // by the thousand, and don't wait for it.
-  if fact is not (:company(_) | :covers(_, _) | :uncovers(_, _)) {
-    judge_again(Attendance.take_unjudged(), :record(id))
-  }
+  // This is a change of its own, so that it can't keep the record out.
+  if relay.search_for(fact) is :every_room { judge_again(Attendance.take_unjudged(), :record(id)) }
 
   id
 }

@@ -24,6 +24,7 @@ pub fn run(directory: Directory, visit: Visit, request: Request) -> Text {
     :ping => "OK"
     :call(callees) => place_call(directory, visit, callees)
     :say(call, line) => {
+      // No line is urgent, not even a chaperone's, so that the store's reserve is left for records.
       stalls = Stalled.all()
       visit.act((state, now) => relay.say(edit state, user.name, call, line, stalls, now))
       "OK"

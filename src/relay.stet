@@ -119,17 +119,28 @@ pub fn enter(
   id
 }
 
+// Where to look for rooms to judge again when a record is entered.
+pub type Search = no_room | rooms_of(Person) | every_room
+
+// Companies and coverage come by the thousand, so those don't go through every room.
+pub fn search_for(fact: Fact) -> Search {
+  match fact {
+    :company(_) => :no_room
+    :covers(person, _) | :uncovers(person, _) => :rooms_of(person)
+    else => :every_room
+  }
+}
+
 fn rooms_affected_by(state: State, fact: Fact) -> List<CallId> {
   claim every call: CallId {
     result.has(call)
       == (state.rooms.row(call) is some(room) and state.books.bears_on(fact, room.members))
   }
 
-  // Companies and coverage come by the thousand, so those don't go through every room.
-  calls = match fact {
-    :company(_) => []
-    :covers(person, _) | :uncovers(person, _) => rooms_of(state, person)
-    else => state.rooms.all().keys()
+  calls = match search_for(fact) {
+    :no_room => []
+    :rooms_of(person) => rooms_of(state, person)
+    :every_room => state.rooms.all().keys()
   }
 
   calls.filter(
