@@ -5,58 +5,17 @@
 // all. Otherwise a line could cross on the word of a chaperone who is no longer there. An urgent
 // change, such as a record, sends no line, and goes ahead regardless.
 import tasks
-import server/listener
 import server/marks
 import ./books { Fact }
 import ./changes { change }
-import ./decisions { Cause }
 import ./directory { Reviewer, User }
 import ./memory { spare_memory }
 import ./names { CallId, RecordId }
 import ./rejection { Rejection }
-import ./relay
+import ./relay { Step }
 import ./sessions { Session, SessionNumbers }
 import ./state { State }
-
-pub shared port Attendance = Register {
-  note_departure,
-  departures,
-  hand_over,
-  forget,
-  note_unjudged,
-  take_unjudged,
-}
-
-pub type Register {
-  departing: Map<Session, List<CallId>> = Map(),  // Each has the rooms that it has left so far.
-  unjudged: Set<CallId> = Set(),                  // These rooms' new judgments couldn't be saved.
-}
-
-pub fn Register.new() -> Register { Register {} }
-
-fn Register.note_departure(edit self, session: Session) {
-  _ = @departing.get_or_insert(session, [])
-}
-
-fn Register.departures(self) -> List<Session> { @departing.keys() }
-
-// Leaves these rooms for the session's own connection to judge, unless it has finished.
-fn Register.hand_over(edit self, session: Session, calls: [CallId]) -> Bool {
-  edit left = @departing.get(session) else return false
-  left.extend(calls)
-  true
-}
-
-// Returns the rooms that were handed over.
-fn Register.forget(edit self, session: Session) -> List<CallId> {
-  @departing.swap_remove(session) else []
-}
-
-fn Register.note_unjudged(edit self, calls: [CallId]) { @unjudged.extend(calls) }
-
-fn Register.take_unjudged(edit self) -> List<CallId> {
-  replace(edit @unjudged, Set()).keys().sorted()
-}
+import ./unjudged
 
 // However a connection ends, even in a panic, its Visit is dropped, and that signs it out.
 pub unique type Visit { pub readonly user: User, pub readonly session: Session }
@@ -65,21 +24,13 @@ pub unique type Visit { pub readonly user: User, pub readonly session: Session }
 pub fn arrive(user: User) -> Visit {
   session = Session { person: user.name, number: SessionNumbers.next() }
   visit = Visit { user, session }
-  var left = List<CallId>()
-  loop {
-    (calls, is_done) = change(
-      is_urgent: user.role is :reviewer or not left.is_empty(),
-      (state, _) => relay.sign_in(edit state, session, user.role),
-    ) catch e {
-      Attendance.note_unjudged(left)
-      fail e
-    }
-
-    left.extend(calls)
-    if is_done { break }
+  is_urgent = user.role is :reviewer
+  take_steps(is_urgent, state => relay.sign_in(edit state, session, user.role)) catch e {
+    unjudged.postpone(session)
+    fail e
   }
 
-  judge_again(left, :left(user.name))
+  unjudged.judge_kept_for(session)
   visit
 }
 
@@ -89,9 +40,8 @@ pub fn Visit.act<T: Copy + Owned>(
   apply: pure fn(edit State, Moment) -> T fails Rejection allowing marks.Rows,
   is_urgent: Bool = false,
 ) -> T fails Rejection {
-  settle(Attendance.departures()) catch _ {
-    if not is_urgent { fail Rejection.unavailable }
-  }
+  is_settled = settle_everyone()
+  if not is_settled and not is_urgent { fail Rejection.unavailable }
 
   session = @session
   change(is_urgent: is_urgent, (state, now) => {
@@ -105,7 +55,7 @@ pub fn Visit.enter(self, reviewer: Reviewer, fact: Fact) -> RecordId {
   id = @act(is_urgent: true, (state, now) => relay.enter(edit state, reviewer, fact, spare, now))
 
   // This is a change of its own, so that it can't keep the record out.
-  if relay.search_for(fact) is :every_room { judge_again(Attendance.take_unjudged(), :record(id)) }
+  if relay.search_for(fact) is :every_room { unjudged.judge_postponed(id) }
 
   id
 }
@@ -113,44 +63,68 @@ pub fn Visit.enter(self, reviewer: Reviewer, fact: Fact) -> RecordId {
 pub fn Visit.leave(self, call: CallId) {
   person = @user.name
   @act(is_urgent: true, (state, _) => relay.leave(edit state, person, call))
-  judge_again([call], :left(person))
+  unjudged.judge([call], :left(person))
 }
 
-// A room is never judged more strictly for having fewer people. So if the decision can't be saved,
-// the room can safely keep the verdict that it has. In a shutdown every room is ending, and the
-// order in which its connections close is no ground for a decision.
-fn judge_again(calls: [CallId], cause: Cause) {
-  var done = 0
-  while done < calls.size and not listener.is_draining() {
-    (rest, spare) = (calls[done..], spare_memory())
-    done += change((state, now) => relay.judge_some(edit state, rest, cause, spare, now)) catch _ {
-      return Attendance.note_unjudged(rest)
-    }
-  }
-}
+// ## Ending a session
+
+// The sessions whose connections have closed, until each has seen the store take that in.
+shared port Departures = Register { add, remove, has, all }
+default Departures = Register {}
+
+type Register { by_number: Map<Int, Session> = Map() }
+
+fn Register.add(edit self, session: Session) { @by_number[session.number] = session }
+fn Register.remove(edit self, number: Int) { _ = @by_number.swap_remove(number) }
+fn Register.has(self, number: Int) -> Bool { @by_number.has(number) }
+fn Register.all(self) -> List<Session> { @by_number.values() }
 
 // Each connection settles just its own, since thousands may end together. It also judges its own
 // rooms, so that nobody's request has to wait for that.
 fn depart(session: Session) {
-  Attendance.note_departure(session)
-  loop {
-    settle([session]) catch _ {
-      if tasks.sleep(1s) is :woke { continue }
-      return
-    }
-
-    return judge_again(Attendance.forget(session), :left(session.person))
+  Departures.add(session)
+  while not settle([session]) {
+    if tasks.sleep(1s) is not :woke { return }
   }
+
+  Departures.remove(session.number)
+  unjudged.judge_kept_for(session)
 }
 
-fn settle(departed: [Session]) {
-  if departed.is_empty() { return }
-  loop {
-    (left, is_done) = change(is_urgent: true, (state, _) => relay.sign_out(edit state, departed))
-    for (session, calls) in left {
-      if not Attendance.hand_over(session, calls) { judge_again(calls, :left(session.person)) }
-    }
+// Returns whether the store has taken in every departure so far.
+fn settle_everyone() -> Bool {
+  departed = Departures.all()
+  if departed.is_empty() { return true }
+  is_settled = settle(departed)
 
-    if is_done { return }
+  // A connection that has finished meanwhile won't come back for rooms that were just kept for it.
+  for session in departed {
+    if not Departures.has(session.number) { unjudged.judge_kept_for(session) }
+  }
+
+  is_settled
+}
+
+// Returns whether the store has taken in these departures.
+fn settle(departed: [Session]) -> Bool {
+  take_steps(is_urgent: true, state => relay.sign_out(edit state, departed)) catch _ {
+    return false
+  }
+
+  true
+}
+
+// Makes one change for each step, until the last. Once someone is out of some of their rooms, it's
+// urgent to finish.
+fn take_steps(
+  is_urgent: Bool,
+  take_step: pure fn(edit State) -> Step fails Rejection allowing marks.Rows,
+) fails Rejection {
+  var has_begun = false
+  loop {
+    step = change(is_urgent: is_urgent or has_begun, (state, _) => take_step(edit state))
+    for (session, calls) in step.rooms_left { unjudged.keep_for(session, calls) }
+    if step.progress is :finished { return }
+    has_begun = true
   }
 }

@@ -5,7 +5,6 @@ import system { FakeDisk }
 import tasks
 import server/saved_state
 import server/saved_state_disk
-import ./attendance { Attendance, Register }
 import ./changes { change }
 import ./sessions { Session }
 
@@ -52,7 +51,7 @@ test "whoever uses up the space for lines, records can be entered and anyone can
   )
   people = directory.load("people")
   Fs.free_bytes = 10_000_000
-  with saved_state.Store = saved_state_disk.open_in(database, "data"), Attendance = Register.new() {
+  with saved_state.Store = saved_state_disk.open_in(database, "data") {
     database.upkeep().run(() => {
       ann = arrive(people, Person("ann"))
       bob = arrive(people, Person("bob"))

@@ -9,7 +9,6 @@ import tasks
 import server/listener
 import server/saved_state
 import server/saved_state_disk
-import ./attendance { Attendance, Register }
 import ./connections
 import ./directory
 import ./state { database }
@@ -52,8 +51,7 @@ pub fn main() {
   people = directory.load(options.people.path())
   left = Set.of(options.left.flat_map(it => it.text().split(',').map(directory.parse_person)))
   data: Path = options.data?.path() else "data"
-  with saved_state.Store = saved_state_disk.open_in(database, data, store_options),
-      Attendance = Register.new() {
+  with saved_state.Store = saved_state_disk.open_in(database, data, store_options) {
     vetted = vetting.check_list(database.state(), people, left)
     database.upkeep().run(() => run_listener(options.listen, vetted))
   }

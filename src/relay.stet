@@ -24,45 +24,49 @@ const max_grounds_judged = 200_000
 
 // ## Sessions
 
+// While rooms remain, the session hasn't ended, and it takes another change like the last.
+pub type Progress = rooms_remain | finished
+
+// What one change did toward signing in or out. `rooms_left` has each person's session, with the
+// rooms that they were taken out of.
+pub data Step { rooms_left: List<(Session, List<CallId>)>, progress: Progress }
+
 // This ends the person's earlier session, so a connection that died unnoticed can't lock them out.
-// It returns the rooms that they've left, and whether they're now signed in. If not, call it again.
-pub fn sign_in(edit state: State, session: Session, role: Role) -> (List<CallId>, Bool) {
-  calls = remove_person(edit state, session.person, max_rooms_left)
-  if calls.size == max_rooms_left { return (calls, false) }
-  state.sessions.begin(session, role)
-  (calls, true)
+pub fn sign_in(edit state: State, session: Session, role: Role) -> Step {
+  (calls, progress) = remove_person(edit state, session.person, max_rooms_left)
+  if progress is :finished { state.sessions.begin(session, role) }
+  Step { rooms_left: [(session, calls)], progress }
 }
 
-// Returns the rooms that each session has left, and whether all have ended. If not, call it again.
-pub fn sign_out(edit state: State, departed: [Session]) -> (List<(Session, List<CallId>)>, Bool) {
+pub fn sign_out(edit state: State, departed: [Session]) -> Step {
   claim if succeeds { state.keeps_wall(old state) }
   claim identical(state.books, old state.books)
 
   // Nobody will read these, and they'd pile up while those who went together leave the same rooms.
   for session in departed { state.sessions.discard_all(session) }
 
-  var left = List<(Session, List<CallId>)>(), most: Size = max_rooms_left
+  var rooms_left = List<(Session, List<CallId>)>(), most: Size = max_rooms_left
   for session in departed {
     if not state.sessions.is_current(session) { continue }
-    calls = remove_person(edit state, session.person, most)
-    left.push((session, calls))
-    if calls.size == most { return (left, false) }
+    (calls, progress) = remove_person(edit state, session.person, most)
+    rooms_left.push((session, calls))
+    if progress is :rooms_remain { return Step { rooms_left, progress } }
     most -= calls.size
   }
 
-  (left, true)
+  Step { rooms_left, progress: :finished }
 }
 
-// Leaves at most this many rooms, and returns them. If they're fewer, it ends the session too.
-fn remove_person(edit state: State, person: Person, most: Size) -> List<CallId> {
-  claim if succeeds { state.keeps_wall(old state) and result.size <= most }
+// Leaves at most this many rooms, and returns them. If none remains, it ends the session too.
+fn remove_person(edit state: State, person: Person, most: Size) -> (List<CallId>, Progress) {
+  claim if succeeds { state.keeps_wall(old state) and result.0.size <= most }
   claim identical(state.books, old state.books)
 
   // **Gone.** They've left each of those rooms, and once the session has ended they're in none, as
   // a member or as a chaperone.
   claim if succeeds {
     every call: CallId {
-      if result.has(call) or result.size < most { not is_in_room(state, person, call) }
+      if result.0.has(call) or result.1 is :finished { not is_in_room(state, person, call) }
     }
   }
 
@@ -77,8 +81,9 @@ fn remove_person(edit state: State, person: Person, most: Size) -> List<CallId> 
     leave(edit state, person, call)
   }
 
-  if calls.size < most { state.sessions.end(person) }
-  calls
+  if state.rooms.count_by(it => it.occupant, person) > 0 { return (calls, :rooms_remain) }
+  state.sessions.end(person)
+  (calls, :finished)
 }
 
 // ## Records
@@ -115,7 +120,7 @@ pub fn enter(
 
   calls = rooms_affected_by(state, fact)
   id = state.books.enter(Record { fact, by: reviewer.name, at: now })
-  _ = judge_again(edit state, calls, :record(id), spare_memory, now)
+  _ = judge_rooms(edit state, calls, :record(id), spare_memory, now)
   id
 }
 
@@ -389,13 +394,13 @@ pub fn judge_some(
   now: Moment,
 ) -> Int {
   some_calls = calls.first_items(max_rooms_judged)
-  judge_again(edit state, some_calls, cause, spare_memory, now, max_grounds: max_grounds_judged)
+  judge_rooms(edit state, some_calls, cause, spare_memory, now, max_grounds: max_grounds_judged)
 }
 
 // Saves a decision for each of these rooms that's still open, if its verdict or grounds have
 // changed. It stops once it has found `max_grounds` in all, and returns how many rooms it got
 // through.
-fn judge_again(
+fn judge_rooms(
   edit state: State,
   calls: [CallId],
   cause: Cause,
