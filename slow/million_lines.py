@@ -6,13 +6,12 @@ through the queue. The relay gets 128 MB of memory, unless STET_MEMORY is set.
 """
 import os
 import random
-import resource
 import statistics
 import sys
 import time
 
 sys.path.insert(0, os.path.join(os.path.dirname(__file__), "..", "test"))
-from harness import Client, list_people, start, timed
+from harness import Client, Relay, timed
 
 MILLIONS = int(sys.argv[1]) if len(sys.argv) > 1 else 1
 PAIRS = [(f"caller{i}", f"callee{i}") for i in range(500)]
@@ -71,17 +70,17 @@ def review(calls):
     rita.close()
 
 
-def memory(server):
-    with open(f"/proc/{server.pid}/status") as status:
+def memory(relay):
+    with open(f"/proc/{relay.process.pid}/status") as status:
         fields = dict(line.split(":") for line in status)
     now, most = (int(fields[name].split()[0]) // 1_000 for name in ["VmRSS", "VmHWM"])
     return f"{now} MB of memory, and {most} MB at most"
 
 
-def disk():
+def disk(relay):
     sizes = {
         os.path.join(folder, name): os.path.getsize(os.path.join(folder, name))
-        for folder, _, names in os.walk("data")
+        for folder, _, names in os.walk(relay.data)
         for name in names
     }
     reserve = sum(size for path, size in sizes.items() if path.endswith("room"))
@@ -114,23 +113,16 @@ def time_requests():
 
 
 def main():
-    _, most_files = resource.getrlimit(resource.RLIMIT_NOFILE)
-    resource.setrlimit(resource.RLIMIT_NOFILE, (most_files, most_files))
-    os.environ.setdefault("STET_MEMORY", "128M")
-    list_people(["ann", "bob"] + [name for pair in PAIRS for name in pair], ["rita"])
-    server = start()
-    try:
+    staff = ["ann", "bob"] + [name for pair in PAIRS for name in pair]
+    with Relay(staff, memory=os.environ.get("STET_MEMORY", "128M")) as relay:
         for million in range(1, MILLIONS + 1):
             review(timed(f"saying million {million}", keep_a_million))
-            print(f"  {disk()}; {memory(server)}")
+            print(f"  {disk(relay)}; {memory(relay)}")
             time_requests()
-            server.kill()
-            server.wait()
-            server = timed("  starting after a kill", start)
+            relay.kill()
+            timed("  starting after a kill", relay.start)
             time_requests()
-            print(f"  {memory(server)}")
-    finally:
-        server.kill()
+            print(f"  {memory(relay)}")
 
 
 main()

@@ -8,13 +8,11 @@ import sys
 import time
 
 sys.path.insert(0, os.path.join(os.path.dirname(__file__), "..", "test"))
-from harness import Client, enter, list_people, start
+from harness import Client, Relay, enter
 
 
 def main():
-    list_people(["ann", "cat"], ["rita"])
-    server = start()
-    try:
+    with Relay(["ann", "cat"]):
         rita, ann, cat = Client("rita", receive_buffer=4_096), Client("ann"), Client("cat")
         enter([rita], ["COMPANY acme", "COMPANY labs", "OWNS acme labs"])
         enter([rita], ["DEAL falcon labs", "ADVISES ann falcon", "COVERS cat acme"])
@@ -30,8 +28,6 @@ def main():
 
         time.sleep(10)
         ann.expect("SAY 1 psst", "ERR waiting")
-    finally:
-        server.kill()
 
 
 main()

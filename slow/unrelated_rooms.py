@@ -4,26 +4,23 @@ import os
 import sys
 
 sys.path.insert(0, os.path.join(os.path.dirname(__file__), "..", "test"))
-from harness import Client, enter, small_relay, timed
-
-REVIEWERS = [f"r{i}" for i in range(50)]
+from harness import Client, Relay, load, timed
 
 
-def fill_the_books(pairs, coverage):
-    reviewers = [Client(name) for name in REVIEWERS]
-    enter(reviewers, ["COMPANY acme", "COMPANY other"] + [f"COMPANY c{i}" for i in range(2_000)])
-    enter(reviewers, ["DEAL falcon acme", "DEAL kite other", "COVERS cat acme"])
-    enter(reviewers, [f"ADVISES {banker} kite" for banker, _ in pairs])
-    enter(reviewers, [f"COVERS {trader} c{i}" for _, trader in pairs for i in range(coverage)])
-    for reviewer in reviewers:
-        reviewer.close()
+def load_unrelated_pairs(pairs, coverage):
+    load(
+        ["COMPANY acme", "COMPANY other"] + [f"COMPANY c{i}" for i in range(2_000)],
+        ["DEAL falcon acme", "DEAL kite other", "COVERS cat acme"],
+        [f"ADVISES {banker} kite" for banker, _ in pairs],
+        [f"COVERS {trader} c{i}" for _, trader in pairs for i in range(coverage)],
+    )
 
 
 def cross(rooms, coverage):
     pairs = [(f"b{i}", f"t{i}") for i in range(rooms)]
     staff = ["ann", "cat"] + [name for pair in pairs for name in pair]
-    with small_relay(staff, REVIEWERS + ["rita"]):
-        timed("entering the records", lambda: fill_the_books(pairs, coverage))
+    with Relay(staff, memory="128M"):
+        timed("entering the records", lambda: load_unrelated_pairs(pairs, coverage))
         clients = {name: Client(name) for name in staff}
         ann, cat, rita = clients["ann"], clients["cat"], Client("rita")
         for at, (banker, trader) in enumerate(pairs):

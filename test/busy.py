@@ -2,23 +2,22 @@
 """Chat pauses while rooms are judged again. That has to be brief, however many share a trader."""
 import time
 
-from harness import Client, enter, list_people, start
+from harness import Client, Relay, load
 
 TRADERS = [f"t{i}" for i in range(8)]
 CALLERS = [f"c{i}" for i in range(20)]
-REVIEWERS = [f"r{i}" for i in range(50)]
 LONGEST_PAUSE = 3  # In seconds. It's over ten times what one should take.
 
 
-def fill_the_books():
+def load_wide_coverage():
     """Each trader covers 2,000 companies, and each of those has a parent."""
-    reviewers = [Client(name) for name in REVIEWERS]
-    enter(reviewers, [f"COMPANY {kind}{i}" for kind in ["traded", "parent"] for i in range(2_000)])
-    enter(reviewers, [f"OWNS parent{i} traded{i}" for i in range(2_000)])
-    enter(reviewers, [f"COVERS {name} traded{i}" for name in TRADERS for i in range(2_000)])
-    enter(reviewers[:1], ["COMPANY acme", "DEAL falcon acme"])
-    for reviewer in reviewers:
-        reviewer.close()
+    load(
+        [f"COMPANY {kind}{i}" for kind in ["traded", "parent"] for i in range(2_000)],
+        [f"OWNS parent{i} traded{i}" for i in range(2_000)],
+        [f"COVERS {name} traded{i}" for name in TRADERS for i in range(2_000)],
+        ["COMPANY acme"],
+        ["DEAL falcon acme"],
+    )
 
 
 def fill_the_rooms():
@@ -39,12 +38,10 @@ def expect_brief(title, action):
 
 
 def main():
-    list_people(["ann"] + TRADERS + CALLERS, REVIEWERS)
-    server = start()
-    try:
-        fill_the_books()
+    with Relay(["ann"] + TRADERS + CALLERS):
+        load_wide_coverage()
         clients = fill_the_rooms()
-        rita = Client(REVIEWERS[0])
+        rita = Client("rita")
         for record, status in [
             ("CROSS ann falcon", "open"),
             ("OWNS parent0 acme", "waiting"),
@@ -63,8 +60,6 @@ def main():
         expect_brief("leaving every room", lambda: Client("t7"))
         expect_brief("refusing every room", lambda: rita.expect("DEAL falcon traded1", "OK"))
         assert rita.listing("ROOMS") == []
-    finally:
-        server.kill()
 
 
 main()

@@ -2,16 +2,16 @@
 
 The test runner sets PROGRAM and PORT, and starts each script in an empty folder.
 """
-import contextlib
 import os
 import resource
+import shutil
 import socket
 import subprocess
 import tempfile
 import time
 
 PORT = int(os.environ["PORT"])
-COMMAND = [os.environ["PROGRAM"], "--listen", f"127.0.0.1:{PORT}", "--people", "people"]
+LOADERS = [f"r{i}" for i in range(50)]  # These are the reviewers whom `load` signs in.
 
 
 def token(name):
@@ -24,11 +24,40 @@ def list_people(staff, reviewers):
         people.writelines(f"{name} 1 {token(name)}\n" for name in reviewers)
 
 
-def start(*options, memory=None):
-    environment = {**os.environ, "STET_MEMORY": memory} if memory else None
-    server = subprocess.Popen([*COMMAND, *options], stdout=subprocess.PIPE, env=environment)
-    assert server.stdout.readline().startswith(b"listening"), "the relay didn't start"
-    return server
+class Relay:
+    """Runs the relay on fresh data, for the length of a `with` block. `memory` sets STET_MEMORY."""
+
+    def __init__(self, staff, reviewers=("rita",), memory=None):
+        list_people(staff, [*reviewers, *LOADERS])
+        self.memory = memory
+        self.data = tempfile.mkdtemp(dir=".")
+        self.command = [os.environ["PROGRAM"], "--listen", f"127.0.0.1:{PORT}"]
+        self.command += ["--people", "people", "--data", self.data]
+
+    def __enter__(self):
+        # Each connection takes a file here and another in the relay, which inherits this limit.
+        _, most_files = resource.getrlimit(resource.RLIMIT_NOFILE)
+        resource.setrlimit(resource.RLIMIT_NOFILE, (most_files, most_files))
+        self.start()
+        return self
+
+    def __exit__(self, *_failure):
+        self.kill()
+        shutil.rmtree(self.data)
+
+    def start(self, *options):
+        environment = {**os.environ, "STET_MEMORY": self.memory} if self.memory else None
+        command = [*self.command, *options]
+        self.process = subprocess.Popen(command, stdout=subprocess.PIPE, env=environment)
+        assert self.process.stdout.readline().startswith(b"listening"), "the relay didn't start"
+
+    def kill(self):
+        self.process.kill()
+        self.process.wait()
+
+    def stop(self, seconds):
+        self.process.terminate()
+        assert self.process.wait(seconds) == 0, "the relay didn't stop cleanly"
 
 
 class Client:
@@ -73,19 +102,13 @@ def enter(reviewers, records):
                 assert reviewer.reply().startswith("OK"), f"{record} was rejected"
 
 
-@contextlib.contextmanager
-def small_relay(staff, reviewers=(), memory="128M"):
-    """Runs a relay with little memory, on fresh data."""
-    _, most_files = resource.getrlimit(resource.RLIMIT_NOFILE)
-    resource.setrlimit(resource.RLIMIT_NOFILE, (most_files, most_files))
-    list_people(staff, reviewers)
-    with tempfile.TemporaryDirectory(dir=".") as data:
-        server = start("--data", data, memory=memory)
-        try:
-            yield
-        finally:
-            server.kill()
-            server.wait()
+def load(*batches):
+    """Enters one batch after another. The records within a batch may be entered in any order."""
+    reviewers = [Client(name) for name in LOADERS]
+    for records in batches:
+        enter(reviewers, records)
+    for reviewer in reviewers:
+        reviewer.close()
 
 
 def timed(title, action):

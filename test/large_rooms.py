@@ -3,31 +3,29 @@
 import contextlib
 import time
 
-from harness import Client, enter, small_relay, timed
+from harness import Client, Relay, enter, load, timed
 
 TRADERS = [f"t{i}" for i in range(7)]
 CALLERS = [f"c{i}" for i in range(11)]
 STAFF = ["ann", "bob", "dan", "eve"] + TRADERS + CALLERS
-REVIEWERS = [f"r{i}" for i in range(50)]
 LONGEST_PAUSE = 3  # In seconds. It's over ten times what one should take.
 
 
-def fill_the_books():
+def load_traded_sisters():
     """Each trader covers 2,000 sisters of the deal's company."""
-    reviewers = [Client(name) for name in REVIEWERS]
     sisters = [f"x{i}" for i in range(2_000)]
-    enter(reviewers, [f"COMPANY {name}" for name in ["top", "acme"] + sisters])
-    enter(reviewers, ["DEAL kite acme"] + [f"OWNS top {name}" for name in ["acme"] + sisters])
-    enter(reviewers, [f"COVERS {trader} {name}" for trader in TRADERS for name in sisters])
-    for reviewer in reviewers:
-        reviewer.close()
+    load(
+        [f"COMPANY {name}" for name in ["top", "acme"] + sisters],
+        ["DEAL kite acme"] + [f"OWNS top {name}" for name in ["acme"] + sisters],
+        [f"COVERS {trader} {name}" for trader in TRADERS for name in sisters],
+    )
 
 
 @contextlib.contextmanager
 def large_rooms(records, status):
     """Room 1 has bob and dan. Each of the others has ann, eve and all the traders."""
-    with small_relay(STAFF, REVIEWERS + ["rita"]):
-        fill_the_books()
+    with Relay(STAFF, memory="128M"):
+        load_traded_sisters()
         clients = {name: Client(name) for name in STAFF + ["rita"]}
         enter([clients["rita"]], records)
         clients["bob"].expect("CALL dan", "OK 1 open")

@@ -1,31 +1,29 @@
 #!/usr/bin/env python3
 """Runs the built relay with the largest room that the limits allow, and then kills it."""
-from harness import Client, enter, list_people, start, timed
+from harness import Client, Relay, load, timed
 
 STAFF = [f"p{i}" for i in range(11)]
 ROOM = STAFF[:10]
 
 
-def fill_the_books(reviewers):
+def load_to_every_limit():
     """One family of 32 generations. Everyone trades 2,000 of it, and is on 100 deals about 20."""
     traded = [f"traded{i}" for i in range(2_000)]
     targets = [f"target{i}" for i in range(2_000)]
-    enter(reviewers, [f"COMPANY {name}" for name in [f"g{i}" for i in range(31)] + traded + targets])
-    enter(reviewers, [f"OWNS g{i} g{i + 1}" for i in range(30)])
-    enter(reviewers, [f"OWNS g30 {name}" for name in traded + targets])
-    enter(reviewers, [f"COVERS {person} {name}" for person in ROOM for name in traded])
-    enter(reviewers, [f"DEAL d{i // 20} {targets[i % 2_000]}" for i in range(20_000)])
-    enter(reviewers, [f"ADVISES {ROOM[i // 100]} d{i}" for i in range(1_000)])
+    load(
+        [f"COMPANY {name}" for name in [f"g{i}" for i in range(31)] + traded + targets],
+        [f"OWNS g{i} g{i + 1}" for i in range(30)],
+        [f"OWNS g30 {name}" for name in traded + targets],
+        [f"COVERS {person} {name}" for person in ROOM for name in traded],
+        [f"DEAL d{i // 20} {targets[i % 2_000]}" for i in range(20_000)],
+        [f"ADVISES {ROOM[i // 100]} d{i}" for i in range(1_000)],
+    )
 
 
 def main():
-    reviewer_names = [f"r{i}" for i in range(50)]
-    list_people(STAFF, reviewer_names)
-    server = start()
-    try:
-        reviewers = [Client(name) for name in reviewer_names]
-        timed("entering the records", lambda: fill_the_books(reviewers))
-        rita = reviewers[0]
+    with Relay(STAFF) as relay:
+        timed("entering the records", load_to_every_limit)
+        rita = Client("rita")
         caller, listener, *_others = [Client(name) for name in STAFF]
 
         caller.expect(f"CALL {' '.join(STAFF[1:])}", "ERR limit")
@@ -45,14 +43,10 @@ def main():
         listener.expect("PING", "OK")
         assert listener.notices[2:] == [f"* LINE 1 p0 {longest}", "* CLOSED 1 refused"]
 
-        server.kill()
-        server.wait()
-        server = timed("restarting", start)
-        assert Client("r0").listing("WHY 1 1")[1:] == grounds
-        server.terminate()
-        assert server.wait(20) == 0, "the relay didn't stop cleanly"
-    finally:
-        server.kill()
+        relay.kill()
+        timed("restarting", relay.start)
+        assert Client("rita").listing("WHY 1 1")[1:] == grounds
+        relay.stop(seconds=20)
 
 
 main()

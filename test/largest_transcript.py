@@ -1,6 +1,6 @@
 #!/usr/bin/env python3
 """Lists the largest page of each kind: full rooms, the longest names, lines and notes."""
-from harness import Client, enter, list_people, start, timed
+from harness import Client, Relay, enter, timed
 
 STAFF = [f"p{i:031}" for i in range(10)]
 CHAPERONE, REVIEWER = "c" * 32, "r" * 32
@@ -13,9 +13,7 @@ def fill(request):
 
 
 def main():
-    list_people(STAFF, [CHAPERONE, REVIEWER])
-    server = start()
-    try:
+    with Relay(STAFF, [CHAPERONE, REVIEWER]) as relay:
         chaperone, *staff = clients = [Client(name) for name in [CHAPERONE] + STAFF]
         enter([chaperone], ["COMPANY acme", "DEAL owl acme", f"COVERS {STAFF[0]} acme"])
         enter([chaperone], [f"CROSS {name} owl" for name in STAFF[:2]])
@@ -32,9 +30,8 @@ def main():
             for client in clients:
                 client.expect("PING", "OK")
 
-        server.kill()
-        server.wait()
-        server = start()
+        relay.kill()
+        relay.start()
         reviewer = Client(REVIEWER)
         for request in ["QUEUE", f"TALKS {CHAPERONE}"]:
             talks = timed(request[:5], lambda: reviewer.listing(request))
@@ -54,8 +51,6 @@ def main():
         times = [entry.split()[3] for entry in said]
         assert past == [f"PAST 2 {n} {at} {STAFF[0]} {line[6:]}" for n, at in enumerate(times, 2)]
         assert reader.listing("RECAP 2 101") == []
-    finally:
-        server.kill()
 
 
 main()

@@ -3,7 +3,7 @@
 import sys
 import time
 
-from harness import Client, list_people, start
+from harness import Client, Relay
 
 LINES = int(sys.argv[1]) if len(sys.argv) > 1 else 20_000
 BATCH = 500
@@ -40,9 +40,7 @@ def best_time(title, client, after):
 
 
 def main():
-    list_people(["ann", "bob", "cat"], ["rita"])
-    server = start()
-    try:
+    with Relay(["ann", "bob", "cat"]):
         ann, bob, cat, rita = (Client(name) for name in ["ann", "bob", "cat", "rita"])
         have_a_long_call(ann, bob, cat, rita)
         said = [(str(n), f"line-{n}") for n in range(1, LINES + 1)]
@@ -53,8 +51,6 @@ def main():
         limit = 10 * best_time("the first page", bob, 0)
         assert best_time("the last page", bob, LINES - 100) < limit
         assert best_time("a leaver's last page", cat, BATCH - 50) < limit
-    finally:
-        server.kill()
 
 
 main()

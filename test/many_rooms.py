@@ -4,7 +4,7 @@ import socket
 import threading
 import time
 
-from harness import Client, enter, small_relay, timed
+from harness import Client, Relay, enter, timed
 
 MEMBERS = ["eve", "ann"] + [f"m{i}" for i in range(7)]
 CALLERS = [f"c{i}" for i in range(200)]
@@ -51,7 +51,7 @@ def expect_rooms(rita, count, without):
 
 def end_session(title, end, rooms_left):
     staff = ["bob", "dan"] + MEMBERS + CALLERS
-    with small_relay(staff, ["rita"], memory="64M"):
+    with Relay(staff, memory="64M"):
         clients = {name: Client(name) for name in staff + ["rita"]}
         fill_the_rooms(clients)
         end(clients)

@@ -2,24 +2,14 @@
 """Every kind of record is entered with little memory, and what can't fit is turned away cleanly."""
 import itertools
 
-from harness import Client, enter, list_people, small_relay, start, timed
-
-REVIEWERS = [f"r{i}" for i in range(50)]
-
-
-def load(*batches):
-    reviewers = [Client(name) for name in REVIEWERS]
-    for records in batches:
-        enter(reviewers, records)
-    for reviewer in reviewers:
-        reviewer.close()
+from harness import Client, Relay, load, timed
 
 
 def every_kind_of_record():
     """Each of 300 rooms has a trader of its own, whose 60 companies each have 30 owners above."""
     pairs = [(f"b{i}", f"t{i}") for i in range(300)]
     staff = ["ann", "cat"] + [name for pair in pairs for name in pair]
-    with small_relay(staff, REVIEWERS + ["rita"], memory="64M"):
+    with Relay(staff, memory="64M"):
         load(
             [f"COMPANY c{i}-{depth}" for i in range(60) for depth in range(31)],
             [f"OWNS c{i}-{depth + 1} c{i}-{depth}" for i in range(60) for depth in range(30)],
@@ -60,7 +50,7 @@ def a_crossing_that_cannot_fit():
     """No two of 400 rooms have the same traders, so each needs 16,000 grounds of its own."""
     traders, callers = [f"t{i}" for i in range(12)], [f"c{i}" for i in range(8)]
     staff = ["ann", "bob", "dan"] + traders + callers
-    with small_relay(staff, REVIEWERS + ["rita"], memory="64M"):
+    with Relay(staff, memory="64M"):
         sisters = [f"x{i}" for i in range(2_000)]
         load(
             [f"COMPANY {name}" for name in ["top", "acme"] + sisters],
@@ -83,9 +73,7 @@ def a_crossing_that_cannot_fit():
 def a_listing_that_may_not_fit():
     """A decision has 76,003 grounds, since each of 2,000 companies is 30 links from the deal's."""
     traders = [f"t{i}" for i in range(8)]
-    list_people(["ann"] + traders, REVIEWERS)
-    server = start()
-    try:
+    with Relay(["ann"] + traders) as relay:
         load(
             ["COMPANY top", "COMPANY acme"],
             [f"COMPANY x{i}-{depth}" for i in range(2_000) for depth in range(30)],
@@ -96,16 +84,14 @@ def a_listing_that_may_not_fit():
         ann, *_traders = [Client(name) for name in ["ann"] + traders]
         ann.expect(f"CALL {' '.join(traders)}", "OK 1 waiting")
         for memory in ["36M", "40M", "44M", "48M", "128M"]:
-            server.kill()
-            server.wait()
-            server = start(memory=memory)
-            rita = Client(REVIEWERS[0], receive_buffer=65_536)
+            relay.kill()
+            relay.memory = memory
+            relay.start()
+            rita = Client("rita", receive_buffer=65_536)
             reply = rita.expect("WHY 1", "")
             if reply != "ERR unavailable" or memory == "128M":
                 assert reply == "OK 76004" and all(rita.reply() for _ in range(76_004))
             rita.expect("PING", "OK")
-    finally:
-        server.kill()
 
 
 timed("every kind of record", every_kind_of_record)

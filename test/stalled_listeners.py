@@ -1,6 +1,6 @@
 #!/usr/bin/env python3
 """However many listeners stop reading, only what's meant for them is turned away."""
-from harness import Client, small_relay, timed
+from harness import Client, Relay, timed
 
 READERS = [f"reader{i}" for i in range(10)]
 
@@ -34,7 +34,7 @@ def talk_together(clients):
 
 def stall(rooms, size):
     groups = [[f"p{room}-{seat}" for seat in range(size)] for room in range(rooms)]
-    with small_relay(["ann", "bob", "dan", "eve"] + READERS + sum(groups, [])):
+    with Relay(["ann", "bob", "dan", "eve"] + READERS + sum(groups, []), memory="128M"):
         ann, bob, eve = Client("ann"), Client("bob"), Client("eve")
         listeners = [Client(name, receive_buffer=16_384) for group in groups for name in group]
         ann.expect("CALL bob", "OK 1 open")
