@@ -1,5 +1,5 @@
 #!/usr/bin/env python3
-"""Runs the built relay with the largest room that the limits allow, and then kills it."""
+"""The largest room that the limits allow is judged, and its grounds are all there after a kill."""
 from harness import Client, Relay, load, timed
 
 STAFF = [f"p{i}" for i in range(11)]
