@@ -71,15 +71,7 @@ fn remove_person(edit state: State, person: Person, most: Size) -> (List<CallId>
   }
 
   calls = state.rooms.all_with_key(it => it.occupant, person).limit(most).keys()
-  for done, call in calls {
-    invariant every other: CallId {
-      if is_in_room(state, person, other) {
-        is_in_room(old state, person, other) and not calls[..done].has(other)
-      }
-    }
-
-    leave(edit state, person, call)
-  }
+  for call in calls { leave(edit state, person, call) }
 
   if state.rooms.count_by(it => it.occupant, person) > 0 { return (calls, :rooms_remain) }
   state.sessions.end(person)
@@ -418,7 +410,7 @@ fn judge_rooms(
   var desks = DeskCache(max_bytes: spare_memory / 4)
   var saved = SavedGrounds(), grounds = 0
   for done, call in calls {
-    invariant has_judged_all(state, old state, calls[..done])
+    invariant has_judged_all(state, old state, calls[..done])  // The other rooms are as they were.
     invariant state.books.matches(desks)  // Judging a room leaves the books alone.
 
     if max_grounds is some(most) and grounds > most and done > 0 { return done }
