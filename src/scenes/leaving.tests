@@ -134,16 +134,18 @@ test "when a chaperone of many rooms hangs up, each waits again, with no new dec
 test "whoever takes a trader out of a room, it's judged again once, for their leaving" {
   set_time_limit(120s)
   with_bank(() => {
-    expect ask("ann", "CALL cat dan\n".repeat(55) + "PING")[54] == "OK 55 waiting"
-    expect_reply("bob", "CALL dan", "OK 56 open")
+    rooms = each(1, 55)
+    expect ask("ann", "CALL cat dan\n".repeat(rooms) + "PING").has("OK {rooms} waiting")
+    expect_reply("bob", "CALL dan", "OK {rooms + 1} open")
+    line = "SAY {rooms + 1} hi"
     login = "LOGIN {token("cat")}"
-    requests = [("bob", "SAY 56 hi"), each(("rita", "DEAL owl acme"), ("laptop", login[..]))]
+    requests = [("bob", line[..]), each(("rita", "DEAL owl acme"), ("laptop", login[..]))]
     (_, received) =
       simulate(only: [], () => tasks.all(() => close("cat"), () => send_together(requests)))
 
     expect received.all(it => replies_in(it).size == 1 and replies_in(it)[0].starts_with("OK"))
-    expect listing("rita", "CALLS")[1..56]
-      == List.filled_by(55, i => "DECISION {i + 1} 2 left:cat free ann dan")
+    expect listing("rita", "CALLS")[1..rooms + 1]
+      == List.filled_by(rooms, i => "DECISION {i + 1} 2 left:cat free ann dan")
   })
 }
 
