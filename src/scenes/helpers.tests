@@ -28,10 +28,10 @@ pub fn receive(connection: Str) -> Text {
 
 // Has people send their requests at once, and returns all that each gets. A simulation may hold up
 // a reply for longer than `send` waits after a notice.
-pub fn send_together(requests: [(Str, Str)]) -> List<Text> {
+pub fn send_together(requests: [(Str, Str)], patience: Duration = 2s) -> List<Text> {
   tasks.map(requests, ((name, line)) => {
     first = send(name, line)
-    wait(2s)
+    wait(patience)
     "{first}\n{receive(name)}"
   })
 }

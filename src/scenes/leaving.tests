@@ -140,8 +140,10 @@ test "whoever takes a trader out of a room, it's judged again once, for their le
     line = "SAY {rooms + 1} hi"
     login = "LOGIN {token("cat")}"
     requests = [("bob", line[..]), each(("rita", "DEAL owl acme"), ("laptop", login[..]))]
+
+    // A simulation delays each read from the disk, so judging the rooms can take several seconds.
     (_, received) =
-      simulate(only: [], () => tasks.all(() => close("cat"), () => send_together(requests)))
+      simulate(only: [], () => tasks.all(() => close("cat"), () => send_together(requests, 20s)))
 
     expect received.all(it => replies_in(it).size == 1 and replies_in(it)[0].starts_with("OK"))
     expect listing("rita", "CALLS")[1..rooms + 1]
